@@ -1,0 +1,39 @@
+// The insurer's terms.
+import ./money { Amount, Percent }
+import ./period { Period }
+
+pub type Code = Text
+
+// The premium for each 100 of pay. Dangerous work can be rated above 100.
+pub type Rate = Decimal(4) where it >= 0, "can't be negative"
+
+pub data RiskClass {
+  name: Text,
+  rate: Rate,
+  minimum: Amount = 0,  // The least premium for the whole policy, if this class has any pay.
+}
+
+pub data Credit { name: Text, percent: Percent }
+
+// A discount on the part of the premium that's above `over`, as far as the next band.
+pub data Band { over: Amount, percent: Percent }
+
+pub type Bands = List<Band> where is_rising(it), "must be in rising order"
+
+fn is_rising(bands: [Band]) -> Bool {
+  every i in 1..bands.size { bands[i - 1].over < bands[i].over }
+}
+
+pub data Policy {
+  period: Period,
+  estimated_premium: Amount,  // What the firm paid in advance.
+  classes: Map<Code, RiskClass>,
+  credits: List<Credit> = [],
+  size_discount: Bands = [],
+  minimum: Amount = 0,
+  excludes_overtime_premium: Bool = true,
+}
+
+pub fn Policy.class(self, code: Str) -> read RiskClass {
+  @classes.get(code) else panic("the records were checked against the policy's classes")
+}
