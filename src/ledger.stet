@@ -1,0 +1,81 @@
+// Where each cent of a payment went.
+import ./money { Amount }
+import ./period { Period }
+import ./policy { Code }
+
+// Why pay is in the class that it's in.
+pub table Basis       | description: Str {
+  only_class          | "the employee's only class"
+  time_records        | "as the time records show"
+  unrecorded_hours    | "highest rate, for hours with no time record"
+  conflicting_records | "highest rate, since more hours were recorded than paid"
+  uninsured_days      | "no valid certificate"
+}
+
+// Why pay is in no class.
+pub table Reason   | description: Str {
+  outside_policy   | "earned outside the policy period"
+  overtime_premium | "overtime premium"
+  insured          | "covered by the subcontractor's certificate"
+}
+
+pub data Charge { class: Code, basis: Basis, days: List<Period> }
+pub type Placement = charged(Charge) | excluded(Reason)
+pub data Part { amount: Amount, placement: Placement }
+
+// One pay period's wages, or one invoice.
+pub type Line {
+  pub readonly payee: Text,
+  pub readonly invoice: Text?,
+  pub readonly period: Period,
+  pub readonly pay: Amount,
+  pub readonly parts: List<Part>,
+}
+  // Every cent is in one part.
+  claim cents(@parts) == @pay.units
+
+pub spec fn cents(parts: [Part]) -> Int { parts.sum(part => part.amount.units) }
+
+pub spec fn cents_charged(parts: [Part]) -> Int {
+  parts.sum(part => if part.placement is :charged(_) { part.amount.units } else { 0 })
+}
+
+pub spec fn cents_in_class(parts: [Part], class: Str) -> Int {
+  parts.sum(part => {
+    if part.placement is :charged(charge) and charge.class == class { part.amount.units } else { 0 }
+  })
+}
+
+pub spec fn cents_excluded(parts: [Part], reason: Reason) -> Int {
+  parts.sum(part => if part.placement == :excluded(reason) { part.amount.units } else { 0 })
+}
+
+// Parts with no money in them are left out, so that a line never gives a reason that doesn't apply.
+pub fn Line.new(
+  payee: Str,
+  take invoice: Text?,
+  period: Period,
+  pay: Amount,
+  parts: [Part],
+) -> Line {
+  proved require cents(parts) == pay.units
+  claim result.pay == pay
+  claim cents_charged(result.parts) == cents_charged(parts)
+  claim every class: Text {
+    cents_in_class(result.parts, class) == cents_in_class(parts, class)
+  }
+
+  claim every reason: Reason {
+    cents_excluded(result.parts, reason) == cents_excluded(parts, reason)
+  }
+
+  Line { payee, invoice, period, pay, parts: parts.filter(part => part.amount > 0) }
+}
+
+pub fn charged(amount: Amount, class: Str, basis: Basis, days: [Period]) -> Part {
+  Part { amount, placement: :charged(Charge { class, basis, days }) }
+}
+
+pub fn excluded(amount: Amount, reason: Reason) -> Part {
+  Part { amount, placement: :excluded(reason) }
+}

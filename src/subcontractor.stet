@@ -1,0 +1,104 @@
+// Charges a subcontractor's invoices for the days on which they had no insurance of their own.
+import time { Date }
+import ./ledger { Line, cents_charged, cents_in_class }
+import ./money { Amount }
+import ./period { Period, uncovered_days }
+import ./policy { Code }
+
+pub data Invoice { number: Text, period: Period, amount: Amount }
+
+pub type Coverage = workers_compensation | general_liability | other
+
+pub data Certificate {
+  coverage: Coverage,
+  period: Period,
+  canceled_from: Date? = none,  // The first day with no cover.
+}
+
+pub data Subcontractor {
+  name: Text,
+  class: Code,
+  invoices: List<Invoice>,
+  certificates: List<Certificate> = [],
+}
+
+pub spec fn Certificate.covers(self, day: Int) -> Bool {
+  @coverage is :workers_compensation
+    and @period.first.day_number() <= day <= @period.last.day_number()
+    and not (@canceled_from is some(canceled) and canceled.day_number() <= day)
+}
+
+// Counts the days of `start..end` that no certificate covers, one day at a time.
+pub spec fn uninsured_days(start: Int, end: Int, certificates: [Certificate]) -> Int {
+  decreases end - start
+  claim result >= 0
+
+  if end <= start { return 0 }
+  is_insured = certificates.any(certificate => certificate.covers(end - 1))
+  uninsured_days(start, end - 1, certificates) + if is_insured { 0 } else { 1 }
+}
+
+// Returns the days that the certificate covers, or none if it covers no day.
+fn Certificate.valid_period(self) -> Period? {
+  claim every day: Int { @covers(day) == (result is some(valid) and valid.has(day)) }
+
+  if @coverage is not :workers_compensation { return none }
+  canceled = @canceled_from else return @period
+  end = min(@period.end(), canceled.day_number())
+  if @period.start() < end { period.between(@period.start(), end) } else { none }
+}
+
+fn Subcontractor.uninsured_periods(self, worked: Period) -> List<Period> {
+  claim result.sum(gap => gap.days()) == uninsured_days(worked.start(), worked.end(), @certificates)
+
+  covers = @certificates.filter_map(certificate => certificate.valid_period())
+  proof same_days(worked.start(), worked.end(), @certificates, covers)
+  worked.gaps(covers)
+}
+
+proof fn same_days(start: Int, end: Int, certificates: [Certificate], covers: [Period]) {
+  require every day in start..end {
+    certificates.any(certificate => certificate.covers(day)) == covers.any(cover => cover.has(day))
+  }
+
+  decreases end - start
+  claim uninsured_days(start, end, certificates) == uncovered_days(start, end, covers)
+
+  if start < end { same_days(start, end - 1, certificates, covers) }
+}
+
+// The invoice is spread evenly over its days. The charge is rounded down, so that not even part of
+// a cent is charged for a covered day.
+pub fn Subcontractor.place(self, invoice: Invoice, policy_period: Period) -> Line {
+  spec days_to_charge = uninsured_days(
+    max(invoice.period.start(), policy_period.start()),
+    min(invoice.period.end(), policy_period.end()),
+    @certificates,
+  )
+
+  claim result.pay == invoice.amount
+
+  // The charge is the uninsured days' share of the invoice, and it's all in one class.
+  claim cents_charged(result.parts) == invoice.amount.units * days_to_charge / invoice.period.days()
+  claim cents_in_class(result.parts, @class) == cents_charged(result.parts)
+
+  parts: List<ledger.Part> = if invoice.period.overlap(policy_period) is some(worked) {
+    gaps = @uninsured_periods(worked)
+    inside = money.share(invoice.amount, worked.days(), invoice.period.days(), :down)
+    uninsured =
+      money.share(invoice.amount, gaps.sum(gap => gap.days()), invoice.period.days(), :down)
+    [
+      ledger.charged(uninsured, @class, :uninsured_days, gaps),
+      ledger.excluded(inside - uninsured, :insured),
+      ledger.excluded(invoice.amount - inside, :outside_policy),
+    ]
+  } else {
+    [ledger.excluded(invoice.amount, :outside_policy)]
+  }
+
+  Line(@name, invoice.number, invoice.period, invoice.amount, parts)
+}
+
+pub fn Subcontractor.lines(self, policy_period: Period) -> List<Line> {
+  @invoices.map(invoice => @place(invoice, policy_period))
+}

@@ -1,0 +1,66 @@
+import ./ledger { Part, charged, excluded }
+import ./samples { date, dates, day, days }
+
+fn certificate(period: Period) -> Certificate {
+  Certificate { coverage: :workers_compensation, period }
+}
+
+// Places one invoice under a policy for 2026.
+fn parts(period: Period, amount: Amount, certificates: [Certificate]) -> List<Part> {
+  riggers = Subcontractor { name: "Riggers", class: "rope", invoices: [], certificates }
+  riggers.place(Invoice { number: "1", period, amount }, days(1, 365)).parts
+}
+
+fn uninsured(amount: Amount, gaps: [Period]) -> Part {
+  charged(amount, "rope", :uninsured_days, gaps)
+}
+
+test "with no certificate, all of an invoice is charged" {
+  expect parts(days(1, 10), 1000, []) == [uninsured(1000, [days(1, 10)])]
+}
+
+test "a certificate covers its first and last days" {
+  expect parts(days(1, 10), 1000, [certificate(days(1, 10))]) == [excluded(1000, :insured)]
+  expect parts(days(1, 10), 1000, [certificate(days(2, 9))])
+    == [uninsured(200, [days(1, 1), days(10, 10)]), excluded(800, :insured)]
+}
+
+test "a day under two certificates counts once" {
+  expect parts(days(1, 10), 1000, [certificate(days(3, 7)), certificate(days(1, 5))])
+    == [uninsured(300, [days(8, 10)]), excluded(700, :insured)]
+}
+
+test "only workers' compensation counts" {
+  other = Certificate { coverage: each(:general_liability, :other), period: days(1, 365) }
+  expect parts(days(1, 10), 1000, [other]) == [uninsured(1000, [days(1, 10)])]
+}
+
+test "cover stops on the day that it's canceled from" {
+  canceled = Certificate { ..certificate(days(1, 365)), canceled_from: day(8) }
+  expect parts(days(1, 10), 1000, [canceled])
+    == [uninsured(300, [days(8, 10)]), excluded(700, :insured)]
+}
+
+test "a cancellation before the first day leaves no cover, and one after the last adds none" {
+  early = Certificate {
+    ..certificate(days(1, 10)),
+    canceled_from: each(date("0000-01-01"), day(1)),
+  }
+
+  late = Certificate { ..certificate(days(1, 5)), canceled_from: date("9999-12-31") }
+  expect parts(days(1, 10), 1000, [early, late])
+    == [uninsured(500, [days(6, 10)]), excluded(500, :insured)]
+}
+
+test "days outside the policy period are left out" {
+  expect parts(days(361, 370), 1000, [])
+    == [uninsured(500, [days(361, 365)]), excluded(500, :outside_policy)]
+  expect parts(dates("9999-01-01", "9999-12-31"), 1000, []) == [excluded(1000, :outside_policy)]
+}
+
+test "an odd cent is never charged, nor called insured when no day was" {
+  expect parts(days(1, 3), 1, [certificate(days(1, 1))])
+    == [uninsured(0.66, [days(2, 3)]), excluded(0.34, :insured)]
+  expect parts(days(0, 2), 1, [])
+    == [uninsured(0.66, [days(1, 2)]), excluded(0.34, :outside_policy)]
+}
