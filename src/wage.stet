@@ -1,0 +1,59 @@
+// One pay period's wages, and the overtime premium in them.
+import ./money { Amount }
+import ./period { Period }
+
+pub type Hours = Decimal(2) where it >= 0, "can't be negative"
+
+// 1.5 is time and a half.
+pub type Multiplier = Decimal(4) where it >= 1, "must be at least 1"
+
+pub data Overtime {
+  pay: Amount,                     // All of the pay for the overtime hours, not just the extra.
+  multiplier: Multiplier? = none,  // Without it, the extra can't be told from the rest.
+}
+
+pub data Wage {
+  period: Period,
+  hours: Hours? = none,  // All the hours paid for, including overtime.
+  regular: Amount,
+  overtime: List<Overtime> = [],
+}
+
+pub spec fn Wage.cents(self) -> Int {
+  @regular.units + @overtime.sum(overtime => overtime.pay.units)
+}
+
+// What the hours would have cost at the ordinary rate, rounded up.
+pub spec fn Overtime.ordinary_cents(self) -> Int {
+  multiplier = @multiplier else return @pay.units
+  (@pay.units * 1_0000 + multiplier.units - 1) / multiplier.units
+}
+
+// Returns the pay above the ordinary rate: a third of time and a half, or half of double time.
+fn Overtime.premium(self) -> Amount {
+  claim result <= @pay
+  claim @pay.units - result.units == @ordinary_cents()
+
+  multiplier = @multiplier else return 0
+  @pay - money.share(@pay, 1_0000, multiplier.units, :up)
+}
+
+pub data Earnings { gross: Amount, overtime_premium: Amount } where overtime_premium <= gross
+
+pub fn Wage.earnings(self) -> Earnings {
+  claim if succeeds { result.gross.units == @cents() }
+
+  // What's left without the premium is the ordinary pay for every hour.
+  claim if succeeds {
+    result.gross.units - result.overtime_premium.units
+      == @regular.units + @overtime.sum(overtime => overtime.ordinary_cents())
+  }
+
+  var gross = @regular, overtime_premium: Amount = 0
+  for overtime in @overtime {
+    gross = money.add(gross, overtime.pay)
+    overtime_premium += overtime.premium()
+  }
+
+  Earnings { gross, overtime_premium }
+}
