@@ -29,6 +29,10 @@ pub spec fn Overtime.ordinary_cents(self) -> Int {
   (@pay.units * 1_0000 + multiplier.units - 1) / multiplier.units
 }
 
+pub spec fn Wage.ordinary_cents(self) -> Int {
+  @regular.units + @overtime.sum(overtime => overtime.ordinary_cents())
+}
+
 // Returns the pay above the ordinary rate: a third of time and a half, or half of double time.
 fn Overtime.premium(self) -> Amount {
   claim result <= @pay
@@ -45,8 +49,7 @@ pub fn Wage.earnings(self) -> Earnings {
 
   // What's left without the premium is the ordinary pay for every hour.
   claim if succeeds {
-    result.gross.units - result.overtime_premium.units
-      == @regular.units + @overtime.sum(overtime => overtime.ordinary_cents())
+    result.gross.units - result.overtime_premium.units == @ordinary_cents()
   }
 
   var gross = @regular, overtime_premium: Amount = 0

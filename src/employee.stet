@@ -1,0 +1,152 @@
+// Sorts an employee's wages into risk classes.
+import time { Date }
+import ./ledger { Basis, Line, Part, cents, cents_charged, cents_excluded, cents_in_class }
+import ./money { Amount, Money }
+import ./period { Period }
+import ./policy { Code, Policy }
+import ./wage { Wage }
+
+pub type DayHours = Decimal(2) where 0 <= it <= 24
+pub type Classes = Set<Code> where it.size >= 1, "can't be empty"
+
+pub data TimeRecord { date: Date, class: Code, hours: DayHours }
+
+pub data Employee {
+  name: Text,
+  classes: Classes,  // Every kind of work that they do.
+  wages: List<Wage>,
+  time_records: List<TimeRecord> = [],
+}
+
+pub spec fn Employee.hours_recorded(self, class: Str, period: Period) -> Int {
+  @time_records.sum(record => {
+    if record.class == class and period.has(record.date.day_number()) {
+      record.hours.units
+    } else {
+      0
+    }
+  })
+}
+
+// The class's share of the pay is less than a cent above its recorded share of the hours paid.
+pub spec fn Employee.supports(self, class: Str, wage: Wage, parts: [Part]) -> Bool {
+  wage.hours is some(paid)
+    and (cents_in_class(parts, class) - 1) * paid.units
+      < cents_charged(parts) * @hours_recorded(class, wage.period)
+}
+
+pub spec fn Employee.has_no_higher_rate(self, class: Str, policy: Policy) -> Bool {
+  every other in @classes {
+    policy.classes.get(other) is some(theirs)
+      and policy.classes.get(class) is some(ours)
+      and theirs.rate <= ours.rate
+  }
+}
+
+// Returns their classes from the lowest rate to the highest. Ties are settled by the minimum and
+// then the code, so that the order in which classes were listed never matters.
+pub fn Employee.ranked_classes(self, policy: Policy) -> List<Code> {
+  require every code in @classes { policy.classes.has(code) }
+  claim is_permutation(result, @classes.keys())
+  claim @has_no_higher_rate(result[result.size - 1], policy)
+
+  @classes.keys().sorted_by(code => (policy.class(code).rate, policy.class(code).minimum, code[..]))
+}
+
+pub fn Employee.lines(self, policy: Policy) -> List<Line> {
+  var lines = List<Line>()
+  for wage in @wages { lines.push(@place(wage, policy)) }
+  lines
+}
+
+// Takes out the overtime premium and the days outside the policy, and sorts the rest into classes.
+pub fn Employee.place(self, wage: Wage, policy: Policy) -> Line {
+  claim if succeeds { result.pay.units == wage.cents() }
+
+  // The ordinary pay for overtime hours is never excluded as a premium.
+  claim if succeeds {
+    wage.cents() - cents_excluded(result.parts, :overtime_premium)
+      == if policy.excludes_overtime_premium { wage.ordinary_cents() } else { wage.cents() }
+  }
+
+  // Pay is only in their own classes, and below their highest rate only as the records support.
+  claim if succeeds {
+    every class: Text {
+      if cents_in_class(result.parts, class) > 0 {
+        @classes.has(class)
+          and (@has_no_higher_rate(class, policy) or @supports(class, wage, result.parts))
+      }
+    }
+  }
+
+  earnings = wage.earnings()
+  premium: Amount = if policy.excludes_overtime_premium { earnings.overtime_premium } else { 0 }
+  counted: Amount = earnings.gross - premium
+  var parts = List<Part>(), inside: Amount = 0
+  if wage.period.overlap(policy.period) is some(worked) {
+    inside = money.share(counted, worked.days(), wage.period.days(), :down)
+    parts = @classify(inside, wage, worked, @ranked_classes(policy))
+  }
+
+  parts.push(ledger.excluded(premium, :overtime_premium))
+  parts.push(ledger.excluded(counted - inside, :outside_policy))
+  Line(@name, none, wage.period, earnings.gross, parts)
+}
+
+// Splits pay by the hours recorded in each class. What the records don't account for goes to the
+// highest-rated class, which is the last of `ranked`.
+fn Employee.classify(self, pay: Amount, wage: Wage, worked: Period, ranked: [Code]) -> List<Part> {
+  proved require ranked.size >= 1,
+    every i in 0..ranked.size {
+      every j in 0..i { ranked[j] != ranked[i] }
+    }
+
+  claim cents(result) == pay.units and cents_charged(result) == pay.units
+  claim cents_excluded(result, :overtime_premium) == 0
+  claim every class: Text {
+    if cents_in_class(result, class) > 0 {
+      ranked.has(class) and (class == ranked[ranked.size - 1] or @supports(class, wage, result))
+    }
+  }
+
+  highest = ranked[ranked.size - 1]
+  if ranked.size == 1 { return [ledger.charged(pay, highest, :only_class, [worked])] }
+
+  // Records only support a split when they can be held against the hours that were paid for.
+  paid = wage.hours else 0
+  if paid == 0 {
+    return [ledger.charged(pay, highest, :unrecorded_hours, [worked])]
+  }
+
+  records = @time_records.filter(record => wage.period.has(record.date.day_number()))
+  hours = ranked.map(class => hours_in(records, class))
+  unrecorded = paid.units - hours.sum()
+  if unrecorded < 0 {
+    return [ledger.charged(pay, highest, :conflicting_records, [worked])]
+  }
+
+  weights = hours + [unrecorded]
+  shares = Money(pay).split_by_weights(weights) else panic("some hours were paid")
+  var parts = List<Part>()
+  for i, class in ranked {
+    invariant cents(parts) == shares[..i].sum(share => share.units)
+    invariant cents_charged(parts) == cents(parts) and cents_excluded(parts, :overtime_premium) == 0
+    invariant every j in 0..ranked.size {
+      cents_in_class(parts, ranked[j]) == if j < i { shares[j].units } else { 0 }
+    }
+
+    invariant every other: Text { ranked.has(other) or cents_in_class(parts, other) == 0 }
+
+    parts.push(ledger.charged(shares[i], class, :time_records, [worked]))
+  }
+
+  prove every j in 0..ranked.size { weights[j] == @hours_recorded(ranked[j], wage.period) }
+  prove every j in 0..ranked.size { (shares[j].units - 1) * paid.units < pay.units * weights[j] }
+  parts.push(ledger.charged(shares[ranked.size], highest, :unrecorded_hours, [worked]))
+  parts
+}
+
+// In hundredths of an hour.
+fn hours_in(records: [TimeRecord], class: Str) -> Int {
+  records.sum(record => if record.class == class { record.hours.units } else { 0 })
+}
