@@ -4,9 +4,9 @@ import ./ledger { Basis, Line, Part, cents, cents_charged, cents_excluded, cents
 import ./money { Amount, Money }
 import ./period { Period }
 import ./policy { Code, Policy }
-import ./wage { Wage }
+import ./wage { Hours, Wage }
 
-pub type DayHours = Decimal(2) where 0 <= it <= 24
+pub type DayHours = Hours where it <= 24
 pub type Classes = Set<Code> where it.size >= 1, "can't be empty"
 
 pub data TimeRecord { date: Date, class: Code, hours: DayHours }

@@ -1,14 +1,10 @@
 import ./ledger { charged, excluded }
-import ./samples { day, days, plain_policy }
+import ./samples { days, plain_policy, worked }
 import ./wage { Overtime }
 
 fn first_week() -> Period { days(5, 11) }
 
 fn week(regular: Amount) -> Wage { Wage { period: first_week(), hours: 40, regular } }
-
-fn worked(number: Int, class: Str, hours: DayHours) -> TimeRecord {
-  TimeRecord { date: day(number), class, hours }
-}
 
 fn inspector(time_records: [TimeRecord]) -> Employee {
   Employee { name: "Ana", classes: Set.of(["office", "rope", "ground"]), wages: [], time_records }

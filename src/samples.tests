@@ -1,7 +1,9 @@
 // Short ways to write the values that the tests share.
 import time { Date }
+import ./employee { DayHours, TimeRecord }
 import ./period { Period }
 import ./policy { Policy, RiskClass }
+import ./subcontractor { Certificate }
 
 pub fn date(text: Str) -> Date { Date.read(text) else panic("that's a date") }
 
@@ -31,4 +33,12 @@ pub fn plain_policy() -> Policy {
       ("office", RiskClass { name: "Office", rate: 0.5 }),
     ]),
   }
+}
+
+pub fn worked(number: Int, class: Str, hours: DayHours) -> TimeRecord {
+  TimeRecord { date: day(number), class, hours }
+}
+
+pub fn certificate(period: Period) -> Certificate {
+  Certificate { coverage: :workers_compensation, period }
 }

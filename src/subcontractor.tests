@@ -1,9 +1,5 @@
 import ./ledger { Part, charged, excluded }
-import ./samples { date, dates, day, days }
-
-fn certificate(period: Period) -> Certificate {
-  Certificate { coverage: :workers_compensation, period }
-}
+import ./samples { certificate, date, dates, day, days }
 
 // Places one invoice under a policy for 2026.
 fn parts(period: Period, amount: Amount, certificates: [Certificate]) -> List<Part> {

@@ -1,0 +1,57 @@
+import ./employee { TimeRecord }
+import ./samples { day, days, plain_policy, worked }
+import ./subcontractor { Invoice }
+import ./wage { Wage }
+
+fn ana(periods: [Period] = [], time_records: [TimeRecord] = []) -> Employee {
+  wages = periods.map(period => Wage { period, regular: 100 })
+  Employee { name: "Ana", classes: Set.of(["rope", "office"]), wages, time_records }
+}
+
+fn riggers(numbers: [Text] = []) -> Subcontractor {
+  invoices = numbers.map(number => Invoice { number, period: days(1, 5), amount: 100 })
+  Subcontractor { name: "Riggers", class: "rope", invoices }
+}
+
+fn complaint(employees: [Employee], subcontractors: [Subcontractor]) -> Text? {
+  Records { employees, subcontractors }.check(plain_policy()) catch e { return "{e}" }
+  none
+}
+
+test "sound records pass" {
+  full_day = [worked(1, "rope", 12), worked(1, "office", 12), worked(2, "rope", 24)]
+  expect complaint([], []) is none
+  expect complaint([ana([days(8, 14), days(1, 7)], full_day)], [riggers(["1", "2"])]) is none
+}
+
+test "an employee may also subcontract, and two firms may use one invoice number" {
+  expect complaint([ana()], [riggers(["1"]), Subcontractor { ..riggers(["1"]), name: "Ana" }])
+    is none
+}
+
+test "nobody and no invoice is listed twice, however it's capitalized" {
+  expect complaint([ana(), Employee { ..ana(), name: "ANA" }], []) == "ANA: is listed twice"
+  expect complaint([], [riggers(), riggers()]) == "Riggers: is listed twice"
+  expect complaint([], [riggers(["a1", "b", "A1"])]) == "Riggers: invoice A1 is listed twice"
+}
+
+test "every class is the policy's" {
+  expect complaint([Employee { ..ana(), classes: Set.of(["rope", "dive"]) }], [])
+    == "Ana: the policy has no class dive"
+  expect complaint([], [Subcontractor { ..riggers(), class: "dive" }])
+    == "Riggers: the policy has no class dive"
+}
+
+test "time records are in the employee's classes, and fit in a day" {
+  expect complaint([ana([], [worked(3, "ground", 1)])], [])
+    == "Ana: the time record for 2026-01-03 is in ground, which isn't one of their classes"
+  expect complaint(
+    [ana([], [worked(3, "rope", 12), worked(4, "rope", 1), worked(3, "office", 12.01)])],
+    [],
+  ) == "Ana: more than 24 hours are recorded on 2026-01-03"
+}
+
+test "pay periods don't share a day" {
+  expect complaint([ana([days(7, 9), days(20, 21), days(1, 7)])], [])
+    == "Ana: the wages for 2026-01-01 to 2026-01-07 and for 2026-01-07 to 2026-01-09 overlap"
+}
