@@ -54,6 +54,10 @@ pub fn Employee.ranked_classes(self, policy: Policy) -> List<Code> {
 }
 
 pub fn Employee.lines(self, policy: Policy) -> List<Line> {
+  claim if succeeds {
+    result.sum(line => line.pay.units) == @wages.sum(wage => wage.cents())
+  }
+
   var lines = List<Line>()
   for wage in @wages { lines.push(@place(wage, policy)) }
   lines

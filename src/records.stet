@@ -9,6 +9,11 @@ import ./wage { Hours }
 
 pub data Records { employees: List<Employee> = [], subcontractors: List<Subcontractor> = [] }
 
+pub spec fn Records.cents(self) -> Int {
+  @employees.sum(employee => employee.wages.sum(wage => wage.cents()))
+    + @subcontractors.sum(firm => firm.invoices.sum(invoice => invoice.amount.units))
+}
+
 pub type Mistake =
   | listed_twice                       // One entry's certificates wouldn't cover the other's work.
   | unknown_class(Code)                // There's no rate for it.

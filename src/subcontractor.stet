@@ -100,5 +100,7 @@ pub fn Subcontractor.place(self, invoice: Invoice, policy_period: Period) -> Lin
 }
 
 pub fn Subcontractor.lines(self, policy_period: Period) -> List<Line> {
+  claim result.sum(line => line.pay.units) == @invoices.sum(invoice => invoice.amount.units)
+
   @invoices.map(invoice => @place(invoice, policy_period))
 }
