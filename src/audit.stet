@@ -1,5 +1,6 @@
 // The library's entry point. It replaces an estimated premium with an audited one.
 import ./ledger { Line }
+import ./missing { Missing }
 import ./money { Amount, TooLarge }
 import ./policy { Policy }
 import ./premium { Premium }
@@ -11,6 +12,7 @@ pub type Balance = extra_premium(Amount) | refund(Amount) | settled
 pub data Audit {
   balance: Balance,
   premium: Premium,
+  missing: Missing,
   totals: Totals,
   ledger: List<Line>,  // A line for each wage and then each invoice, in the order given.
 }
@@ -37,6 +39,7 @@ pub fn run(policy: Policy, records: Records) -> Audit fails InvalidRecords | Too
   Audit {
     balance: balance(policy.estimated_premium, audited.total),
     premium: audited,
+    missing: missing.find(policy, records, ledger, totals.by_class),
     totals,
     ledger,
   }

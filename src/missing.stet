@@ -1,0 +1,123 @@
+// Finds the missing documents that would lower a premium, by rating the payroll again with them.
+import ./ledger { Line }
+import ./money { Amount, Money, TooLarge }
+import ./period { Period }
+import ./policy { Code, Policy }
+import ./premium { Payroll }
+import ./prospect { Document, Prospect }
+import ./records { Records }
+
+pub data Request {
+  payee: Text,
+  document: Document,
+  periods: List<Period>,
+  saving: Amount,  // What it could save by itself. It's 0 if it only helps along with others.
+}
+
+pub data Missing {
+  documents: List<Request>,  // The largest saving is first.
+  premium_with_all: Amount,  // Minimums and size bands keep the savings from simply adding up.
+}
+
+// A payee, and what's to be asked of them.
+type Lead { prospect: Prospect, hoped_class: Code, requests: List<Request> = [] }
+
+// The audit as it stands, which each saving is measured from.
+type Baseline { policy: read Policy, payroll: read Payroll, premium: Amount }
+
+// `lines` has a line for each wage and then each invoice, and `payroll` is their total.
+pub fn find(policy: Policy, records: Records, lines: [Line], payroll: Payroll) -> Missing
+    fails TooLarge {
+  baseline = Baseline { policy, payroll, premium: premium.rate(policy, payroll).total }
+  var leads = List<Lead>(), rest = lines
+  for employee in records.employees {
+    theirs = prospect.of_employee(employee, rest[..employee.wages.size], policy)
+    leads.push(baseline.lead(theirs, employee.ranked_classes(policy)))
+    rest = rest[employee.wages.size..]
+  }
+
+  for firm in records.subcontractors {
+    leads.push(baseline.lead(prospect.of_subcontractor(firm.name, rest[..firm.invoices.size]), [
+      firm.class,
+    ]))
+    rest = rest[firm.invoices.size..]
+  }
+
+  baseline.keep_useful(leads)
+}
+
+// `ranked` are the payee's classes, from the lowest rate to the highest.
+fn Baseline.lead(self, take prospect: Prospect, ranked: [Code]) -> Lead fails TooLarge {
+  from prospect
+
+  hoped_class = @cheapest_class(prospect, ranked)
+  var requests = List<Request>()
+  for document in Document.all {
+    periods = prospect.periods_without(document)
+    if periods.is_empty() { continue }
+    with_it = @premium_with(prospect, document, hoped_class)
+    saving = if with_it < @premium { @premium - with_it } else { 0 }
+    requests.push(Request { payee: prospect.payee, document, periods, saving })
+  }
+
+  Lead { prospect, hoped_class, requests }
+}
+
+// It's the class with the lowest rate, unless that would bring in a higher minimum.
+fn Baseline.cheapest_class(self, prospect: Prospect, ranked: [Code]) -> Code fails TooLarge {
+  if prospect.periods_without(:time_records).is_empty() { return ranked[0] }
+  premiums = ranked.map(class => @premium_with(prospect, :time_records, class))
+  ranked[premiums.find_min_by(premium => premium) else panic("everyone has a class")]
+}
+
+fn Baseline.premium_with(self, prospect: Prospect, document: Document, hoped_class: Str) -> Amount
+    fails TooLarge {
+  before = prospect.payroll([], hoped_class)
+  after = prospect.payroll([document], hoped_class)
+  premium.rate(@policy, replaced(@payroll, before, after)).total
+}
+
+// A document that saves nothing by itself can still matter, as when two certificates are both
+// needed to be rid of a class's minimum. So this supposes that every document is supplied, and
+// then drops each of those that the lower premium doesn't depend on.
+fn Baseline.keep_useful(self, leads: [Lead]) -> Missing fails TooLarge {
+  var payroll = copy @payroll
+  for lead in leads { payroll = lead.moved(payroll, [], lead.documents()) }
+
+  var lowest = premium.rate(@policy, payroll).total, useful = List<Request>()
+  for lead in leads {
+    var supplied = lead.documents()
+    for request in lead.requests {
+      if request.saving == 0 {
+        others = supplied.filter(document => document != request.document)
+        without = lead.moved(payroll, supplied, others)
+        premium_without = premium.rate(@policy, without).total
+        if premium_without <= lowest or lowest >= @premium {
+          (payroll, supplied, lowest) = (without, others, premium_without)
+          continue
+        }
+      }
+
+      useful.push(request)
+    }
+  }
+
+  Missing {
+    documents: useful.sorted_by(request => -request.saving.units),
+    premium_with_all: lowest,
+  }
+}
+
+fn Lead.documents(self) -> List<Document> { @requests.map(request => request.document) }
+
+// Returns the firm's payroll once this payee has supplied `to` in place of `from`.
+fn Lead.moved(self, payroll: Payroll, from: [Document], to: [Document]) -> Payroll {
+  replaced(payroll, @prospect.payroll(from, @hoped_class), @prospect.payroll(to, @hoped_class))
+}
+
+// `before` is a part of `payroll`.
+fn replaced(take payroll: Payroll, before: Payroll, after: Payroll) -> Payroll {
+  for class, pay in before { payroll[class] -= pay }
+  for class, pay in after { payroll.get_or_insert(class, 0) += pay }
+  payroll
+}

@@ -1,0 +1,86 @@
+import ./audit
+import ./employee { Employee }
+import ./policy { Credit }
+import ./samples { certificate, days, plain_policy }
+import ./subcontractor { Invoice, Subcontractor }
+import ./wage { Overtime, Wage }
+
+fn uninsured(name: Str, class: Str, amount: Amount) -> Subcontractor {
+  Subcontractor { name, class, invoices: [Invoice { number: "1", period: days(1, 10), amount }] }
+}
+
+// She has no time records, and no rate for her overtime.
+fn ana() -> Employee {
+  wage = Wage { period: days(1, 7), hours: 48, regular: 1000, overtime: [Overtime { pay: 300 }] }
+  Employee { name: "Ana", classes: Set.of(["rope", "ground", "office"]), wages: [wage] }
+}
+
+fn advice(policy: Policy, employees: [Employee], subcontractors: [Subcontractor]) -> Text {
+  missing = audit.run(policy, Records { employees, subcontractors }).missing
+  requests = missing.documents.map(each => "{each.payee} {each.document.name} {each.saving}, ")
+  requests.join("") + "leaves {missing.premium_with_all}"
+}
+
+fn with_minimum(class: Str, minimum: Amount) -> Policy {
+  var policy = plain_policy()
+  policy.classes[class].minimum = minimum
+  policy
+}
+
+test "documents are listed by what they'd save" {
+  expect advice(plain_policy(), [ana()], [uninsured("A", "rope", 500)])
+    == "Ana time_records 253.50, A certificate 100.00, Ana overtime_rates 20.00, leaves 6.00"
+}
+
+test "a saving is after discounts" {
+  policy = Policy { ..plain_policy(), credits: [Credit { name: "Safety", percent: 10 }] }
+  expect advice(policy, [], [uninsured("A", "rope", 500)]) == "A certificate 90.00, leaves 0.00"
+}
+
+test "nothing is asked of a subcontractor who's insured" {
+  insured = Subcontractor {
+    ..uninsured("A", "rope", 500),
+    certificates: [certificate(days(1, 10))],
+  }
+
+  expect advice(plain_policy(), [], [insured]) == "leaves 0.00"
+}
+
+test "a saving stops at the policy's minimum, and nothing is asked for there" {
+  firms = [uninsured("A", "rope", 500)]
+  expect advice(Policy { ..plain_policy(), minimum: 70 }, [], firms)
+    == "A certificate 30.00, leaves 70.00"
+  expect advice(Policy { ..plain_policy(), minimum: 400 }, [ana()], firms) == "leaves 400.00"
+}
+
+test "overtime rates aren't asked for if the policy doesn't exclude the premium" {
+  policy = Policy { ..plain_policy(), excludes_overtime_premium: false }
+  expect advice(policy, [ana()], []) == "Ana time_records 253.50, leaves 6.50"
+}
+
+test "time records aren't asked for if every class costs the same" {
+  var policy = plain_policy()
+  for class in ["ground", "office"] { policy.classes[class].rate = 20 }
+  expect advice(policy, [ana()], []) == "Ana overtime_rates 20.00, leaves 240.00"
+}
+
+test "the hope for time records avoids a class with a high minimum" {
+  expect advice(with_minimum("office", 5000), [ana()], [])
+    == "Ana time_records 195.00, Ana overtime_rates 20.00, leaves 60.00"
+}
+
+test "documents that only help together are all asked for" {
+  firms = [uninsured("A", "rope", 100), uninsured("B", "rope", 100)]
+  expect advice(with_minimum("rope", 900), [], firms)
+    == "A certificate 0.00, B certificate 0.00, leaves 0.00"
+}
+
+test "a document that adds nothing to the others isn't asked for" {
+  policy = Policy { ..with_minimum("rope", 900), minimum: 60 }
+  firms = [
+    uninsured("A", "rope", 100),
+    uninsured("B", "ground", 1000),
+    uninsured("C", "ground", 1000),
+  ]
+  expect advice(policy, [], firms) == "A certificate 800.00, C certificate 0.00, leaves 60.00"
+}
