@@ -1,0 +1,299 @@
+// Tries whole audits of generated firms, against a plain model that calls none of the audit's code.
+// The model works in cents, one day at a time.
+import time { Date }
+import ./audit
+import ./employee { Employee, TimeRecord }
+import ./missing { Request }
+import ./money { Amount, Money, Percent }
+import ./period { Period }
+import ./policy { Band, Credit, Policy }
+import ./records { Records }
+import ./samples { Offset, Run, certificate, day, days, plain_policy }
+import ./subcontractor { Certificate, Invoice, Subcontractor }
+import ./wage { Hours, Multiplier, Overtime, Wage }
+
+// From the lowest rate to the highest.
+table Class | cents_per_100: Int {
+  office    | 50
+  ground    | 500
+  rope      | 2000
+}
+
+table Extra       | multiplier: Multiplier? | ordinary: (Int, Int) {
+  unstated        | none                    | (1, 1)
+  time_and_a_half | 1.5                     | (2, 3)
+  double_time     | 2                       | (1, 2)
+}
+
+// Four days' wages, with the hours recorded on each day.
+data Slip { hours: Offset?, regular: u16, overtime: (u16, Extra)?, recorded: [(Class, Shift)?; 4] }
+type Shift = Int where 0 <= it <= 4
+data Worker { classes: (Class, Class, Class), slips: [Slip?; 4] }
+data Paper { run: Run, is_right_kind: Bool, canceled_from: Offset? }
+data Firm { class: Class, invoices: List<(Run, u16)>, papers: List<Paper> }
+
+data Terms {
+  run: Run,
+  excludes_overtime: Bool,
+  credit: Percent,
+  band: (u8, Percent),
+  minimum: u8,
+  class_minimum: (Class, u16),
+}
+
+data World { terms: Terms, workers: List<Worker>, firms: List<Firm> }
+
+fn Worker.does(self, class: Class) -> Bool { [@classes.0, @classes.1, @classes.2].has(class) }
+
+fn World.policy(self) -> Policy {
+  var policy = Policy {
+    ..plain_policy(),
+    period: @terms.run.period(),
+    excludes_overtime_premium: @terms.excludes_overtime,
+    credits: [Credit { name: "Safety", percent: @terms.credit }],
+    size_discount: [Band { over: Money.units(@terms.band.0), percent: @terms.band.1 }],
+    minimum: Money.units(@terms.minimum),
+  }
+
+  policy.classes[@terms.class_minimum.0.name].minimum = Money.units(@terms.class_minimum.1)
+  policy
+}
+
+fn World.records(self) -> Records {
+  var records = Records {}
+  for i, worker in @workers { records.employees.push(worker.employee("Worker {i}")) }
+  for i, firm in @firms { records.subcontractors.push(firm.subcontractor("Firm {i}")) }
+  records
+}
+
+fn Worker.employee(self, name: Str) -> Employee {
+  var wages = List<Wage>(), time_records = List<TimeRecord>()
+  for i, maybe_slip in @slips {
+    slip = maybe_slip else continue
+    var wage = Wage { period: days(4 * i, 4 * i + 3), regular: Money.units(slip.regular) }
+    if slip.hours is some(hours) { wage.hours = Hours(hours) }
+    if slip.overtime is some((pay, extra)) {
+      wage.overtime.push(Overtime { pay: Money.units(pay), multiplier: extra.multiplier })
+    }
+
+    wages.push(wage)
+    for j, shift in slip.recorded {
+      if shift is some((class, hours)) and @does(class) {
+        time_records.push(TimeRecord {
+          date: day(4 * i + j),
+          class: class.name,
+          hours: Hours(hours),
+        })
+      }
+    }
+  }
+
+  classes: List<Text> = [@classes.0.name, @classes.1.name, @classes.2.name]
+  Employee { name, classes: Set.of(classes), wages, time_records }
+}
+
+fn Firm.subcontractor(self, name: Str) -> Subcontractor {
+  var invoices = List<Invoice>()
+  for i, (run, cents) in @invoices {
+    invoices.push(Invoice { number: "{i}", period: run.period(), amount: Money.units(cents) })
+  }
+
+  certificates = @papers.map(paper => Certificate {
+    coverage: if paper.is_right_kind { :workers_compensation } else { :general_liability },
+    period: paper.run.period(),
+    canceled_from: paper.canceled_from.map(number => day(number)),
+  })
+
+  Subcontractor { name, class: @class.name, invoices, certificates }
+}
+
+fn Run.day_list(self) -> List<Int> { List.filled_by(@extra_days + 1, i => @first + i) }
+
+// Cents, by the name of a class or of a reason for exclusion.
+type Tally = Map<Text, Int>
+
+fn count(edit tally: Tally, name: Str, cents: Int) {
+  if cents > 0 { tally.get_or_insert(name, 0) += cents }
+}
+
+fn count_invoice(edit tally: Tally, terms: Terms, firm: Firm, run: Run, cents: Int) {
+  inside = run.day_list().filter(number => terms.run.day_list().has(number))
+  uninsured = inside.filter(number => not firm.papers.any(paper => {
+    paper.is_right_kind
+      and paper.run.day_list().has(number)
+      and number < (paper.canceled_from else 99)
+  }))
+
+  cents_inside = cents * inside.size / run.day_list().size
+  cents_charged = cents * uninsured.size / run.day_list().size
+  count(edit tally, firm.class.name, cents_charged)
+  count(edit tally, "insured", cents_inside - cents_charged)
+  count(edit tally, "outside_policy", cents - cents_inside)
+}
+
+fn count_slip(edit tally: Tally, terms: Terms, worker: Worker, first_day: Int, slip: Slip) {
+  var cents = Int(slip.regular)
+  if slip.overtime is some((pay, extra)) {
+    ordinary = if terms.excludes_overtime {
+      (Int(pay) * extra.ordinary.0).ceil_div(extra.ordinary.1)
+    } else {
+      Int(pay)
+    }
+
+    cents += ordinary
+    count(edit tally, "overtime_premium", pay - ordinary)
+  }
+
+  inside = cents * terms.run.day_list().count(number => first_day <= number < first_day + 4) / 4
+  count(edit tally, "outside_policy", cents - inside)
+
+  theirs = Class.all.filter(class => worker.does(class))
+  highest = theirs[theirs.size - 1]
+  var claims = theirs.map(class => {
+    (
+      class,
+      slip.recorded.sum(shift => if shift is some((where_, hours)) and where_ == class {
+        Int(hours)
+      } else {
+        0
+      }),
+    )
+  })
+
+  paid = slip.hours else 0
+  unrecorded = paid - claims.sum(((_, hours)) => hours)
+  if paid == 0 or unrecorded < 0 { return count(edit tally, highest.name, inside) }
+
+  // Each gets its whole cents, and the odd ones go to those that lost the most by that.
+  claims.push((highest, unrecorded))
+  odd_cents = inside - claims.sum(((_, hours)) => inside * hours / paid)
+  for rank, (class, hours) in claims.sorted_by(((_, hours)) => -(inside * hours % paid)) {
+    count(edit tally, class.name, inside * hours / paid + if rank < odd_cents { 1 } else { 0 })
+  }
+}
+
+fn World.tally(self) -> Tally {
+  var tally = Tally()
+  for worker in @workers {
+    for i, slip in worker.slips {
+      if slip is some(given) { count_slip(edit tally, @terms, worker, 4 * i, given) }
+    }
+  }
+
+  for firm in @firms {
+    for (run, cents) in firm.invoices { count_invoice(edit tally, @terms, firm, run, cents) }
+  }
+
+  tally
+}
+
+fn per_10_000(cents: Int, parts: Int) -> Int { (cents * parts + 5000) / 10_000 }
+
+fn Terms.premium(self, tally: Tally) -> Int {
+  var cents = Class.all.sum(class => per_10_000(tally.get(class.name) else 0, class.cents_per_100))
+  cents -= per_10_000(cents, @credit.units)
+  cents -= per_10_000(max(cents - @band.0, 0), @band.1.units)
+  if tally.has(@class_minimum.0.name) { cents = max(cents, Int(@class_minimum.1)) }
+  max(cents, Int(@minimum))
+}
+
+test "an audit agrees with the model" (world: World) {
+  result = audit.run(world.policy(), world.records())
+  var tally = Tally()
+  for class, pay in result.totals.by_class { count(edit tally, class, pay.units) }
+  for reason, pay in result.totals.excluded { count(edit tally, reason.name, pay.units) }
+  expect tally == world.tally()
+  expect result.premium.total.units == world.terms.premium(tally)
+  for class in result.premium.classes { expect class.pay.units == (tally.get(class.class) else 0) }
+}
+
+test "the order of the records changes no amount" (world: World) {
+  var records = world.records()
+  records.employees.reverse()
+  records.subcontractors.reverse()
+  for edit employee in records.employees {
+    employee.classes = Set.of(employee.classes.keys().reversed())
+    employee.wages.reverse()
+    employee.time_records.reverse()
+  }
+
+  for edit firm in records.subcontractors {
+    firm.invoices.reverse()
+    firm.certificates.reverse()
+  }
+
+  expect audit.run(world.policy(), records).premium
+    == audit.run(world.policy(), world.records()).premium
+}
+
+// Adds the document to the records, for just the periods that it was asked for. The time records
+// show every hour that was in question as worked in `class`.
+fn supply(edit records: Records, request: Request, class: Class) {
+  for edit firm in records.subcontractors {
+    if firm.name == request.payee {
+      firm.certificates.extend(request.periods.map(period => certificate(period)))
+    }
+  }
+
+  for edit employee in records.employees {
+    if employee.name != request.payee { continue }
+    for edit wage in employee.wages {
+      if not request.periods.any(period => period.first <= wage.period.first <= period.last) {
+        continue
+      }
+
+      if request.document is :overtime_rates {
+        for edit overtime in wage.overtime { overtime.multiplier = overtime.multiplier else 1.5 }
+      } else if employee.classes.has(class.name) {
+        complete_time_records(edit employee.time_records, edit wage, class)
+      }
+    }
+  }
+}
+
+fn complete_time_records(edit time_records: List<TimeRecord>, edit wage: Wage, class: Class) {
+  recorded = time_records
+    .filter(record => wage.period.has(record.date.day_number()))
+    .sum(record => record.hours.units)
+  var lacking = (wage.hours else 0).units - recorded
+  if lacking <= 0 {
+    time_records.retain(record => not wage.period.has(record.date.day_number()))
+    wage.hours = 1
+    lacking = 100
+  }
+
+  time_records.push(TimeRecord {
+    date: wage.period.first,
+    class: class.name,
+    hours: Hours.units(lacking),
+  })
+}
+
+fn premium_with(world: World, requests: [Request], class: Class) -> Amount {
+  var records = world.records()
+  for request in requests { supply(edit records, request, class) }
+  audit.run(world.policy(), records).premium.total
+}
+
+test "supplying a document saves what the audit said that it would" (world: World) {
+  result = audit.run(world.policy(), world.records())
+  for request in result.missing.documents {
+    best = Class.all.map(class => premium_with(world, [request], class)).min()
+      else panic("there are classes")
+    expect result.premium.total - best == request.saving
+  }
+}
+
+test "documents are asked for exactly when they'd lower the premium" (
+  terms: Terms,
+  firms: List<Firm>,
+) {
+  world = World { terms, workers: [], firms }
+  result = audit.run(world.policy(), world.records())
+  expect result.missing.documents.is_empty()
+    == (result.missing.premium_with_all == result.premium.total)
+  expect premium_with(world, result.missing.documents, :office) == result.missing.premium_with_all
+
+  // No certificate that wasn't asked for could take it lower.
+  expect result.missing.premium_with_all == Money.units(terms.minimum)
+}
