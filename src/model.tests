@@ -1,11 +1,9 @@
 // Tries whole audits of generated firms, against a plain model that calls none of the audit's code.
 // The model works in cents, one day at a time.
-import time { Date }
 import ./audit
 import ./employee { Employee, TimeRecord }
 import ./missing { Request }
 import ./money { Amount, Money, Percent }
-import ./period { Period }
 import ./policy { Band, Credit, Policy }
 import ./records { Records }
 import ./samples { Offset, Run, certificate, day, days, plain_policy }

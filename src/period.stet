@@ -1,8 +1,9 @@
 // Runs of calendar days, and the days of one run that others leave uncovered.
+import json { Json }
 import time { Date }
 
 // Both ends are included, as they are on an invoice or a certificate.
-pub data Period { first: Date, last: Date }
+pub data Period is Json { first: Date, last: Date }
   where first.day_number() <= last.day_number(), "ends before it begins"
 
 Period is Shown {

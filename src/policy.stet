@@ -1,4 +1,5 @@
 // The insurer's terms.
+import json { Json }
 import ./money { Amount, Percent }
 import ./period { Period }
 
@@ -24,7 +25,7 @@ fn is_rising(bands: [Band]) -> Bool {
   every i in 1..bands.size { bands[i - 1].over < bands[i].over }
 }
 
-pub data Policy {
+pub data Policy is Json {
   period: Period,
   estimated_premium: Amount,  // What the firm paid in advance.
   classes: Map<Code, RiskClass>,

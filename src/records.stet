@@ -1,4 +1,5 @@
 // What the firm supplies at year's end, and the mistakes that keep it from being audited.
+import json { Json }
 import time { Date }
 import unicode
 import ./employee { Employee }
@@ -7,7 +8,10 @@ import ./policy { Code, Policy }
 import ./subcontractor { Subcontractor }
 import ./wage { Hours }
 
-pub data Records { employees: List<Employee> = [], subcontractors: List<Subcontractor> = [] }
+pub data Records is Json {
+  employees: List<Employee> = [],
+  subcontractors: List<Subcontractor> = [],
+}
 
 pub spec fn Records.cents(self) -> Int {
   @employees.sum(employee => employee.wages.sum(wage => wage.cents()))
