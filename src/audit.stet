@@ -1,4 +1,5 @@
 // The library's entry point. It replaces an estimated premium with an audited one.
+import json { Json }
 import ./ledger { Line }
 import ./missing { Missing }
 import ./money { Amount, TooLarge }
@@ -9,7 +10,7 @@ import ./totals { Totals }
 
 pub type Balance = extra_premium(Amount) | refund(Amount) | settled
 
-pub data Audit {
+pub data Audit is Json {
   balance: Balance,
   premium: Premium,
   missing: Missing,

@@ -1,4 +1,5 @@
 // Where each cent of a payment went.
+import json { Json }
 import ./money { Amount }
 import ./period { Period }
 import ./policy { Code }
@@ -19,6 +20,12 @@ pub table Reason   | description: Str {
   insured          | "covered by the subcontractor's certificate"
 }
 
+// This makes the totals by reason a JSON object, rather than a list of pairs.
+pub Reason is Shown, FromText {
+  fn text(self) -> Text { @name }
+  fn read(text: Str) -> Reason? { Reason.from_name(text) }
+}
+
 pub data Charge { class: Code, basis: Basis, days: List<Period> }
 pub type Placement = charged(Charge) | excluded(Reason)
 pub data Part { amount: Amount, placement: Placement }
@@ -33,6 +40,8 @@ pub type Line {
 }
   // Every cent is in one part.
   claim cents(@parts) == @pay.units
+
+pub Line is Json
 
 pub spec fn cents(parts: [Part]) -> Int { parts.sum(part => part.amount.units) }
 

@@ -1,4 +1,4 @@
-// premium-audit POLICY RECORDS [--ledger]
+// premium-audit POLICY RECORDS [--ledger | --json]
 //
 // Reads the two JSON files, and prints their audit.
 import cli
@@ -15,6 +15,7 @@ data Options {
   policy: cli.File,   // the insurer's terms, as JSON
   records: cli.File,  // the firm's employees and subcontractors, as JSON
   ledger: Bool,       // also show where each payment went
+  json: Bool,         // print the whole audit as JSON, with its ledger
 }
 
 Options is cli.Cli { policy as "POLICY", records as "RECORDS" }
@@ -32,8 +33,14 @@ fn run(options: Options) {
   policy = load<Policy>(options.policy)
   records = load<Records>(options.records)
   result = audit.run(policy, records) catch e { fail Failure.invalid("{e}") }
-  var output = report.statement(policy, result)
-  if options.ledger { output += "\n" + report.ledger_table(result.ledger) }
+  output = if options.json {
+    json.encode(result) + "\n"
+  } else if options.ledger {
+    report.statement(policy, result) + "\n" + report.ledger_table(result.ledger)
+  } else {
+    report.statement(policy, result)
+  }
+
   io.with_stdout(printer => printer(output)) catch e {
     fail Failure.write_failed("the output is incomplete: {e.text()}")
   }

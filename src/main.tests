@@ -41,6 +41,16 @@ test "the ledger follows the statement" with scenarios {
   })
 }
 
+test "the JSON has the whole audit" with scenarios {
+  with_tool(() => {
+    output = run_command("policy records --json").stdout
+    expect output.starts_with(`{"balance":{"extra_premium":2210.14},`)
+    expect output.contains(`"excluded":{"overtime_premium":120.00,"outside_policy":360.00,`)
+    expect json.decode_strict<audit.Audit>(output)
+      == audit.run(json.decode<Policy>(example_policy), json.decode<Records>(example_records))
+  })
+}
+
 test "a refund, a settled account and a minimum" with scenarios {
   with_tool(() => {
     expect run_changed("9000", "12000").stdout

@@ -1,4 +1,5 @@
 // Adds up a ledger, by class and by reason for exclusion.
+import json { Json }
 import ./ledger { Line, Part, Reason, cents, cents_excluded, cents_in_class }
 import ./money { Amount, TooLarge }
 import ./premium { Payroll }
@@ -11,6 +12,8 @@ pub type Totals {
   // Every cent is in one class, or is excluded for one reason.
   claim @pay.units
     == @by_class.values().sum(pay => pay.units) + @excluded.values().sum(pay => pay.units)
+
+pub Totals is Json
 
 pub spec fn Totals.in_class(self, class: Str) -> Int { (@by_class.get(class) else 0).units }
 
