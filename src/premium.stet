@@ -37,7 +37,11 @@ pub fn rate(policy: Policy, payroll: Payroll) -> Premium fails TooLarge {
   }
 
   claim if succeeds {
-    result.total <= result.before_discounts or result.total == result.minimum
+    result.total <= result.before_discounts
+      or result.total == policy.minimum
+      or any code, class in policy.classes {
+        (payroll.get(code) else 0) > 0 and result.total == class.minimum
+      }
   }
 
   var classes = List<ClassPremium>(), before_discounts: Amount = 0

@@ -28,10 +28,19 @@ pub spec fn Certificate.covers(self, day: Int) -> Bool {
     and not (@canceled_from is some(canceled) and canceled.day_number() <= day)
 }
 
+pub spec fn Subcontractor.is_insured_throughout(self, worked: Period) -> Bool {
+  every day in worked.start()..worked.end() {
+    @certificates.any(certificate => certificate.covers(day))
+  }
+}
+
 // Counts the days of `start..end` that no certificate covers, one day at a time.
 pub spec fn uninsured_days(start: Int, end: Int, certificates: [Certificate]) -> Int {
   decreases end - start
   claim result >= 0
+  claim if (every day in start..end { certificates.any(certificate => certificate.covers(day)) }) {
+    result == 0
+  }
 
   if end <= start { return 0 }
   is_insured = certificates.any(certificate => certificate.covers(end - 1))
@@ -81,6 +90,9 @@ pub fn Subcontractor.place(self, invoice: Invoice, policy_period: Period) -> Lin
   // The charge is the uninsured days' share of the invoice, and it's all in one class.
   claim cents_charged(result.parts) == invoice.amount.units * days_to_charge / invoice.period.days()
   claim cents_in_class(result.parts, @class) == cents_charged(result.parts)
+
+  // Work that was insured throughout costs nothing, however many certificates that took.
+  claim if @is_insured_throughout(invoice.period) { cents_charged(result.parts) == 0 }
 
   parts: List<ledger.Part> = if invoice.period.overlap(policy_period) is some(worked) {
     gaps = @uninsured_periods(worked)
