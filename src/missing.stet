@@ -37,9 +37,8 @@ pub fn find(policy: Policy, records: Records, lines: [Line], payroll: Payroll) -
   }
 
   for firm in records.subcontractors {
-    leads.push(baseline.lead(prospect.of_subcontractor(firm.name, rest[..firm.invoices.size]), [
-      firm.class,
-    ]))
+    theirs = prospect.of_subcontractor(firm.name, rest[..firm.invoices.size])
+    leads.push(baseline.lead(theirs, [firm.class]))
     rest = rest[firm.invoices.size..]
   }
 
@@ -63,11 +62,15 @@ fn Baseline.lead(self, take prospect: Prospect, ranked: [Code]) -> Lead fails To
   Lead { prospect, hoped_class, requests }
 }
 
-// It's the class with the lowest rate, unless that would bring in a higher minimum.
+// Returns the class that time records would save the most by showing. Among equals it's the one
+// with the lowest rate, unless that one's minimum would stop other documents from helping.
 fn Baseline.cheapest_class(self, prospect: Prospect, ranked: [Code]) -> Code fails TooLarge {
   if prospect.periods_without(:time_records).is_empty() { return ranked[0] }
-  premiums = ranked.map(class => @premium_with(prospect, :time_records, class))
-  ranked[premiums.find_min_by(premium => premium) else panic("everyone has a class")]
+  outcomes = ranked.map(class => {
+    (@premium_with(prospect, :time_records, class), @policy.class(class).minimum >= @premium)
+  })
+
+  ranked[outcomes.find_min_by(outcome => outcome) else panic("everyone has a class")]
 }
 
 fn Baseline.premium_with(self, prospect: Prospect, document: Document, hoped_class: Str) -> Amount

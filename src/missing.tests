@@ -84,3 +84,10 @@ test "a document that adds nothing to the others isn't asked for" {
   ]
   expect advice(policy, [], firms) == "A certificate 800.00, C certificate 0.00, leaves 60.00"
 }
+
+test "time records that only help along with others avoid a class with the same minimum" {
+  var policy = with_minimum("rope", 900)
+  policy.classes["office"].minimum = 900
+  expect advice(policy, [ana()], [uninsured("A", "rope", 100)])
+    == "Ana time_records 0.00, Ana overtime_rates 0.00, A certificate 0.00, leaves 60.00"
+}
