@@ -6,10 +6,9 @@ import ./period { Period }
 import ./policy { Code, Policy }
 import ./wage { Hours, Wage }
 
-pub type DayHours = Hours where it <= 24
 pub type Classes = Set<Code> where it.size >= 1, "can't be empty"
 
-pub data TimeRecord { date: Date, class: Code, hours: DayHours }
+pub data TimeRecord { date: Date, class: Code, hours: Hours }
 
 pub data Employee {
   name: Text,

@@ -84,7 +84,7 @@ test "invalid input is refused, with where and why" with scenarios {
     expect run_changed("1.5}", "0.5}")
       == refusal(`records: "employees[0].wages[0].overtime[0].multiplier": must be at least 1`)
     expect run_changed(`"hours": 11`, `"hours": 25`)
-      == refusal(`records: "employees[0].time_records[0].hours": must be at most 24`)
+      == refusal(`Ana Roca: more than 24 hours are recorded on 2026-06-01`)
     expect run_changed(`["office"]`, "[]")
       == refusal(`records: "employees[2].classes": can't be empty`)
     expect run_changed(`"percent": 5`, `"percent": 101`)

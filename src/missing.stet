@@ -37,7 +37,7 @@ pub fn find(policy: Policy, records: Records, lines: [Line], payroll: Payroll) -
   }
 
   for firm in records.subcontractors {
-    theirs = prospect.of_subcontractor(firm.name, rest[..firm.invoices.size])
+    theirs = prospect.of_subcontractor(firm.name, rest[..firm.invoices.size], policy)
     leads.push(baseline.lead(theirs, [firm.class]))
     rest = rest[firm.invoices.size..]
   }
@@ -62,15 +62,14 @@ fn Baseline.lead(self, take prospect: Prospect, ranked: [Code]) -> Lead fails To
   Lead { prospect, hoped_class, requests }
 }
 
-// Returns the class that time records would save the most by showing. Among equals it's the one
-// with the lowest rate, unless that one's minimum would stop other documents from helping.
+// Returns the class that time records would save the most by showing. If none saves anything by
+// itself, it's the lowest-rated one whose minimum leaves room for other documents to help.
 fn Baseline.cheapest_class(self, prospect: Prospect, ranked: [Code]) -> Code fails TooLarge {
   if prospect.periods_without(:time_records).is_empty() { return ranked[0] }
-  outcomes = ranked.map(class => {
-    (@premium_with(prospect, :time_records, class), @policy.class(class).minimum >= @premium)
-  })
-
-  ranked[outcomes.find_min_by(outcome => outcome) else panic("everyone has a class")]
+  premiums = ranked.map(class => @premium_with(prospect, :time_records, class))
+  best = premiums.find_min_by(premium => premium) else panic("everyone has a class")
+  if premiums[best] < @premium { return ranked[best] }
+  ranked.first_where(class => @policy.class(class).minimum < @premium) else ranked[best]
 }
 
 fn Baseline.premium_with(self, prospect: Prospect, document: Document, hoped_class: Str) -> Amount
@@ -114,7 +113,7 @@ fn Baseline.keep_useful(self, leads: [Lead]) -> Missing fails TooLarge {
 fn Lead.documents(self) -> List<Document> { @requests.map(request => request.document) }
 
 // Returns the firm's payroll once this payee has supplied `to` in place of `from`.
-fn Lead.moved(self, payroll: Payroll, from: [Document], to: [Document]) -> Payroll {
+fn Lead.moved(self, payroll: Payroll, from: [Document], to: [Document]) -> Payroll fails TooLarge {
   replaced(payroll, @prospect.payroll(from, @hoped_class), @prospect.payroll(to, @hoped_class))
 }
 

@@ -1,7 +1,7 @@
 import ./audit
 import ./employee { Employee }
 import ./policy { Credit }
-import ./samples { certificate, days, plain_policy }
+import ./samples { certificate, days, plain_policy, worked }
 import ./subcontractor { Invoice, Subcontractor }
 import ./wage { Overtime, Wage }
 
@@ -90,4 +90,25 @@ test "time records that only help along with others avoid a class with the same 
   policy.classes["office"].minimum = 900
   expect advice(policy, [ana()], [uninsured("A", "rope", 100)])
     == "Ana time_records 0.00, Ana overtime_rates 0.00, A certificate 0.00, leaves 60.00"
+}
+
+// By themselves, her records would round the premium up from 0.01 to 0.02.
+test "a cent of rounding doesn't hide documents that help together" {
+  wages: List<Wage> = [Wage { period: days(1, 7), regular: 0.03 }]
+  employee = Employee { name: "Ana", classes: Set.of(["rope", "ground"]), wages }
+  firms = [uninsured("A", "rope", 0.03), uninsured("B", "ground", 0.07)]
+  expect advice(plain_policy(), [employee], firms)
+    == "Ana time_records 0.00, A certificate 0.00, B certificate 0.00, leaves 0.00"
+}
+
+// Her one cent is in the office, and goes to the ground once that has most of her hours.
+test "a saving allows for the odd cent that fuller time records move" {
+  employee = Employee {
+    name: "Ana",
+    classes: Set.of(["ground", "office"]),
+    wages: [Wage { period: days(1, 7), hours: 5, regular: 0.01 }],
+    time_records: [worked(1, "ground", 1), worked(2, "office", 2)],
+  }
+
+  expect advice(with_minimum("office", 50), [employee], []) == "Ana time_records 50.00, leaves 0.00"
 }

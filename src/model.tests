@@ -5,6 +5,7 @@ import ./employee { Employee, TimeRecord }
 import ./missing { Request }
 import ./money { Amount, Money, Percent }
 import ./policy { Band, Credit, Policy }
+import ./prospect { Document }
 import ./records { Records }
 import ./samples { Offset, Run, certificate, day, days, plain_policy }
 import ./subcontractor { Certificate, Invoice, Subcontractor }
@@ -228,13 +229,13 @@ test "the order of the records changes no amount" (world: World) {
 // show every hour that was in question as worked in `class`.
 fn supply(edit records: Records, request: Request, class: Class) {
   for edit firm in records.subcontractors {
-    if firm.name == request.payee {
+    if firm.name == request.payee and request.document is :certificate {
       firm.certificates.extend(request.periods.map(period => certificate(period)))
     }
   }
 
   for edit employee in records.employees {
-    if employee.name != request.payee { continue }
+    if employee.name != request.payee or request.document is :certificate { continue }
     for edit wage in employee.wages {
       if not request.periods.any(period => period.first <= wage.period.first <= period.last) {
         continue
@@ -254,6 +255,7 @@ fn complete_time_records(edit time_records: List<TimeRecord>, edit wage: Wage, c
     .filter(record => wage.period.has(record.date.day_number()))
     .sum(record => record.hours.units)
   var lacking = (wage.hours else 0).units - recorded
+  if lacking == 0 and recorded > 0 { return }
   if lacking <= 0 {
     time_records.retain(record => not wage.period.has(record.date.day_number()))
     wage.hours = 1
@@ -294,4 +296,37 @@ test "documents are asked for exactly when they'd lower the premium" (
 
   // No certificate that wasn't asked for could take it lower.
   expect result.missing.premium_with_all == Money.units(terms.minimum)
+}
+
+fn every_document(payee: Str) -> List<Request> {
+  Document.all.map(document => Request { payee, document, periods: [days(0, 30)], saving: 0 })
+}
+
+test "if nothing is asked for, no documents would lower the premium" (world: World, class: Class) {
+  policy = world.policy()
+  result = audit.run(policy, world.records())
+  if not result.missing.documents.is_empty() { return }
+
+  // Not by themselves, whichever class the time records show.
+  for payee in Set.of(result.ledger.map(line => line.payee)) {
+    for request in every_document(payee) {
+      expect premium_with(world, [request], class) >= result.premium.total
+    }
+  }
+
+  // Nor all together, with time records in the lowest-rated class that could help. A dearer class
+  // can do better than that only by luck in where an odd cent falls, which isn't searched for.
+  var records = world.records()
+  for i in 0..world.firms.size {
+    for request in every_document("Firm {i}") { supply(edit records, request, class) }
+  }
+
+  for i, worker in world.workers {
+    lowest = Class.all.first_where(
+      each => worker.does(each) and policy.classes[each.name].minimum < result.premium.total
+    ) else class
+    for request in every_document("Worker {i}") { supply(edit records, request, lowest) }
+  }
+
+  expect audit.run(policy, records).premium.total >= result.premium.total
 }

@@ -1,10 +1,12 @@
 // The documents that one payee lacks, and where their pay would go if those turned up.
-import ./employee { Employee }
-import ./ledger { Basis, Line }
+import ./employee { Employee, TimeRecord }
+import ./ledger { Line }
+import ./money { TooLarge }
 import ./period { Period }
-import ./policy { Code, Policy }
+import ./policy { Policy }
 import ./premium { Payroll }
-import ./wage { Multiplier, Overtime, Wage }
+import ./totals { Totals }
+import ./wage { Hours, Multiplier, Wage }
 
 pub table Document | description: Str {
   time_records     | "time records that match the hours paid"
@@ -12,63 +14,37 @@ pub table Document | description: Str {
   certificate      | "a workers' compensation certificate"
 }
 
-// The document that could move pay that was charged for this reason.
-table remedy(basis: Basis) -> Document? {
-  :only_class or :time_records              => none
-  :unrecorded_hours or :conflicting_records => :time_records
-  :uninsured_days                           => :certificate
-}
-
 // What overtime with no stated rate is expected to turn out to be.
 const time_and_a_half: Multiplier = 1.5
 
 pub type Prospect {
   pub readonly payee: Text,
-  lines: [Line],
-  // The lines as they'd be with a rate for all overtime, or none if that would change nothing.
-  with_overtime_rates: List<Line>? = none,
+  policy: read Policy,
+  employee: read Employee?,  // None for a subcontractor.
+  lines: [Line],             // Their lines in the ledger.
 }
 
-// `lines` are the employee's lines in the ledger.
 pub fn of_employee(employee: Employee, lines: [Line], policy: Policy) -> Prospect {
-  if not employee.wages.any(wage => wage.overtime.any(overtime => overtime.multiplier is none)) {
-    return Prospect { payee: employee.name, lines }
-  }
-
-  var rated = List<Line>()
-  for wage in employee.wages {
-    rated.push(employee.place(with_overtime_rates(wage), policy))
-  }
-
-  Prospect { payee: employee.name, lines, with_overtime_rates: rated }
+  Prospect { payee: employee.name, policy, employee, lines }
 }
 
-pub fn of_subcontractor(name: Str, lines: [Line]) -> Prospect { Prospect { payee: name, lines } }
-
-fn with_overtime_rates(wage: Wage) -> Wage {
-  overtime =
-    wage.overtime.map(each => Overtime { ..each, multiplier: each.multiplier else time_and_a_half })
-  Wage { ..wage, overtime }
+pub fn of_subcontractor(name: Str, lines: [Line], policy: Policy) -> Prospect {
+  Prospect { payee: name, policy, employee: none, lines }
 }
 
 // Returns the days that the document is missing for. It's empty if there are none.
 pub fn Prospect.periods_without(self, document: Document) -> List<Period> {
   var periods = List<Period>()
-  for i, line in @lines {
-    if document is :overtime_rates and @with_overtime_rates is some(rated) {
-      if rated[i].parts != line.parts and line.parts.any(part => part.placement is :charged(_)) {
-        periods.push(line.period)
+  if @employee is some(employee) {
+    for wage in employee.wages {
+      if wage.period.overlap(@policy.period) is not none and lacks(employee, wage, document) {
+        periods.push(wage.period)
       }
     }
-
-    for part in line.parts {
-      if part.placement is :charged(charge) and remedy(charge.basis) == document {
-        // Time records are held against a whole pay period, even one that crosses the policy's end.
-        if document is :time_records {
-          periods.push(line.period)
-        } else {
-          periods.extend(charge.days)
-        }
+  } else if document is :certificate {
+    for line in @lines {
+      for part in line.parts {
+        if part.placement is :charged(charge) { periods.extend(charge.days) }
       }
     }
   }
@@ -76,27 +52,55 @@ pub fn Prospect.periods_without(self, document: Document) -> List<Period> {
   period.merged(periods)
 }
 
+fn lacks(employee: Employee, wage: Wage, document: Document) -> Bool {
+  match document {
+    :time_records => employee.classes.size > 1 and unrecorded_hours(employee, wage) != 0
+    :overtime_rates =>
+      wage.overtime.any(overtime => overtime.pay > 0 and overtime.multiplier is none)
+    :certificate => false
+  }
+}
+
+// Returns none if the time records can't be held against the hours paid, and so support nothing.
+fn unrecorded_hours(employee: Employee, wage: Wage) -> Hours? {
+  paid = try wage.hours
+  recorded = employee.time_records.sum(record => {
+    if wage.period.has(record.date.day_number()) { record.hours.units } else { 0 }
+  })
+
+  if paid == 0 or recorded > paid.units { none } else { Hours.units(paid.units - recorded) }
+}
+
 // Returns the payee's pay in each class once these documents are supplied. Time records are taken
 // to show that all the hours in question were worked in `hoped_class`.
-pub fn Prospect.payroll(self, supplied: [Document], hoped_class: Str) -> Payroll {
-  lines = if supplied.has(:overtime_rates) and @with_overtime_rates is some(rated) {
-    rated[..]
-  } else {
-    @lines
-  }
+pub fn Prospect.payroll(self, supplied: [Document], hoped_class: Str) -> Payroll fails TooLarge {
+  if supplied.is_empty() { return Totals.of(@lines).by_class }
+  var employee = copy @employee else return Map()  // A certificate leaves nothing to charge.
+  if supplied.has(:overtime_rates) { add_overtime_rates(edit employee) }
+  if supplied.has(:time_records) { add_time_records(edit employee, hoped_class) }
+  Totals.of(employee.lines(@policy)).by_class
+}
 
-  var payroll = Payroll()
-  for line in lines {
-    for part in line.parts {
-      :charged(charge) = part.placement else continue
-      match remedy(charge.basis) {
-        some(:certificate) if supplied.has(:certificate) => {}
-        some(:time_records) if supplied.has(:time_records) =>
-          payroll.get_or_insert(hoped_class, 0) += part.amount
-        else => payroll.get_or_insert(charge.class, 0) += part.amount
-      }
+fn add_overtime_rates(edit employee: Employee) {
+  for edit wage in employee.wages {
+    for edit overtime in wage.overtime {
+      overtime.multiplier = overtime.multiplier else time_and_a_half
     }
   }
+}
 
-  payroll
+// Only each class's share of a pay period matters to the split, so one record stands for them all.
+fn add_time_records(edit employee: Employee, class: Str) {
+  for i in 0..employee.wages.size {
+    period = employee.wages[i].period
+    hours = unrecorded_hours(employee, employee.wages[i]) else {
+      employee.time_records.retain(record => not period.has(record.date.day_number()))
+      employee.wages[i].hours = 1
+      1
+    }
+
+    if hours > 0 {
+      employee.time_records.push(TimeRecord { date: period.first, class, hours })
+    }
+  }
 }

@@ -1,6 +1,7 @@
 import ./money { Amount }
 import ./samples { certificate, days, plain_policy, worked }
 import ./subcontractor { Invoice, Subcontractor }
+import ./wage { Overtime }
 
 fn pay(pairs: [(Text, Amount)]) -> Payroll { Map.of_pairs(pairs) }
 
@@ -15,8 +16,9 @@ test "a certificate is missing for the uninsured days, and would remove their ch
     certificates: [certificate(days(3, 8))],
   }
 
-  lines = riggers.lines(days(1, 365))
-  prospect = of_subcontractor("Riggers", lines)
+  policy = plain_policy()
+  lines = riggers.lines(policy.period)
+  prospect = of_subcontractor("Riggers", lines, policy)
   expect prospect.periods_without(:certificate) == [days(1, 2), days(9, 20)]
   expect prospect.periods_without(each(:time_records, :overtime_rates)).is_empty()
   expect prospect.payroll([], "rope") == pay([("rope", 1400)])
@@ -37,8 +39,9 @@ test "time records and overtime rates each move an employee's pay, alone or toge
     time_records: [worked(2, "rope", 8)],
   }
 
-  lines = ana.lines(plain_policy())
-  prospect = of_employee(ana, lines, plain_policy())
+  policy = plain_policy()
+  lines = ana.lines(policy)
+  prospect = of_employee(ana, lines, policy)
   expect prospect.periods_without(:time_records) == [days(8, 21)]
   expect prospect.periods_without(:overtime_rates) == [days(8, 14)]
   expect prospect.payroll([], "office") == pay([("rope", 2500)])

@@ -77,8 +77,8 @@ fn employee_mistake(employee: Employee, policy: Policy) -> Mistake? {
     }
 
     edit hours = hours_by_date.get_or_insert(record.date, 0)
+    if record.hours > 24 - hours { return :overlong_day(record.date) }
     hours += record.hours
-    if hours > 24 { return :overlong_day(record.date) }
   }
 
   periods = employee.wages.map(wage => wage.period).sorted_by(period => period.first)

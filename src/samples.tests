@@ -1,9 +1,10 @@
 // Short ways to write the values that the tests share.
 import time { Date }
-import ./employee { DayHours, TimeRecord }
+import ./employee { TimeRecord }
 import ./period { Period }
 import ./policy { Policy, RiskClass }
 import ./subcontractor { Certificate }
+import ./wage { Hours }
 
 pub fn date(text: Str) -> Date { Date.read(text) else panic("that's a date") }
 
@@ -35,7 +36,7 @@ pub fn plain_policy() -> Policy {
   }
 }
 
-pub fn worked(number: Int, class: Str, hours: DayHours) -> TimeRecord {
+pub fn worked(number: Int, class: Str, hours: Hours) -> TimeRecord {
   TimeRecord { date: day(number), class, hours }
 }
 
