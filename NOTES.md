@@ -25,3 +25,29 @@ SPEC.md is a short brief, so these were decided here. Each changes what a firm p
 5. A discount never raises my premium, and I never pay less than the minimum.
 6. My bill or refund is exactly the audited premium less the estimate that I paid.
 7. I'm only asked for a document that could lower my premium.
+
+## Other rules
+
+- Time records are held against a whole pay period. If they show more hours than were paid, or the
+  hours paid are 0 or not given, they support nothing, and all of that pay goes to the highest rate.
+- A time record that's in none of the employee's pay periods is ignored.
+- Of two classes with the same rate, the higher is the one with the higher minimum, and then the one
+  with the later code.
+- Wages that cross either end of the policy are shared by calendar days, whichever days were worked.
+  The part inside is split by the whole pay period's records.
+- An overtime premium is listed as that, even if it was earned outside the policy period. Overtime
+  with no multiplier is charged in full.
+- An overtime premium, and the share of a payment that's inside the policy, are rounded down. In a
+  split, odd cents go to the largest remainders, and to the lower rate in a tie. Each class's premium
+  and each discount or band is rounded to the nearest cent, with halves going up.
+- A document's saving supposes that a certificate covers all the days listed, that overtime was time
+  and a half, or that all the hours in question were in the class that saves the most.
+- A document that saves nothing by itself is listed, with a saving of 0, if it helps along with the
+  others. Its time records are then supposed to show the lowest-rated class whose minimum is below
+  the premium. Other combinations aren't searched.
+- The audit is refused if an employee, a subcontractor or one subcontractor's invoice number is
+  listed twice, ignoring case. Two people with the same name need something to tell them apart.
+- It's also refused if a class isn't the policy's, a time record is in a class that isn't the
+  employee's, or an employee has more than 24 hours on a day.
+- An employee's pay periods can't overlap, so a bonus goes in a period's `regular` pay.
+- No amount can be negative, so a correction or a credit note is netted against what it corrects.
