@@ -17,21 +17,46 @@ pub data Employee {
   time_records: List<TimeRecord> = [],
 }
 
-pub spec fn Employee.hours_recorded(self, class: Str, period: Period) -> Int {
+// The hours recorded in a class, on the days of the pay period that are inside the policy.
+pub spec fn Employee.hours_inside(self, class: Str, wage: Wage, policy_period: Period) -> Int {
   @time_records.sum(record => {
-    if record.class == class and period.has(record.date.day_number()) {
-      record.hours.units
-    } else {
-      0
-    }
+    day = record.date.day_number()
+    is_inside = wage.period.has(day) and policy_period.has(day)
+    if is_inside and record.class == class { record.hours.units } else { 0 }
   })
 }
 
-// The class's share of the pay is less than a cent above its recorded share of the hours paid.
-pub spec fn Employee.supports(self, class: Str, wage: Wage, parts: [Part]) -> Bool {
+// The hours recorded in any class, on the other days of the pay period.
+pub spec fn Employee.hours_outside(self, wage: Wage, policy_period: Period) -> Int {
+  @time_records.sum(record => {
+    day = record.date.day_number()
+    if wage.period.has(day) and not policy_period.has(day) { record.hours.units } else { 0 }
+  })
+}
+
+// The pay period's records add up to the hours paid, and are all in the employee's own classes.
+pub spec fn Employee.records_match(self, wage: Wage, paid: Hours) -> Bool {
+  paid > 0
+    and @time_records.all(record => @classes.has(record.class))
+    and paid.units == @time_records.sum(record => {
+      if wage.period.has(record.date.day_number()) { record.hours.units } else { 0 }
+    })
+}
+
+// The class has less than a cent more than its hours inside the policy earned, if each hour paid
+// earned an equal share of all that isn't an overtime premium.
+pub spec fn Employee.supports(
+  self,
+  class: Str,
+  wage: Wage,
+  policy_period: Period,
+  parts: [Part],
+) -> Bool {
+  shared = cents(parts) - cents_excluded(parts, :overtime_premium)
   wage.hours is some(paid)
+    and paid > 0
     and (cents_in_class(parts, class) - 1) * paid.units
-      < cents_charged(parts) * @hours_recorded(class, wage.period)
+      < shared * @hours_inside(class, wage, policy_period)
 }
 
 pub spec fn Employee.has_no_higher_rate(self, class: Str, policy: Policy) -> Bool {
@@ -72,14 +97,29 @@ pub fn Employee.place(self, wage: Wage, policy: Policy) -> Line {
       == if policy.excludes_overtime_premium { wage.ordinary_cents() } else { wage.cents() }
   }
 
-  // Pay is only in their own classes, and below their highest rate only as the records support.
+  // Pay is only in their own classes, and below their highest rate only as far as records dated
+  // inside the policy support it.
   claim if succeeds {
     every class: Text {
       if cents_in_class(result.parts, class) > 0 {
         @classes.has(class)
-          and (@has_no_higher_rate(class, policy) or @supports(class, wage, result.parts))
+          and (@has_no_higher_rate(class, policy) or @supports(class, wage, policy.period, result.parts))
       }
     }
+  }
+
+  // If the records match the hours paid, the charge is within a cent of what the hours inside the
+  // policy earned.
+  claim if succeeds and wage.hours is some(paid) and @records_match(wage, paid) {
+    shared = wage.cents() - cents_excluded(result.parts, :overtime_premium)
+    inside = paid.units - @hours_outside(wage, policy.period)
+    (cents_charged(result.parts) * paid.units - shared * inside).abs() < paid.units
+  }
+
+  // Whatever the records show, a pay period inside the policy is charged but for that premium.
+  claim if succeeds and policy.period.first <= wage.period.first
+    and wage.period.last <= policy.period.last {
+    cents_charged(result.parts) == wage.cents() - cents_excluded(result.parts, :overtime_premium)
   }
 
   earnings = wage.earnings()
@@ -108,7 +148,8 @@ fn Employee.classify(self, pay: Amount, wage: Wage, worked: Period, ranked: [Cod
   claim cents_excluded(result, :overtime_premium) == 0
   claim every class: Text {
     if cents_in_class(result, class) > 0 {
-      ranked.has(class) and (class == ranked[ranked.size - 1] or @supports(class, wage, result))
+      ranked.has(class)
+        and (class == ranked[ranked.size - 1] or @supports(class, wage, wage.period, result))
     }
   }
 
@@ -143,7 +184,7 @@ fn Employee.classify(self, pay: Amount, wage: Wage, worked: Period, ranked: [Cod
     parts.push(ledger.charged(shares[i], class, :time_records, [worked]))
   }
 
-  prove every j in 0..ranked.size { weights[j] == @hours_recorded(ranked[j], wage.period) }
+  prove every j in 0..ranked.size { weights[j] == @hours_inside(ranked[j], wage, wage.period) }
   prove every j in 0..ranked.size { (shares[j].units - 1) * paid.units < pay.units * weights[j] }
   parts.push(ledger.charged(shares[ranked.size], highest, :unrecorded_hours, [worked]))
   parts

@@ -130,6 +130,10 @@ fn count_invoice(edit tally: Tally, terms: Terms, firm: Firm, run: Run, cents: I
   count(edit tally, "outside_policy", cents - cents_inside)
 }
 
+fn Terms.days_inside(self, first_day: Int) -> Int {
+  @run.day_list().count(number => first_day <= number < first_day + 4)
+}
+
 fn count_slip(edit tally: Tally, terms: Terms, worker: Worker, first_day: Int, slip: Slip) {
   var cents = Int(slip.regular)
   if slip.overtime is some((pay, extra)) {
@@ -143,32 +147,39 @@ fn count_slip(edit tally: Tally, terms: Terms, worker: Worker, first_day: Int, s
     count(edit tally, "overtime_premium", pay - ordinary)
   }
 
-  inside = cents * terms.run.day_list().count(number => first_day <= number < first_day + 4) / 4
-  count(edit tally, "outside_policy", cents - inside)
-
+  // The hours outside come first, and then the classes from the lowest rate, as they do in a tie.
   theirs = Class.all.filter(class => worker.does(class))
-  highest = theirs[theirs.size - 1]
-  var claims = theirs.map(class => {
-    (
-      class,
-      slip.recorded.sum(shift => if shift is some((where_, hours)) and where_ == class {
-        Int(hours)
-      } else {
-        0
-      }),
-    )
-  })
+  var hours_by_name = Map<Text, Int>.of_pairs([("outside_policy", 0)])
+  for class in theirs { hours_by_name[class.name] = 0 }
+  for i, shift in slip.recorded {
+    if shift is some((class, hours)) and worker.does(class) {
+      is_inside = terms.run.day_list().has(first_day + i)
+      hours_by_name[if is_inside { class.name } else { "outside_policy" }] += hours
+    }
+  }
 
   paid = slip.hours else 0
-  unrecorded = paid - claims.sum(((_, hours)) => hours)
-  if paid == 0 or unrecorded < 0 { return count(edit tally, highest.name, inside) }
-
-  // Each gets its whole cents, and the odd ones go to those that lost the most by that.
-  claims.push((highest, unrecorded))
-  odd_cents = inside - claims.sum(((_, hours)) => inside * hours / paid)
-  for rank, (class, hours) in claims.sorted_by(((_, hours)) => -(inside * hours % paid)) {
-    count(edit tally, class.name, inside * hours / paid + if rank < odd_cents { 1 } else { 0 })
+  recorded = hours_by_name.values().sum()
+  var unrecorded_cents = cents
+  if paid > 0 and recorded <= paid {
+    shares = shares_of(cents, hours_by_name.values() + [paid - recorded])
+    for i, name in hours_by_name.keys() { count(edit tally, name, shares[i]) }
+    unrecorded_cents = shares[shares.size - 1]
   }
+
+  inside = unrecorded_cents * terms.days_inside(first_day) / 4
+  count(edit tally, theirs[theirs.size - 1].name, inside)
+  count(edit tally, "outside_policy", unrecorded_cents - inside)
+}
+
+// Each gets its whole cents, and the odd ones go to those that lost the most by that.
+fn shares_of(cents: Int, hours: [Int]) -> List<Int> {
+  paid = hours.sum()
+  var shares = hours.map(each => cents * each / paid)
+  by_loss = List.filled_by(hours.size, i => i).sorted_by(i => -(cents * hours[i] % paid))
+  odd_cents = cents - shares.sum()
+  for i in by_loss[..odd_cents] { shares[i] += 1 }
+  shares
 }
 
 fn World.tally(self) -> Tally {
