@@ -113,3 +113,16 @@ test "a pay period can cross both ends of the policy" {
   expect outcome(Policy { ..policy(), period: days(154, 155) }, ana(wage, time_records))
     == "office 240.00, rope 400.00, outside_policy 960.00, premium 74.84"
 }
+
+test "the saving from time records moves the pay that's charged, and leaves it inside" {
+  period = each(days(-2, 4), days(362, 368))
+  wage = Wage { period, hours: each(none, some(40)), regular: 1400 }
+  expect outcome(policy(), ana(wage, []))
+    == "rope 800.00, outside_policy 600.00, premium 148.00, time_records saves 145.20"
+}
+
+test "time records aren't asked of someone with one class" {
+  wage = Wage { period: days(-2, 4), hours: 40, regular: 1400 }
+  expect outcome(policy(), Employee { ..ana(wage, []), classes: Set.of(["rope"]) })
+    == "rope 800.00, outside_policy 600.00, premium 148.00"
+}

@@ -43,20 +43,10 @@ pub spec fn Employee.records_match(self, wage: Wage, paid: Hours) -> Bool {
     })
 }
 
-// The class has less than a cent more than its hours inside the policy earned, if each hour paid
-// earned an equal share of all that isn't an overtime premium.
-pub spec fn Employee.supports(
-  self,
-  class: Str,
-  wage: Wage,
-  policy_period: Period,
-  parts: [Part],
-) -> Bool {
-  shared = cents(parts) - cents_excluded(parts, :overtime_premium)
-  wage.hours is some(paid)
-    and paid > 0
-    and (cents_in_class(parts, class) - 1) * paid.units
-      < shared * @hours_inside(class, wage, policy_period)
+// `cents` is less than a cent above what `hours` earned, if each hour paid earned an equal share of
+// `pay`. So it's nothing if there are no hours.
+spec fn is_earned(cents: Int, hours: Int, pay: Int, wage: Wage) -> Bool {
+  wage.hours is some(paid) and paid > 0 and (cents - 1) * paid.units < pay * hours
 }
 
 pub spec fn Employee.has_no_higher_rate(self, class: Str, policy: Policy) -> Bool {
@@ -89,12 +79,13 @@ pub fn Employee.lines(self, policy: Policy) -> List<Line> {
 
 // Takes out the overtime premium and the days outside the policy, and sorts the rest into classes.
 pub fn Employee.place(self, wage: Wage, policy: Policy) -> Line {
+  spec shared = if policy.excludes_overtime_premium { wage.ordinary_cents() } else { wage.cents() }
+
   claim if succeeds { result.pay.units == wage.cents() }
 
   // The ordinary pay for overtime hours is never excluded as a premium.
   claim if succeeds {
-    wage.cents() - cents_excluded(result.parts, :overtime_premium)
-      == if policy.excludes_overtime_premium { wage.ordinary_cents() } else { wage.cents() }
+    wage.cents() - cents_excluded(result.parts, :overtime_premium) == shared
   }
 
   // Pay is only in their own classes, and below their highest rate only as far as records dated
@@ -103,7 +94,13 @@ pub fn Employee.place(self, wage: Wage, policy: Policy) -> Line {
     every class: Text {
       if cents_in_class(result.parts, class) > 0 {
         @classes.has(class)
-          and (@has_no_higher_rate(class, policy) or @supports(class, wage, policy.period, result.parts))
+          and (@has_no_higher_rate(class, policy)
+            or is_earned(
+              cents_in_class(result.parts, class),
+              @hours_inside(class, wage, policy.period),
+              shared,
+              wage,
+            ))
       }
     }
   }
@@ -111,15 +108,15 @@ pub fn Employee.place(self, wage: Wage, policy: Policy) -> Line {
   // If the records match the hours paid, the charge is within a cent of what the hours inside the
   // policy earned.
   claim if succeeds and wage.hours is some(paid) and @records_match(wage, paid) {
-    shared = wage.cents() - cents_excluded(result.parts, :overtime_premium)
     inside = paid.units - @hours_outside(wage, policy.period)
     (cents_charged(result.parts) * paid.units - shared * inside).abs() < paid.units
   }
 
   // Whatever the records show, a pay period inside the policy is charged but for that premium.
-  claim if succeeds and policy.period.first <= wage.period.first
-    and wage.period.last <= policy.period.last {
-    cents_charged(result.parts) == wage.cents() - cents_excluded(result.parts, :overtime_premium)
+  claim if succeeds
+      and policy.period.first <= wage.period.first
+      and wage.period.last <= policy.period.last {
+    cents_charged(result.parts) == shared
   }
 
   earnings = wage.earnings()
@@ -127,8 +124,22 @@ pub fn Employee.place(self, wage: Wage, policy: Policy) -> Line {
   counted: Amount = earnings.gross - premium
   var parts = List<Part>(), inside: Amount = 0
   if wage.period.overlap(policy.period) is some(worked) {
-    inside = money.share(counted, worked.days(), wage.period.days(), :down)
-    parts = @classify(inside, wage, worked, @ranked_classes(policy))
+    prove @hours_outside(wage, worked) == @hours_outside(wage, policy.period)
+    prove every class: Text {
+      @hours_inside(class, wage, worked) == @hours_inside(class, wage, policy.period)
+    }
+
+    ranked = @ranked_classes(policy)
+    if ranked.size == 1 and wage.period.is_within(policy.period) {
+      inside = counted  // Time records could make no difference.
+    } else {
+      parts = @classify(counted, wage, worked, ranked)
+      inside = Amount.units(parts.sum(part => part.amount.units))
+    }
+
+    if ranked.size == 1 {
+      parts = [ledger.charged(inside, ranked[0], :only_class, [worked])]
+    }
   }
 
   parts.push(ledger.excluded(premium, :overtime_premium))
@@ -136,61 +147,138 @@ pub fn Employee.place(self, wage: Wage, policy: Policy) -> Line {
   Line(@name, none, wage.period, earnings.gross, parts)
 }
 
-// Splits pay by the hours recorded in each class. What the records don't account for goes to the
-// highest-rated class, which is the last of `ranked`.
+// Returns the parts of the pay that were earned on the days `worked`, which are those inside the
+// policy. Hours recorded on those days go to their class. What the records don't account for is
+// shared by calendar days, and goes to the highest-rated class, which is the last of `ranked`.
 fn Employee.classify(self, pay: Amount, wage: Wage, worked: Period, ranked: [Code]) -> List<Part> {
-  proved require ranked.size >= 1,
-    every i in 0..ranked.size {
-      every j in 0..i { ranked[j] != ranked[i] }
-    }
+  proved require ranked.size >= 1, are_distinct(ranked)
+  proved require every class in @classes { ranked.has(class) }
 
-  claim cents(result) == pay.units and cents_charged(result) == pay.units
-  claim cents_excluded(result, :overtime_premium) == 0
+  claim cents_charged(result) == cents(result) and cents_excluded(result, :overtime_premium) == 0
+  claim if worked == wage.period { cents(result) == pay.units }
   claim every class: Text {
     if cents_in_class(result, class) > 0 {
       ranked.has(class)
-        and (class == ranked[ranked.size - 1] or @supports(class, wage, wage.period, result))
+        and (class == ranked[ranked.size - 1]
+          or is_earned(
+            cents_in_class(result, class),
+            @hours_inside(class, wage, worked),
+            pay.units,
+            wage,
+          ))
     }
   }
 
-  highest = ranked[ranked.size - 1]
-  if ranked.size == 1 { return [ledger.charged(pay, highest, :only_class, [worked])] }
+  claim if wage.hours is some(paid) and @records_match(wage, paid) {
+    inside = paid.units - @hours_outside(wage, worked)
+    (cents(result) * paid.units - pay.units * inside).abs() < paid.units
+  }
 
-  // Records only support a split when they can be held against the hours that were paid for.
+  highest = ranked[ranked.size - 1]
+
+  // Records only support anything when they can be held against the hours that were paid for.
   paid = wage.hours else 0
   if paid == 0 {
-    return [ledger.charged(pay, highest, :unrecorded_hours, [worked])]
+    return [by_days(pay, wage, worked, highest, :unrecorded_hours)]
   }
 
-  records = @time_records.filter(record => wage.period.has(record.date.day_number()))
-  hours = ranked.map(class => hours_in(records, class))
-  unrecorded = paid.units - hours.sum()
+  (hours, outside) = @recorded_hours(wage, worked, ranked)
+  unrecorded = paid.units - outside - hours.sum()
+  prove if @records_match(wage, paid) { unrecorded == 0 }
   if unrecorded < 0 {
-    return [ledger.charged(pay, highest, :conflicting_records, [worked])]
+    return [by_days(pay, wage, worked, highest, :conflicting_records)]
   }
 
-  weights = hours + [unrecorded]
+  // In a tie, an odd cent goes to the earlier share.
+  weights = [outside] + hours + [unrecorded]
   shares = Money(pay).split_by_weights(weights) else panic("some hours were paid")
+  prove weights.sum() == paid.units
+  prove (shares[0].units * paid.units - pay.units * outside).abs() < paid.units
+  prove if outside == 0 { shares[0] == 0 }
+  prove if unrecorded == 0 { shares[ranked.size + 1] == 0 }
   var parts = List<Part>()
   for i, class in ranked {
-    invariant cents(parts) == shares[..i].sum(share => share.units)
+    invariant cents(parts) == shares[1..i + 1].sum(share => share.units)
     invariant cents_charged(parts) == cents(parts) and cents_excluded(parts, :overtime_premium) == 0
     invariant every j in 0..ranked.size {
-      cents_in_class(parts, ranked[j]) == if j < i { shares[j].units } else { 0 }
+      cents_in_class(parts, ranked[j]) == if j < i { shares[j + 1].units } else { 0 }
     }
 
     invariant every other: Text { ranked.has(other) or cents_in_class(parts, other) == 0 }
 
-    parts.push(ledger.charged(shares[i], class, :time_records, [worked]))
+    parts.push(ledger.charged(shares[i + 1], class, :time_records, [worked]))
   }
 
-  prove every j in 0..ranked.size { weights[j] == @hours_inside(ranked[j], wage, wage.period) }
-  prove every j in 0..ranked.size { (shares[j].units - 1) * paid.units < pay.units * weights[j] }
-  parts.push(ledger.charged(shares[ranked.size], highest, :unrecorded_hours, [worked]))
+  prove every j in 0..ranked.size { weights[j + 1] == @hours_inside(ranked[j], wage, worked) }
+  prove every j in 0..ranked.size {
+    (shares[j + 1].units - 1) * paid.units < pay.units * weights[j + 1]
+  }
+
+  prove cents(parts) == pay.units - shares[0].units - shares[ranked.size + 1].units
+  parts.push(by_days(shares[ranked.size + 1], wage, worked, highest, :unrecorded_hours))
   parts
 }
 
-// In hundredths of an hour.
+// Charges the share of the pay that the days `worked` are of the pay period, rounded down.
+fn by_days(pay: Amount, wage: Wage, worked: Period, class: Str, basis: Basis) -> Part {
+  claim result.amount <= pay
+  claim if worked == wage.period { result.amount == pay }
+
+  inside = money.share(pay, worked.days(), wage.period.days(), :down)
+  ledger.charged(inside, class, basis, [worked])
+}
+
+// Returns the hours recorded on the days `worked` in each of `classes`, and then all of those on
+// the pay period's other days. They're in hundredths of an hour.
+fn Employee.recorded_hours(self, wage: Wage, worked: Period, classes: [Code]) -> (List<Int>, Int) {
+  proved require are_distinct(classes), every class in @classes { classes.has(class) }
+  claim result.0.size == classes.size
+  claim every i in 0..classes.size { result.0[i] == @hours_inside(classes[i], wage, worked) }
+  claim result.1 == @hours_outside(wage, worked)
+  claim if worked == wage.period { result.1 == 0 }
+  claim if wage.hours is some(paid) and @records_match(wage, paid) {
+    result.0.sum() + result.1 == paid.units
+  }
+
+  records = @time_records.filter(record => wage.period.has(record.date.day_number()))
+  prove if wage.hours is some(paid) and @records_match(wage, paid) {
+    records.sum(record => record.hours.units) == paid.units
+  }
+
+  inside = records.filter(record => worked.has(record.date.day_number()))
+  hours = classes.map(class => hours_in(inside, class))
+  proof classes_add_up(inside, classes)
+  prove hours.sum()
+    == inside.sum(record => if classes.has(record.class) { record.hours.units } else { 0 })
+  prove if @time_records.all(record => @classes.has(record.class)) {
+    hours.sum() == inside.sum(record => record.hours.units)
+  } by {
+    prove every record in inside { classes.has(record.class) }
+  }
+
+  outside = records.sum(record => record.hours.units) - inside.sum(record => record.hours.units)
+  (hours, outside)
+}
+
 fn hours_in(records: [TimeRecord], class: Str) -> Int {
   records.sum(record => if record.class == class { record.hours.units } else { 0 })
+}
+
+spec fn are_distinct(classes: [Code]) -> Bool {
+  every i in 0..classes.size {
+    every j in 0..i { classes[j] != classes[i] }
+  }
+}
+
+// Adding up the hours class by class counts each record once.
+proof fn classes_add_up(records: [TimeRecord], classes: [Code]) {
+  require are_distinct(classes)
+  decreases classes.size
+  claim classes.sum(class => records.sum(record => if record.class == class {
+    record.hours.units
+  } else {
+    0
+  })) == records.sum(record => if classes.has(record.class) { record.hours.units } else { 0 })
+
+  if classes.size > 0 { classes_add_up(records, classes[..classes.size - 1]) }
 }

@@ -80,9 +80,15 @@ test "the overtime premium is excluded only if the policy says so" {
   expect clerk().place(wage, policy).parts == [part(1100, "office", :only_class)]
 }
 
-test "a pay period that crosses the policy's start is shared by days" {
+test "with no records, a pay period that crosses the policy's start is shared by days" {
   expect parts(clerk(), Wage { period: days(-4, 2), regular: 700 })
     == [charged(200, "office", :only_class, [days(1, 2)]), excluded(500, :outside_policy)]
   expect parts(clerk(), Wage { period: days(-6, 0), regular: 700 })
     == [excluded(700, :outside_policy)]
+}
+
+test "someone with one class has one charge, for recorded and unrecorded hours alike" {
+  bo = Employee { ..clerk(), time_records: [worked(0, "office", 5), worked(1, "office", 14)] }
+  expect parts(bo, Wage { period: days(-4, 2), hours: 40, regular: 400 })
+    == [charged(200, "office", :only_class, [days(1, 2)]), excluded(200, :outside_policy)]
 }

@@ -1,5 +1,6 @@
 // Tries whole audits of generated firms, against a plain model that calls none of the audit's code.
 // The model works in cents, one day at a time.
+import time { Date }
 import ./audit
 import ./employee { Employee, TimeRecord }
 import ./missing { Request }
@@ -134,7 +135,15 @@ fn Terms.days_inside(self, first_day: Int) -> Int {
   @run.day_list().count(number => first_day <= number < first_day + 4)
 }
 
-fn count_slip(edit tally: Tally, terms: Terms, worker: Worker, first_day: Int, slip: Slip) {
+// Pay inside the policy that no record supports is counted in `assumed`.
+fn count_slip(
+  edit tally: Tally,
+  terms: Terms,
+  worker: Worker,
+  first_day: Int,
+  slip: Slip,
+  assumed: Class,
+) {
   var cents = Int(slip.regular)
   if slip.overtime is some((pay, extra)) {
     ordinary = if terms.excludes_overtime {
@@ -148,9 +157,8 @@ fn count_slip(edit tally: Tally, terms: Terms, worker: Worker, first_day: Int, s
   }
 
   // The hours outside come first, and then the classes from the lowest rate, as they do in a tie.
-  theirs = Class.all.filter(class => worker.does(class))
   var hours_by_name = Map<Text, Int>.of_pairs([("outside_policy", 0)])
-  for class in theirs { hours_by_name[class.name] = 0 }
+  for class in Class.all { hours_by_name[class.name] = 0 }
   for i, shift in slip.recorded {
     if shift is some((class, hours)) and worker.does(class) {
       is_inside = terms.run.day_list().has(first_day + i)
@@ -168,7 +176,7 @@ fn count_slip(edit tally: Tally, terms: Terms, worker: Worker, first_day: Int, s
   }
 
   inside = unrecorded_cents * terms.days_inside(first_day) / 4
-  count(edit tally, theirs[theirs.size - 1].name, inside)
+  count(edit tally, assumed.name, inside)
   count(edit tally, "outside_policy", unrecorded_cents - inside)
 }
 
@@ -185,8 +193,11 @@ fn shares_of(cents: Int, hours: [Int]) -> List<Int> {
 fn World.tally(self) -> Tally {
   var tally = Tally()
   for worker in @workers {
+    highest = Class.all.last_where(class => worker.does(class)) else panic("they have a class")
     for i, slip in worker.slips {
-      if slip is some(given) { count_slip(edit tally, @terms, worker, 4 * i, given) }
+      if slip is some(given) {
+        count_slip(edit tally, @terms, worker, 4 * i, given, highest)
+      }
     }
   }
 
@@ -236,6 +247,10 @@ test "the order of the records changes no amount" (world: World) {
     == audit.run(world.policy(), world.records()).premium
 }
 
+fn Request.includes(self, date: Date) -> Bool {
+  @periods.any(period => period.first <= date <= period.last)
+}
+
 // Adds the document to the records, for just the periods that it was asked for. The time records
 // show every hour that was in question as worked in `class`.
 fn supply(edit records: Records, request: Request, class: Class) {
@@ -248,10 +263,7 @@ fn supply(edit records: Records, request: Request, class: Class) {
   for edit employee in records.employees {
     if employee.name != request.payee or request.document is :certificate { continue }
     for edit wage in employee.wages {
-      if not request.periods.any(period => period.first <= wage.period.first <= period.last) {
-        continue
-      }
-
+      if not request.includes(wage.period.first) { continue }
       if request.document is :overtime_rates {
         for edit overtime in wage.overtime { overtime.multiplier = overtime.multiplier else 1.5 }
       } else if employee.classes.has(class.name) {
@@ -280,10 +292,44 @@ fn complete_time_records(edit time_records: List<TimeRecord>, edit wage: Wage, c
   })
 }
 
+// Returns the premium once the documents are supplied, with each worker's time records showing the
+// class that `hoped` picks.
+fn premium_with_classes(world: World, requests: [Request], hoped: fn(Worker) -> Class) -> Amount {
+  var records = world.records(), tally = Tally()
+  for request in requests.filter(each => each.document is :certificate) {
+    supply(edit records, request, :office)
+  }
+
+  for i, worker in world.workers {
+    theirs = requests.filter(request => request.payee == "Worker {i}")
+    class = hoped(worker)
+    for request in theirs { supply(edit records, request, class) }
+
+    // For a pay period that crosses an end of the policy, the hope is only that the pay now charged
+    // changes class. No real records do just that, so the model places those wages.
+    for j, maybe_slip in worker.slips {
+      var slip = maybe_slip else continue
+      asked = theirs.filter(request => request.includes(day(4 * j))).map(each => each.document)
+      is_crossing = 0 < world.terms.days_inside(4 * j) < 4
+      if not (is_crossing and asked.has(:time_records) and worker.does(class)) { continue }
+      if asked.has(:overtime_rates) and slip.overtime is some((pay, :unstated)) {
+        slip.overtime = (pay, :time_and_a_half)
+      }
+
+      records.employees[i].wages.retain(wage => wage.period.first != day(4 * j))
+      count_slip(edit tally, world.terms, worker, 4 * j, slip, class)
+    }
+  }
+
+  for class, pay in audit.run(world.policy(), records).totals.by_class {
+    count(edit tally, class, pay.units)
+  }
+
+  Money.units(world.terms.premium(tally))
+}
+
 fn premium_with(world: World, requests: [Request], class: Class) -> Amount {
-  var records = world.records()
-  for request in requests { supply(edit records, request, class) }
-  audit.run(world.policy(), records).premium.total
+  premium_with_classes(world, requests, _ => class)
 }
 
 test "supplying a document saves what the audit said that it would" (world: World) {
@@ -319,25 +365,19 @@ test "if nothing is asked for, no documents would lower the premium" (world: Wor
   if not result.missing.documents.is_empty() { return }
 
   // Not by themselves, whichever class the time records show.
-  for payee in Set.of(result.ledger.map(line => line.payee)) {
-    for request in every_document(payee) {
-      expect premium_with(world, [request], class) >= result.premium.total
-    }
+  requests =
+    Set.of(result.ledger.map(line => line.payee)).keys().flat_map(payee => every_document(payee))
+  for request in requests {
+    expect premium_with(world, [request], class) >= result.premium.total
   }
 
   // Nor all together, with time records in the lowest-rated class that could help. A dearer class
   // can do better than that only by luck in where an odd cent falls, which isn't searched for.
-  var records = world.records()
-  for i in 0..world.firms.size {
-    for request in every_document("Firm {i}") { supply(edit records, request, class) }
-  }
-
-  for i, worker in world.workers {
-    lowest = Class.all.first_where(
+  with_all = premium_with_classes(world, requests, worker => {
+    Class.all.first_where(
       each => worker.does(each) and policy.classes[each.name].minimum < result.premium.total
     ) else class
-    for request in every_document("Worker {i}") { supply(edit records, request, lowest) }
-  }
+  })
 
-  expect audit.run(policy, records).premium.total >= result.premium.total
+  expect with_all >= result.premium.total
 }

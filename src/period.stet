@@ -26,6 +26,10 @@ pub fn Period.has(self, day: Int) -> Bool {
   @start() <= day < @end()
 }
 
+pub fn Period.is_within(self, other: Period) -> Bool {
+  other.start() <= @start() and @end() <= other.end()
+}
+
 // Returns the days numbered `start..end`.
 pub fn between(start: Int, end: Int) -> Period {
   require start < end, time.DayNumber.of(start) is not none, time.DayNumber.of(end - 1) is not none

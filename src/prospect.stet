@@ -77,8 +77,9 @@ pub fn Prospect.payroll(self, supplied: [Document], hoped_class: Str) -> Payroll
   if supplied.is_empty() { return Totals.of(@lines).by_class }
   var employee = copy @employee else return Map()  // A certificate leaves nothing to charge.
   if supplied.has(:overtime_rates) { add_overtime_rates(edit employee) }
-  if supplied.has(:time_records) { add_time_records(edit employee, hoped_class) }
-  Totals.of(employee.lines(@policy)).by_class
+  if not supplied.has(:time_records) { return Totals.of(employee.lines(@policy)).by_class }
+  add_time_records(edit employee, hoped_class, @policy.period)
+  payroll_with_pay_moved(employee.lines(@policy), hoped_class)
 }
 
 fn add_overtime_rates(edit employee: Employee) {
@@ -89,10 +90,12 @@ fn add_overtime_rates(edit employee: Employee) {
   }
 }
 
-// Only each class's share of a pay period matters to the split, so one record stands for them all.
-fn add_time_records(edit employee: Employee, class: Str) {
+// Completes the records of the pay periods that are wholly inside the policy. Only each class's
+// share of such a period matters to the split, so one record stands for them all.
+fn add_time_records(edit employee: Employee, class: Str, policy_period: Period) {
   for i in 0..employee.wages.size {
     period = employee.wages[i].period
+    if not period.is_within(policy_period) { continue }
     hours = unrecorded_hours(employee, employee.wages[i]) else {
       employee.time_records.retain(record => not period.has(record.date.day_number()))
       employee.wages[i].hours = 1
@@ -103,4 +106,22 @@ fn add_time_records(edit employee: Employee, class: Str) {
       employee.time_records.push(TimeRecord { date: period.first, class, hours })
     }
   }
+}
+
+// Totals the lines, with the pay that's at the highest rate for lack of records moved to `class`.
+// This stands in for the records of a pay period that crosses an end of the policy, where a made-up
+// record's date would change how much of the pay is inside.
+fn payroll_with_pay_moved(lines: [Line], class: Str) -> Payroll fails TooLarge {
+  var payroll = Totals.of(lines).by_class
+  for line in lines {
+    for part in line.parts {
+      :charged(charge) = part.placement else continue
+      if charge.basis is :unrecorded_hours | :conflicting_records {
+        payroll[charge.class] -= part.amount
+        payroll.get_or_insert(class, 0) += part.amount
+      }
+    }
+  }
+
+  payroll
 }
