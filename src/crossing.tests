@@ -126,3 +126,25 @@ test "time records aren't asked of someone with one class" {
   expect outcome(policy(), Employee { ..ana(wage, []), classes: Set.of(["rope"]) })
     == "rope 800.00, outside_policy 600.00, premium 148.00"
 }
+
+test "the overtime rate is asked for only if some of the hours paid could be inside" {
+  overtime = [Overtime { pay: 300 }]
+  crossing = Wage { period: days(-2, 4), hours: 8, regular: 100, overtime }
+  later = Wage { period: days(5, 11), regular: 1000, overtime }
+  (record, asked) = each(
+    (worked(0, "rope", 8), days(5, 11)),
+    (worked(0, "rope", 7), days(-2, 11)),
+    (worked(0, "rope", 9), days(-2, 11)),
+    (worked(1, "rope", 8), days(-2, 11)),
+  )
+
+  employee = Employee {
+    name: "Ana",
+    classes: Set.of(["rope"]),
+    wages: [crossing, later],
+    time_records: [record],
+  }
+
+  requests = audit.run(policy(), Records { employees: [employee] }).missing.documents
+  expect requests.size == 1 and requests[0].periods == [asked]
+}

@@ -37,7 +37,8 @@ pub fn Prospect.periods_without(self, document: Document) -> List<Period> {
   var periods = List<Period>()
   if @employee is some(employee) {
     for wage in employee.wages {
-      if wage.period.overlap(@policy.period) is not none and lacks(employee, wage, document) {
+      if wage.period.overlap(@policy.period) is some(inside)
+          and lacks(employee, wage, inside, document) {
         periods.push(wage.period)
       }
     }
@@ -52,13 +53,24 @@ pub fn Prospect.periods_without(self, document: Document) -> List<Period> {
   period.merged(periods)
 }
 
-fn lacks(employee: Employee, wage: Wage, document: Document) -> Bool {
+// `inside` is the part of the pay period that's in the policy.
+fn lacks(employee: Employee, wage: Wage, inside: Period, document: Document) -> Bool {
   match document {
     :time_records => employee.classes.size > 1 and unrecorded_hours(employee, wage) != 0
-    :overtime_rates =>
-      wage.overtime.any(overtime => overtime.pay > 0 and overtime.multiplier is none)
+    :overtime_rates => wage.overtime.any(
+      overtime => overtime.pay > 0 and overtime.multiplier is none
+    ) and not was_all_worked_outside(employee, wage, inside)
     :certificate => false
   }
+}
+
+// If so, none of the pay is charged, and no document could make it less.
+fn was_all_worked_outside(employee: Employee, wage: Wage, inside: Period) -> Bool {
+  inside != wage.period
+    and unrecorded_hours(employee, wage) == 0
+    and not employee.time_records.any(
+      record => record.hours > 0 and inside.has(record.date.day_number())
+    )
 }
 
 // Returns none if the time records can't be held against the hours paid, and so support nothing.
