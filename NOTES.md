@@ -2,46 +2,52 @@
 
 ## Open questions
 
-SPEC.md is a short brief, so these were decided here. Each changes what a firm pays.
-
-1. **What if time records cover only some of the hours paid?** The recorded hours are split as
-   recorded, and the rest go to the employee's highest-rated class. Some insurers are stricter, and
-   put all of that pay there.
-2. **What makes a certificate valid?** It is for workers' compensation, and the day is within its
-   dates and before any cancellation. Its limits and its issuer aren't checked.
-3. **On which days was an invoice earned?** Evenly on every calendar day of its period, weekends
-   included. A firm that knows better can list the invoice in parts.
-4. **Is all of an invoice pay?** Yes. Nothing is taken off for materials, so give the labor alone.
-5. **Which discounts and minimums are there?** Percentage credits, then a discount by size of
-   premium, and last the highest of the policy's minimum and those of the classes that have pay.
+None.
 
 ## Rules that must always hold
 
 1. Every cent that I paid is in exactly one class, or is excluded for a stated reason.
-2. My employee's pay is split between classes only as far as their time records support it.
+2. My employee's pay is in a class below their highest rate only as far as time records dated inside
+   the policy support it.
 3. I'm never charged for a subcontractor's day that a valid certificate covers, and every other day
    of theirs in the policy period is counted.
 4. Only the extra part of overtime pay is excluded, and never the ordinary pay for those hours.
 5. A discount never raises my premium, and I never pay less than the minimum.
 6. My bill or refund is exactly the audited premium less the estimate that I paid.
 7. I'm only asked for a document that could lower my premium.
+8. Where the time records match the hours paid, I'm charged for the hours inside the policy and no
+   others, to within odd cents.
 
 ## Other rules
 
+- If time records cover only some of the hours paid, the recorded hours are split as recorded, and
+  the rest go to the employee's highest-rated class.
 - Time records are held against a whole pay period. If they show more hours than were paid, or the
-  hours paid are 0 or not given, they support nothing, and all of that pay goes to the highest rate.
+  hours paid are 0 or not given, they support nothing, and all of that pay counts as unrecorded.
 - A time record that's in none of the employee's pay periods is ignored.
 - Of two classes with the same rate, the higher is the one with the higher minimum, and then the one
   with the later code.
-- Wages that cross either end of the policy are shared by calendar days, whichever days were worked.
-  The part inside is split by the whole pay period's records.
+- In a pay period that crosses either end of the policy, the overtime premium comes out first, and
+  each hour paid carries an equal share of the rest. Hours recorded inside the policy go to their
+  class, and those recorded outside are excluded. Pay for unrecorded hours is shared by calendar
+  days, and the part inside goes to the highest rate.
+- That holds for an employee with one class too. The ledger shows their charge as one amount.
+- A certificate is valid on a day if it's for workers' compensation, and the day is within its dates
+  and before any cancellation. Its limits and its issuer aren't checked.
+- An invoice is earned evenly on every calendar day of its period, weekends included. A firm that
+  knows better can list it in parts.
+- All of an invoice is pay. Nothing is taken off for materials, so give the labor alone.
+- Percentage credits are taken off first, and then a discount by size of premium. Last comes the
+  highest of the policy's minimum and those of the classes that have pay.
 - An overtime premium is listed as that, even if it was earned outside the policy period. Overtime
   with no multiplier is charged in full.
-- An overtime premium, and the share of a payment that's inside the policy, are rounded down. In a
-  split, odd cents go to the largest remainders, and to the lower rate in a tie. Each class's premium
-  and each discount or band is rounded to the nearest cent, with halves going up.
+- An overtime premium, and a share by calendar days that's inside the policy, are rounded down. Each
+  class's premium and each discount or band is rounded to the nearest cent, with halves going up.
+- In a split by hours, odd cents go to the largest remainders. A tie goes first to the recorded hours
+  outside the policy, which are one share, then to the lower rate, and last to unrecorded hours.
 - A document's saving supposes that a certificate covers all the days listed, that overtime was time
   and a half, or that all the hours in question were in the class that saves the most.
+- A pay period's overtime rate isn't asked for if its records put every hour outside the policy.
 - A document that saves nothing by itself is listed, with a saving of 0, if it helps along with the
   others. Its time records are then supposed to show the lowest-rated class whose minimum is below
   the premium. Other combinations aren't searched.

@@ -49,14 +49,21 @@ days. Fields marked ? may be left out, and unknown ones are refused.
 | Size discount band | `over`, `percent`. It discounts the premium between `over` and the next band |
 | Records | `employees`?, `subcontractors`? |
 | Employee | `name`, `classes` (every kind of work that they do), `wages`, `time_records`? |
-| Wage | `period`, `regular`, `hours`? (all hours paid, which a split needs), `overtime`? |
+| Wage | `period`, `regular`, `hours`? (all hours paid, without which time records support nothing), `overtime`? |
 | Overtime | `pay` (all of it, not just the extra), `multiplier`? (1.5 is time and a half) |
 | Time record | `date`, `class`, `hours` |
 | Subcontractor | `name`, `class`, `invoices`, `certificates`? |
 | Invoice | `number`, `period`, `amount` |
 | Certificate | `coverage` (`workers_compensation`, `general_liability` or `other`), `period`, `canceled_from`? (the first day with no cover) |
 
-[NOTES.md](NOTES.md) has the choices that were made where the brief is silent.
+If a pay period crosses either end of the policy, the dates of its time records say which hours are
+charged. Pay for hours with no record is shared by calendar days.
+
+The saving from missing time records supposes only that pay now charged moves to another class, and
+never that it falls outside the policy. Real records may also show that more or fewer of the hours
+were inside it. So an employee with one class is never asked for them.
+
+[NOTES.md](NOTES.md) has the rules for where the brief is silent.
 
 ## What's proved
 
@@ -65,9 +72,13 @@ These hold whenever an answer is returned.
 - **Every cent is accounted for.** Each ledger line's parts add up to its payment, and each part has
   one class or one reason for exclusion. The totals by class and by reason add up to all the pay in
   the records.
-- **A split needs time records.** In placing a wage, pay goes only to the employee's own classes. A
-  class below their highest rate gets no more than its recorded share of the hours paid, rounded up
-  to a cent, and so nothing if it has no records.
+- **A split needs time records from inside the policy.** In placing a wage, pay goes only to the
+  employee's own classes. A class below their highest rate gets no more than its hours recorded
+  inside the policy earned, rounded up to a cent, and so nothing if it has none. Each hour paid earns
+  an equal share of the wage, less any excluded overtime premium.
+- **Only the hours inside the policy are charged.** In placing a wage whose records match the hours
+  paid, the charge is less than a cent from what those hours earned. A pay period that's wholly inside
+  the policy is all charged, apart from any excluded overtime premium.
 - **Covered days aren't charged.** In placing an invoice, the charge is exactly the share of its days
   that are in the policy period and under no valid certificate, rounded down to a cent.
 - **Only the extra part of overtime is excluded,** and only if the policy says so.
@@ -78,9 +89,11 @@ These hold whenever an answer is returned.
 ## What's only tested
 
 - Against a plain day-by-day model, on generated firms: that the audit feeds each wage and invoice
-  through those rules and rates the result, that time records do earn the lower rate, the share of
-  wages outside the policy period, and the amounts of class premiums and discounts.
-- The missing documents and their savings, by supplying the documents and auditing again.
+  through those rules and rates the result, that time records do earn the lower rate, that records
+  of too many hours support nothing, the share of unrecorded hours that's outside the policy, where
+  odd cents go, and the amounts of class premiums and discounts.
+- The missing documents and their savings, by supplying the documents and auditing again. For time
+  records in a pay period that crosses an end of the policy, the saving is compared with the model's.
 - Which input is refused, reading the JSON, and the printed output.
 - Size: 2,000 employees with a million time records, and 104,000 invoices, take about 4 seconds.
 
