@@ -43,8 +43,9 @@ None.
   with no multiplier is charged in full.
 - An overtime premium, and a share by calendar days that's inside the policy, are rounded down. Each
   class's premium and each discount or band is rounded to the nearest cent, with halves going up.
-- In a split by hours, odd cents go to the largest remainders. A tie goes first to the recorded hours
-  outside the policy, which are one share, then to the lower rate, and last to unrecorded hours.
+- In a split by hours, odd cents go to the largest remainders. A tie goes first to the recorded
+  hours outside the policy, which are one share, then to the lower rate, and last to unrecorded
+  hours.
 - A document's saving supposes that a certificate covers all the days listed, that overtime was time
   and a half, or that all the hours in question were in the class that saves the most.
 - A pay period's overtime rate isn't asked for if its records put every hour outside the policy.

@@ -74,11 +74,11 @@ These hold whenever an answer is returned.
   the records.
 - **A split needs time records from inside the policy.** In placing a wage, pay goes only to the
   employee's own classes. A class below their highest rate gets no more than its hours recorded
-  inside the policy earned, rounded up to a cent, and so nothing if it has none. Each hour paid earns
-  an equal share of the wage, less any excluded overtime premium.
+  inside the policy earned, rounded up to a cent, and so nothing if it has none. Each hour paid
+  earns an equal share of the wage, less any excluded overtime premium.
 - **Only the hours inside the policy are charged.** In placing a wage whose records match the hours
-  paid, the charge is less than a cent from what those hours earned. A pay period that's wholly inside
-  the policy is all charged, apart from any excluded overtime premium.
+  paid, the charge is less than a cent from what the hours inside earned. A pay period that's wholly
+  inside the policy is all charged, apart from any excluded overtime premium.
 - **Covered days aren't charged.** In placing an invoice, the charge is exactly the share of its days
   that are in the policy period and under no valid certificate, rounded down to a cent.
 - **Only the extra part of overtime is excluded,** and only if the policy says so.
@@ -93,7 +93,8 @@ These hold whenever an answer is returned.
   of too many hours support nothing, the share of unrecorded hours that's outside the policy, where
   odd cents go, and the amounts of class premiums and discounts.
 - The missing documents and their savings, by supplying the documents and auditing again. For time
-  records in a pay period that crosses an end of the policy, the saving is compared with the model's.
+  records in a pay period that crosses an end of the policy, the saving is compared with the
+  model's.
 - Which input is refused, reading the JSON, and the printed output.
 - Size: 2,000 employees with a million time records, and 104,000 invoices, take about 4 seconds.
 
