@@ -60,8 +60,8 @@ If a pay period crosses either end of the policy, the dates of its time records 
 charged. Pay for hours with no record is shared by calendar days.
 
 The saving from missing time records supposes only that pay now charged moves to another class, and
-never that it falls outside the policy. Real records may also show that more or fewer of the hours
-were inside it. So an employee with one class is never asked for them.
+never that it falls outside the policy. So an employee with one class is never asked for them. Real
+records may show that more or fewer of the hours were inside the policy.
 
 [NOTES.md](NOTES.md) has the rules for where the brief is silent.
 
