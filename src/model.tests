@@ -5,18 +5,22 @@ import ./audit
 import ./employee { Employee, TimeRecord }
 import ./missing { Request }
 import ./money { Amount, Money, Percent }
-import ./policy { Band, Credit, Policy }
+import ./policy { Band, Credit, Policy, Rate }
 import ./prospect { Document }
 import ./records { Records }
 import ./samples { Offset, Run, certificate, day, days, plain_policy }
 import ./subcontractor { Certificate, Invoice, Subcontractor }
 import ./wage { Hours, Multiplier, Overtime, Wage }
 
-// From the lowest rate to the highest.
-table Class | cents_per_100: Int {
-  office    | 50
-  ground    | 500
-  rope      | 2000
+type Class = office | ground | rope
+
+// There are so few that two classes often have the same one.
+table Risk | cents_per_100: Int {
+  low      | 50
+  medium   | 500
+  high     | 2000
+  extreme  | 12_345
+  unrated  | 0
 }
 
 table Extra       | multiplier: Multiplier? | ordinary: (Int, Int) {
@@ -32,30 +36,59 @@ data Worker { classes: (Class, Class, Class), slips: [Slip?; 4] }
 data Paper { run: Run, is_right_kind: Bool, canceled_from: Offset? }
 data Firm { class: Class, invoices: List<(Run, u16)>, papers: List<Paper> }
 
+data ClassTerms { risk: Risk, minimum: u16? }
+
 data Terms {
   run: Run,
   excludes_overtime: Bool,
-  credit: Percent,
-  band: (u8, Percent),
+  classes: [ClassTerms; 3],
+  credits: [Percent?; 3],
+  bands: [(u8, Percent)?; 3],  // Each starts that many cents after the earliest that it could.
   minimum: u8,
-  class_minimum: (Class, u16),
 }
 
 data World { terms: Terms, workers: List<Worker>, firms: List<Firm> }
 
 fn Worker.does(self, class: Class) -> Bool { [@classes.0, @classes.1, @classes.2].has(class) }
 
+fn Terms.cents_per_100(self, class: Class) -> Int { @classes[Int(class)].risk.cents_per_100 }
+
+fn Terms.class_minimum(self, class: Class) -> Int { Int(@classes[Int(class)].minimum else 0) }
+
+// From the lowest to the highest.
+fn Terms.ranked(self) -> List<Class> {
+  Class.all.sorted_by(class => (@cents_per_100(class), @class_minimum(class), class.name))
+}
+
+fn Terms.size_bands(self) -> List<Band> {
+  var bands = List<Band>(), earliest = 0
+  for band in @bands {
+    (gap, percent) = band else continue
+    bands.push(Band { over: Money.units(earliest + gap), percent })
+    earliest += Int(gap) + 1
+  }
+
+  bands
+}
+
 fn World.policy(self) -> Policy {
   var policy = Policy {
     ..plain_policy(),
     period: @terms.run.period(),
     excludes_overtime_premium: @terms.excludes_overtime,
-    credits: [Credit { name: "Safety", percent: @terms.credit }],
-    size_discount: [Band { over: Money.units(@terms.band.0), percent: @terms.band.1 }],
+    size_discount: @terms.size_bands(),
     minimum: Money.units(@terms.minimum),
   }
 
-  policy.classes[@terms.class_minimum.0.name].minimum = Money.units(@terms.class_minimum.1)
+  for i, credit in @terms.credits {
+    if credit is some(percent) { policy.credits.push(Credit { name: "Credit {i}", percent }) }
+  }
+
+  for class in Class.all {
+    policy.classes[class.name].rate = Rate.units(100 * @terms.cents_per_100(class))
+    policy.classes[class.name].minimum = Money.units(@terms.class_minimum(class))
+  }
+
   policy
 }
 
@@ -158,7 +191,7 @@ fn count_slip(
 
   // The hours outside come first, and then the classes from the lowest rate, as they do in a tie.
   var hours_by_name = Map<Text, Int>.of_pairs([("outside_policy", 0)])
-  for class in Class.all { hours_by_name[class.name] = 0 }
+  for class in terms.ranked() { hours_by_name[class.name] = 0 }
   for i, shift in slip.recorded {
     if shift is some((class, hours)) and worker.does(class) {
       is_inside = terms.run.day_list().has(first_day + i)
@@ -193,7 +226,8 @@ fn shares_of(cents: Int, hours: [Int]) -> List<Int> {
 fn World.tally(self) -> Tally {
   var tally = Tally()
   for worker in @workers {
-    highest = Class.all.last_where(class => worker.does(class)) else panic("they have a class")
+    highest =
+      @terms.ranked().last_where(class => worker.does(class)) else panic("they have a class")
     for i, slip in worker.slips {
       if slip is some(given) {
         count_slip(edit tally, @terms, worker, 4 * i, given, highest)
@@ -211,10 +245,22 @@ fn World.tally(self) -> Tally {
 fn per_10_000(cents: Int, parts: Int) -> Int { (cents * parts + 5000) / 10_000 }
 
 fn Terms.premium(self, tally: Tally) -> Int {
-  var cents = Class.all.sum(class => per_10_000(tally.get(class.name) else 0, class.cents_per_100))
-  cents -= per_10_000(cents, @credit.units)
-  cents -= per_10_000(max(cents - @band.0, 0), @band.1.units)
-  if tally.has(@class_minimum.0.name) { cents = max(cents, Int(@class_minimum.1)) }
+  var cents =
+    Class.all.sum(class => per_10_000(tally.get(class.name) else 0, @cents_per_100(class)))
+  for credit in @credits { cents -= per_10_000(cents, (credit else 0).units) }
+
+  bands = @size_bands()
+  var size_discount = 0
+  for i, band in bands {
+    top = if bands.get(i + 1) is some(next) { min(next.over.units, cents) } else { cents }
+    size_discount += per_10_000(max(top - band.over.units, 0), band.percent.units)
+  }
+
+  cents -= size_discount
+  for class in Class.all {
+    if tally.has(class.name) { cents = max(cents, @class_minimum(class)) }
+  }
+
   max(cents, Int(@minimum))
 }
 
@@ -374,7 +420,7 @@ test "if nothing is asked for, no documents would lower the premium" (world: Wor
   // Nor all together, with time records in the lowest-rated class that could help. A dearer class
   // can do better than that only by luck in where an odd cent falls, which isn't searched for.
   with_all = premium_with_classes(world, requests, worker => {
-    Class.all.first_where(
+    world.terms.ranked().first_where(
       each => worker.does(each) and policy.classes[each.name].minimum < result.premium.total
     ) else class
   })
