@@ -82,28 +82,29 @@ fn Baseline.premium_with(self, prospect: Prospect, document: Document, hoped_cla
 // A document that saves nothing by itself can still matter, as when two certificates are both
 // needed to be rid of a class's minimum. So this supposes that every document is supplied, and
 // then drops each of those that the lower premium doesn't depend on.
-fn Baseline.keep_useful(self, leads: [Lead]) -> Missing fails TooLarge {
+fn Baseline.keep_useful(self, take leads: List<Lead>) -> Missing fails TooLarge {
   var payroll = copy @payroll
   for lead in leads { payroll = lead.moved(payroll, [], lead.documents()) }
 
-  var lowest = premium.rate(@policy, payroll).total, useful = List<Request>()
-  for lead in leads {
-    var supplied = lead.documents()
-    for request in lead.requests {
-      if request.saving == 0 {
-        others = supplied.filter(document => document != request.document)
-        without = lead.moved(payroll, supplied, others)
+  // One that was kept may only have helped along with one that was dropped later, so this goes on
+  // until a whole round drops nothing.
+  var lowest = premium.rate(@policy, payroll).total, has_dropped = true
+  while has_dropped {
+    has_dropped = false
+    for edit lead in leads {
+      for document in lead.documents_that_save_nothing() {
+        supplied = lead.documents()
+        without = lead.moved(payroll, supplied, supplied.filter(other => other != document))
         premium_without = premium.rate(@policy, without).total
         if premium_without <= lowest or lowest >= @premium {
-          (payroll, supplied, lowest) = (without, others, premium_without)
-          continue
+          lead.requests.retain(request => request.document != document)
+          (payroll, lowest, has_dropped) = (without, premium_without, true)
         }
       }
-
-      useful.push(request)
     }
   }
 
+  useful = leads.flat_map(lead => lead.requests)
   Missing {
     documents: useful.sorted_by(request => -request.saving.units),
     premium_with_all: lowest,
@@ -111,6 +112,10 @@ fn Baseline.keep_useful(self, leads: [Lead]) -> Missing fails TooLarge {
 }
 
 fn Lead.documents(self) -> List<Document> { @requests.map(request => request.document) }
+
+fn Lead.documents_that_save_nothing(self) -> List<Document> {
+  @requests.filter(request => request.saving == 0).map(request => request.document)
+}
 
 // Returns the firm's payroll once this payee has supplied `to` in place of `from`.
 fn Lead.moved(self, payroll: Payroll, from: [Document], to: [Document]) -> Payroll fails TooLarge {

@@ -1,6 +1,6 @@
 import ./audit
 import ./employee { Employee }
-import ./policy { Credit }
+import ./policy { Credit, Rate }
 import ./samples { certificate, days, plain_policy, worked }
 import ./subcontractor { Invoice, Subcontractor }
 import ./wage { Overtime, Wage }
@@ -111,4 +111,40 @@ test "a saving allows for the odd cent that fuller time records move" {
   }
 
   expect advice(with_minimum("office", 50), [employee], []) == "Ana time_records 50.00, leaves 0.00"
+}
+
+// All of her pay is in the higher of her two classes, for lack of time records.
+fn unrecorded(name: Str, classes: [Text], regular: Amount) -> Employee {
+  Employee { name, classes: Set.of(classes), wages: [Wage { period: days(1, 7), regular }] }
+}
+
+fn with_one_rate(rate: Rate) -> Policy {
+  var policy = plain_policy()
+  for class in ["rope", "ground", "office"] { policy.classes[class].rate = rate }
+  policy
+}
+
+// Ana's time records would only undo a cent of rounding that Bo's or Cy's brought in.
+test "a document isn't asked for if it only helps along with one that isn't" {
+  var employees: List<Employee> = [
+    unrecorded("Ana", ["office", "ground"], 0),
+    unrecorded("Bo", ["ground", "rope"], 0.01),
+    unrecorded("Cy", ["office", "ground"], 18.74),
+  ]
+
+  employees[0].wages[0].overtime.push(Overtime { pay: 0.16 })
+  expect advice(with_one_rate(123.45), employees, []) == "Ana overtime_rates 0.06, leaves 23.28"
+}
+
+// The premium is 0.03 with neither's records or with both, and 0.02 with just one's.
+test "two savings that are only rounding can cancel out" {
+  employees = [
+    unrecorded("Ana", ["rope", "office"], 0.01),
+    unrecorded("Bo", ["rope", "office"], 0.01),
+    unrecorded("Cy", ["rope"], 0.01),
+    unrecorded("Di", ["office"], 0.01),
+  ]
+
+  expect advice(with_one_rate(50), employees, [])
+    == "Ana time_records 0.01, Bo time_records 0.01, leaves 0.03"
 }

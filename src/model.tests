@@ -1,9 +1,9 @@
 // Tries whole audits of generated firms, against a plain model that calls none of the audit's code.
 // The model works in cents, one day at a time.
 import time { Date }
-import ./audit
+import ./audit { Audit }
 import ./employee { Employee, TimeRecord }
-import ./missing { Request }
+import ./missing { Missing, Request }
 import ./money { Amount, Money, Percent }
 import ./policy { Band, Credit, Policy, Rate }
 import ./prospect { Document }
@@ -339,8 +339,8 @@ fn complete_time_records(edit time_records: List<TimeRecord>, edit wage: Wage, c
 }
 
 // Returns the premium once the documents are supplied, with each worker's time records showing the
-// class that `hoped` picks.
-fn premium_with_classes(world: World, requests: [Request], hoped: fn(Worker) -> Class) -> Amount {
+// class that `hoped` has for them.
+fn premium_with_classes(world: World, requests: [Request], hoped: [Class]) -> Amount {
   var records = world.records(), tally = Tally()
   for request in requests.filter(each => each.document is :certificate) {
     supply(edit records, request, :office)
@@ -348,7 +348,7 @@ fn premium_with_classes(world: World, requests: [Request], hoped: fn(Worker) -> 
 
   for i, worker in world.workers {
     theirs = requests.filter(request => request.payee == "Worker {i}")
-    class = hoped(worker)
+    class = hoped[i]
     for request in theirs { supply(edit records, request, class) }
 
     // For a pay period that crosses an end of the policy, the hope is only that the pay now charged
@@ -375,7 +375,7 @@ fn premium_with_classes(world: World, requests: [Request], hoped: fn(Worker) -> 
 }
 
 fn premium_with(world: World, requests: [Request], class: Class) -> Amount {
-  premium_with_classes(world, requests, _ => class)
+  premium_with_classes(world, requests, List.filled(world.workers.size, class))
 }
 
 test "supplying a document saves what the audit said that it would" (world: World) {
@@ -384,6 +384,44 @@ test "supplying a document saves what the audit said that it would" (world: Worl
     best = Class.all.map(class => premium_with(world, [request], class)).min()
       else panic("there are classes")
     expect result.premium.total - best == request.saving
+  }
+}
+
+fn Terms.lowest_that_could_help(self, worker: Worker, premium: Amount) -> Class? {
+  @ranked().first_where(class => worker.does(class) and @class_minimum(class) < premium.units)
+}
+
+// Returns the class that each worker's time records are supposed to show, as NOTES.md has it.
+fn hoped_classes(world: World, result: Audit) -> List<Class> {
+  List.filled_by(world.workers.size, i => {
+    worker = world.workers[i]
+    asked = result.missing.documents.filter(
+      request => request.payee == "Worker {i}" and request.document is :time_records
+    )
+
+    theirs = world.terms.ranked().filter(class => worker.does(class))
+    best = theirs.min_by(class => premium_with(world, asked, class)) else panic("they have a class")
+    if asked.any(request => request.saving > 0) { return best }
+    world.terms.lowest_that_could_help(worker, result.premium.total) else best
+  })
+}
+
+test "supplying every document that's asked for gives the premium that was promised" (
+  world: World,
+) {
+  result = audit.run(world.policy(), world.records())
+  Missing { documents, premium_with_all } = result.missing
+  expect premium_with_classes(world, documents, hoped_classes(world, result)) == premium_with_all
+  expect documents.all(request => request.saving > 0) or premium_with_all < result.premium.total
+}
+
+test "a document that saves nothing by itself is needed by the others" (world: World) {
+  result = audit.run(world.policy(), world.records())
+  hoped = hoped_classes(world, result)
+  for request in result.missing.documents {
+    if request.saving > 0 { continue }
+    others = result.missing.documents.filter(other => other != request)
+    expect premium_with_classes(world, others, hoped) > result.missing.premium_with_all
   }
 }
 
@@ -406,8 +444,7 @@ fn every_document(payee: Str) -> List<Request> {
 }
 
 test "if nothing is asked for, no documents would lower the premium" (world: World, class: Class) {
-  policy = world.policy()
-  result = audit.run(policy, world.records())
+  result = audit.run(world.policy(), world.records())
   if not result.missing.documents.is_empty() { return }
 
   // Not by themselves, whichever class the time records show.
@@ -419,11 +456,9 @@ test "if nothing is asked for, no documents would lower the premium" (world: Wor
 
   // Nor all together, with time records in the lowest-rated class that could help. A dearer class
   // can do better than that only by luck in where an odd cent falls, which isn't searched for.
-  with_all = premium_with_classes(world, requests, worker => {
-    world.terms.ranked().first_where(
-      each => worker.does(each) and policy.classes[each.name].minimum < result.premium.total
-    ) else class
+  hoped = world.workers.map(worker => {
+    world.terms.lowest_that_could_help(worker, result.premium.total) else class
   })
 
-  expect with_all >= result.premium.total
+  expect premium_with_classes(world, requests, hoped) >= result.premium.total
 }
