@@ -49,6 +49,7 @@ None.
 - A document's saving supposes that a certificate covers all the days listed, that overtime was time
   and a half, or that all the hours in question were in the class that saves the most.
 - A pay period's overtime rate isn't asked for if its records put every hour outside the policy.
+- Time records aren't asked for a pay period in which nothing was paid.
 - A document that saves nothing by itself is listed, with a saving of 0, if it helps along with the
   others. Its time records are then supposed to show the lowest-rated class whose minimum is below
   the premium. Other combinations aren't searched.

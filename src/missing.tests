@@ -148,3 +148,14 @@ test "two savings that are only rounding can cancel out" {
   expect advice(with_one_rate(50), employees, [])
     == "Ana time_records 0.01, Bo time_records 0.01, leaves 0.03"
 }
+
+test "time records aren't asked for a pay period in which nothing was paid" {
+  var employee = unrecorded("Ana", ["rope", "office"], 1000)
+  employee.wages.extend([
+    Wage { period: days(8, 14), hours: each(none, some(0), some(40)), regular: 0 },
+    Wage { period: days(15, 21), regular: 0, overtime: [Overtime { pay: 300, multiplier: 1.5 }] },
+  ])
+
+  requests = audit.run(plain_policy(), Records { employees: [employee] }).missing.documents
+  expect requests.size == 1 and requests[0].periods == [days(1, 7), days(15, 21)]
+}

@@ -56,7 +56,8 @@ pub fn Prospect.periods_without(self, document: Document) -> List<Period> {
 // `inside` is the part of the pay period that's in the policy.
 fn lacks(employee: Employee, wage: Wage, inside: Period, document: Document) -> Bool {
   match document {
-    :time_records => employee.classes.size > 1 and unrecorded_hours(employee, wage) != 0
+    :time_records =>
+      employee.classes.size > 1 and wage.has_pay() and unrecorded_hours(employee, wage) != 0
     :overtime_rates => wage.overtime.any(
       overtime => overtime.pay > 0 and overtime.multiplier is none
     ) and not was_all_worked_outside(employee, wage, inside)

@@ -23,6 +23,8 @@ pub spec fn Wage.cents(self) -> Int {
   @regular.units + @overtime.sum(overtime => overtime.pay.units)
 }
 
+pub fn Wage.has_pay(self) -> Bool { @regular > 0 or @overtime.any(overtime => overtime.pay > 0) }
+
 // What the hours would have cost at the ordinary rate, rounded up.
 pub spec fn Overtime.ordinary_cents(self) -> Int {
   multiplier = @multiplier else return @pay.units
