@@ -26,8 +26,15 @@ pub fn share(amount: Amount, part: Int, whole: Int, rounding: Round) -> Amount {
   Money.units(amount.units.mul_div(part, whole, rounding) else never)
 }
 
+// That percentage of `cents`, to the nearest cent, with a half going up.
+pub spec fn nearest_percent(cents: Int, percent: Percent) -> Int {
+  (cents * percent.units + 50_00) / 100_00
+}
+
 // Returns a percentage of the amount, to the nearest cent.
 pub fn percent_of(amount: Amount, percent: Percent) -> Amount {
+  claim result.units == nearest_percent(amount.units, percent)
+
   share(amount, percent.units, 100_00, :half_up)
 }
 
