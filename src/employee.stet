@@ -34,19 +34,37 @@ pub spec fn Employee.hours_outside(self, wage: Wage, policy_period: Period) -> I
   })
 }
 
-// The pay period's records add up to the hours paid, and are all in the employee's own classes.
+// The hours recorded in any class, on any day of the pay period.
+pub spec fn Employee.hours_recorded(self, wage: Wage) -> Int {
+  @time_records.sum(record => {
+    if wage.period.has(record.date.day_number()) { record.hours.units } else { 0 }
+  })
+}
+
+pub spec fn Employee.records_are_in_own_classes(self) -> Bool {
+  @time_records.all(record => @classes.has(record.class))
+}
+
+// The pay period's records are for no more than the hours paid.
+pub spec fn Employee.records_fit(self, wage: Wage, paid: Hours) -> Bool {
+  paid > 0 and @records_are_in_own_classes() and @hours_recorded(wage) <= paid.units
+}
+
+// They add up to just the hours paid.
 pub spec fn Employee.records_match(self, wage: Wage, paid: Hours) -> Bool {
-  paid > 0
-    and @time_records.all(record => @classes.has(record.class))
-    and paid.units == @time_records.sum(record => {
-      if wage.period.has(record.date.day_number()) { record.hours.units } else { 0 }
-    })
+  @records_fit(wage, paid) and @hours_recorded(wage) == paid.units
 }
 
 // `cents` is less than a cent above what `hours` earned, if each hour paid earned an equal share of
 // `pay`. So it's nothing if there are no hours.
 spec fn is_earned(cents: Int, hours: Int, pay: Int, wage: Wage) -> Bool {
   wage.hours is some(paid) and paid > 0 and (cents - 1) * paid.units < pay * hours
+}
+
+// `cents` is less than a cent below what `hours` earned.
+spec fn is_all_that_was_earned(cents: Int, hours: Int, pay: Int, paid: Hours) -> Bool {
+  opaque
+  (cents + 1) * paid.units > pay * hours
 }
 
 pub spec fn Employee.has_no_higher_rate(self, class: Str, policy: Policy) -> Bool {
@@ -105,6 +123,14 @@ pub fn Employee.place(self, wage: Wage, policy: Policy) -> Line {
     }
   }
 
+  // Time records do earn the lower rate: each class gets what its hours inside the policy earned.
+  claim if succeeds and wage.hours is some(paid) and @records_fit(wage, paid) {
+    every class in @classes {
+      hours = @hours_inside(class, wage, policy.period)
+      is_all_that_was_earned(cents_in_class(result.parts, class), hours, shared, paid)
+    }
+  }
+
   // If the records match the hours paid, the charge is within a cent of what the hours inside the
   // policy earned.
   claim if succeeds and wage.hours is some(paid) and @records_match(wage, paid) {
@@ -122,6 +148,7 @@ pub fn Employee.place(self, wage: Wage, policy: Policy) -> Line {
   earnings = wage.earnings()
   premium: Amount = if policy.excludes_overtime_premium { earnings.overtime_premium } else { 0 }
   counted: Amount = earnings.gross - premium
+  prove counted.units == shared
   var parts = List<Part>(), inside: Amount = 0
   if wage.period.overlap(policy.period) is some(worked) {
     prove @hours_outside(wage, worked) == @hours_outside(wage, policy.period)
@@ -130,20 +157,43 @@ pub fn Employee.place(self, wage: Wage, policy: Policy) -> Line {
     }
 
     ranked = @ranked_classes(policy)
+    prove every class in @classes { ranked.has(class) }
     if ranked.size == 1 and wage.period.is_within(policy.period) {
+      prove @hours_inside(ranked[0], wage, worked) <= @hours_recorded(wage)
+      prove @hours_outside(wage, worked) == 0
       inside = counted  // Time records could make no difference.
     } else {
       parts = @classify(counted, wage, worked, ranked)
       inside = Amount.units(parts.sum(part => part.amount.units))
+      prove cents_in_class(parts, ranked[0]) <= inside.units
     }
 
     if ranked.size == 1 {
+      prove if wage.hours is some(paid) and @records_fit(wage, paid) {
+        is_all_that_was_earned(inside.units, @hours_inside(ranked[0], wage, worked), shared, paid)
+      }
+
       parts = [ledger.charged(inside, ranked[0], :only_class, [worked])]
+    }
+  } else {
+    prove every class: Text { @hours_inside(class, wage, policy.period) == 0 }
+    prove @hours_outside(wage, policy.period) == @hours_recorded(wage)
+  }
+
+  prove if wage.hours is some(paid) and @records_fit(wage, paid) {
+    every class in @classes {
+      hours = @hours_inside(class, wage, policy.period)
+      is_all_that_was_earned(cents_in_class(parts, class), hours, shared, paid)
     }
   }
 
+  spec charges = parts
   parts.push(ledger.excluded(premium, :overtime_premium))
   parts.push(ledger.excluded(counted - inside, :outside_policy))
+  prove every class: Text {
+    cents_in_class(parts, class) == cents_in_class(charges, class)
+  }
+
   Line(@name, none, wage.period, earnings.gross, parts)
 }
 
@@ -169,6 +219,13 @@ fn Employee.classify(self, pay: Amount, wage: Wage, worked: Period, ranked: [Cod
     }
   }
 
+  claim if wage.hours is some(paid) and @records_fit(wage, paid) {
+    every class in ranked {
+      hours = @hours_inside(class, wage, worked)
+      is_all_that_was_earned(cents_in_class(result, class), hours, pay.units, paid)
+    }
+  }
+
   claim if wage.hours is some(paid) and @records_match(wage, paid) {
     inside = paid.units - @hours_outside(wage, worked)
     (cents(result) * paid.units - pay.units * inside).abs() < paid.units
@@ -184,7 +241,7 @@ fn Employee.classify(self, pay: Amount, wage: Wage, worked: Period, ranked: [Cod
 
   (hours, outside) = @recorded_hours(wage, worked, ranked)
   unrecorded = paid.units - outside - hours.sum()
-  prove if @records_match(wage, paid) { unrecorded == 0 }
+  prove if @records_are_in_own_classes() { unrecorded == paid.units - @hours_recorded(wage) }
   if unrecorded < 0 {
     return [by_days(pay, wage, worked, highest, :conflicting_records)]
   }
@@ -214,6 +271,10 @@ fn Employee.classify(self, pay: Amount, wage: Wage, worked: Period, ranked: [Cod
     (shares[j + 1].units - 1) * paid.units < pay.units * weights[j + 1]
   }
 
+  prove every j in 0..ranked.size {
+    (shares[j + 1].units + 1) * paid.units > pay.units * weights[j + 1]
+  }
+
   prove cents(parts) == pay.units - shares[0].units - shares[ranked.size + 1].units
   parts.push(by_days(shares[ranked.size + 1], wage, worked, highest, :unrecorded_hours))
   parts
@@ -236,21 +297,16 @@ fn Employee.recorded_hours(self, wage: Wage, worked: Period, classes: [Code]) ->
   claim every i in 0..classes.size { result.0[i] == @hours_inside(classes[i], wage, worked) }
   claim result.1 == @hours_outside(wage, worked)
   claim if worked == wage.period { result.1 == 0 }
-  claim if wage.hours is some(paid) and @records_match(wage, paid) {
-    result.0.sum() + result.1 == paid.units
-  }
+  claim if @records_are_in_own_classes() { result.0.sum() + result.1 == @hours_recorded(wage) }
 
   records = @time_records.filter(record => wage.period.has(record.date.day_number()))
-  prove if wage.hours is some(paid) and @records_match(wage, paid) {
-    records.sum(record => record.hours.units) == paid.units
-  }
-
+  prove records.sum(record => record.hours.units) == @hours_recorded(wage)
   inside = records.filter(record => worked.has(record.date.day_number()))
   hours = classes.map(class => hours_in(inside, class))
   proof classes_add_up(inside, classes)
   prove hours.sum()
     == inside.sum(record => if classes.has(record.class) { record.hours.units } else { 0 })
-  prove if @time_records.all(record => @classes.has(record.class)) {
+  prove if @records_are_in_own_classes() {
     hours.sum() == inside.sum(record => record.hours.units)
   } by {
     prove every record in inside { classes.has(record.class) }
