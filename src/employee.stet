@@ -55,6 +55,12 @@ pub spec fn Employee.records_match(self, wage: Wage, paid: Hours) -> Bool {
   @records_fit(wage, paid) and @hours_recorded(wage) == paid.units
 }
 
+// There are no hours recorded, or they can't be held against the hours paid.
+pub spec fn Employee.records_support_nothing(self, wage: Wage) -> Bool {
+  recorded = @hours_recorded(wage)
+  @records_are_in_own_classes() and (recorded == 0 or recorded > (wage.hours else 0).units)
+}
+
 // `cents` is less than a cent above what `hours` earned, if each hour paid earned an equal share of
 // `pay`. So it's nothing if there are no hours.
 spec fn is_earned(cents: Int, hours: Int, pay: Int, wage: Wage) -> Bool {
@@ -65,6 +71,18 @@ spec fn is_earned(cents: Int, hours: Int, pay: Int, wage: Wage) -> Bool {
 spec fn is_all_that_was_earned(cents: Int, hours: Int, pay: Int, paid: Hours) -> Bool {
   opaque
   (cents + 1) * paid.units > pay * hours
+}
+
+// `cents` is less than three cents from what was earned inside the policy, since three shares are
+// rounded. That's the hours recorded inside it, and its calendar share of those with no record.
+spec fn Employee.is_pay_inside(self, cents: Int, pay: Int, wage: Wage, policy: Period) -> Bool {
+  opaque
+  paid = (wage.hours else 0).units
+  recorded = @hours_recorded(wage)
+  days = wage.period.days()
+  inside = (recorded - @hours_outside(wage, policy)) * days
+    + (paid - recorded) * wage.period.days_in(policy)
+  (cents * paid * days - pay * inside).abs() < 3 * paid * days
 }
 
 pub spec fn Employee.has_no_higher_rate(self, class: Str, policy: Policy) -> Bool {
@@ -98,6 +116,7 @@ pub fn Employee.lines(self, policy: Policy) -> List<Line> {
 // Takes out the overtime premium and the days outside the policy, and sorts the rest into classes.
 pub fn Employee.place(self, wage: Wage, policy: Policy) -> Line {
   spec shared = if policy.excludes_overtime_premium { wage.ordinary_cents() } else { wage.cents() }
+  spec days_inside = wage.period.days_in(policy.period)
 
   claim if succeeds { result.pay.units == wage.cents() }
 
@@ -138,6 +157,26 @@ pub fn Employee.place(self, wage: Wage, policy: Policy) -> Line {
     (cents_charged(result.parts) * paid.units - shared * inside).abs() < paid.units
   }
 
+  // If they're for fewer hours, the pay for the rest is shared by calendar days.
+  claim if succeeds and wage.hours is some(paid) and @records_fit(wage, paid) {
+    @is_pay_inside(cents_charged(result.parts), shared, wage, policy.period)
+  }
+
+  // If they support nothing, all of the pay is shared by days, and charged at the highest rate.
+  claim if succeeds and @records_support_nothing(wage) {
+    cents_charged(result.parts) == shared * days_inside / wage.period.days() and every class: Text {
+      if cents_in_class(result.parts, class) > 0 { @has_no_higher_rate(class, policy) }
+    }
+  }
+
+  // Whatever the records show, a pay period that's wholly outside the policy costs nothing.
+  claim if succeeds and days_inside == 0 { cents_charged(result.parts) == 0 }
+
+  // What isn't charged is excluded as outside the policy, and for no other reason.
+  claim if succeeds {
+    cents_excluded(result.parts, :outside_policy) == shared - cents_charged(result.parts)
+  }
+
   // Whatever the records show, a pay period inside the policy is charged but for that premium.
   claim if succeeds
       and policy.period.first <= wage.period.first
@@ -156,6 +195,7 @@ pub fn Employee.place(self, wage: Wage, policy: Policy) -> Line {
       @hours_inside(class, wage, worked) == @hours_inside(class, wage, policy.period)
     }
 
+    prove worked.days() == days_inside
     ranked = @ranked_classes(policy)
     prove every class in @classes { ranked.has(class) }
     if ranked.size == 1 and wage.period.is_within(policy.period) {
@@ -187,6 +227,15 @@ pub fn Employee.place(self, wage: Wage, policy: Policy) -> Line {
     }
   }
 
+  prove cents_charged(parts) == inside.units and cents_excluded(parts, :outside_policy) == 0
+  prove if wage.hours is some(paid) and @records_fit(wage, paid) {
+    @is_pay_inside(inside.units, shared, wage, policy.period)
+  }
+
+  prove if @records_support_nothing(wage) {
+    inside.units == shared * days_inside / wage.period.days()
+  }
+
   spec charges = parts
   parts.push(ledger.excluded(premium, :overtime_premium))
   parts.push(ledger.excluded(counted - inside, :outside_policy))
@@ -203,6 +252,7 @@ pub fn Employee.place(self, wage: Wage, policy: Policy) -> Line {
 fn Employee.classify(self, pay: Amount, wage: Wage, worked: Period, ranked: [Code]) -> List<Part> {
   proved require ranked.size >= 1, are_distinct(ranked)
   proved require every class in @classes { ranked.has(class) }
+  proved require worked.is_within(wage.period)
 
   claim cents_charged(result) == cents(result) and cents_excluded(result, :overtime_premium) == 0
   claim if worked == wage.period { cents(result) == pay.units }
@@ -231,6 +281,16 @@ fn Employee.classify(self, pay: Amount, wage: Wage, worked: Period, ranked: [Cod
     (cents(result) * paid.units - pay.units * inside).abs() < paid.units
   }
 
+  claim if wage.hours is some(paid) and @records_fit(wage, paid) {
+    @is_pay_inside(cents(result), pay.units, wage, worked)
+  }
+
+  claim if @records_support_nothing(wage) {
+    cents(result) == pay.units * worked.days() / wage.period.days() and every class: Text {
+      if cents_in_class(result, class) > 0 { class == ranked[ranked.size - 1] }
+    }
+  }
+
   highest = ranked[ranked.size - 1]
 
   // Records only support anything when they can be held against the hours that were paid for.
@@ -253,6 +313,9 @@ fn Employee.classify(self, pay: Amount, wage: Wage, worked: Period, ranked: [Cod
   prove (shares[0].units * paid.units - pay.units * outside).abs() < paid.units
   prove if outside == 0 { shares[0] == 0 }
   prove if unrecorded == 0 { shares[ranked.size + 1] == 0 }
+  prove (shares[ranked.size + 1].units * paid.units - pay.units * unrecorded).abs() < paid.units
+  prove if @records_support_nothing(wage) { unrecorded == paid.units and outside == 0 }
+  prove if @records_support_nothing(wage) { shares[ranked.size + 1] == pay }
   var parts = List<Part>()
   for i, class in ranked {
     invariant cents(parts) == shares[1..i + 1].sum(share => share.units)
@@ -276,7 +339,15 @@ fn Employee.classify(self, pay: Amount, wage: Wage, worked: Period, ranked: [Cod
   }
 
   prove cents(parts) == pay.units - shares[0].units - shares[ranked.size + 1].units
+  prove if @records_support_nothing(wage) {
+    every class: Text { cents_in_class(parts, class) == 0 }
+  }
+
   parts.push(by_days(shares[ranked.size + 1], wage, worked, highest, :unrecorded_hours))
+  prove if @records_fit(wage, paid) { @is_pay_inside(cents(parts), pay.units, wage, worked) } by {
+    rounding_adds_up(self, wage, worked, pay.units, shares[0].units, shares[ranked.size + 1].units)
+  }
+
   parts
 }
 
@@ -284,6 +355,7 @@ fn Employee.classify(self, pay: Amount, wage: Wage, worked: Period, ranked: [Cod
 fn by_days(pay: Amount, wage: Wage, worked: Period, class: Str, basis: Basis) -> Part {
   claim result.amount <= pay
   claim if worked == wage.period { result.amount == pay }
+  claim result.amount.units == pay.units * worked.days() / wage.period.days()
 
   inside = money.share(pay, worked.days(), wage.period.days(), :down)
   ledger.charged(inside, class, basis, [worked])
@@ -337,4 +409,30 @@ proof fn classes_add_up(records: [TimeRecord], classes: [Code]) {
   })) == records.sum(record => if classes.has(record.class) { record.hours.units } else { 0 })
 
   if classes.size > 0 { classes_add_up(records, classes[..classes.size - 1]) }
+}
+
+// `outside` and `unrecorded` are the shares of the pay for those hours, each right to within a
+// cent.
+proof fn rounding_adds_up(
+  employee: Employee,
+  wage: Wage,
+  worked: Period,
+  pay: Int,
+  outside: Int,
+  unrecorded: Int,
+) {
+  spec paid = (wage.hours else 0).units
+  spec days = wage.period.days()
+  spec days_inside = wage.period.days_in(worked)
+  spec outside_error = outside * paid - pay * employee.hours_outside(wage, worked)
+  spec unrecorded_error = unrecorded * paid - pay * (paid - employee.hours_recorded(wage))
+  spec charged = unrecorded * days_inside / days
+
+  require unrecorded >= 0, outside_error.abs() < paid, unrecorded_error.abs() < paid
+
+  claim employee.is_pay_inside(pay - outside - unrecorded + charged, pay, wage, worked)
+
+  prove (outside_error * days).abs() < paid * days
+  prove (unrecorded_error * (days - days_inside)).abs() <= paid * days
+  prove 0 <= (unrecorded * days_inside - charged * days) * paid < paid * days
 }

@@ -18,7 +18,17 @@ pub fn Period.start(self) -> Int { @first.day_number() }
 // The number of the day after the last, which needn't be a date.
 pub fn Period.end(self) -> Int { @last.day_number() + 1 }
 
-pub fn Period.days(self) -> Int { @end() - @start() }
+pub fn Period.days(self) -> Int {
+  claim result == @last.day_number() - @first.day_number() + 1
+
+  @end() - @start()
+}
+
+// How many of its days are also in `other`.
+pub spec fn Period.days_in(self, other: Period) -> Int {
+  last = min(@last.day_number(), other.last.day_number())
+  max(last - max(@first.day_number(), other.first.day_number()) + 1, 0)
+}
 
 pub fn Period.has(self, day: Int) -> Bool {
   claim result == (@first.day_number() <= day <= @last.day_number())
@@ -61,7 +71,6 @@ pub fn Period.gaps(self, covers: [Period]) -> List<Period> {
 
   var gaps = List<Period>(), day = @start()
   while day < @end() {
-    invariant @start() <= day <= @end()
     invariant gaps.sum(gap => gap.days()) == uncovered_days(@start(), day, covers)
     decreases @end() - day
 
