@@ -42,8 +42,29 @@ InvalidRecords is Shown {
   }
 }
 
+// Every class has a rate, and no time record could support the wrong class or two payments.
+pub spec fn is_sound(employee: Employee, policy: Policy) -> Bool {
+  (every code in employee.classes { policy.classes.has(code) })
+    and employee.records_are_in_own_classes()
+    and are_apart(employee.wages.map(wage => wage.period))
+}
+
+spec fn are_apart(periods: [Period]) -> Bool {
+  every j in 0..periods.size {
+    every i in 0..j { periods[i].days_in(periods[j]) == 0 }
+  }
+}
+
 // Fails with the first mistake that it finds.
 pub fn Records.check(self, policy: Policy) fails InvalidRecords {
+  claim if succeeds {
+    every employee in @employees { is_sound(employee, policy) }
+  }
+
+  claim if succeeds {
+    every firm in @subcontractors { policy.classes.has(firm.class) }
+  }
+
   if first_repeat(@employees.map(employee => employee.name)) is some(payee) {
     fail InvalidRecords { payee, mistake: :listed_twice }
   }
@@ -66,10 +87,13 @@ pub fn Records.check(self, policy: Policy) fails InvalidRecords {
 }
 
 fn employee_mistake(employee: Employee, policy: Policy) -> Mistake? {
+  claim if result is none { is_sound(employee, policy) }
+
   for code in employee.classes {
     if not policy.classes.has(code) { return :unknown_class(code) }
   }
 
+  prove every code in employee.classes { policy.classes.has(code) }
   var hours_by_date = Map<Date, Hours>()
   for record in employee.time_records {
     if not employee.classes.has(record.class) {
@@ -81,13 +105,28 @@ fn employee_mistake(employee: Employee, policy: Policy) -> Mistake? {
     hours += record.hours
   }
 
-  periods = employee.wages.map(wage => wage.period).sorted_by(period => period.first)
-  for i in 1..periods.size {
-    if periods[i].first <= periods[i - 1].last {
-      return :overlapping_wages(periods[i - 1], periods[i])
+  prove employee.records_are_in_own_classes()
+  (earlier, later) = try first_overlap(employee.wages.map(wage => wage.period))
+  :overlapping_wages(earlier, later)
+}
+
+fn first_overlap(periods: [Period]) -> (Period, Period)? {
+  claim (result is none) == are_apart(periods)
+
+  sorted = periods.sorted_by(period => period.first)
+  prove are_apart(sorted) == are_apart(periods)
+  for i in 1..sorted.size {
+    invariant every j in 0..min(i, sorted.size) {
+      every k in 0..j { sorted[k].end() <= sorted[j].start() }
+    }
+
+    if sorted[i].first <= sorted[i - 1].last {
+      prove sorted[i - 1].days_in(sorted[i]) > 0
+      return (sorted[i - 1], sorted[i])
     }
   }
 
+  prove are_apart(sorted)
   none
 }
 
