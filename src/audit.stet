@@ -1,6 +1,6 @@
 // The library's entry point. It replaces an estimated premium with an audited one.
 import json { Json }
-import ./ledger { Line }
+import ./ledger { Line, Reason, cents_excluded, cents_in_class }
 import ./missing { Missing }
 import ./money { Amount, TooLarge }
 import ./policy { Policy }
@@ -19,6 +19,45 @@ pub data Audit is Json {
 }
 
 pub fn run(policy: Policy, records: Records) -> Audit fails InvalidRecords | TooLarge {
+  // Only records that pass the checks are audited.
+  claim if succeeds { records.check(policy) succeeds }
+
+  // The ledger has each wage and then each invoice, as it was placed, and nothing else.
+  claim if succeeds {
+    result.ledger.size == records.lines_before_firm(records.subcontractors.size)
+  }
+
+  claim if succeeds {
+    every i, employee in records.employees {
+      employee.is_placed_at(result.ledger, records.lines_before_employee(i), policy)
+    }
+  }
+
+  claim if succeeds {
+    every i, firm in records.subcontractors {
+      firm.is_placed_at(result.ledger, records.lines_before_firm(i), policy.period)
+    }
+  }
+
+  // The totals are that ledger's.
+  claim if succeeds {
+    every class: Text {
+      result.totals.in_class(class) == result.ledger.sum(line => cents_in_class(line.parts, class))
+    }
+  }
+
+  claim if succeeds {
+    every reason: Reason {
+      result.totals.excluded_for(reason)
+        == result.ledger.sum(line => cents_excluded(line.parts, reason))
+    }
+  }
+
+  // The premium rates those totals.
+  claim if succeeds {
+    result.premium == premium.rate(policy, result.totals.by_class)
+  }
+
   // The totals account for all of the pay in the records.
   claim if succeeds { result.totals.pay.units == records.cents() }
 
@@ -48,10 +87,42 @@ pub fn run(policy: Policy, records: Records) -> Audit fails InvalidRecords | Too
 
 fn place_all(policy: Policy, records: Records) -> List<Line> fails TooLarge {
   claim if succeeds { result.sum(line => line.pay.units) == records.cents() }
+  claim if succeeds {
+    result.size == records.lines_before_firm(records.subcontractors.size)
+  }
+
+  claim if succeeds {
+    every i, employee in records.employees {
+      employee.is_placed_at(result, records.lines_before_employee(i), policy)
+    }
+  }
+
+  claim if succeeds {
+    every i, firm in records.subcontractors {
+      firm.is_placed_at(result, records.lines_before_firm(i), policy.period)
+    }
+  }
 
   var lines = List<Line>()
-  for employee in records.employees { lines.append(employee.lines(policy)) }
-  for subcontractor in records.subcontractors { lines.append(subcontractor.lines(policy.period)) }
+  for at, employee in records.employees {
+    invariant lines.size == records.lines_before_employee(at)
+    invariant every i in 0..at {
+      records.employees[i].is_placed_at(lines, records.lines_before_employee(i), policy)
+    }
+
+    lines.append(employee.lines(policy))
+  }
+
+  spec wages = lines
+  for at, firm in records.subcontractors {
+    invariant lines.size == records.lines_before_firm(at) and wages.is_prefix_of(lines)
+    invariant every i in 0..at {
+      records.subcontractors[i].is_placed_at(lines, records.lines_before_firm(i), policy.period)
+    }
+
+    lines.append(firm.lines(policy.period))
+  }
+
   lines
 }
 

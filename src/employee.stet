@@ -29,9 +29,20 @@ pub fn Employee.ranked_classes(self, policy: Policy) -> List<Code> {
   @classes.keys().sorted_by(code => (policy.class(code).rate, policy.class(code).minimum, code[..]))
 }
 
+// From `start` on, the ledger has each of their wages as `place` placed it.
+pub spec fn Employee.is_placed_at(self, lines: [Line], start: Int, policy: Policy) -> Bool {
+  every i, wage in @wages {
+    @place(wage, policy) returns line and lines.get(start + i) == line
+  }
+}
+
 pub fn Employee.lines(self, policy: Policy) -> List<Line> {
   claim if succeeds {
     result.sum(line => line.pay.units) == @wages.sum(wage => wage.cents())
+  }
+
+  claim if succeeds {
+    result.size == @wages.size and @is_placed_at(result, 0, policy)
   }
 
   var lines = List<Line>()

@@ -18,6 +18,15 @@ pub spec fn Records.cents(self) -> Int {
     + @subcontractors.sum(firm => firm.invoices.sum(invoice => invoice.amount.units))
 }
 
+// Where a payee's lines begin, in a ledger that has one for each wage and then each invoice.
+pub spec fn Records.lines_before_employee(self, index: Int) -> Int {
+  @employees[..index].sum(employee => employee.wages.size)
+}
+
+pub spec fn Records.lines_before_firm(self, index: Int) -> Int {
+  @lines_before_employee(@employees.size) + @subcontractors[..index].sum(firm => firm.invoices.size)
+}
+
 pub type Mistake =
   | listed_twice                       // One entry's certificates wouldn't cover the other's work.
   | unknown_class(Code)                // There's no rate for it.

@@ -111,8 +111,23 @@ pub fn Subcontractor.place(self, invoice: Invoice, policy_period: Period) -> Lin
   Line(@name, invoice.number, invoice.period, invoice.amount, parts)
 }
 
+// From `start` on, the ledger has each of their invoices as `place` placed it.
+pub spec fn Subcontractor.is_placed_at(
+  self,
+  lines: [Line],
+  start: Int,
+  policy_period: Period,
+) -> Bool {
+  every i, invoice in @invoices {
+    if @place(invoice, policy_period) returns line { lines.get(start + i) == line }
+  }
+}
+
 pub fn Subcontractor.lines(self, policy_period: Period) -> List<Line> {
   claim result.sum(line => line.pay.units) == @invoices.sum(invoice => invoice.amount.units)
+  claim result.size == @invoices.size and @is_placed_at(result, 0, policy_period)
 
-  @invoices.map(invoice => @place(invoice, policy_period))
+  var lines = List<Line>()
+  for invoice in @invoices { lines.push(@place(invoice, policy_period)) }
+  lines
 }
