@@ -1,6 +1,6 @@
 // The library's entry point. It replaces an estimated premium with an audited one.
 import json { Json }
-import ./ledger { Line, Reason, cents_excluded, cents_in_class }
+import ./ledger { Line, Reason, cents_excluded, class_total }
 import ./missing { Missing }
 import ./money { Amount, TooLarge }
 import ./policy { Policy }
@@ -42,7 +42,7 @@ pub fn run(policy: Policy, records: Records) -> Audit fails InvalidRecords | Too
   // The totals are that ledger's.
   claim if succeeds {
     every class: Text {
-      result.totals.in_class(class) == result.ledger.sum(line => cents_in_class(line.parts, class))
+      result.totals.in_class(class) == class_total(result.ledger, class)
     }
   }
 
@@ -56,6 +56,13 @@ pub fn run(policy: Policy, records: Records) -> Audit fails InvalidRecords | Too
   // The premium rates those totals.
   claim if succeeds {
     result.premium == premium.rate(policy, result.totals.by_class)
+  }
+
+  // No pay escapes the premium by being in a class that the policy has no rate for.
+  claim if succeeds {
+    every class: Text {
+      policy.classes.has(class) or result.totals.in_class(class) == 0
+    }
   }
 
   // The totals account for all of the pay in the records.
@@ -86,6 +93,16 @@ pub fn run(policy: Policy, records: Records) -> Audit fails InvalidRecords | Too
 }
 
 fn place_all(policy: Policy, records: Records) -> List<Line> fails TooLarge {
+  proved require every employee in records.employees {
+    every code in employee.classes { policy.classes.has(code) }
+  }
+
+  proved require every firm in records.subcontractors { policy.classes.has(firm.class) }
+
+  claim if succeeds {
+    every class: Text { policy.classes.has(class) or class_total(result, class) == 0 }
+  }
+
   claim if succeeds { result.sum(line => line.pay.units) == records.cents() }
   claim if succeeds {
     result.size == records.lines_before_firm(records.subcontractors.size)
@@ -105,6 +122,7 @@ fn place_all(policy: Policy, records: Records) -> List<Line> fails TooLarge {
 
   var lines = List<Line>()
   for at, employee in records.employees {
+    invariant every class: Text { policy.classes.has(class) or class_total(lines, class) == 0 }
     invariant lines.size == records.lines_before_employee(at)
     invariant every i in 0..at {
       records.employees[i].is_placed_at(lines, records.lines_before_employee(i), policy)
@@ -115,6 +133,7 @@ fn place_all(policy: Policy, records: Records) -> List<Line> fails TooLarge {
 
   spec wages = lines
   for at, firm in records.subcontractors {
+    invariant every class: Text { policy.classes.has(class) or class_total(lines, class) == 0 }
     invariant lines.size == records.lines_before_firm(at) and wages.is_prefix_of(lines)
     invariant every i in 0..at {
       records.subcontractors[i].is_placed_at(lines, records.lines_before_firm(i), policy.period)

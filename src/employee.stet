@@ -45,6 +45,12 @@ pub fn Employee.lines(self, policy: Policy) -> List<Line> {
     result.size == @wages.size and @is_placed_at(result, 0, policy)
   }
 
+  claim if succeeds {
+    every class: Text {
+      @classes.has(class) or ledger.class_total(result, class) == 0
+    }
+  }
+
   var lines = List<Line>()
   for wage in @wages { lines.push(@place(wage, policy)) }
   lines

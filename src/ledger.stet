@@ -55,6 +55,10 @@ pub spec fn cents_in_class(parts: [Part], class: Str) -> Int {
   })
 }
 
+pub spec fn class_total(lines: [Line], class: Str) -> Int {
+  lines.sum(line => cents_in_class(line.parts, class))
+}
+
 pub spec fn cents_excluded(parts: [Part], reason: Reason) -> Int {
   parts.sum(part => if part.placement == :excluded(reason) { part.amount.units } else { 0 })
 }

@@ -90,6 +90,7 @@ pub fn Subcontractor.place(self, invoice: Invoice, policy_period: Period) -> Lin
   // The charge is the uninsured days' share of the invoice, and it's all in one class.
   claim cents_charged(result.parts) == invoice.amount.units * days_to_charge / invoice.period.days()
   claim cents_in_class(result.parts, @class) == cents_charged(result.parts)
+  claim every class: Text { class == @class or cents_in_class(result.parts, class) == 0 }
 
   // Work that was insured throughout costs nothing, however many certificates that took.
   claim if @is_insured_throughout(invoice.period) { cents_charged(result.parts) == 0 }
@@ -126,6 +127,7 @@ pub spec fn Subcontractor.is_placed_at(
 pub fn Subcontractor.lines(self, policy_period: Period) -> List<Line> {
   claim result.sum(line => line.pay.units) == @invoices.sum(invoice => invoice.amount.units)
   claim result.size == @invoices.size and @is_placed_at(result, 0, policy_period)
+  claim every class: Text { class == @class or ledger.class_total(result, class) == 0 }
 
   var lines = List<Line>()
   for invoice in @invoices { lines.push(@place(invoice, policy_period)) }
