@@ -79,6 +79,15 @@ pub fn run(policy: Policy, records: Records) -> Audit fails InvalidRecords | Too
 
   claim if succeeds { result.premium.total >= policy.minimum }
 
+  // A document is only asked for if it's said to save something, or the documents are together.
+  claim if succeeds {
+    every request in result.missing.documents {
+      request.saving > 0 or result.missing.premium_with_all < result.premium.total
+    }
+  }
+
+  claim if succeeds { result.missing.premium_with_all >= policy.minimum }
+
   records.check(policy)
   ledger = place_all(policy, records)
   totals = Totals.of(ledger)

@@ -28,6 +28,14 @@ type Baseline { policy: read Policy, payroll: read Payroll, premium: Amount }
 // `lines` has a line for each wage and then each invoice, and `payroll` is their total.
 pub fn find(policy: Policy, records: Records, lines: [Line], payroll: Payroll) -> Missing
     fails TooLarge {
+  // A document is only asked for if it saves something, or if the documents do together.
+  claim if succeeds and premium.rate(policy, payroll) returns now {
+    every request in result.documents { request.saving > 0 or result.premium_with_all < now.total }
+  }
+
+  // Nothing that's promised is below the policy's minimum.
+  claim if succeeds { result.premium_with_all >= policy.minimum }
+
   baseline = Baseline { policy, payroll, premium: premium.rate(policy, payroll).total }
   var leads = List<Lead>(), rest = lines
   for employee in records.employees {
@@ -83,6 +91,12 @@ fn Baseline.premium_with(self, prospect: Prospect, document: Document, hoped_cla
 // needed to be rid of a class's minimum. So this supposes that every document is supplied, and
 // then drops each of those that the lower premium doesn't depend on.
 fn Baseline.keep_useful(self, take leads: List<Lead>) -> Missing fails TooLarge {
+  claim if succeeds {
+    every request in result.documents { request.saving > 0 or result.premium_with_all < @premium }
+  }
+
+  claim if succeeds { result.premium_with_all >= @policy.minimum }
+
   var payroll = copy @payroll
   for lead in leads { payroll = lead.moved(payroll, [], lead.documents()) }
 
@@ -90,9 +104,27 @@ fn Baseline.keep_useful(self, take leads: List<Lead>) -> Missing fails TooLarge 
   // until a whole round drops nothing.
   var lowest = premium.rate(@policy, payroll).total, has_dropped = true
   while has_dropped {
+    invariant lowest >= @policy.minimum
+    invariant has_dropped or lowest < @premium or every lead in leads { lead.all_save() }
+
     has_dropped = false
-    for edit lead in leads {
-      for document in lead.documents_that_save_nothing() {
+    for at, edit lead in leads {
+      invariant lowest >= @policy.minimum
+      invariant has_dropped or lowest < @premium or every i in 0..at { leads[i].all_save() }
+
+      doubtful = lead.documents_that_save_nothing()
+      prove doubtful.is_empty() == lead.all_save()
+      spec had_dropped = has_dropped
+      spec was = lowest
+      spec before = lead
+      for done, document in doubtful {
+        invariant lowest >= @policy.minimum
+        invariant has_dropped
+          or (not had_dropped
+            and lowest == was
+            and lead.requests == before.requests
+            and (done == 0 or lowest < @premium))
+
         supplied = lead.documents()
         without = lead.moved(payroll, supplied, supplied.filter(other => other != document))
         premium_without = premium.rate(@policy, without).total
@@ -109,6 +141,10 @@ fn Baseline.keep_useful(self, take leads: List<Lead>) -> Missing fails TooLarge 
     documents: useful.sorted_by(request => -request.saving.units),
     premium_with_all: lowest,
   }
+}
+
+spec fn Lead.all_save(self) -> Bool {
+  every request in @requests { request.saving > 0 }
 }
 
 fn Lead.documents(self) -> List<Document> { @requests.map(request => request.document) }

@@ -22,6 +22,7 @@ pub fn add(a: Amount, b: Amount) -> Amount fails TooLarge {
 pub fn share(amount: Amount, part: Int, whole: Int, rounding: Round) -> Amount {
   require 0 <= part <= whole, whole >= 1
   claim result <= amount
+  claim if rounding is :down { result.units == amount.units * part / whole }
 
   Money.units(amount.units.mul_div(part, whole, rounding) else never)
 }

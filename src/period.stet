@@ -68,10 +68,20 @@ pub spec fn uncovered_days(start: Int, end: Int, covers: [Period]) -> Int {
 // Returns the runs of days that are in none of `covers`, in order. The covers may overlap.
 pub fn Period.gaps(self, covers: [Period]) -> List<Period> {
   claim result.sum(gap => gap.days()) == uncovered_days(@start(), @end(), covers)
+  claim every number: Int {
+    result.any(gap => gap.has(number))
+      == (@has(number) and not covers.any(cover => cover.has(number)))
+  }
 
   var gaps = List<Period>(), day = @start()
   while day < @end() {
     invariant gaps.sum(gap => gap.days()) == uncovered_days(@start(), day, covers)
+    invariant @start() <= day <= @end()
+    invariant every number: Int {
+      gaps.any(gap => gap.has(number))
+        == (@start() <= number < day and not covers.any(cover => cover.has(number)))
+    }
+
     decreases @end() - day
 
     if covers.first_where(cover => cover.has(day)) is some(cover) {

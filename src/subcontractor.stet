@@ -1,6 +1,6 @@
 // Charges a subcontractor's invoices for the days on which they had no insurance of their own.
 import time { Date }
-import ./ledger { Line, cents_charged, cents_in_class }
+import ./ledger { Line, cents_charged, cents_excluded, cents_in_class }
 import ./money { Amount }
 import ./period { Period, uncovered_days }
 import ./policy { Code }
@@ -28,9 +28,27 @@ pub spec fn Certificate.covers(self, day: Int) -> Bool {
     and not (@canceled_from is some(canceled) and canceled.day_number() <= day)
 }
 
+pub spec fn Subcontractor.is_insured_on(self, day: Int) -> Bool {
+  @certificates.any(certificate => certificate.covers(day))
+}
+
 pub spec fn Subcontractor.is_insured_throughout(self, worked: Period) -> Bool {
   every day in worked.start()..worked.end() {
     @certificates.any(certificate => certificate.covers(day))
+  }
+}
+
+// `days` are the invoice's days that are in the policy and under no valid certificate.
+spec fn Subcontractor.are_uninsured_days(
+  self,
+  days: [Period],
+  invoice: Invoice,
+  policy_period: Period,
+) -> Bool {
+  opaque
+  every day: Int {
+    days.any(run => run.has(day))
+      == (invoice.period.has(day) and policy_period.has(day) and not @is_insured_on(day))
   }
 }
 
@@ -59,6 +77,9 @@ fn Certificate.valid_period(self) -> Period? {
 
 fn Subcontractor.uninsured_periods(self, worked: Period) -> List<Period> {
   claim result.sum(gap => gap.days()) == uninsured_days(worked.start(), worked.end(), @certificates)
+  claim every day: Int {
+    result.any(gap => gap.has(day)) == (worked.has(day) and not @is_insured_on(day))
+  }
 
   covers = @certificates.filter_map(certificate => certificate.valid_period())
   proof same_days(worked.start(), worked.end(), @certificates, covers)
@@ -92,11 +113,25 @@ pub fn Subcontractor.place(self, invoice: Invoice, policy_period: Period) -> Lin
   claim cents_in_class(result.parts, @class) == cents_charged(result.parts)
   claim every class: Text { class == @class or cents_in_class(result.parts, class) == 0 }
 
+  // The days that a charge names are just those.
+  claim every part in result.parts {
+    if part.placement is :charged(charge) {
+      @are_uninsured_days(charge.days, invoice, policy_period)
+    }
+  }
+
+  // The share of the days outside the policy is excluded as that, and the rest as insured.
+  claim cents_charged(result.parts) + cents_excluded(result.parts, :insured)
+    == invoice.amount.units * invoice.period.days_in(policy_period) / invoice.period.days()
+  claim cents_excluded(result.parts, :overtime_premium) == 0
+
   // Work that was insured throughout costs nothing, however many certificates that took.
   claim if @is_insured_throughout(invoice.period) { cents_charged(result.parts) == 0 }
 
   parts: List<ledger.Part> = if invoice.period.overlap(policy_period) is some(worked) {
+    prove worked.days() == invoice.period.days_in(policy_period)
     gaps = @uninsured_periods(worked)
+    prove @are_uninsured_days(gaps, invoice, policy_period)
     inside = money.share(invoice.amount, worked.days(), invoice.period.days(), :down)
     uninsured =
       money.share(invoice.amount, gaps.sum(gap => gap.days()), invoice.period.days(), :down)
@@ -109,6 +144,8 @@ pub fn Subcontractor.place(self, invoice: Invoice, policy_period: Period) -> Lin
     [ledger.excluded(invoice.amount, :outside_policy)]
   }
 
+  prove cents_charged(parts) + cents_excluded(parts, :insured)
+    == invoice.amount.units * invoice.period.days_in(policy_period) / invoice.period.days()
   Line(@name, invoice.number, invoice.period, invoice.amount, parts)
 }
 
