@@ -41,6 +41,7 @@ proof fn rounding_adds_up(
 
   claim employee.is_pay_inside(pay - outside - unrecorded + charged, pay, wage, worked)
 
+  // Each of the three roundings moves the charge by no more than a cent.
   prove (outside_error * days).abs() < paid * days
   prove (unrecorded_error * (days - days_inside)).abs() <= paid * days
   prove 0 <= (unrecorded * days_inside - charged * days) * paid < paid * days

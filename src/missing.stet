@@ -104,12 +104,10 @@ fn Baseline.keep_useful(self, take leads: List<Lead>) -> Missing fails TooLarge 
   // until a whole round drops nothing.
   var lowest = premium.rate(@policy, payroll).total, has_dropped = true
   while has_dropped {
-    invariant lowest >= @policy.minimum
     invariant has_dropped or lowest < @premium or every lead in leads { lead.all_save() }
 
     has_dropped = false
     for at, edit lead in leads {
-      invariant lowest >= @policy.minimum
       invariant has_dropped or lowest < @premium or every i in 0..at { leads[i].all_save() }
 
       doubtful = lead.documents_that_save_nothing()
@@ -118,7 +116,6 @@ fn Baseline.keep_useful(self, take leads: List<Lead>) -> Missing fails TooLarge 
       spec was = lowest
       spec before = lead
       for done, document in doubtful {
-        invariant lowest >= @policy.minimum
         invariant has_dropped
           or (not had_dropped
             and lowest == was

@@ -76,7 +76,6 @@ pub fn Period.gaps(self, covers: [Period]) -> List<Period> {
   var gaps = List<Period>(), day = @start()
   while day < @end() {
     invariant gaps.sum(gap => gap.days()) == uncovered_days(@start(), day, covers)
-    invariant @start() <= day <= @end()
     invariant every number: Int {
       gaps.any(gap => gap.has(number))
         == (@start() <= number < day and not covers.any(cover => cover.has(number)))

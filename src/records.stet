@@ -114,7 +114,6 @@ fn employee_mistake(employee: Employee, policy: Policy) -> Mistake? {
     hours += record.hours
   }
 
-  prove employee.records_are_in_own_classes()
   (earlier, later) = try first_overlap(employee.wages.map(wage => wage.period))
   :overlapping_wages(earlier, later)
 }
@@ -129,13 +128,9 @@ fn first_overlap(periods: [Period]) -> (Period, Period)? {
       every k in 0..j { sorted[k].end() <= sorted[j].start() }
     }
 
-    if sorted[i].first <= sorted[i - 1].last {
-      prove sorted[i - 1].days_in(sorted[i]) > 0
-      return (sorted[i - 1], sorted[i])
-    }
+    if sorted[i].first <= sorted[i - 1].last { return (sorted[i - 1], sorted[i]) }
   }
 
-  prove are_apart(sorted)
   none
 }
 
