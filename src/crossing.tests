@@ -148,3 +148,12 @@ test "the overtime rate is asked for only if some of the hours paid could be ins
   requests = audit.run(policy(), Records { employees: [employee] }).missing.documents
   expect requests.size == 1 and requests[0].periods == [asked]
 }
+
+test "a record of no hours inside the policy doesn't bring in the overtime rate" {
+  overtime = [Overtime { pay: 300 }]
+  crossing = Wage { period: days(-2, 4), hours: 8, regular: 100, overtime }
+  var employee = ana(crossing, [worked(0, "rope", 8), worked(1, "rope", 0), worked(5, "rope", 8)])
+  employee.wages.push(Wage { ..crossing, period: days(5, 11) })
+  requests = audit.run(policy(), Records { employees: [employee] }).missing.documents
+  expect requests.size == 1 and requests[0].periods == [days(5, 11)]
+}

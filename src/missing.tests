@@ -69,6 +69,11 @@ test "the hope for time records avoids a class with a high minimum" {
     == "Ana time_records 195.00, Ana overtime_rates 20.00, leaves 60.00"
 }
 
+test "the hope for time records is the class that saves the most, and not the first that saves" {
+  expect advice(with_minimum("office", 200), [ana()], [])
+    == "Ana time_records 195.00, Ana overtime_rates 20.00, leaves 60.00"
+}
+
 test "documents that only help together are all asked for" {
   firms = [uninsured("A", "rope", 100), uninsured("B", "rope", 100)]
   expect advice(with_minimum("rope", 900), [], firms)

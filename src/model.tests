@@ -439,6 +439,39 @@ test "documents are asked for exactly when they'd lower the premium" (
   expect result.missing.premium_with_all == Money.units(terms.minimum)
 }
 
+// Whether NOTES.md has the document asked for this pay period, if it's asked for at all.
+fn Slip.lacks(self, document: Document, terms: Terms, worker: Worker, first_day: Int) -> Bool {
+  var recorded = 0, recorded_inside = 0
+  for i, shift in @recorded {
+    if shift is some((class, hours)) and worker.does(class) {
+      recorded += hours
+      if terms.run.day_list().has(first_day + i) { recorded_inside += hours }
+    }
+  }
+
+  is_complete = recorded > 0 and recorded == (@hours else 0)
+  (overtime, extra) = @overtime else (0, :unstated)
+  terms.days_inside(first_day) > 0 and match document {
+    :time_records => not is_complete and (@regular > 0 or overtime > 0)
+    :overtime_rates =>
+      overtime > 0 and extra is :unstated and (recorded_inside > 0 or not is_complete)
+    :certificate => false
+  }
+}
+
+test "an employee's document is asked for just the pay periods that lack it" (world: World) {
+  requests = audit.run(world.policy(), world.records()).missing.documents
+  for i, worker in world.workers {
+    for request in requests.filter(each => each.payee == "Worker {i}") {
+      for number in 0..16 {
+        is_lacking = worker.slips[number / 4] is some(slip)
+          and slip.lacks(request.document, world.terms, worker, number / 4 * 4)
+        expect request.includes(day(number)) == is_lacking
+      }
+    }
+  }
+}
+
 fn every_document(payee: Str) -> List<Request> {
   Document.all.map(document => Request { payee, document, periods: [days(0, 30)], saving: 0 })
 }
