@@ -164,3 +164,10 @@ test "time records aren't asked for a pay period in which nothing was paid" {
   requests = audit.run(plain_policy(), Records { employees: [employee] }).missing.documents
   expect requests.size == 1 and requests[0].periods == [days(1, 7), days(15, 21)]
 }
+
+test "the rate of overtime that paid nothing isn't asked for" {
+  var employee = Employee { ..ana(), classes: Set.of(["rope"]) }
+  employee.wages.push(Wage { period: days(8, 14), regular: 1000, overtime: [Overtime { pay: 0 }] })
+  requests = audit.run(plain_policy(), Records { employees: [employee] }).missing.documents
+  expect requests.size == 1 and requests[0].periods == [days(1, 7)]
+}
