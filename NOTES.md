@@ -54,7 +54,8 @@ None.
   others. Its time records are then supposed to show the lowest-rated class whose minimum is below
   the premium. Other combinations aren't searched.
 - The premium with every document supposes that each employee's time records show the class that was
-  supposed for their own saving. So it needn't be the lowest that some of the documents could give.
+  supposed for their own saving. So it needn't be the lowest that some of the documents could give,
+  and savings that are only a cent of rounding can cancel out.
 - The audit is refused if an employee, a subcontractor or one subcontractor's invoice number is
   listed twice, ignoring case. Two people with the same name need something to tell them apart.
 - It's also refused if a class isn't the policy's, a time record is in a class that isn't the

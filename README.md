@@ -67,35 +67,58 @@ records may show that more or fewer of the hours were inside the policy.
 
 ## What's proved
 
-These hold whenever an answer is returned.
+These hold of every `Audit` that `audit.run` returns. The proofs start at a `Policy` and `Records`
+and stop at that value, so they don't cover reading JSON or printing, nor that an answer is given.
 
+- **The parts fit together.** The ledger has one line for each wage and then each invoice, placed by
+  the rules below. The totals by class and by reason are that ledger's, and the premium rates those
+  totals. No pay is charged in a class that the policy has no rate for.
 - **Every cent is accounted for.** Each ledger line's parts add up to its payment, and each part has
   one class or one reason for exclusion. The totals by class and by reason add up to all the pay in
   the records.
-- **A split needs time records from inside the policy.** In placing a wage, pay goes only to the
-  employee's own classes. A class below their highest rate gets no more than its hours recorded
-  inside the policy earned, rounded up to a cent, and so nothing if it has none. Each hour paid
-  earns an equal share of the wage, less any excluded overtime premium.
-- **Only the hours inside the policy are charged.** In placing a wage whose records match the hours
-  paid, the charge is less than a cent from what the hours inside earned. A pay period that's wholly
-  inside the policy is all charged, apart from any excluded overtime premium.
-- **Covered days aren't charged.** In placing an invoice, the charge is exactly the share of its days
-  that are in the policy period and under no valid certificate, rounded down to a cent.
+- **A split needs time records from inside the policy.** An employee's pay goes only to their own
+  classes. A class below their highest rate gets no more than its hours recorded inside the policy
+  earned, rounded up to a cent, and so nothing if it has none. Each hour paid earns an equal share
+  of the wage, less any excluded overtime premium. Pay periods that overlap are refused, so no
+  record supports two payments.
+- **Time records do earn the lower rate.** If they're for no more than the hours paid, each class
+  gets at least what its hours recorded inside the policy earned, rounded down to a cent.
+- **Pay earned outside the policy is excluded, and the rest is charged,** once any excluded overtime
+  premium is out.
+  - A pay period that's wholly outside costs nothing, and one that's wholly inside is all charged.
+  - If the records match the hours paid, the charge is less than a cent from what the hours inside
+    earned.
+  - If they're for fewer hours, it's less than three cents from that plus the calendar share of the
+    unrecorded hours.
+  - If there are none, or too many, or the hours paid aren't given, it's exactly the calendar share,
+    rounded down, and all at the highest rate.
+- **Covered days aren't charged.** An invoice's charge is exactly the share of its days that are in
+  the policy period and under no valid certificate, rounded down to a cent, and it names just those
+  days. The rest of the share inside the policy is excluded as insured.
 - **Only the extra part of overtime is excluded,** and only if the policy says so.
-- **In rating a payroll,** the premium meets the policy's minimum and that of each class with pay.
-  Nothing but one of those minimums takes it above the premium before discounts.
+- **The premium follows the policy.** A class's premium is its pay at its rate. Each credit is its
+  percentage of what the earlier ones left, and each size band's is of its own part of what they all
+  left. Each is rounded to the nearest cent. The total is what's left or the minimum, whichever is
+  more, and the minimum is the highest of the policy's and those of the classes that have pay.
 - **The bill or refund** is the audited premium less the estimate.
+- **A document with no saving of its own** is listed only if the premium stated for all the
+  documents is below the audited one. That figure is never below the policy's minimum. Whether it
+  and the savings are right is only tested.
 
 ## What's only tested
 
-- Against a plain day-by-day model, on generated firms: that the audit feeds each wage and invoice
-  through those rules and rates the result, that time records do earn the lower rate, that records
-  of too many hours support nothing, the share of unrecorded hours that's outside the policy, where
-  odd cents go, and the amounts of class premiums and discounts.
-- The missing documents and their savings, by supplying the documents and auditing again. For time
-  records in a pay period that crosses an end of the policy, the saving is compared with the
-  model's.
-- Which input is refused, reading the JSON, and the printed output.
+The generated firms have three classes, each with its own minimum and a rate that's often tied, and
+up to three credits and three size bands.
+
+- Where odd cents go, and which of two classes with the same rate is the higher, against a plain
+  day-by-day model on those firms.
+- The missing documents, on those firms: each one's saving, the premium with all of them, and that
+  one with no saving is needed by the others. The documents are supplied and the audit is run again.
+  For time records in a pay period that crosses an end of the policy, the model stands in for that.
+  The model also says which pay periods are listed.
+- That valid input is accepted, and that a repeated name or invoice or a day of over 24 hours isn't.
+- The payee and dates on a ledger line, and the words that say why pay is in its class.
+- Reading the JSON, the printed output and the exit codes.
 - Size: 2,000 employees with a million time records, and 104,000 invoices, take about 4 seconds.
 
 Ranges, and that the amounts fit when they're added up, are checked at run time.
