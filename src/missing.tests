@@ -123,6 +123,26 @@ fn unrecorded(name: Str, classes: [Text], regular: Amount) -> Employee {
   Employee { name, classes: Set.of(classes), wages: [Wage { period: days(1, 7), regular }] }
 }
 
+// Bo's records save 50 by themselves, but only by bringing in the minimum for ground work.
+test "a minimum that one saving brings in doesn't limit what all the documents could do" {
+  employees = [
+    unrecorded("Ana", ["rope", "office"], 4500),
+    unrecorded("Bo", ["rope", "ground"], 500),
+  ]
+
+  expect advice(with_minimum("ground", 950), employees, [])
+    == "Ana time_records 877.50, Bo time_records 50.00, leaves 122.50"
+}
+
+// With Ana in the office the premium stays at 899, and B's certificate would make no difference.
+test "a minimum just below the premium doesn't hide a document that would help" {
+  var policy = with_minimum("rope", 900)
+  policy.classes["office"].minimum = 899
+  employees = [unrecorded("Ana", ["rope", "ground", "office"], 100)]
+  expect advice(policy, employees, [uninsured("A", "rope", 100), uninsured("B", "ground", 12_000)])
+    == "Ana time_records 0.00, A certificate 0.00, B certificate 0.00, leaves 5.00"
+}
+
 fn with_one_rate(rate: Rate) -> Policy {
   var policy = plain_policy()
   for class in ["rope", "ground", "office"] { policy.classes[class].rate = rate }
