@@ -50,12 +50,11 @@ None.
   and a half, or that all the hours in question were in the class that saves the most.
 - A pay period's overtime rate isn't asked for if its records put every hour outside the policy.
 - Time records aren't asked for a pay period in which nothing was paid.
-- A document that saves nothing by itself is listed, with a saving of 0, if it helps along with the
-  others. Its time records are then supposed to show the lowest-rated class whose minimum is below
-  the premium. Other combinations aren't searched.
-- The premium with every document supposes that each employee's time records show the class that was
-  supposed for their own saving. So it needn't be the lowest that some of the documents could give,
-  and savings that are only a cent of rounding can cancel out.
+- A document that saves nothing by itself is listed, with a saving of 0, if the premium with every
+  document depends on it. Of two that would do equally well, only the later is listed.
+- That premium supposes that the time records show whichever classes are cheapest for the whole
+  firm, minimums included. Luck in where an odd cent falls isn't searched for, and savings that are
+  only a cent of rounding can cancel out.
 - The audit is refused if an employee, a subcontractor or one subcontractor's invoice number is
   listed twice, ignoring case. Two people with the same name need something to tell them apart.
 - It's also refused if a class isn't the policy's, a time record is in a class that isn't the

@@ -19,8 +19,11 @@ pub data Missing {
   premium_with_all: Amount,  // Minimums and size bands keep the savings from simply adding up.
 }
 
-// A payee, and what's to be asked of them.
-type Lead { prospect: Prospect, hoped_class: Code, requests: List<Request> = [] }
+// A class that a payee's time records could show, and their pay with that and every other document.
+type Hope { class: Code, minimum: Amount, payroll: Payroll }
+
+// A payee, and what's to be asked of them. Their hopes rise in rate and fall in minimum.
+type Lead { prospect: Prospect, hopes: List<Hope>, requests: List<Request> }
 
 // The audit as it stands, which each saving is measured from.
 type Baseline { policy: read Policy, payroll: read Payroll, premium: Amount }
@@ -50,55 +53,83 @@ pub fn find(policy: Policy, records: Records, lines: [Line], payroll: Payroll) -
     rest = rest[firm.invoices.size..]
   }
 
-  baseline.keep_useful(leads)
+  baseline.keep_useful(leads, baseline.best_ceiling(leads))
 }
 
 // `ranked` are the payee's classes, from the lowest rate to the highest.
 fn Baseline.lead(self, take prospect: Prospect, ranked: [Code]) -> Lead fails TooLarge {
   from prospect
 
-  hoped_class = @cheapest_class(prospect, ranked)
+  now = prospect.payroll([], ranked[0])
   var requests = List<Request>()
   for document in Document.all {
     periods = prospect.periods_without(document)
     if periods.is_empty() { continue }
-    with_it = @premium_with(prospect, document, hoped_class)
-    saving = if with_it < @premium { @premium - with_it } else { 0 }
-    requests.push(Request { payee: prospect.payee, document, periods, saving })
+    var lowest = @premium
+    for class in classes_to_try(ranked, [document]) {
+      payroll = replaced(copy @payroll, now, prospect.payroll([document], class))
+      lowest = min(lowest, premium.rate(@policy, payroll).total)
+    }
+
+    requests.push(Request { payee: prospect.payee, document, periods, saving: @premium - lowest })
   }
 
-  Lead { prospect, hoped_class, requests }
+  documents = requests.map(request => request.document)
+  var hopes = List<Hope>()
+  for class in classes_to_try(ranked, documents) {
+    minimum = @policy.class(class).minimum
+    if hopes.all(cheaper => minimum < cheaper.minimum) {
+      hopes.push(Hope { class, minimum, payroll: prospect.payroll(documents, class) })
+    }
+  }
+
+  Lead { prospect, hopes, requests }
 }
 
-// Returns the class that time records would save the most by showing. If none saves anything by
-// itself, it's the lowest-rated one whose minimum leaves room for other documents to help.
-fn Baseline.cheapest_class(self, prospect: Prospect, ranked: [Code]) -> Code fails TooLarge {
-  if prospect.periods_without(:time_records).is_empty() { return ranked[0] }
-  premiums = ranked.map(class => @premium_with(prospect, :time_records, class))
-  best = premiums.find_min_by(premium => premium) else panic("everyone has a class")
-  if premiums[best] < @premium { return ranked[best] }
-  ranked.first_where(class => @policy.class(class).minimum < @premium) else ranked[best]
+// The class only matters to time records.
+fn classes_to_try(ranked: [Code], documents: [Document]) -> [Code] {
+  from ranked
+
+  if documents.has(:time_records) { ranked } else { ranked[..1] }
 }
 
-fn Baseline.premium_with(self, prospect: Prospect, document: Document, hoped_class: Str) -> Amount
-    fails TooLarge {
-  before = prospect.payroll([], hoped_class)
-  after = prospect.payroll([document], hoped_class)
-  premium.rate(@policy, replaced(@payroll, before, after)).total
+// One payee's class can bring in a minimum that undoes what the others save, so the classes have to
+// be chosen together. Under a ceiling on minimums, each payee's lowest rate is the best for all.
+// This returns the ceiling that gives the lowest premium with every document.
+fn Baseline.best_ceiling(self, leads: [Lead]) -> Amount fails TooLarge {
+  ceilings = Set.of(leads.flat_map(lead => lead.hopes.map(hope => hope.minimum))).keys().sorted()
+  premiums = ceilings.map(ceiling => premium.rate(@policy, hoped_payroll(leads, ceiling)).total)
+  best = premiums.find_min_by(total => total) else return 0  // Nobody was paid.
+  ceilings[best]
+}
+
+// The firm's payroll once every document is supplied.
+fn hoped_payroll(leads: [Lead], ceiling: Amount) -> Payroll {
+  var payroll = Payroll()
+  for lead in leads {
+    payroll = replaced(payroll, Map(), lead.hope_under(ceiling).payroll)
+  }
+
+  payroll
+}
+
+// Returns their lowest-rated class with a minimum of at most `ceiling`, or else the one that's
+// nearest to that.
+fn Lead.hope_under(self, ceiling: Amount) -> read Hope {
+  @hopes.first_where(hope => hope.minimum <= ceiling) else @hopes[@hopes.size - 1]
 }
 
 // A document that saves nothing by itself can still matter, as when two certificates are both
 // needed to be rid of a class's minimum. So this supposes that every document is supplied, and
 // then drops each of those that the lower premium doesn't depend on.
-fn Baseline.keep_useful(self, take leads: List<Lead>) -> Missing fails TooLarge {
+fn Baseline.keep_useful(self, take leads: List<Lead>, ceiling: Amount) -> Missing fails TooLarge {
   claim if succeeds {
     every request in result.documents { request.saving > 0 or result.premium_with_all < @premium }
   }
 
   claim if succeeds { result.premium_with_all >= @policy.minimum }
 
-  var payroll = copy @payroll
-  for lead in leads { payroll = lead.moved(payroll, [], lead.documents()) }
+  var payroll = hoped_payroll(leads, ceiling)
 
   // One that was kept may only have helped along with one that was dropped later, so this goes on
   // until a whole round drops nothing.
@@ -122,8 +153,7 @@ fn Baseline.keep_useful(self, take leads: List<Lead>) -> Missing fails TooLarge 
             and lead.requests == before.requests
             and (done == 0 or lowest < @premium))
 
-        supplied = lead.documents()
-        without = lead.moved(payroll, supplied, supplied.filter(other => other != document))
+        without = lead.withdrawn(payroll, document, ceiling)
         premium_without = premium.rate(@policy, without).total
         if premium_without <= lowest or lowest >= @premium {
           lead.requests.retain(request => request.document != document)
@@ -150,9 +180,13 @@ fn Lead.documents_that_save_nothing(self) -> List<Document> {
   @requests.filter(request => request.saving == 0).map(request => request.document)
 }
 
-// Returns the firm's payroll once this payee has supplied `to` in place of `from`.
-fn Lead.moved(self, payroll: Payroll, from: [Document], to: [Document]) -> Payroll fails TooLarge {
-  replaced(payroll, @prospect.payroll(from, @hoped_class), @prospect.payroll(to, @hoped_class))
+// `payroll` is the firm's with all that's asked of this payee. Returns it without one document.
+fn Lead.withdrawn(self, payroll: Payroll, document: Document, ceiling: Amount) -> Payroll
+    fails TooLarge {
+  class = @hope_under(ceiling).class
+  supplied = @documents()
+  others = supplied.filter(other => other != document)
+  replaced(payroll, @prospect.payroll(supplied, class), @prospect.payroll(others, class))
 }
 
 // `before` is a part of `payroll`.

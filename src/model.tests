@@ -391,19 +391,29 @@ fn Terms.lowest_that_could_help(self, worker: Worker, premium: Amount) -> Class?
   @ranked().first_where(class => worker.does(class) and @class_minimum(class) < premium.units)
 }
 
-// Returns the class that each worker's time records are supposed to show, as NOTES.md has it.
-fn hoped_classes(world: World, result: Audit) -> List<Class> {
-  List.filled_by(world.workers.size, i => {
-    worker = world.workers[i]
-    asked = result.missing.documents.filter(
-      request => request.payee == "Worker {i}" and request.document is :time_records
-    )
-
-    theirs = world.terms.ranked().filter(class => worker.does(class))
-    best = theirs.min_by(class => premium_with(world, asked, class)) else panic("they have a class")
-    if asked.any(request => request.saving > 0) { return best }
-    world.terms.lowest_that_could_help(worker, result.premium.total) else best
+// Each worker's lowest-rated class with a minimum of at most `ceiling`, or else their nearest.
+fn World.classes_under(self, ceiling: Int) -> List<Class> {
+  @workers.map(worker => {
+    theirs = @terms.ranked().filter(class => worker.does(class))
+    theirs.min_by(class => max(@terms.class_minimum(class), ceiling))
+      else panic("they have a class")
   })
+}
+
+fn World.every_document(self) -> List<Request> {
+  records = @records()
+  payees = records.employees.map(each => each.name) + records.subcontractors.map(each => each.name)
+  payees.flat_map(payee => {
+    Document.all.map(document => Request { payee, document, periods: [days(0, 30)], saving: 0 })
+  })
+}
+
+// Returns the class that each worker's time records are supposed to show, as NOTES.md has it.
+fn World.hoped_classes(self) -> List<Class> {
+  ceilings = Class.all.map(class => @terms.class_minimum(class)).sorted()
+  choices = ceilings.map(ceiling => @classes_under(ceiling))
+  choices.min_by(hoped => premium_with_classes(self, @every_document(), hoped))
+    else panic("there are classes")
 }
 
 test "supplying every document that's asked for gives the premium that was promised" (
@@ -411,13 +421,13 @@ test "supplying every document that's asked for gives the premium that was promi
 ) {
   result = audit.run(world.policy(), world.records())
   Missing { documents, premium_with_all } = result.missing
-  expect premium_with_classes(world, documents, hoped_classes(world, result)) == premium_with_all
+  expect premium_with_classes(world, documents, world.hoped_classes()) == premium_with_all
   expect documents.all(request => request.saving > 0) or premium_with_all < result.premium.total
 }
 
 test "a document that saves nothing by itself is needed by the others" (world: World) {
   result = audit.run(world.policy(), world.records())
-  hoped = hoped_classes(world, result)
+  hoped = world.hoped_classes()
   for request in result.missing.documents {
     if request.saving > 0 { continue }
     others = result.missing.documents.filter(other => other != request)
@@ -472,17 +482,12 @@ test "an employee's document is asked for just the pay periods that lack it" (wo
   }
 }
 
-fn every_document(payee: Str) -> List<Request> {
-  Document.all.map(document => Request { payee, document, periods: [days(0, 30)], saving: 0 })
-}
-
 test "if nothing is asked for, no documents would lower the premium" (world: World, class: Class) {
   result = audit.run(world.policy(), world.records())
   if not result.missing.documents.is_empty() { return }
 
   // Not by themselves, whichever class the time records show.
-  requests =
-    Set.of(result.ledger.map(line => line.payee)).keys().flat_map(payee => every_document(payee))
+  requests = world.every_document()
   for request in requests {
     expect premium_with(world, [request], class) >= result.premium.total
   }
