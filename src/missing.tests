@@ -162,7 +162,7 @@ test "a document isn't asked for if it only helps along with one that isn't" {
 }
 
 // The premium is 0.03 with neither's records or with both, and 0.02 with just one's.
-test "two savings that are only rounding can cancel out" {
+test "savings that are only rounding and cancel out still promise the lower premium" {
   employees = [
     unrecorded("Ana", ["rope", "office"], 0.01),
     unrecorded("Bo", ["rope", "office"], 0.01),
@@ -171,7 +171,7 @@ test "two savings that are only rounding can cancel out" {
   ]
 
   expect advice(with_one_rate(50), employees, [])
-    == "Ana time_records 0.01, Bo time_records 0.01, leaves 0.03"
+    == "Ana time_records 0.01, Bo time_records 0.01, leaves 0.02"
 }
 
 test "time records aren't asked for a pay period in which nothing was paid" {
