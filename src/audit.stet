@@ -79,11 +79,11 @@ pub fn run(policy: Policy, records: Records) -> Audit fails InvalidRecords | Too
 
   claim if succeeds { result.premium.total >= policy.minimum }
 
-  // A document is only asked for if it's said to save something, or the documents are together.
+  // A document is only asked for if the documents are said to lower the premium, and by no less
+  // than it would by itself.
   claim if succeeds {
-    every request in result.missing.documents {
-      request.saving > 0 or result.missing.premium_with_all < result.premium.total
-    }
+    together = result.premium.total.units - result.missing.premium_with_all.units
+    every request in result.missing.documents { together > 0 and together >= request.saving.units }
   }
 
   claim if succeeds { result.missing.premium_with_all >= policy.minimum }

@@ -31,9 +31,10 @@ type Baseline { policy: read Policy, payroll: read Payroll, premium: Amount }
 // `lines` has a line for each wage and then each invoice, and `payroll` is their total.
 pub fn find(policy: Policy, records: Records, lines: [Line], payroll: Payroll) -> Missing
     fails TooLarge {
-  // A document is only asked for if it saves something, or if the documents do together.
+  // A document is only asked for if the documents save something, and no less than it does alone.
   claim if succeeds and premium.rate(policy, payroll) returns now {
-    every request in result.documents { request.saving > 0 or result.premium_with_all < now.total }
+    together = now.total.units - result.premium_with_all.units
+    every request in result.documents { together > 0 and together >= request.saving.units }
   }
 
   // Nothing that's promised is below the policy's minimum.
