@@ -53,8 +53,8 @@ None.
 - A document that saves nothing by itself is listed, with a saving of 0, if the premium with every
   document depends on it. Of two that would do equally well, only the later is listed.
 - That premium supposes that the time records show whichever classes are cheapest for the whole
-  firm, minimums included. Luck in where an odd cent falls isn't searched for, and savings that are
-  only a cent of rounding can cancel out.
+  firm, minimums included. If rounding makes one document do better by itself, it's the premium with
+  that one. Other luck in where an odd cent falls isn't searched for.
 - The audit is refused if an employee, a subcontractor or one subcontractor's invoice number is
   listed twice, ignoring case. Two people with the same name need something to tell them apart.
 - It's also refused if a class isn't the policy's, a time record is in a class that isn't the

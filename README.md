@@ -101,9 +101,9 @@ and stop at that value, so they don't cover reading JSON or printing, nor that a
   left. Each is rounded to the nearest cent. The total is what's left or the minimum, whichever is
   more, and the minimum is the highest of the policy's and those of the classes that have pay.
 - **The bill or refund** is the audited premium less the estimate.
-- **A document with no saving of its own** is listed only if the premium stated for all the
-  documents is below the audited one. That figure is never below the policy's minimum. Whether it
-  and the savings are right is only tested.
+- **A document is listed only if** the premium stated for all the documents is below the audited
+  one, by at least that document's stated saving. That figure is never below the policy's minimum.
+  Whether it and the savings are right, and that no useful document is left out, is only tested.
 
 ## What's only tested
 
@@ -116,6 +116,8 @@ up to three credits and three size bands.
   one with no saving is needed by the others. The documents are supplied and the audit is run again.
   For time records in a pay period that crosses an end of the policy, the model stands in for that.
   The model also says which pay periods are listed.
+- That no documents could do better than the stated savings and premium, by trying every class that
+  the time records could show. That's on firms of up to five payees, where nothing is rounded.
 - That valid input is accepted, and that a repeated name or invoice or a day of over 24 hours isn't.
 - The payee and dates on a ledger line, and the words that say why pay is in its class.
 - Reading the JSON, the printed output and the exit codes.

@@ -28,6 +28,13 @@ type Lead { prospect: Prospect, hopes: List<Hope>, requests: List<Request> }
 // The audit as it stands, which each saving is measured from.
 type Baseline { policy: read Policy, payroll: read Payroll, premium: Amount }
 
+// No saving would take the premium below the policy's minimum.
+spec fn Baseline.has_room_for(self, requests: [Request]) -> Bool {
+  every request in requests {
+    request.saving.units <= @premium.units - @policy.minimum.units
+  }
+}
+
 // `lines` has a line for each wage and then each invoice, and `payroll` is their total.
 pub fn find(policy: Policy, records: Records, lines: [Line], payroll: Payroll) -> Missing
     fails TooLarge {
@@ -54,12 +61,14 @@ pub fn find(policy: Policy, records: Records, lines: [Line], payroll: Payroll) -
     rest = rest[firm.invoices.size..]
   }
 
-  baseline.keep_useful(leads, baseline.best_ceiling(leads))
+  baseline.no_worse_than_alone(baseline.keep_useful(leads, baseline.best_ceiling(leads)))
 }
 
 // `ranked` are the payee's classes, from the lowest rate to the highest.
 fn Baseline.lead(self, take prospect: Prospect, ranked: [Code]) -> Lead fails TooLarge {
   from prospect
+  proved require @premium >= @policy.minimum
+  claim if succeeds { @has_room_for(result.requests) }
 
   now = prospect.payroll([], ranked[0])
   var requests = List<Request>()
@@ -124,11 +133,14 @@ fn Lead.hope_under(self, ceiling: Amount) -> read Hope {
 // needed to be rid of a class's minimum. So this supposes that every document is supplied, and
 // then drops each of those that the lower premium doesn't depend on.
 fn Baseline.keep_useful(self, take leads: List<Lead>, ceiling: Amount) -> Missing fails TooLarge {
+  proved require every lead in leads { @has_room_for(lead.requests) }
+
   claim if succeeds {
     every request in result.documents { request.saving > 0 or result.premium_with_all < @premium }
   }
 
   claim if succeeds { result.premium_with_all >= @policy.minimum }
+  claim if succeeds { @has_room_for(result.documents) }
 
   var payroll = hoped_payroll(leads, ceiling)
 
@@ -136,10 +148,12 @@ fn Baseline.keep_useful(self, take leads: List<Lead>, ceiling: Amount) -> Missin
   // until a whole round drops nothing.
   var lowest = premium.rate(@policy, payroll).total, has_dropped = true
   while has_dropped {
+    invariant every lead in leads { @has_room_for(lead.requests) }
     invariant has_dropped or lowest < @premium or every lead in leads { lead.all_save() }
 
     has_dropped = false
     for at, edit lead in leads {
+      invariant every other in leads { @has_room_for(other.requests) }
       invariant has_dropped or lowest < @premium or every i in 0..at { leads[i].all_save() }
 
       doubtful = lead.documents_that_save_nothing()
@@ -148,6 +162,7 @@ fn Baseline.keep_useful(self, take leads: List<Lead>, ceiling: Amount) -> Missin
       spec was = lowest
       spec before = lead
       for done, document in doubtful {
+        invariant @has_room_for(lead.requests)
         invariant has_dropped
           or (not had_dropped
             and lowest == was
@@ -165,9 +180,22 @@ fn Baseline.keep_useful(self, take leads: List<Lead>, ceiling: Amount) -> Missin
   }
 
   useful = leads.flat_map(lead => lead.requests)
+  prove @has_room_for(useful)
   Missing {
     documents: useful.sorted_by(request => -request.saving.units),
     premium_with_all: lowest,
+  }
+}
+
+// Rounding can leave the documents together no better than the best of them is by itself. That one
+// then gives the lowest premium, and those with no saving of their own add nothing to it.
+fn Baseline.no_worse_than_alone(self, take together: Missing) -> Missing {
+  most = together.documents.map(request => request.saving).max() else return together
+  alone = @premium - most
+  if together.premium_with_all < alone { return together }
+  Missing {
+    documents: together.documents.filter(request => request.saving > 0),
+    premium_with_all: alone,
   }
 }
 

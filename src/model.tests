@@ -421,8 +421,15 @@ test "supplying every document that's asked for gives the premium that was promi
 ) {
   result = audit.run(world.policy(), world.records())
   Missing { documents, premium_with_all } = result.missing
-  expect premium_with_classes(world, documents, world.hoped_classes()) == premium_with_all
-  expect documents.all(request => request.saving > 0) or premium_with_all < result.premium.total
+
+  // It's the premium with them all, unless rounding makes one of them do better by itself.
+  var lowest = premium_with_classes(world, documents, world.hoped_classes())
+  for request in documents {
+    for class in Class.all { lowest = min(lowest, premium_with(world, [request], class)) }
+  }
+
+  expect lowest == premium_with_all
+  expect documents.is_empty() or premium_with_all < result.premium.total
 }
 
 test "a document that saves nothing by itself is needed by the others" (world: World) {
