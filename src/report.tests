@@ -3,7 +3,7 @@ import ./policy { Band, Credit }
 import ./records { Records }
 import ./samples { certificate, days, plain_policy, worked }
 import ./subcontractor { Invoice, Subcontractor }
-import ./wage { Overtime, Wage }
+import ./wage { Hours, Overtime, Wage }
 
 fn rigger(name: Str) -> Subcontractor {
   Subcontractor {
@@ -85,4 +85,21 @@ test "the printed ledger has every part of every payment, under its payee and da
                                                 200.00  excluded: earned outside the policy period
 
     """
+}
+
+test "the ledger doesn't say that there's no time record when it's the hours paid that are lacking" {
+  (hours, why) = each(
+    (none, "since the hours paid aren't given"),
+    (some(Hours(0)), "since more hours were recorded than paid"),
+  )
+
+  ana = Employee {
+    name: "Ana",
+    classes: Set.of(["rope", "office"]),
+    wages: [Wage { period: days(1, 7), hours, regular: 200 }],
+    time_records: [worked(2, "office", 8)],
+  }
+
+  result = audit.run(plain_policy(), Records { employees: [ana] })
+  expect ledger_table(result.ledger).ends_with("200.00  rope: highest rate, {why}\n")
 }
