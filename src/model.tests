@@ -3,6 +3,7 @@
 import time { Date }
 import ./audit { Audit }
 import ./employee { Employee, TimeRecord }
+import ./ledger { Charge }
 import ./missing { Missing, Request }
 import ./money { Amount, Money, Percent }
 import ./policy { Band, Credit, Policy, Rate }
@@ -272,6 +273,35 @@ test "an audit agrees with the model" (world: World) {
   expect tally == world.tally()
   expect result.premium.total.units == world.terms.premium(tally)
   for class in result.premium.classes { expect class.pay.units == (tally.get(class.class) else 0) }
+}
+
+// Whether the words that say why the pay is in its class are true.
+fn Charge.is_true_of(self, employee: Employee, wage: Wage) -> Bool {
+  records = employee.time_records.filter(record => wage.period.has(record.date.day_number()))
+  recorded = records.sum(record => record.hours.units)
+  match @basis {
+    :only_class => employee.classes.keys() == [@class]
+    :time_records => records.any(record => record.class == @class and record.hours > 0)
+    :unrecorded_hours => recorded == 0 or (wage.hours is some(paid) and recorded < paid.units)
+    :conflicting_records => wage.hours is some(paid) and recorded > paid.units
+    :uninsured_days => false
+  }
+}
+
+test "a wage's line has its payee and dates, and a true reason for each charge" (world: World) {
+  records = world.records()
+  lines = audit.run(world.policy(), records).ledger
+  var at = 0
+  for employee in records.employees {
+    for wage in employee.wages {
+      expect lines[at].payee == employee.name and lines[at].period == wage.period
+      for part in lines[at].parts {
+        if part.placement is :charged(charge) { expect charge.is_true_of(employee, wage) }
+      }
+
+      at += 1
+    }
+  }
 }
 
 test "the order of the records changes no amount" (world: World) {
