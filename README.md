@@ -119,7 +119,8 @@ up to three credits and three size bands.
 - That no documents could do better than the stated savings and premium, by trying every class that
   the time records could show. That's on firms of up to five payees, where nothing is rounded.
 - That valid input is accepted, and that a repeated name or invoice or a day of over 24 hours isn't.
-- The payee and dates on a ledger line, and the words that say why pay is in its class.
+- The payee and dates on a ledger line, and the words that say why pay is in its class. For wages,
+  that's on the generated firms.
 - Reading the JSON, the printed output and the exit codes.
 - Size: 2,000 employees with a million time records, and 104,000 invoices, take about 4 seconds.
 

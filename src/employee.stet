@@ -238,15 +238,16 @@ fn Employee.classify(self, pay: Amount, wage: Wage, worked: Period, ranked: [Cod
 
   // Records only support anything when they can be held against the hours that were paid for.
   paid = wage.hours else 0
-  if paid == 0 {
-    return [by_days(pay, wage, worked, highest, :unrecorded_hours)]
-  }
-
   (hours, outside) = @recorded_hours(wage, worked, ranked)
   unrecorded = paid.units - outside - hours.sum()
   prove if @records_are_in_own_classes() { unrecorded == paid.units - @hours_recorded(wage) }
   if unrecorded < 0 {
-    return [by_days(pay, wage, worked, highest, :conflicting_records)]
+    basis: Basis = if wage.hours is none { :unstated_hours } else { :conflicting_records }
+    return [by_days(pay, wage, worked, highest, basis)]
+  }
+
+  if paid == 0 {
+    return [by_days(pay, wage, worked, highest, :unrecorded_hours)]
   }
 
   // In a tie, an odd cent goes to the earlier share.

@@ -49,8 +49,9 @@ test "records of more hours than were paid support nothing" {
 }
 
 test "records support nothing if the hours paid aren't given" {
-  wage = Wage { ..week(1000), hours: each(none, some(0)) }
-  expect parts(inspector([worked(5, "office", 8)]), wage) == [part(1000, "rope", :unrecorded_hours)]
+  ana = inspector([worked(5, "office", 8)])
+  expect parts(ana, Wage { ..week(1000), hours: none }) == [part(1000, "rope", :unstated_hours)]
+  expect parts(ana, Wage { ..week(1000), hours: 0 }) == [part(1000, "rope", :conflicting_records)]
 }
 
 // A stray cent there would bring in that class's minimum premium.

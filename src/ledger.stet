@@ -10,6 +10,7 @@ pub table Basis       | description: Str {
   time_records        | "as the time records show"
   unrecorded_hours    | "highest rate, for hours with no time record"
   conflicting_records | "highest rate, since more hours were recorded than paid"
+  unstated_hours      | "highest rate, since the hours paid aren't given"
   uninsured_days      | "no valid certificate"
 }
 

@@ -284,6 +284,7 @@ fn Charge.is_true_of(self, employee: Employee, wage: Wage) -> Bool {
     :time_records => records.any(record => record.class == @class and record.hours > 0)
     :unrecorded_hours => recorded == 0 or (wage.hours is some(paid) and recorded < paid.units)
     :conflicting_records => wage.hours is some(paid) and recorded > paid.units
+    :unstated_hours => wage.hours is none
     :uninsured_days => false
   }
 }

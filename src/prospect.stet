@@ -129,7 +129,7 @@ fn payroll_with_pay_moved(lines: [Line], class: Str) -> Payroll fails TooLarge {
   for line in lines {
     for part in line.parts {
       :charged(charge) = part.placement else continue
-      if charge.basis is :unrecorded_hours | :conflicting_records {
+      if charge.basis is :unrecorded_hours | :conflicting_records | :unstated_hours {
         payroll[charge.class] -= part.amount
         payroll.get_or_insert(class, 0) += part.amount
       }
