@@ -17,30 +17,40 @@ pub table Document | description: Str {
 // What overtime with no stated rate is expected to turn out to be.
 const time_and_a_half: Multiplier = 1.5
 
+// A pay period that has days `inside` the policy, with just its own time records.
+type Payslip { wage: Wage, inside: Period, time_records: List<TimeRecord> }
+
 pub type Prospect {
   pub readonly payee: Text,
   policy: read Policy,
   employee: read Employee?,  // None for a subcontractor.
-  lines: [Line],             // Their lines in the ledger.
+  payslips: List<Payslip>,
+  lines: [Line],  // Their lines in the ledger.
 }
 
+// The wages will be placed many times over, so this sorts the time records into pay periods once.
 pub fn of_employee(employee: Employee, lines: [Line], policy: Policy) -> Prospect {
-  Prospect { payee: employee.name, policy, employee, lines }
+  by_date = employee.time_records.sorted_by(record => record.date)
+  payslips = employee.wages.filter_map(wage => {
+    inside = try wage.period.overlap(policy.period)
+    start = by_date.partition_point(record => record.date < wage.period.first)
+    end = by_date.partition_point(record => record.date <= wage.period.last)
+    Payslip { wage, inside, time_records: copy by_date[start..end] }
+  })
+
+  Prospect { payee: employee.name, policy, employee, payslips, lines }
 }
 
 pub fn of_subcontractor(name: Str, lines: [Line], policy: Policy) -> Prospect {
-  Prospect { payee: name, policy, employee: none, lines }
+  Prospect { payee: name, policy, employee: none, payslips: [], lines }
 }
 
 // Returns the days that the document is missing for. It's empty if there are none.
 pub fn Prospect.periods_without(self, document: Document) -> List<Period> {
   var periods = List<Period>()
   if @employee is some(employee) {
-    for wage in employee.wages {
-      if wage.period.overlap(@policy.period) is some(inside)
-          and lacks(employee, wage, inside, document) {
-        periods.push(wage.period)
-      }
+    for payslip in @payslips {
+      if lacks(employee, payslip, document) { periods.push(payslip.wage.period) }
     }
   } else if document is :certificate {
     for line in @lines {
@@ -53,34 +63,27 @@ pub fn Prospect.periods_without(self, document: Document) -> List<Period> {
   period.merged(periods)
 }
 
-// `inside` is the part of the pay period that's in the policy.
-fn lacks(employee: Employee, wage: Wage, inside: Period, document: Document) -> Bool {
+fn lacks(employee: Employee, payslip: Payslip, document: Document) -> Bool {
   match document {
     :time_records =>
-      employee.classes.size > 1 and wage.has_pay() and unrecorded_hours(employee, wage) != 0
-    :overtime_rates => wage.overtime.any(
+      employee.classes.size > 1 and payslip.wage.has_pay() and payslip.unrecorded_hours() != 0
+    :overtime_rates => payslip.wage.overtime.any(
       overtime => overtime.pay > 0 and overtime.multiplier is none
-    ) and not was_all_worked_outside(employee, wage, inside)
+    ) and not payslip.was_all_worked_outside()
     :certificate => false
   }
 }
 
 // If so, none of the pay is charged, and no document could make it less.
-fn was_all_worked_outside(employee: Employee, wage: Wage, inside: Period) -> Bool {
-  inside != wage.period
-    and unrecorded_hours(employee, wage) == 0
-    and not employee.time_records.any(
-      record => record.hours > 0 and inside.has(record.date.day_number())
-    )
+fn Payslip.was_all_worked_outside(self) -> Bool {
+  @unrecorded_hours() == 0
+    and not @time_records.any(record => record.hours > 0 and @inside.has(record.date.day_number()))
 }
 
 // Returns none if the time records can't be held against the hours paid, and so support nothing.
-fn unrecorded_hours(employee: Employee, wage: Wage) -> Hours? {
-  paid = try wage.hours
-  recorded = employee.time_records.sum(record => {
-    if wage.period.has(record.date.day_number()) { record.hours.units } else { 0 }
-  })
-
+fn Payslip.unrecorded_hours(self) -> Hours? {
+  paid = try @wage.hours
+  recorded = @time_records.sum(record => record.hours.units)
   if paid == 0 or recorded > paid.units { none } else { Hours.units(paid.units - recorded) }
 }
 
@@ -88,36 +91,39 @@ fn unrecorded_hours(employee: Employee, wage: Wage) -> Hours? {
 // to show that all the hours in question were worked in `hoped_class`.
 pub fn Prospect.payroll(self, supplied: [Document], hoped_class: Str) -> Payroll fails TooLarge {
   if supplied.is_empty() { return Totals.of(@lines).by_class }
-  var employee = copy @employee else return Map()  // A certificate leaves nothing to charge.
-  if supplied.has(:overtime_rates) { add_overtime_rates(edit employee) }
-  if not supplied.has(:time_records) { return Totals.of(employee.lines(@policy)).by_class }
-  add_time_records(edit employee, hoped_class, @policy.period)
-  payroll_with_pay_moved(employee.lines(@policy), hoped_class)
+  real = @employee else return Map()  // A certificate leaves nothing to charge.
+  var employee = Employee { name: real.name, classes: real.classes, wages: [] }
+  var lines = List<Line>()
+  for given in @payslips {
+    var payslip = copy given
+    if supplied.has(:overtime_rates) { payslip.add_overtime_rates() }
+    if supplied.has(:time_records) { payslip.add_time_records(hoped_class) }
+    employee.time_records = take payslip.time_records
+    lines.push(employee.place(payslip.wage, @policy))
+  }
+
+  if not supplied.has(:time_records) { return Totals.of(lines).by_class }
+  payroll_with_pay_moved(lines, hoped_class)
 }
 
-fn add_overtime_rates(edit employee: Employee) {
-  for edit wage in employee.wages {
-    for edit overtime in wage.overtime {
-      overtime.multiplier = overtime.multiplier else time_and_a_half
-    }
+fn Payslip.add_overtime_rates(edit self) {
+  for edit overtime in @wage.overtime {
+    overtime.multiplier = overtime.multiplier else time_and_a_half
   }
 }
 
-// Completes the records of the pay periods that are wholly inside the policy. Only each class's
-// share of such a period matters to the split, so one record stands for them all.
-fn add_time_records(edit employee: Employee, class: Str, policy_period: Period) {
-  for i in 0..employee.wages.size {
-    period = employee.wages[i].period
-    if not period.is_within(policy_period) { continue }
-    hours = unrecorded_hours(employee, employee.wages[i]) else {
-      employee.time_records.retain(record => not period.has(record.date.day_number()))
-      employee.wages[i].hours = 1
-      1
-    }
+// Completes the records, if the pay period is wholly inside the policy. Only each class's share of
+// such a period matters to the split, so one record stands for them all.
+fn Payslip.add_time_records(edit self, class: Str) {
+  if @inside != @wage.period { return }
+  hours = @unrecorded_hours() else {
+    @time_records.clear()
+    @wage.hours = 1
+    1
+  }
 
-    if hours > 0 {
-      employee.time_records.push(TimeRecord { date: period.first, class, hours })
-    }
+  if hours > 0 {
+    @time_records.push(TimeRecord { date: @inside.first, class, hours })
   }
 }
 

@@ -36,9 +36,14 @@ def audit(wages, time_records):
         with open(name, "w") as file:
             file.write(json.dumps(value))
 
-    start = cpu_seconds()
-    statement = subprocess.check_output([os.environ["PROGRAM"], "policy.json", "records.json"])
-    return statement, cpu_seconds() - start
+    # The best of three, since other scripts run at the same time.
+    times = []
+    for _ in range(3):
+        start = cpu_seconds()
+        statement = subprocess.check_output([os.environ["PROGRAM"], "policy.json", "records.json"])
+        times.append(cpu_seconds() - start)
+
+    return statement, min(times)
 
 
 _, for_pay_periods = audit(daily, [])
