@@ -16,19 +16,19 @@ command line or a file that can't be read, and 3 if its output was lost.
 
 ## The library
 
-`audit.run(policy, records)` in src/audit.stet does no input or output. It returns an `Audit`, or
-fails with `InvalidRecords` or `TooLarge`. From a module in src/:
+Add it to a Stet project with `stet add DIR firm/premium_audit`, where DIR is this folder.
+[premium_audit.stet](premium_audit.stet) lists its types. Its `run(policy, records)` is `audit.run`
+in src/, and does no input or output. It returns an `Audit`, or fails with `InvalidRecords` or
+`TooLarge`.
 
 ```stet
 import json
-import ./audit
-import ./policy { Policy }
-import ./records { Records }
+import firm/premium_audit { Policy, Records }
 
 pub fn outcome(policy_json: Str, records_json: Str) -> Text {
   policy = json.decode_strict<Policy>(policy_json)
   records = json.decode_strict<Records>(records_json)
-  match audit.run(policy, records).balance {
+  match premium_audit.run(policy, records).balance {
     :extra_premium(amount) => "pay {amount}"
     :refund(amount) => "get back {amount}"
     :settled => "all square"
@@ -121,7 +121,7 @@ up to three credits and three size bands.
 - That valid input is accepted, and that a repeated name or invoice or a day of over 24 hours isn't.
 - The payee and dates on a ledger line, and the words that say why pay is in its class. For wages,
   that's on the generated firms.
-- Reading the JSON, the printed output and the exit codes.
+- Reading the JSON, the printed output, the exit codes, and calling it from another project.
 - Size: 2,000 employees with a million time records, and 104,000 invoices, take about 4 seconds.
 
 Ranges, and that the amounts fit when they're added up, are checked at run time.

@@ -21,7 +21,7 @@ pub data Employee {
 
 // Returns their classes from the lowest rate to the highest. Ties are settled by the minimum and
 // then the code, so that the order in which classes were listed never matters.
-pub fn Employee.ranked_classes(self, policy: Policy) -> List<Code> {
+internal fn Employee.ranked_classes(self, policy: Policy) -> List<Code> {
   require every code in @classes { policy.classes.has(code) }
   claim is_permutation(result, @classes.keys())
   claim @has_no_higher_rate(result[result.size - 1], policy)
@@ -36,7 +36,7 @@ pub spec fn Employee.is_placed_at(self, lines: [Line], start: Int, policy: Polic
   }
 }
 
-pub fn Employee.lines(self, policy: Policy) -> List<Line> {
+internal fn Employee.lines(self, policy: Policy) -> List<Line> {
   claim if succeeds {
     result.sum(line => line.pay.units) == @wages.sum(wage => wage.cents())
   }
@@ -57,7 +57,7 @@ pub fn Employee.lines(self, policy: Policy) -> List<Line> {
 }
 
 // Takes out the overtime premium and the days outside the policy, and sorts the rest into classes.
-pub fn Employee.place(self, wage: Wage, policy: Policy) -> Line {
+internal fn Employee.place(self, wage: Wage, policy: Policy) -> Line {
   spec shared = if policy.excludes_overtime_premium { wage.ordinary_cents() } else { wage.cents() }
   spec days_inside = wage.period.days_in(policy.period)
 

@@ -65,7 +65,7 @@ pub spec fn cents_excluded(parts: [Part], reason: Reason) -> Int {
 }
 
 // Parts with no money in them are left out, so that a line never gives a reason that doesn't apply.
-pub fn Line.new(
+internal fn Line.new(
   payee: Str,
   take invoice: Text?,
   period: Period,

@@ -35,6 +35,6 @@ pub data Policy is Json {
   excludes_overtime_premium: Bool = true,
 }
 
-pub fn Policy.class(self, code: Str) -> read RiskClass {
+internal fn Policy.class(self, code: Str) -> read RiskClass {
   @classes.get(code) else panic("the records were checked against the policy's classes")
 }

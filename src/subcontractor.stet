@@ -99,7 +99,7 @@ proof fn same_days(start: Int, end: Int, certificates: [Certificate], covers: [P
 
 // The invoice is spread evenly over its days. The charge is rounded down, so that not even part of
 // a cent is charged for a covered day.
-pub fn Subcontractor.place(self, invoice: Invoice, policy_period: Period) -> Line {
+internal fn Subcontractor.place(self, invoice: Invoice, policy_period: Period) -> Line {
   spec days_to_charge = uninsured_days(
     max(invoice.period.start(), policy_period.start()),
     min(invoice.period.end(), policy_period.end()),
@@ -161,7 +161,7 @@ pub spec fn Subcontractor.is_placed_at(
   }
 }
 
-pub fn Subcontractor.lines(self, policy_period: Period) -> List<Line> {
+internal fn Subcontractor.lines(self, policy_period: Period) -> List<Line> {
   claim result.sum(line => line.pay.units) == @invoices.sum(invoice => invoice.amount.units)
   claim result.size == @invoices.size and @is_placed_at(result, 0, policy_period)
   claim every class: Text { class == @class or ledger.class_total(result, class) == 0 }

@@ -21,7 +21,7 @@ pub spec fn Totals.excluded_for(self, reason: Reason) -> Int {
   (@excluded.get(reason) else 0).units
 }
 
-pub fn Totals.of(lines: [Line]) -> Totals fails TooLarge {
+internal fn Totals.of(lines: [Line]) -> Totals fails TooLarge {
   claim if succeeds { result.pay.units == lines.sum(line => line.pay.units) }
   claim if succeeds {
     every class: Text {

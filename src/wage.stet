@@ -46,7 +46,7 @@ fn Overtime.premium(self) -> Amount {
 
 pub data Earnings { gross: Amount, overtime_premium: Amount } where overtime_premium <= gross
 
-pub fn Wage.earnings(self) -> Earnings {
+internal fn Wage.earnings(self) -> Earnings {
   claim if succeeds { result.gross.units == @cents() }
 
   // What's left without the premium is the ordinary pay for every hour.
