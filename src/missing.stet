@@ -28,11 +28,9 @@ type Lead { prospect: Prospect, hopes: List<Hope>, requests: List<Request> }
 // The audit as it stands, which each saving is measured from.
 type Baseline { policy: read Policy, payroll: read Payroll, premium: Amount }
 
-// No saving would take the premium below the policy's minimum.
-spec fn Baseline.has_room_for(self, requests: [Request]) -> Bool {
-  every request in requests {
-    request.saving.units <= @premium.units - @policy.minimum.units
-  }
+// No one saving would take the premium below `floor`.
+spec fn Baseline.stays_above(self, floor: Amount, requests: [Request]) -> Bool {
+  every request in requests { request.saving.units <= @premium.units - floor.units }
 }
 
 // `lines` has a line for each wage and then each invoice, and `payroll` is their total.
@@ -61,14 +59,14 @@ pub fn find(policy: Policy, records: Records, lines: [Line], payroll: Payroll) -
     rest = rest[firm.invoices.size..]
   }
 
-  baseline.no_worse_than_alone(baseline.keep_useful(leads, baseline.best_ceiling(leads)))
+  baseline.keep_useful(leads, baseline.best_ceiling(leads))
 }
 
 // `ranked` are the payee's classes, from the lowest rate to the highest.
 fn Baseline.lead(self, take prospect: Prospect, ranked: [Code]) -> Lead fails TooLarge {
   from prospect
   proved require @premium >= @policy.minimum
-  claim if succeeds { @has_room_for(result.requests) }
+  claim if succeeds { @stays_above(@policy.minimum, result.requests) }
 
   now = prospect.payroll([], ranked[0])
   var requests = List<Request>()
@@ -133,28 +131,31 @@ fn Lead.hope_under(self, ceiling: Amount) -> read Hope {
 // needed to be rid of a class's minimum. So this supposes that every document is supplied, and
 // then drops each of those that the lower premium doesn't depend on.
 fn Baseline.keep_useful(self, take leads: List<Lead>, ceiling: Amount) -> Missing fails TooLarge {
-  proved require every lead in leads { @has_room_for(lead.requests) }
+  proved require @premium >= @policy.minimum
+  proved require every lead in leads { @stays_above(@policy.minimum, lead.requests) }
 
   claim if succeeds {
-    every request in result.documents { request.saving > 0 or result.premium_with_all < @premium }
+    result.documents.is_empty() or result.premium_with_all < @premium
   }
 
   claim if succeeds { result.premium_with_all >= @policy.minimum }
-  claim if succeeds { @has_room_for(result.documents) }
+  claim if succeeds { @stays_above(result.premium_with_all, result.documents) }
 
+  // Rounding can leave the documents together no better than the best of them is by itself.
+  alone = @lowest_with_one(leads)
   var payroll = hoped_payroll(leads, ceiling)
 
   // One that was kept may only have helped along with one that was dropped later, so this goes on
   // until a whole round drops nothing.
   var lowest = premium.rate(@policy, payroll).total, has_dropped = true
   while has_dropped {
-    invariant every lead in leads { @has_room_for(lead.requests) }
-    invariant has_dropped or lowest < @premium or every lead in leads { lead.all_save() }
+    invariant every lead in leads { @stays_above(alone, lead.requests) }
+    invariant has_dropped or lowest < alone or every lead in leads { lead.all_save() }
 
     has_dropped = false
     for at, edit lead in leads {
-      invariant every other in leads { @has_room_for(other.requests) }
-      invariant has_dropped or lowest < @premium or every i in 0..at { leads[i].all_save() }
+      invariant every other in leads { @stays_above(alone, other.requests) }
+      invariant has_dropped or lowest < alone or every i in 0..at { leads[i].all_save() }
 
       doubtful = lead.documents_that_save_nothing()
       prove doubtful.is_empty() == lead.all_save()
@@ -162,16 +163,16 @@ fn Baseline.keep_useful(self, take leads: List<Lead>, ceiling: Amount) -> Missin
       spec was = lowest
       spec before = lead
       for done, document in doubtful {
-        invariant @has_room_for(lead.requests)
+        invariant @stays_above(alone, lead.requests)
         invariant has_dropped
           or (not had_dropped
             and lowest == was
             and lead.requests == before.requests
-            and (done == 0 or lowest < @premium))
+            and (done == 0 or lowest < alone))
 
         without = lead.withdrawn(payroll, document, ceiling)
         premium_without = premium.rate(@policy, without).total
-        if premium_without <= lowest or lowest >= @premium {
+        if premium_without <= lowest or lowest >= alone {
           lead.requests.retain(request => request.document != document)
           (payroll, lowest, has_dropped) = (without, premium_without, true)
         }
@@ -180,23 +181,25 @@ fn Baseline.keep_useful(self, take leads: List<Lead>, ceiling: Amount) -> Missin
   }
 
   useful = leads.flat_map(lead => lead.requests)
-  prove @has_room_for(useful)
+  prove @stays_above(alone, useful)
   Missing {
     documents: useful.sorted_by(request => -request.saving.units),
-    premium_with_all: lowest,
+    premium_with_all: min(lowest, alone),
   }
 }
 
-// Rounding can leave the documents together no better than the best of them is by itself. That one
-// then gives the lowest premium, and those with no saving of their own add nothing to it.
-fn Baseline.no_worse_than_alone(self, take together: Missing) -> Missing {
-  most = together.documents.map(request => request.saving).max() else return together
-  alone = @premium - most
-  if together.premium_with_all < alone { return together }
-  Missing {
-    documents: together.documents.filter(request => request.saving > 0),
-    premium_with_all: alone,
+fn Baseline.lowest_with_one(self, leads: [Lead]) -> Amount {
+  proved require @premium >= @policy.minimum
+  proved require every lead in leads { @stays_above(@policy.minimum, lead.requests) }
+  claim @policy.minimum <= result <= @premium
+  claim every lead in leads { @stays_above(result, lead.requests) }
+
+  var lowest = @premium
+  for lead in leads {
+    for request in lead.requests { lowest = min(lowest, @premium - request.saving) }
   }
+
+  lowest
 }
 
 spec fn Lead.all_save(self) -> Bool {
