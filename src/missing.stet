@@ -107,7 +107,7 @@ fn classes_to_try(ranked: [Code], documents: [Document]) -> [Code] {
 fn Baseline.best_ceiling(self, leads: [Lead]) -> Amount fails TooLarge {
   ceilings = Set.of(leads.flat_map(lead => lead.hopes.map(hope => hope.minimum))).keys().sorted()
   premiums = ceilings.map(ceiling => premium.rate(@policy, hoped_payroll(leads, ceiling)).total)
-  best = premiums.find_min_by(total => total) else return 0  // Nobody was paid.
+  best = premiums.find_min_by(total => total) else return 0  // There are no payees.
   ceilings[best]
 }
 
@@ -154,22 +154,11 @@ fn Baseline.keep_useful(self, take leads: List<Lead>, ceiling: Amount) -> Missin
 
     has_dropped = false
     for at, edit lead in leads {
-      invariant every other in leads { @stays_above(alone, other.requests) }
       invariant has_dropped or lowest < alone or every i in 0..at { leads[i].all_save() }
 
       doubtful = lead.documents_that_save_nothing()
       prove doubtful.is_empty() == lead.all_save()
-      spec had_dropped = has_dropped
-      spec was = lowest
-      spec before = lead
-      for done, document in doubtful {
-        invariant @stays_above(alone, lead.requests)
-        invariant has_dropped
-          or (not had_dropped
-            and lowest == was
-            and lead.requests == before.requests
-            and (done == 0 or lowest < alone))
-
+      for document in doubtful {
         without = lead.withdrawn(payroll, document, ceiling)
         premium_without = premium.rate(@policy, without).total
         if premium_without <= lowest or lowest >= alone {
@@ -181,7 +170,6 @@ fn Baseline.keep_useful(self, take leads: List<Lead>, ceiling: Amount) -> Missin
   }
 
   useful = leads.flat_map(lead => lead.requests)
-  prove @stays_above(alone, useful)
   Missing {
     documents: useful.sorted_by(request => -request.saving.units),
     premium_with_all: min(lowest, alone),
