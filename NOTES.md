@@ -2,7 +2,23 @@
 
 ## Open questions
 
-None.
+SPEC.md doesn't settle these. None changes the premium for correct records.
+
+1. **Should "the hours paid" be a document of its own?** If a wage has time records but no `hours`,
+   the ledger says so, but the firm is asked for "time records that match the hours paid". The
+   saving supposes the cheapest class, even if the records on file all show rope work. It could ask
+   for the hours instead, and price them from those records.
+2. **Should every document that could help be listed?** If either of two certificates would reach
+   the lowest premium, and neither saves anything by itself, only one is listed. Listing both gives
+   the firm a choice, but asks for more than it needs.
+3. **Is a saving that's only rounding worth asking for?** With two classes at one rate, time records
+   can be asked for because they "could save 0.01". There could be a least saving.
+4. **Should impossible hours be refused?** 40 hours paid for a one-day pay period are accepted, and
+   time records are asked for, though no day's records can show more than 24. Refusing would catch
+   typing errors, but also a payout of unused leave.
+5. **Are "A B" and "A  B" one subcontractor?** Only case and spaces at either end are ignored, so
+   they're two, and one's certificate doesn't cover the other's invoices. Near matches could be
+   refused as listed twice.
 
 ## Rules that must always hold
 
@@ -35,7 +51,7 @@ None.
 - A certificate is valid on a day if it's for workers' compensation, and the day is within its dates
   and before any cancellation. Its limits and its issuer aren't checked.
 - An invoice is earned evenly on every calendar day of its period, weekends included. A firm that
-  knows better can list it in parts.
+  knows better can list it in parts, each with its own number.
 - All of an invoice is pay. Nothing is taken off for materials, so give the labor alone.
 - Percentage credits are taken off first, and then a discount by size of premium. Last comes the
   highest of the policy's minimum and those of the classes that have pay.

@@ -122,6 +122,8 @@ up to three credits and three size bands.
 - The payee and dates on a ledger line, and the words that say why pay is in its class. For wages,
   that's on the generated firms.
 - Reading the JSON, the printed output, the exit codes, and calling it from another project.
-- Size: 2,000 employees with a million time records, and 104,000 invoices, take about 4 seconds.
+- Size: 2,000 employees with a million time records, and 104,000 invoices, take about 3 seconds.
+  Time grows with one payee's pay periods times their time records, or their invoices times their
+  certificates: 8,000 invoices and 8,000 certificates from one subcontractor take about 17 seconds.
 
 Ranges, and that the amounts fit when they're added up, are checked at run time.
