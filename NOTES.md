@@ -2,23 +2,13 @@
 
 ## Open questions
 
-SPEC.md doesn't settle these. None changes the premium for correct records.
+This doesn't change the audited premium.
 
-1. **Should "the hours paid" be a document of its own?** If a wage has time records but no `hours`,
-   the ledger says so, but the firm is asked for "time records that match the hours paid". The
-   saving supposes the cheapest class, even if the records on file all show rope work. It could ask
-   for the hours instead, and price them from those records.
-2. **Should every document that could help be listed?** If either of two certificates would reach
-   the lowest premium, and neither saves anything by itself, only one is listed. Listing both gives
-   the firm a choice, but asks for more than it needs.
-3. **Is a saving that's only rounding worth asking for?** With two classes at one rate, time records
-   can be asked for because they "could save 0.01". There could be a least saving.
-4. **Should impossible hours be refused?** 40 hours paid for a one-day pay period are accepted, and
-   time records are asked for, though no day's records can show more than 24. Refusing would catch
-   typing errors, but also a payout of unused leave.
-5. **Are "A B" and "A  B" one subcontractor?** Only case and spaces at either end are ignored, so
-   they're two, and one's certificate doesn't cover the other's invoices. Near matches could be
-   refused as listed twice.
+1. **Should the hours paid be asked for if they'd raise the premium by themselves, but lower it along
+   with other documents?** In a pay period that crosses an end of the policy, they can bring more
+   pay inside, and also free the firm of a class's minimum once a certificate is in. They aren't
+   asked for, since a stated saving of 0 would break rule 9. So "could fall to" leaves them out, until
+   the other documents are supplied. They could be listed with a warning instead.
 
 ## Rules that must always hold
 
@@ -33,6 +23,9 @@ SPEC.md doesn't settle these. None changes the premium for correct records.
 7. I'm only asked for a document that could lower my premium.
 8. Where the time records match the hours paid, I'm charged for the hours inside the policy and no
    others, to within odd cents.
+9. If I give the recorded hours as the hours paid for the periods listed, my premium falls by exactly
+   the saving stated.
+10. I'm never asked for both the hours paid and time records for one pay period.
 
 ## Other rules
 
@@ -62,18 +55,32 @@ SPEC.md doesn't settle these. None changes the premium for correct records.
 - In a split by hours, odd cents go to the largest remainders. A tie goes first to the recorded
   hours outside the policy, which are one share, then to the lower rate, and last to unrecorded
   hours.
+- The hours paid are missing for a pay period that has some pay, a day inside the policy, time
+  records of more than 0 hours, and `hours` left out or 0. Time records aren't asked for such a
+  period, and their saving leaves it as it is.
+- But if all the hours recorded in all of an employee's such periods are in their highest class, the
+  records may be a log of the risky work alone. Then it's time records that are missing, and not the
+  hours paid. So an employee with one class is asked for neither.
 - A document's saving supposes that a certificate covers all the days listed, that overtime was time
-  and a half, or that all the hours in question were in the class that saves the most.
+  and a half, that the hours paid were just those recorded, or that time records put all the hours in
+  question in the class that saves the most.
+- The largest saving is listed first, and even a cent is listed. One employee's equal savings are in
+  the order time records, the hours paid, overtime rates.
 - A pay period's overtime rate isn't asked for if its records put every hour outside the policy.
 - Time records aren't asked for a pay period in which nothing was paid.
 - A document that saves nothing by itself is listed, with a saving of 0, if the premium with every
-  document depends on it. Of two that would do equally well, only the later is listed.
+  document depends on it. Of two that would do equally well, only the later is listed. Hours paid
+  that would raise the premium by themselves are never listed.
 - That premium supposes that the time records show whichever classes are cheapest for the whole
-  firm, minimums included. If rounding makes one document do better by itself, it's the premium with
-  that one. Other luck in where an odd cent falls isn't searched for.
+  firm, minimums included. It counts hours paid that save nothing by themselves only where they
+  help. If rounding or a class's minimum makes one document do better by itself, it's the premium
+  with that one. Other luck in where an odd cent falls isn't searched for.
 - The audit is refused if an employee, a subcontractor or one subcontractor's invoice number is
-  listed twice, ignoring case. Two people with the same name need something to tell them apart.
+  listed twice, ignoring case and white space at either end. Any other run of white space counts as
+  one space, tabs and no-break spaces included, so "AB" and "A B" differ. Names are printed as given.
+  Two people with the same name need something to tell them apart.
 - It's also refused if a class isn't the policy's, a time record is in a class that isn't the
-  employee's, or an employee has more than 24 hours on a day.
+  employee's, or an employee has more than 24 hours recorded on a day. The hours paid may exceed 24
+  a day.
 - An employee's pay periods can't overlap, so a bonus goes in a period's `regular` pay.
 - No amount can be negative, so a correction or a credit note is netted against what it corrects.
