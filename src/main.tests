@@ -70,6 +70,14 @@ test "a name can't put control characters on the terminal" with scenarios {
   })
 }
 
+test "a name is printed with the spaces that it was given" with scenarios {
+  with_tool(() => {
+    expect run_changed("Ben Okafor", `Ben  \u00a0Okafor`, "--ledger").stdout
+      .contains("  Ben  \u{a0}Okafor, wages, ")
+    expect run_changed("Ben Okafor", "Ana  Roca") == refusal("Ana  Roca: is listed twice")
+  })
+}
+
 test "invalid input is refused, with where and why" with scenarios {
   with_tool(() => {
     expect run_changed("54000", "-1")

@@ -139,11 +139,11 @@ fn subcontractor_mistake(subcontractor: Subcontractor, policy: Policy) -> Mistak
   :repeated_invoice(try first_repeat(subcontractor.invoices.map(invoice => invoice.number)))
 }
 
-// Ignores case, and spaces at either end.
+// Ignores case, and white space at either end. Any other run of white space counts as one space.
 fn first_repeat(names: [Text]) -> Text? {
   var seen = Set<Text>()
   for name in names {
-    if not seen.add(unicode.name_key(name)) { return name }
+    if not seen.add(unicode.name_key(unicode.words(name).join(" "))) { return name }
   }
 
   none

@@ -35,6 +35,24 @@ test "nobody and no invoice is listed twice, however it's capitalized" {
   expect complaint([], [riggers(["a1", "b", "A1"])]) == "Riggers: invoice A1 is listed twice"
 }
 
+test "nobody and no invoice is listed twice, however it's spaced" {
+  gap = each("  ", "\t", "\u{a0}", "\u{202f}", "\u{3000}", "\r\n", " \u{a0}\t")
+  name = each("a{gap}b c", "A B{gap}C", "{gap}A{gap}B{gap}C{gap}")
+  expect complaint([Employee { ..ana(), name: "A B C" }, Employee { ..ana(), name }], [])
+    == "{name}: is listed twice"
+  expect complaint(
+    [],
+    [Subcontractor { ..riggers(), name }, Subcontractor { ..riggers(), name: "A B C" }],
+  ) == "A B C: is listed twice"
+  expect complaint([], [riggers(["A B C", name])]) == "Riggers: invoice {name} is listed twice"
+}
+
+test "a space still tells two names or invoices apart" {
+  names: List<Text> = ["ABC", "A BC", "AB C"]
+  employees = names.map(name => Employee { ..ana(), name })
+  expect complaint(employees, names.map(name => Subcontractor { ..riggers(names), name })) is none
+}
+
 test "every class is the policy's" {
   expect complaint([Employee { ..ana(), classes: Set.of(["rope", "dive"]) }], [])
     == "Ana: the policy has no class dive"
