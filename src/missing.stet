@@ -73,6 +73,7 @@ fn Baseline.lead(self, take prospect: Prospect, ranked: [Code]) -> Lead fails To
   for document in Document.all {
     periods = prospect.periods_without(document)
     if periods.is_empty() { continue }
+    if document is :hours_paid and @is_raised_by_hours(prospect, now, ranked[0]) { continue }
     var lowest = @premium
     for class in classes_to_try(ranked, [document]) {
       payroll = replaced(copy @payroll, now, prospect.payroll([document], class))
@@ -92,6 +93,15 @@ fn Baseline.lead(self, take prospect: Prospect, ranked: [Code]) -> Lead fails To
   }
 
   Lead { prospect, hopes, requests }
+}
+
+// The hours paid can bring pay inside the policy, or into a class with a high minimum. Their saving
+// has to be exact, so they aren't asked for then, even with a saving of 0.
+fn Baseline.is_raised_by_hours(self, prospect: Prospect, now: Payroll, any_class: Str) -> Bool
+    fails TooLarge {
+  payroll = replaced(copy @payroll, now, prospect.payroll([:hours_paid], any_class))
+  with_hours = premium.rate(@policy, payroll) catch TooLarge(_) { return true }
+  with_hours.total > @premium
 }
 
 // The class only matters to time records.
@@ -141,7 +151,8 @@ fn Baseline.keep_useful(self, take leads: List<Lead>, ceiling: Amount) -> Missin
   claim if succeeds { result.premium_with_all >= @policy.minimum }
   claim if succeeds { @stays_above(result.premium_with_all, result.documents) }
 
-  // Rounding can leave the documents together no better than the best of them is by itself.
+  // Rounding, or a minimum that the hours paid bring in, can leave the documents together no better
+  // than the best of them is by itself.
   alone = @lowest_with_one(leads)
   var payroll = hoped_payroll(leads, ceiling)
 

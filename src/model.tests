@@ -224,11 +224,14 @@ fn shares_of(cents: Int, hours: [Int]) -> List<Int> {
   shares
 }
 
+fn Worker.highest(self, terms: Terms) -> Class {
+  terms.ranked().last_where(class => @does(class)) else panic("they have a class")
+}
+
 fn World.tally(self) -> Tally {
   var tally = Tally()
   for worker in @workers {
-    highest =
-      @terms.ranked().last_where(class => worker.does(class)) else panic("they have a class")
+    highest = worker.highest(@terms)
     for i, slip in worker.slips {
       if slip is some(given) {
         count_slip(edit tally, @terms, worker, 4 * i, given, highest)
@@ -343,6 +346,8 @@ fn supply(edit records: Records, request: Request, class: Class) {
       if not request.includes(wage.period.first) { continue }
       if request.document is :overtime_rates {
         for edit overtime in wage.overtime { overtime.multiplier = overtime.multiplier else 1.5 }
+      } else if request.document is :hours_paid {
+        wage.hours = Hours.units(recorded_in(wage, employee.time_records))
       } else if employee.classes.has(class.name) {
         complete_time_records(edit employee.time_records, edit wage, class)
       }
@@ -350,10 +355,14 @@ fn supply(edit records: Records, request: Request, class: Class) {
   }
 }
 
-fn complete_time_records(edit time_records: List<TimeRecord>, edit wage: Wage, class: Class) {
-  recorded = time_records
+fn recorded_in(wage: Wage, time_records: [TimeRecord]) -> Int {
+  time_records
     .filter(record => wage.period.has(record.date.day_number()))
     .sum(record => record.hours.units)
+}
+
+fn complete_time_records(edit time_records: List<TimeRecord>, edit wage: Wage, class: Class) {
+  recorded = recorded_in(wage, time_records)
   var lacking = (wage.hours else 0).units - recorded
   if lacking == 0 and recorded > 0 { return }
   if lacking <= 0 {
@@ -431,19 +440,61 @@ fn World.classes_under(self, ceiling: Int) -> List<Class> {
   })
 }
 
-fn World.every_document(self) -> List<Request> {
-  records = @records()
-  payees = records.employees.map(each => each.name) + records.subcontractors.map(each => each.name)
-  payees.flat_map(payee => {
-    Document.all.map(document => Request { payee, document, periods: [days(0, 30)], saving: 0 })
+// The classes that have hours in a slip with some pay, a day inside the policy and no hours paid.
+fn Worker.classes_with_no_hours_paid(self, terms: Terms, number: Int) -> List<Class> {
+  slip = @slips[number] else return []
+  has_pay = slip.regular > 0 or (slip.overtime is some((pay, _)) and pay > 0)
+  if not has_pay or terms.days_inside(4 * number) == 0 or (slip.hours else 0) > 0 { return [] }
+  slip.recorded.filter_map(shift => {
+    (class, hours) = try shift
+    if hours > 0 and @does(class) { class } else { none }
   })
+}
+
+// Returns the first day of each pay period whose hours paid are missing.
+fn Worker.lacking_hours(self, terms: Terms) -> List<Int> {
+  shown = List.filled_by(4, number => @classes_with_no_hours_paid(terms, number))
+  if shown.all(classes => classes.all(class => class == @highest(terms))) { return [] }
+  [0, 4, 8, 12].filter(first_day => not shown[first_day / 4].is_empty())
+}
+
+// Each payee's documents for every pay period, but for hours paid that would raise the premium.
+// A pay period gets either the hours paid or time records.
+fn World.every_document(self) -> List<Request> {
+  var requests = List<Request>()
+  now = @terms.premium(@tally())
+  for i, worker in @workers {
+    lacking = worker.lacking_hours(@terms)
+    others = [0, 4, 8, 12].filter(first_day => not lacking.has(first_day))
+    requests.push(request_for("Worker {i}", :time_records, others))
+    requests.push(request_for("Worker {i}", :overtime_rates, [0, 4, 8, 12]))
+    if lacking.is_empty() { continue }
+    hours = request_for("Worker {i}", :hours_paid, lacking)
+    if premium_with(self, [hours], :office).units <= now { requests.push(hours) }
+  }
+
+  for i in 0..@firms.size {
+    requests.push(Request {
+      payee: "Firm {i}",
+      document: :certificate,
+      periods: [days(0, 30)],
+      saving: 0,
+    })
+  }
+
+  requests
+}
+
+fn request_for(payee: Str, document: Document, first_days: [Int]) -> Request {
+  Request { payee, document, periods: first_days.map(first => days(first, first + 3)), saving: 0 }
 }
 
 // Returns the class that each worker's time records are supposed to show, as NOTES.md has it.
 fn World.hoped_classes(self) -> List<Class> {
   ceilings = Class.all.map(class => @terms.class_minimum(class)).sorted()
   choices = ceilings.map(ceiling => @classes_under(ceiling))
-  choices.min_by(hoped => premium_with_classes(self, @every_document(), hoped))
+  requests = @every_document()
+  choices.min_by(hoped => premium_with_classes(self, requests, hoped))
     else panic("there are classes")
 }
 
@@ -453,7 +504,7 @@ test "supplying every document that's asked for gives the premium that was promi
   result = audit.run(world.policy(), world.records())
   Missing { documents, premium_with_all } = result.missing
 
-  // It's the premium with them all, unless rounding makes one of them do better by itself.
+  // It's the premium with them all, unless one of them does better by itself.
   var lowest = premium_with_classes(world, documents, world.hoped_classes())
   for request in documents {
     for class in Class.all { lowest = min(lowest, premium_with(world, [request], class)) }
@@ -499,8 +550,10 @@ fn Slip.lacks(self, document: Document, terms: Terms, worker: Worker, first_day:
 
   is_complete = recorded > 0 and recorded == (@hours else 0)
   (overtime, extra) = @overtime else (0, :unstated)
+  lacks_hours = worker.lacking_hours(terms).has(first_day)
   terms.days_inside(first_day) > 0 and match document {
-    :time_records => not is_complete and (@regular > 0 or overtime > 0)
+    :time_records => not is_complete and (@regular > 0 or overtime > 0) and not lacks_hours
+    :hours_paid => lacks_hours
     :overtime_rates =>
       overtime > 0 and extra is :unstated and (recorded_inside > 0 or not is_complete)
     :certificate => false
@@ -515,6 +568,55 @@ test "an employee's document is asked for just the pay periods that lack it" (wo
         is_lacking = worker.slips[number / 4] is some(slip)
           and slip.lacks(request.document, world.terms, worker, number / 4 * 4)
         expect request.includes(day(number)) == is_lacking
+      }
+    }
+  }
+}
+
+// Few generated slips have time records and no hours paid, so this takes the hours off most of
+// them.
+fn World.salaried(self) -> World {
+  var world = copy self
+  for edit worker in world.workers {
+    for edit maybe_slip in worker.slips {
+      if edit maybe_slip is some(slip) and slip.regular % 4 != 0 { slip.hours = none }
+    }
+  }
+
+  world
+}
+
+test "giving the hours paid lowers the real premium by exactly the saving stated" (given: World) {
+  world = given.salaried()
+  result = audit.run(world.policy(), world.records())
+  for request in result.missing.documents.filter(each => each.document is :hours_paid) {
+    var records = world.records()
+    supply(edit records, request, :office)
+    expect result.premium.total.units - audit.run(world.policy(), records).premium.total.units
+      == request.saving.units
+  }
+}
+
+test "hours paid that save something are asked for" (given: World) {
+  world = given.salaried()
+  result = audit.run(world.policy(), world.records())
+  for hours in world.every_document().filter(each => each.document is :hours_paid) {
+    if premium_with(world, [hours], :office) == result.premium.total { continue }
+    expect result.missing.documents.any(
+      each => each.payee == hours.payee and each.document is :hours_paid
+    )
+  }
+}
+
+test "no day is listed for both the hours paid and time records" (given: World) {
+  world = given.salaried()
+  requests = audit.run(world.policy(), world.records()).missing.documents
+  for hours in requests.filter(each => each.document is :hours_paid) {
+    for other in requests.filter(
+      each => each.payee == hours.payee and each.document is :time_records
+    ) {
+      for number in 0..16 {
+        expect not (hours.includes(day(number)) and other.includes(day(number)))
       }
     }
   }

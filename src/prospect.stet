@@ -10,6 +10,7 @@ import ./wage { Hours, Multiplier, Wage }
 
 pub table Document | description: Str {
   time_records     | "time records that match the hours paid"
+  hours_paid       | "the hours paid"
   overtime_rates   | "the rate of their overtime pay"
   certificate      | "a workers' compensation certificate"
 }
@@ -18,7 +19,12 @@ pub table Document | description: Str {
 const time_and_a_half: Multiplier = 1.5
 
 // A pay period that has days `inside` the policy, with just its own time records.
-type Payslip { wage: Wage, inside: Period, time_records: List<TimeRecord> }
+type Payslip {
+  wage: Wage,
+  inside: Period,
+  time_records: List<TimeRecord>,
+  lacks_hours: Bool = false,  // The time records are taken to be complete, but for the hours paid.
+}
 
 pub type Prospect {
   pub readonly payee: Text,
@@ -31,14 +37,35 @@ pub type Prospect {
 // The wages will be placed many times over, so this sorts the time records into pay periods once.
 pub fn of_employee(employee: Employee, lines: [Line], policy: Policy) -> Prospect {
   by_date = employee.time_records.sorted_by(record => record.date)
-  payslips = employee.wages.filter_map(wage => {
+  var payslips = employee.wages.filter_map(wage => {
     inside = try wage.period.overlap(policy.period)
     start = by_date.partition_point(record => record.date < wage.period.first)
     end = by_date.partition_point(record => record.date <= wage.period.last)
     Payslip { wage, inside, time_records: copy by_date[start..end] }
   })
 
+  // Records that are all in the highest class may be a log of the risky work alone.
+  ranked = employee.ranked_classes(policy)
+  highest = ranked[ranked.size - 1]
+  if payslips.any(
+    payslip => payslip.has_records_but_no_hours() and payslip.has_work_below(highest)
+  ) {
+    for edit payslip in payslips { payslip.lacks_hours = payslip.has_records_but_no_hours() }
+  }
+
   Prospect { payee: employee.name, policy, employee, payslips, lines }
+}
+
+fn Payslip.has_records_but_no_hours(self) -> Bool {
+  @wage.has_pay() and (@wage.hours else 0) == 0 and @recorded_hours() > 0
+}
+
+fn Payslip.has_work_below(self, highest: Str) -> Bool {
+  @time_records.any(record => record.hours > 0 and record.class != highest)
+}
+
+fn Payslip.recorded_hours(self) -> Hours {
+  Hours.units(@time_records.sum(record => record.hours.units))
 }
 
 pub fn of_subcontractor(name: Str, lines: [Line], policy: Policy) -> Prospect {
@@ -65,8 +92,11 @@ pub fn Prospect.periods_without(self, document: Document) -> List<Period> {
 
 fn lacks(employee: Employee, payslip: Payslip, document: Document) -> Bool {
   match document {
-    :time_records =>
-      employee.classes.size > 1 and payslip.wage.has_pay() and payslip.unrecorded_hours() != 0
+    :time_records => employee.classes.size > 1
+      and payslip.wage.has_pay()
+      and payslip.unrecorded_hours() != 0
+      and not payslip.lacks_hours
+    :hours_paid => payslip.lacks_hours
     :overtime_rates => payslip.wage.overtime.any(
       overtime => overtime.pay > 0 and overtime.multiplier is none
     ) and not payslip.was_all_worked_outside()
@@ -83,27 +113,40 @@ fn Payslip.was_all_worked_outside(self) -> Bool {
 // Returns none if the time records can't be held against the hours paid, and so support nothing.
 fn Payslip.unrecorded_hours(self) -> Hours? {
   paid = try @wage.hours
-  recorded = @time_records.sum(record => record.hours.units)
-  if paid == 0 or recorded > paid.units { none } else { Hours.units(paid.units - recorded) }
+  recorded = @recorded_hours()
+  if paid == 0 or recorded > paid { none } else { paid - recorded }
 }
 
 // Returns the payee's pay in each class once these documents are supplied. Time records are taken
-// to show that all the hours in question were worked in `hoped_class`.
+// to show that all the hours in question were worked in `hoped_class`, and the hours paid to be
+// those that were recorded.
 pub fn Prospect.payroll(self, supplied: [Document], hoped_class: Str) -> Payroll fails TooLarge {
   if supplied.is_empty() { return Totals.of(@lines).by_class }
   real = @employee else return Map()  // A certificate leaves nothing to charge.
   var employee = Employee { name: real.name, classes: real.classes, wages: [] }
-  var lines = List<Line>()
+  var payroll = Payroll()
   for given in @payslips {
     var payslip = copy given
     if supplied.has(:overtime_rates) { payslip.add_overtime_rates() }
-    if supplied.has(:time_records) { payslip.add_time_records(hoped_class) }
+    if supplied.has(:hours_paid) and given.lacks_hours {
+      payslip.wage.hours = given.recorded_hours()
+    }
+
+    gets_records = supplied.has(:time_records) and not given.lacks_hours
+    if gets_records { payslip.add_time_records(hoped_class) }
     employee.time_records = take payslip.time_records
-    lines.push(employee.place(payslip.wage, @policy))
+    for part in employee.place(payslip.wage, @policy).parts {
+      :charged(charge) = part.placement else continue
+
+      // Moving the pay stands in for the records of a pay period that crosses an end of the policy,
+      // where a made-up record's date would change how much of the pay is inside.
+      is_moved =
+        gets_records and charge.basis is :unrecorded_hours | :conflicting_records | :unstated_hours
+      payroll.get_or_insert(if is_moved { hoped_class } else { charge.class[..] }, 0) += part.amount
+    }
   }
 
-  if not supplied.has(:time_records) { return Totals.of(lines).by_class }
-  payroll_with_pay_moved(lines, hoped_class)
+  payroll
 }
 
 fn Payslip.add_overtime_rates(edit self) {
@@ -125,22 +168,4 @@ fn Payslip.add_time_records(edit self, class: Str) {
   if hours > 0 {
     @time_records.push(TimeRecord { date: @inside.first, class, hours })
   }
-}
-
-// Totals the lines, with the pay that's at the highest rate for lack of records moved to `class`.
-// This stands in for the records of a pay period that crosses an end of the policy, where a made-up
-// record's date would change how much of the pay is inside.
-fn payroll_with_pay_moved(lines: [Line], class: Str) -> Payroll fails TooLarge {
-  var payroll = Totals.of(lines).by_class
-  for line in lines {
-    for part in line.parts {
-      :charged(charge) = part.placement else continue
-      if charge.basis is :unrecorded_hours | :conflicting_records | :unstated_hours {
-        payroll[charge.class] -= part.amount
-        payroll.get_or_insert(class, 0) += part.amount
-      }
-    }
-  }
-
-  payroll
 }

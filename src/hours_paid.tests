@@ -1,0 +1,155 @@
+// What's asked of an employee who has time records, but no hours paid to hold them against.
+import json
+import ./audit
+import ./employee { Employee, TimeRecord }
+import ./money { Amount, Money }
+import ./policy { Credit, Policy }
+import ./records { Records }
+import ./report
+import ./samples { days, plain_policy, worked }
+import ./subcontractor { Invoice, Subcontractor }
+import ./wage { Overtime, Wage }
+
+// It covers days 1 to 365.
+fn policy(minimums: [(Text, Amount)] = []) -> Policy {
+  var terms = plain_policy()
+  terms.classes["rope"].rate = 18.5
+  terms.classes["office"].rate = 0.35
+  for (class, minimum) in minimums { terms.classes[class].minimum = minimum }
+  terms
+}
+
+fn week(first: Int) -> Wage { Wage { period: days(first, first + 6), regular: 1600 } }
+
+// Days of eight hours from `first` on, with those on ropes before those in the office.
+fn shifts(first: Int, rope: Int, office: Int) -> List<TimeRecord> {
+  List.filled_by(rope + office, i => worked(first + i, if i < rope { "rope" } else { "office" }, 8))
+}
+
+fn ana(wages: [Wage], time_records: [TimeRecord]) -> Employee {
+  Employee { name: "Ana", classes: Set.of(["rope", "office"]), wages, time_records }
+}
+
+fn uninsured(name: Str, class: Str, amount: Amount) -> Subcontractor {
+  Subcontractor { name, class, invoices: [Invoice { number: "1", period: days(1, 7), amount }] }
+}
+
+// Says what's asked for, with the numbers of its days and its saving.
+fn advice(terms: Policy, employees: [Employee], subcontractors: [Subcontractor] = []) -> Text {
+  missing = audit.run(terms, Records { employees, subcontractors }).missing
+  zero = days(0, 0).start()
+  requests = missing.documents.map(each => {
+    periods = each.periods.map(period => "{period.start() - zero}..{period.end() - 1 - zero}")
+    "{each.payee} {each.document.name} {periods.join(" ")} {each.saving}, "
+  })
+
+  requests.join("") + "leaves {missing.premium_with_all}"
+}
+
+test "the hours paid are asked for if they're left out or 0" {
+  wage = Wage { ..week(1), hours: each(none, some(0)) }
+  expect advice(policy(), [ana([wage], shifts(1, 4, 1))])
+    == "Ana hours_paid 1..7 58.08, leaves 237.92"
+  expect advice(policy(), [ana([wage], shifts(1, 1, 4))])
+    == "Ana hours_paid 1..7 232.32, leaves 63.68"
+}
+
+test "the hours paid are named in the statement and in the JSON" {
+  result = audit.run(policy(), Records { employees: [ana([week(152)], shifts(152, 4, 1))] })
+  expect report.statement(policy(), result).ends_with("""
+    Missing documents
+      Ana: the hours paid, which could save 58.08
+        2026-06-01 to 2026-06-07
+      With all of these, the premium could fall to 237.92.
+
+    """)
+  expect json.encode(result).contains(
+    `"document":"hours_paid","periods":[{"first":"2026-06-01","last":"2026-06-07"}],"saving":58.08}`
+  )
+}
+
+test "a year's salary saves what its records show, after discounts" {
+  employee = ana([Wage { period: days(1, 365), regular: 80_000 }], shifts(1, 240, 10))
+  expect advice(policy(), [employee]) == "Ana hours_paid 1..365 580.80, leaves 14219.20"
+  expect advice(Policy { ..policy(), credits: [Credit { name: "Safety", percent: 10 }] }, [
+    employee,
+  ]) == "Ana hours_paid 1..365 522.72, leaves 12797.28"
+}
+
+test "one employee is asked for the hours paid and for time records, in different weeks" {
+  employee = ana([week(1), week(8), week(15)], shifts(1, 2, 3) + shifts(8, 5, 0))
+  expect advice(policy(), [employee])
+    == "Ana time_records 15..21 290.40, Ana hours_paid 1..14 174.24, leaves 423.36"
+}
+
+test "records that are all in the highest class may be a log of the risky work alone" {
+  // None of these is an hour of other work in a pay period that lacks the hours paid.
+  wages = [week(1), Wage { ..week(8), hours: 8 }, Wage { ..week(15), regular: 0 }, week(400)]
+  other = each(worked(3, "office", 0), worked(15, "office", 8), worked(400, "office", 8))
+  expect advice(policy(), [ana(wages, shifts(1, 2, 0) + [worked(8, "office", 8), other])])
+    == "Ana time_records 1..7 290.40, leaves 11.20"
+}
+
+test "someone with one class isn't asked for the hours paid" {
+  employee = Employee { ..ana([week(-2)], shifts(-2, 4, 0)), classes: Set.of(["rope"]) }
+  expect advice(policy(), [employee]) == "leaves 169.14"
+}
+
+test "hours recorded outside the policy are excluded from what's left" {
+  expect advice(policy(), [ana([week(-2)], shifts(-2, 4, 1))])
+    == "Ana hours_paid -2..4 108.82, leaves 60.32"
+  expect advice(policy(), [ana([week(362)], shifts(365, 1, 3))])
+    == "Ana hours_paid 362..368 95.14, leaves 74.00"
+}
+
+test "hours paid that only help along with a certificate are asked for" {
+  expect advice(
+    policy([("rope", 1500)]),
+    [ana([week(1)], shifts(1, 0, 5))],
+    [uninsured("A", "rope", 1000)],
+  ) == "Ana hours_paid 1..7 0.00, A certificate 1..7 0.00, leaves 5.60"
+}
+
+test "hours paid that would raise the premium aren't asked for, and nor are time records" {
+  expect advice(policy(), [ana([week(-2)], shifts(1, 3, 1))]) == "leaves 169.14"
+  expect advice(policy([("office", 5000)]), [ana([week(1)], shifts(1, 1, 4))]) == "leaves 296.00"
+}
+
+// With the certificate they'd be rid of the minimum, but until then they bring more pay inside.
+test "hours paid that would raise the premium by themselves wait for the other documents" {
+  employee = Employee {
+    ..ana([week(-5)], [worked(1, "ground", 8)]),
+    classes: Set.of(["rope", "ground"]),
+  }
+
+  terms = policy([("rope", 1500)])
+  expect advice(terms, [employee], [uninsured("A", "rope", 10_000)])
+    == "A certificate 1..7 392.29, leaves 1500.00"
+  expect advice(terms, [employee]) == "Ana hours_paid -5..1 1420.00, leaves 80.00"
+}
+
+test "an audit isn't refused because the hours paid would make its premium too large" {
+  var terms = policy()
+  for class in ["rope", "office"] { terms.classes[class].rate = 200 }
+  wage = Wage { ..week(-5), regular: Money.units(7_000_000_000_000_000_000) }
+  expect advice(terms, [ana([wage], shifts(1, 0, 1))]) == "leaves 20000000000000000.00"
+}
+
+test "one employee's equal savings are time records, the hours paid, and then overtime rates" {
+  with_overtime = Wage { ..week(1), hours: 8, overtime: [Overtime { pay: 3000 }] }
+  employee = ana([with_overtime, week(8), week(15)], shifts(1, 1, 0) + shifts(8, 0, 5))
+  expect advice(Policy { ..policy(), minimum: 1400 }, [employee])
+    == "Ana time_records 15..21 43.00, Ana hours_paid 8..14 43.00, Ana overtime_rates 1..7 43.00, "
+      + "leaves 1400.00"
+}
+
+test "the final figure is one document's if the hours paid bring in a minimum above that" {
+  employees = [ana([week(1)], shifts(1, 0, 5))]
+  expect advice(policy([("office", 950)]), employees, [uninsured("A", "rope", 4000)])
+    == "A certificate 1..7 740.00, Ana hours_paid 1..7 86.00, leaves 296.00"
+}
+
+test "once the hours are given, any records still missing are asked for" {
+  expect advice(policy(), [ana([Wage { ..week(1), hours: 40 }], shifts(1, 1, 1))])
+    == "Ana time_records 1..7 174.24, leaves 63.68"
+}
