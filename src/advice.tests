@@ -16,7 +16,14 @@ type Class = office | ground | rope
 type Small = Int where 0 <= it <= 20
 
 data ClassTerms { rate: Small, minimum: Small }
-data Worker { classes: (Class, Class, Class), regular: Small, overtime: Small? }
+data Worker { classes: (Class, Class, Class), regular: Small, overtime: Small?, salary: Salary? }
+
+// Four days' pay with no hours paid, of which the last two are after the policy if it's `crossing`.
+// There are two equal shifts, each on one of the four days and in one of the worker's classes.
+data Salary { pay: Small, is_crossing: Bool, shifts: [(Day, Choice); 2] }
+type Day = Int where 0 <= it <= 3
+type Choice = Int where 0 <= it <= 2
+
 data Firm { class: Class, amount: Small }
 data World { classes: [ClassTerms; 3], workers: [Worker?; 3], firms: [Firm?; 2] }
 
@@ -51,6 +58,21 @@ fn World.records(self, papers: [Paper], shown: [Int]) -> Records {
       employee.time_records.push(worked(1, classes[shown[i]], 8))
     }
 
+    if worker.salary is some(salary) {
+      first = if salary.is_crossing { 364 } else { 100 }
+      shifts = salary.shifts.map(((day, choice)) => worked(first + day, classes[choice], 4))
+
+      // With every shift in the highest class, it would be time records that were missing.
+      highest = employee.ranked_classes(@policy()).last() else panic("they have a class")
+      var salaried = Wage { period: days(first, first + 3), regular: Money(10 * salary.pay) }
+      if papers.has((name, :hours_paid)) or shifts.all(shift => shift.class == highest) {
+        salaried.hours = 8
+      }
+
+      employee.wages.push(salaried)
+      employee.time_records.extend(shifts)
+    }
+
     records.employees.push(employee)
   }
 
@@ -75,15 +97,51 @@ fn World.lowest_with(self, papers: [Paper]) -> Amount {
   premiums.min() else panic("there are 27")
 }
 
+fn World.premium_with(self, papers: [Paper]) -> Amount {
+  audit.run(@policy(), @records(papers, [])).premium.total
+}
+
+// Tries every paper, with each choice of the hours paid that make no difference by themselves.
+// Those that lower the premium are always asked for, and those that raise it never are.
+fn World.lowest_with_all(self, payees: [Text]) -> Amount {
+  var choices: List<List<Paper>> = [
+    payees.flat_map(payee => {
+      Document.all
+        .filter(document => document is not :hours_paid)
+        .map(document => (payee, document))
+    }),
+  ]
+
+  for i, worker in @workers {
+    hours: List<Paper> = [("Worker {i}", :hours_paid)]
+    if @records(hours, []) == @records([], []) { continue }
+    with_hours = choices.map(papers => papers + hours)
+    if @premium_with(hours) < @premium_with([]) {
+      choices = with_hours
+    } else if @premium_with(hours) == @premium_with([]) {
+      choices.append(with_hours)
+    }
+  }
+
+  choices.map(papers => @lowest_with(papers)).min() else panic("there's a choice")
+}
+
 test "the documents asked for can give the premium promised, and no others give less" (
   world: World,
 ) {
   result = audit.run(world.policy(), world.records([], []))
   asked: List<Paper> = result.missing.documents.map(request => (request.payee, request.document))
-  every_paper: List<Paper> =
-    result.ledger.flat_map(line => Document.all.map(document => (line.payee, document)))
-  expect world.lowest_with(asked) == result.missing.premium_with_all
-  expect world.lowest_with(every_paper) == result.missing.premium_with_all
+  var together = world.lowest_with(asked)
+  var with_all = world.lowest_with_all(result.ledger.map(line => line.payee))
+
+  // Only the hours paid can keep the documents together from doing as well as one of them.
+  if asked.any(paper => paper.1 is :hours_paid) {
+    alone = result.premium.total - result.missing.documents[0].saving
+    (together, with_all) = (min(together, alone), min(with_all, alone))
+  }
+
+  expect together == result.missing.premium_with_all
+  expect with_all == result.missing.premium_with_all
 }
 
 test "a document that saves something by itself is asked for, with the most that it could save" (
@@ -96,5 +154,10 @@ test "a document that saves something by itself is asked for, with the most that
   payee = result.ledger[Int(pick) % result.ledger.size].payee
   request =
     result.missing.documents.first_where(each => each.payee == payee and each.document == document)
-  expect (request?.saving else 0) == result.premium.total - world.lowest_with([(payee, document)])
+  lowest = world.lowest_with([(payee, document)])
+  if document is :hours_paid and lowest > result.premium.total {
+    expect request is none
+  } else {
+    expect (request?.saving else 0) == result.premium.total - lowest
+  }
 }

@@ -3,7 +3,7 @@ import json
 import ./audit
 import ./employee { Employee, TimeRecord }
 import ./money { Amount, Money }
-import ./policy { Credit, Policy }
+import ./policy { Credit, Policy, RiskClass }
 import ./records { Records }
 import ./report
 import ./samples { days, plain_policy, worked }
@@ -152,4 +152,37 @@ test "the final figure is one document's if the hours paid bring in a minimum ab
 test "once the hours are given, any records still missing are asked for" {
   expect advice(policy(), [ana([Wage { ..week(1), hours: 40 }], shifts(1, 1, 1))])
     == "Ana time_records 1..7 174.24, leaves 63.68"
+}
+
+// She has no time records.
+fn bo(regular: Amount, classes: [Text]) -> Employee {
+  Employee { name: "Bo", classes: Set.of(classes), wages: [Wage { ..week(1), regular }] }
+}
+
+// Ana's hours would keep the premium at 900, by the office's minimum.
+test "hours paid that don't help hide no documents that help together" {
+  var terms = policy([("ground", 900), ("office", 900)])
+  terms.classes["ground"].rate = 30
+  var employees = [bo(100, ["ground", "rope"]), ana([week(1)], shifts(1, 0, 5))]
+  if each(false, true) { employees.reverse() }
+  expect advice(terms, employees, [uninsured("A", "ground", 100)])
+    == "Bo time_records 1..7 0.00, A certificate 1..7 0.00, leaves 314.50"
+}
+
+// With Ana's hours the premium would be 900 whichever class Bo's records showed.
+test "hours paid that don't help don't spoil the choice of classes" {
+  var terms = policy([("ground", 100), ("office", 900)])
+  terms.classes["dive"] = RiskClass { name: "Diving", rate: 30, minimum: 900 }
+  employees = [ana([week(1)], shifts(1, 0, 5)), bo(1000, ["dive", "rope", "ground"])]
+  expect advice(terms, employees, [uninsured("A", "rope", 100)])
+    == "Bo time_records 1..7 535.50, A certificate 1..7 0.00, leaves 346.00"
+}
+
+// Either Bo's records or Ana's hours would reach the policy's minimum, once A's certificate is in.
+test "if the hours paid would do as well as an earlier document, they're the one that's listed" {
+  var terms = Policy { ..policy([("ground", 900), ("office", 10)]), minimum: 400 }
+  terms.classes["desk"] = RiskClass { name: "Desk", rate: 0.35 }
+  employees = [bo(1600, ["rope", "desk"]), ana([week(1)], shifts(1, 0, 5))]
+  expect advice(terms, employees, [uninsured("A", "ground", 100)])
+    == "A certificate 1..7 308.00, Ana hours_paid 1..7 0.00, leaves 400.00"
 }

@@ -20,10 +20,21 @@ pub data Missing {
 }
 
 // A class that a payee's time records could show, and their pay with that and every other document.
-type Hope { class: Code, minimum: Amount, payroll: Payroll }
+type Hope {
+  class: Code,
+  minimum: Amount,
+  payroll: Payroll,
+  // Their pay but for hours paid that save nothing alone, if they have any.
+  without_hours: Payroll?,
+}
 
 // A payee, and what's to be asked of them. Their hopes rise in rate and fall in minimum.
-type Lead { prospect: Prospect, hopes: List<Hope>, requests: List<Request> }
+type Lead {
+  prospect: Prospect,
+  minimums: List<Amount>,  // Those of all their classes.
+  hopes: List<Hope>,
+  requests: List<Request>,
+}
 
 // The audit as it stands, which each saving is measured from.
 type Baseline { policy: read Policy, payroll: read Payroll, premium: Amount }
@@ -59,7 +70,14 @@ pub fn find(policy: Policy, records: Records, lines: [Line], payroll: Payroll) -
     rest = rest[firm.invoices.size..]
   }
 
-  baseline.keep_useful(leads, baseline.best_ceiling(leads))
+  ceiling = baseline.best_ceiling(leads)
+  for edit lead in leads {
+    if lead.payroll_forgoing_hours(policy, ceiling) is not none {
+      lead.requests.retain(request => request.document != :hours_paid)
+    }
+  }
+
+  baseline.keep_useful(leads, ceiling)
 }
 
 // `ranked` are the payee's classes, from the lowest rate to the highest.
@@ -84,15 +102,20 @@ fn Baseline.lead(self, take prospect: Prospect, ranked: [Code]) -> Lead fails To
   }
 
   documents = requests.map(request => request.document)
+  others = documents.filter(document => document != :hours_paid)
+  are_hours_in_doubt =
+    requests.any(request => request.document is :hours_paid and request.saving == 0)
   var hopes = List<Hope>()
   for class in classes_to_try(ranked, documents) {
     minimum = @policy.class(class).minimum
     if hopes.all(cheaper => minimum < cheaper.minimum) {
-      hopes.push(Hope { class, minimum, payroll: prospect.payroll(documents, class) })
+      payroll = prospect.payroll(documents, class)
+      without_hours = if are_hours_in_doubt { some(prospect.payroll(others, class)) } else { none }
+      hopes.push(Hope { class, minimum, payroll, without_hours })
     }
   }
 
-  Lead { prospect, hopes, requests }
+  Lead { prospect, minimums: ranked.map(class => @policy.class(class).minimum), hopes, requests }
 }
 
 // The hours paid can bring pay inside the policy, or into a class with a high minimum. Their saving
@@ -113,19 +136,25 @@ fn classes_to_try(ranked: [Code], documents: [Document]) -> [Code] {
 
 // One payee's class can bring in a minimum that undoes what the others save, so the classes have to
 // be chosen together. Under a ceiling on minimums, each payee's lowest rate is the best for all.
-// This returns the ceiling that gives the lowest premium with every document.
+// This returns the ceiling that gives the lowest premium with every document. In a tie it's the one
+// that forgoes the fewest hours paid, which leaves that choice to `keep_useful`.
 fn Baseline.best_ceiling(self, leads: [Lead]) -> Amount fails TooLarge {
-  ceilings = Set.of(leads.flat_map(lead => lead.hopes.map(hope => hope.minimum))).keys().sorted()
-  premiums = ceilings.map(ceiling => premium.rate(@policy, hoped_payroll(leads, ceiling)).total)
-  best = premiums.find_min_by(total => total) else return 0  // There are no payees.
+  ceilings = Set.of(leads.flat_map(lead => lead.minimums)).keys().sorted()
+  outcomes = ceilings.map(ceiling => {
+    forgone = leads.count(lead => lead.payroll_forgoing_hours(@policy, ceiling) is not none)
+    (premium.rate(@policy, @hoped_payroll(leads, ceiling)).total, forgone)
+  })
+
+  best = outcomes.find_min_by(outcome => outcome) else return 0  // There are no payees.
   ceilings[best]
 }
 
-// The firm's payroll once every document is supplied.
-fn hoped_payroll(leads: [Lead], ceiling: Amount) -> Payroll {
+// The firm's payroll once every document is supplied, but for hours paid that would do harm.
+fn Baseline.hoped_payroll(self, leads: [Lead], ceiling: Amount) -> Payroll {
   var payroll = Payroll()
   for lead in leads {
-    payroll = replaced(payroll, Map(), lead.hope_under(ceiling).payroll)
+    theirs = lead.payroll_forgoing_hours(@policy, ceiling) else lead.hope_under(ceiling).payroll
+    payroll = replaced(payroll, Map(), theirs)
   }
 
   payroll
@@ -135,6 +164,31 @@ fn hoped_payroll(leads: [Lead], ceiling: Amount) -> Payroll {
 // nearest to that.
 fn Lead.hope_under(self, ceiling: Amount) -> read Hope {
   @hopes.first_where(hope => hope.minimum <= ceiling) else @hopes[@hopes.size - 1]
+}
+
+// A minimum can hide the harm that the hours paid would do once the other documents are in. If this
+// payee's would do harm, this returns their pay with just the others.
+fn Lead.payroll_forgoing_hours(self, policy: Policy, ceiling: Amount) -> read Payroll? {
+  from self
+
+  hope = @hope_under(ceiling)
+  without = try hope.without_hours
+  if burden(policy, without, ceiling) < burden(policy, hope.payroll, ceiling) {
+    without
+  } else {
+    none
+  }
+}
+
+// Orders one payee's payrolls: by how far they'd raise the ceiling, and then by their exact cost.
+fn burden(policy: Policy, payroll: Payroll, ceiling: Amount) -> (Amount, i128) {
+  var minimum = ceiling, cost: i128 = 0
+  for code, pay in payroll {
+    minimum = max(minimum, policy.class(code).minimum)
+    cost += i128(pay.units) * policy.class(code).rate.units
+  }
+
+  (minimum, cost)
 }
 
 // A document that saves nothing by itself can still matter, as when two certificates are both
@@ -154,7 +208,7 @@ fn Baseline.keep_useful(self, take leads: List<Lead>, ceiling: Amount) -> Missin
   // Rounding, or a minimum that the hours paid bring in, can leave the documents together no better
   // than the best of them is by itself.
   alone = @lowest_with_one(leads)
-  var payroll = hoped_payroll(leads, ceiling)
+  var payroll = @hoped_payroll(leads, ceiling)
 
   // One that was kept may only have helped along with one that was dropped later, so this goes on
   // until a whole round drops nothing.

@@ -378,9 +378,9 @@ fn complete_time_records(edit time_records: List<TimeRecord>, edit wage: Wage, c
   })
 }
 
-// Returns the premium once the documents are supplied, with each worker's time records showing the
+// Returns the pay once the documents are supplied, with each worker's time records showing the
 // class that `hoped` has for them.
-fn premium_with_classes(world: World, requests: [Request], hoped: [Class]) -> Amount {
+fn tally_with_classes(world: World, requests: [Request], hoped: [Class]) -> Tally {
   var records = world.records(), tally = Tally()
   for request in requests.filter(each => each.document is :certificate) {
     supply(edit records, request, :office)
@@ -411,7 +411,11 @@ fn premium_with_classes(world: World, requests: [Request], hoped: [Class]) -> Am
     count(edit tally, class, pay.units)
   }
 
-  Money.units(world.terms.premium(tally))
+  tally
+}
+
+fn premium_with_classes(world: World, requests: [Request], hoped: [Class]) -> Amount {
+  Money.units(world.terms.premium(tally_with_classes(world, requests, hoped)))
 }
 
 fn premium_with(world: World, requests: [Request], class: Class) -> Amount {
@@ -489,13 +493,43 @@ fn request_for(payee: Str, document: Document, first_days: [Int]) -> Request {
   Request { payee, document, periods: first_days.map(first => days(first, first + 3)), saving: 0 }
 }
 
+// The highest minimum that one worker's pay brings in, or else `ceiling`, and its unrounded cost.
+fn World.weigh(self, payee: Str, requests: [Request], ceiling: Int) -> (Int, Int) {
+  alone = World {
+    terms: @terms,
+    workers: List.filled_by(@workers.size, i => {
+      if payee == "Worker {i}" { @workers[i] } else { Worker { ..@workers[i], slips: [none; 4] } }
+    }),
+    firms: [],
+  }
+
+  tally = tally_with_classes(alone, requests, @classes_under(ceiling))
+  classes = Class.all.filter(class => tally.has(class.name))
+  minimum = classes.map(class => @terms.class_minimum(class)).max() else 0
+  (max(minimum, ceiling), classes.sum(class => tally[class.name] * @terms.cents_per_100(class)))
+}
+
 // Returns the class that each worker's time records are supposed to show, as NOTES.md has it.
 fn World.hoped_classes(self) -> List<Class> {
-  ceilings = Class.all.map(class => @terms.class_minimum(class)).sorted()
-  choices = ceilings.map(ceiling => @classes_under(ceiling))
   requests = @every_document()
-  choices.min_by(hoped => premium_with_classes(self, requests, hoped))
-    else panic("there are classes")
+  doubtful = requests.filter(request => {
+    request.document is :hours_paid
+      and premium_with(self, [request], :office).units == @terms.premium(@tally())
+  })
+
+  ceilings = Class.all.map(class => @terms.class_minimum(class)).sorted()
+  best = ceilings.min_by(ceiling => {
+    harmful = doubtful.filter(hours => {
+      theirs = requests.filter(request => request.payee == hours.payee)
+      others = theirs.filter(request => request != hours)
+      @weigh(hours.payee, others, ceiling) < @weigh(hours.payee, theirs, ceiling)
+    })
+
+    helpful = requests.filter(request => not harmful.has(request))
+    (premium_with_classes(self, helpful, @classes_under(ceiling)), harmful.size)
+  })
+
+  @classes_under(best else panic("there are classes"))
 }
 
 test "supplying every document that's asked for gives the premium that was promised" (
