@@ -83,6 +83,9 @@ test "one employee is asked for the hours paid and for time records, in differen
 }
 
 test "records that are all in the highest class may be a log of the risky work alone" {
+  expect advice(policy(), [ana([week(1)], shifts(1, 2, 0))])
+    == "Ana time_records 1..7 290.40, leaves 5.60"
+
   // None of these is an hour of other work in a pay period that lacks the hours paid.
   wages = [week(1), Wage { ..week(8), hours: 8 }, Wage { ..week(15), regular: 0 }, week(400)]
   other = each(worked(3, "office", 0), worked(15, "office", 8), worked(400, "office", 8))

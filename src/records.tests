@@ -1,5 +1,5 @@
 import ./employee { TimeRecord }
-import ./samples { day, days, plain_policy, worked }
+import ./samples { certificate, day, days, plain_policy, worked }
 import ./subcontractor { Invoice }
 import ./wage { Wage }
 
@@ -45,6 +45,19 @@ test "nobody and no invoice is listed twice, however it's spaced" {
     [Subcontractor { ..riggers(), name }, Subcontractor { ..riggers(), name: "A B C" }],
   ) == "A B C: is listed twice"
   expect complaint([], [riggers(["A B C", name])]) == "Riggers: invoice {name} is listed twice"
+}
+
+test "a certificate under a name with two spaces isn't taken for another firm's" {
+  invoiced = Subcontractor { ..riggers(["G 17"]), name: "Granite Rigging" }
+  insured = Subcontractor {
+    ..riggers(),
+    name: "Granite  Rigging",
+    certificates: [certificate(days(1, 365))],
+  }
+
+  expect complaint([], [invoiced, insured]) == "Granite  Rigging: is listed twice"
+  expect complaint([], [riggers(["G 17", "G\u{a0}17"])])
+    == "Riggers: invoice G\u{a0}17 is listed twice"
 }
 
 test "a space still tells two names or invoices apart" {
