@@ -63,6 +63,13 @@ The saving from missing time records supposes only that pay now charged moves to
 never that it falls outside the policy. So an employee with one class is never asked for them. Real
 records may show that more or fewer of the hours were inside the policy.
 
+If a pay period has time records, but `hours` is left out or 0, the firm is asked for "the hours
+paid" (`hours_paid` in JSON) and not for time records. Nobody can tell whether such records are
+complete. The saving supposes that they are, and so that the hours paid were exactly those recorded.
+Once the hours are given, any records that are still missing are asked for. An employee whose records
+in all such periods show only their highest class is asked for time records instead, since those may
+be a log of the risky work alone.
+
 [NOTES.md](NOTES.md) has the rules for where the brief is silent.
 
 ## What's proved
@@ -116,9 +123,14 @@ up to three credits and three size bands.
   one with no saving is needed by the others. The documents are supplied and the audit is run again.
   For time records in a pay period that crosses an end of the policy, the model stands in for that.
   The model also says which pay periods are listed.
+- That giving the recorded hours as the hours paid lowers the premium by exactly the stated saving,
+  and that no pay period is listed for both those and time records, on those firms.
 - That no documents could do better than the stated savings and premium, by trying every class that
-  the time records could show. That's on firms of up to five payees, where nothing is rounded.
-- That valid input is accepted, and that a repeated name or invoice or a day of over 24 hours isn't.
+  the time records could show. The hours paid are taken as given if they lower the premium by
+  themselves, left out if they raise it, and otherwise tried both ways. That's on firms of up to five
+  payees, where nothing is rounded.
+- That valid input is accepted, and that a day of over 24 recorded hours isn't, nor a name or an
+  invoice that's repeated in another case or with other spacing.
 - The payee and dates on a ledger line, and the words that say why pay is in its class. For wages,
   that's on the generated firms.
 - Reading the JSON, the printed output, the exit codes, and calling it from another project.
