@@ -2,30 +2,28 @@
 
 ## Open questions
 
-This doesn't change the audited premium.
-
-1. **Should the hours paid be asked for if they'd raise the premium by themselves, but lower it along
-   with other documents?** In a pay period that crosses an end of the policy, they can bring more
-   pay inside, and also free the firm of a class's minimum once a certificate is in. They aren't
-   asked for, since a stated saving of 0 would break rule 9. So "could fall to" leaves them out, until
-   the other documents are supplied. They could be listed with a warning instead.
+None.
 
 ## Rules that must always hold
 
 1. Every cent that I paid is in exactly one class, or is excluded for a stated reason.
 2. My employee's pay is in a class below their highest rate only as far as time records dated inside
-   the policy support it.
+   the policy support it. They support other pay through the wages that it follows.
 3. I'm never charged for a subcontractor's day that a valid certificate covers, and every other day
    of theirs in the policy period is counted.
 4. Only the extra part of overtime pay is excluded, and never the ordinary pay for those hours.
 5. A discount never raises my premium, and I never pay less than the minimum.
 6. My bill or refund is exactly the audited premium less the estimate that I paid.
 7. I'm only asked for a document that could lower my premium.
-8. Where the time records match the hours paid, I'm charged for the hours inside the policy and no
-   others, to within odd cents.
+8. Where the time records match the hours paid, my wages are charged for the hours inside the policy
+   and no others, to within odd cents.
 9. If I give the recorded hours as the hours paid for the periods listed, my premium falls by exactly
    the saving stated.
 10. I'm never asked for both the hours paid and time records for one pay period.
+11. No class gets a greater share of the charge for other pay than it has of the wages followed, to
+    within a cent. With none to follow, only the highest class gets any.
+12. Listing other pay never changes where any wage or invoice goes.
+13. No more is excluded as expenses than my receipts show.
 
 ## Other rules
 
@@ -41,6 +39,13 @@ This doesn't change the audited premium.
   class, and those recorded outside are excluded. Pay for unrecorded hours is shared by calendar
   days, and the part inside goes to the highest rate.
 - That holds for an employee with one class too. The ledger shows their charge as one amount.
+- All of severance is excluded, and so are expenses as far as their receipts go, whatever their
+  dates. What's left of other pay is shared by calendar days, whatever the time records show.
+- A bonus, and what's left of expenses, follow each pay period that has one of the payment's days
+  inside the policy. Each counts whole. Leave follows all of the employee's pay periods.
+- The charge for other pay is split as the total charge for those wages would be, if the policy
+  excluded no overtime premium. Odd cents go to the largest remainders, and in a tie to the lower
+  class. With no charged wages to follow, it all goes to the highest class.
 - A certificate is valid on a day if it's for workers' compensation, and the day is within its dates
   and before any cancellation. Its limits and its issuer aren't checked.
 - An invoice is earned evenly on every calendar day of its period, weekends included. A firm that
@@ -61,16 +66,20 @@ This doesn't change the audited premium.
 - But if all the hours recorded in all of an employee's such periods are in their highest class, the
   records may be a log of the risky work alone. Then it's time records that are missing, and not the
   hours paid. So an employee with one class is asked for neither.
+- Receipts are missing for each expenses payment that has a day inside the policy and receipts below
+  its amount. Its whole period is listed.
 - A document's saving supposes that a certificate covers all the days listed, that overtime was time
-  and a half, that the hours paid were just those recorded, or that time records put all the hours in
-  question in the class that saves the most.
+  and a half, that the hours paid were just those recorded, that receipts are for the whole payment,
+  or that time records put all the hours in question in the class that saves the most. Every saving,
+  and the premium with every document, counts the other pay that would move with the wages.
 - The largest saving is listed first, and even a cent is listed. One employee's equal savings are in
-  the order time records, the hours paid, overtime rates.
+  the order time records, the hours paid, overtime rates, receipts.
 - A pay period's overtime rate isn't asked for if its records put every hour outside the policy.
 - Time records aren't asked for a pay period in which nothing was paid.
 - A document that saves nothing by itself is listed, with a saving of 0, if the premium with every
   document depends on it. Of two that would do equally well, only the later is listed. Hours paid
-  that would raise the premium by themselves are never listed.
+  that would raise the premium by themselves are never listed or counted, even if they'd lower it
+  along with other documents. They're asked for once those are in.
 - That premium supposes that the time records show whichever classes are cheapest for the whole
   firm, minimums included. It counts hours paid that save nothing by themselves only where they
   help. If rounding or a class's minimum makes one document do better by itself, it's the premium
@@ -82,5 +91,7 @@ This doesn't change the audited premium.
 - It's also refused if a class isn't the policy's, a time record is in a class that isn't the
   employee's, or an employee has more than 24 hours recorded on a day. The hours paid may exceed 24
   a day.
-- An employee's pay periods can't overlap, so a bonus goes in a period's `regular` pay.
+- An employee's pay periods can't overlap. The periods of other pay may overlap them and each other,
+  and identical payments both count.
+- `receipts` on anything but expenses is refused, even if it's 0.
 - No amount can be negative, so a correction or a credit note is netted against what it corrects.
