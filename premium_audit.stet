@@ -7,6 +7,7 @@ import ./src/employee
 import ./src/ledger
 import ./src/missing
 import ./src/money
+import ./src/other_pay
 import ./src/period
 import ./src/policy
 import ./src/premium
@@ -44,6 +45,8 @@ pub type Wage = wage.Wage
 pub type Hours = wage.Hours
 pub type Overtime = wage.Overtime
 pub type Multiplier = wage.Multiplier
+pub type OtherPay = other_pay.OtherPay
+pub type Kind = ledger.Kind
 pub type Subcontractor = subcontractor.Subcontractor
 pub type Invoice = subcontractor.Invoice
 pub type Certificate = subcontractor.Certificate

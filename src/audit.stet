@@ -15,14 +15,15 @@ pub data Audit is Json {
   premium: Premium,
   missing: Missing,
   totals: Totals,
-  ledger: List<Line>,  // A line for each wage and then each invoice, in the order given.
+  ledger: List<Line>,  // Each employee's wages and other pay, and then each invoice, as given.
 }
 
 pub fn run(policy: Policy, records: Records) -> Audit fails InvalidRecords | TooLarge {
   // Only records that pass the checks are audited.
   claim if succeeds { records.check(policy) succeeds }
 
-  // The ledger has each wage and then each invoice, as it was placed, and nothing else.
+  // The ledger has each payment to an employee and then each invoice, as it was placed, and nothing
+  // else.
   claim if succeeds {
     result.ledger.size == records.lines_before_firm(records.subcontractors.size)
   }

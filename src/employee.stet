@@ -1,9 +1,10 @@
-// Sorts an employee's wages into risk classes.
+// Sorts an employee's wages and other pay into risk classes.
 part employee_terms, employee_lemmas
 
 import time { Date }
 import ./ledger { Basis, Line, Part, cents, cents_charged, cents_excluded, cents_in_class }
 import ./money { Amount, Money }
+import ./other_pay { OtherPay }
 import ./period { Period }
 import ./policy { Code, Policy }
 import ./wage { Hours, Wage }
@@ -17,7 +18,11 @@ pub data Employee {
   classes: Classes,  // Every kind of work that they do.
   wages: List<Wage>,
   time_records: List<TimeRecord> = [],
+  other_pay: List<OtherPay> = [],
 }
+
+// They have a line in the ledger for each wage, and then for each payment of other pay.
+pub fn Employee.line_count(self) -> Int { @wages.size + @other_pay.size }
 
 // Returns their classes from the lowest rate to the highest. Ties are settled by the minimum and
 // then the code, so that the order in which classes were listed never matters.
@@ -30,19 +35,59 @@ internal fn Employee.ranked_classes(self, policy: Policy) -> List<Code> {
 }
 
 // From `start` on, the ledger has each of their wages as `place` placed it.
-pub spec fn Employee.is_placed_at(self, lines: [Line], start: Int, policy: Policy) -> Bool {
+pub spec fn Employee.has_wages_at(self, lines: [Line], start: Int, policy: Policy) -> Bool {
   every i, wage in @wages {
     @place(wage, policy) returns line and lines.get(start + i) == line
   }
 }
 
+// From `start` on, it has each payment of other pay, placed by the wages that it could follow.
+pub spec fn Employee.has_other_pay_at(self, lines: [Line], start: Int, policy: Policy) -> Bool {
+  every i, payment in @other_pay {
+    @wage_lines(policy.charging_all_overtime()) returns wages
+      and payment.place(@name, @ranked_classes(policy), wages, policy.period) returns line
+      and lines.get(start + i) == line
+  }
+}
+
+pub spec fn Employee.is_placed_at(self, lines: [Line], start: Int, policy: Policy) -> Bool {
+  @has_wages_at(lines, start, policy) and @has_other_pay_at(lines, start + @wages.size, policy)
+}
+
+pub spec fn Employee.cents(self) -> Int {
+  @wages.sum(wage => wage.cents()) + @other_pay.sum(payment => payment.amount.units)
+}
+
 internal fn Employee.lines(self, policy: Policy) -> List<Line> {
+  claim if succeeds { result.sum(line => line.pay.units) == @cents() }
+  claim if succeeds {
+    result.size == @line_count() and @is_placed_at(result, 0, policy)
+  }
+
+  claim if succeeds {
+    every class: Text {
+      @classes.has(class) or ledger.class_total(result, class) == 0
+    }
+  }
+
+  var lines = @wage_lines(policy)
+  if @other_pay.is_empty() { return lines }
+  ranked = @ranked_classes(policy)
+  wages = @wage_lines(policy.charging_all_overtime())
+  for payment in @other_pay {
+    lines.push(payment.place(@name, ranked, wages, policy.period))
+  }
+
+  lines
+}
+
+fn Employee.wage_lines(self, policy: Policy) -> List<Line> {
   claim if succeeds {
     result.sum(line => line.pay.units) == @wages.sum(wage => wage.cents())
   }
 
   claim if succeeds {
-    result.size == @wages.size and @is_placed_at(result, 0, policy)
+    result.size == @wages.size and @has_wages_at(result, 0, policy)
   }
 
   claim if succeeds {
@@ -186,7 +231,7 @@ internal fn Employee.place(self, wage: Wage, policy: Policy) -> Line {
     cents_in_class(parts, class) == cents_in_class(charges, class)
   }
 
-  Line(@name, none, wage.period, earnings.gross, parts)
+  Line(@name, none, none, wage.period, earnings.gross, parts)
 }
 
 // Returns the parts of the pay that were earned on the days `worked`, which are those inside the

@@ -4,6 +4,9 @@ import ./money { Amount }
 import ./period { Period }
 import ./policy { Code }
 
+// What a payment to an employee is, if it isn't wages.
+pub type Kind = bonus | leave
+
 // Why pay is in the class that it's in.
 pub table Basis       | description: Str {
   only_class          | "the employee's only class"
@@ -12,6 +15,8 @@ pub table Basis       | description: Str {
   conflicting_records | "highest rate, since more hours were recorded than paid"
   unstated_hours      | "highest rate, since the hours paid aren't given"
   uninsured_days      | "no valid certificate"
+  as_wages            | "in proportion to their wages"
+  no_wages            | "highest rate, with no wages to follow"
 }
 
 // Why pay is in no class.
@@ -31,10 +36,11 @@ pub data Charge { class: Code, basis: Basis, days: List<Period> }
 pub type Placement = charged(Charge) | excluded(Reason)
 pub data Part { amount: Amount, placement: Placement }
 
-// One pay period's wages, or one invoice.
+// One pay period's wages, one payment of other pay, or one invoice.
 pub type Line {
   pub readonly payee: Text,
   pub readonly invoice: Text?,
+  pub readonly kind: Kind?,
   pub readonly period: Period,
   pub readonly pay: Amount,
   pub readonly parts: List<Part>,
@@ -68,6 +74,7 @@ pub spec fn cents_excluded(parts: [Part], reason: Reason) -> Int {
 internal fn Line.new(
   payee: Str,
   take invoice: Text?,
+  kind: Kind?,
   period: Period,
   pay: Amount,
   parts: [Part],
@@ -83,7 +90,7 @@ internal fn Line.new(
     cents_excluded(result.parts, reason) == cents_excluded(parts, reason)
   }
 
-  Line { payee, invoice, period, pay, parts: parts.filter(part => part.amount > 0) }
+  Line { payee, invoice, kind, period, pay, parts: parts.filter(part => part.amount > 0) }
 }
 
 pub fn charged(amount: Amount, class: Str, basis: Basis, days: [Period]) -> Part {

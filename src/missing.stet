@@ -44,7 +44,7 @@ spec fn Baseline.stays_above(self, floor: Amount, requests: [Request]) -> Bool {
   every request in requests { request.saving.units <= @premium.units - floor.units }
 }
 
-// `lines` has a line for each wage and then each invoice, and `payroll` is their total.
+// `lines` is the records' ledger, and `payroll` is its total.
 pub fn find(policy: Policy, records: Records, lines: [Line], payroll: Payroll) -> Missing
     fails TooLarge {
   // A document is only asked for if the documents save something, and no less than it does alone.
@@ -61,7 +61,7 @@ pub fn find(policy: Policy, records: Records, lines: [Line], payroll: Payroll) -
   for employee in records.employees {
     theirs = prospect.of_employee(employee, rest[..employee.wages.size], policy)
     leads.push(baseline.lead(theirs, employee.ranked_classes(policy)))
-    rest = rest[employee.wages.size..]
+    rest = rest[employee.line_count()..]
   }
 
   for firm in records.subcontractors {

@@ -288,7 +288,7 @@ fn Charge.is_true_of(self, employee: Employee, wage: Wage) -> Bool {
     :unrecorded_hours => recorded == 0 or (wage.hours is some(paid) and recorded < paid.units)
     :conflicting_records => wage.hours is some(paid) and recorded > paid.units
     :unstated_hours => wage.hours is none
-    :uninsured_days => false
+    :uninsured_days | :as_wages | :no_wages => false
   }
 }
 

@@ -35,6 +35,11 @@ pub data Policy is Json {
   excludes_overtime_premium: Bool = true,
 }
 
+// Other pay follows wages as they'd be placed under this, so that no overtime rate can shift it.
+internal fn Policy.charging_all_overtime(self) -> Policy {
+  Policy { ..self, excludes_overtime_premium: false }
+}
+
 internal fn Policy.class(self, code: Str) -> read RiskClass {
   @classes.get(code) else panic("the records were checked against the policy's classes")
 }

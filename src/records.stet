@@ -14,13 +14,13 @@ pub data Records is Json {
 }
 
 pub spec fn Records.cents(self) -> Int {
-  @employees.sum(employee => employee.wages.sum(wage => wage.cents()))
+  @employees.sum(employee => employee.cents())
     + @subcontractors.sum(firm => firm.invoices.sum(invoice => invoice.amount.units))
 }
 
-// Where a payee's lines begin, in a ledger that has one for each wage and then each invoice.
+// Where a payee's lines begin, in a ledger that has the employees' and then the subcontractors'.
 pub spec fn Records.lines_before_employee(self, index: Int) -> Int {
-  @employees[..index].sum(employee => employee.wages.size)
+  @employees[..index].sum(employee => employee.line_count())
 }
 
 pub spec fn Records.lines_before_firm(self, index: Int) -> Int {

@@ -95,14 +95,18 @@ fn missing_list(missing: Missing) -> Text {
 pub fn ledger_table(lines: [Line]) -> Text {
   var rows: Rows = [["Ledger"]]
   for line in lines {
-    payment = if line.invoice is some(number) { "invoice {number}" } else { "wages" }
-    rows.push(["  {line.payee}, {payment}, {line.period}", figure(line.pay)])
+    rows.push(["  {line.payee}, {payment_name(line)}, {line.period}", figure(line.pay)])
     for part in line.parts {
       rows.push(["", figure(part.amount), explanation(part.placement)])
     }
   }
 
   unicode.format_table(rows, [:left, :right])
+}
+
+fn payment_name(line: Line) -> Text {
+  if line.invoice is some(number) { return "invoice {number}" }
+  line.kind?.name else "wages"
 }
 
 fn explanation(placement: Placement) -> Text {

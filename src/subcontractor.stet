@@ -146,7 +146,7 @@ internal fn Subcontractor.place(self, invoice: Invoice, policy_period: Period) -
 
   prove cents_charged(parts) + cents_excluded(parts, :insured)
     == invoice.amount.units * invoice.period.days_in(policy_period) / invoice.period.days()
-  Line(@name, invoice.number, invoice.period, invoice.amount, parts)
+  Line(@name, invoice.number, none, invoice.period, invoice.amount, parts)
 }
 
 // From `start` on, the ledger has each of their invoices as `place` placed it.

@@ -40,7 +40,7 @@ internal fn Totals.of(lines: [Line]) -> Totals fails TooLarge {
   totals
 }
 
-fn Totals.add(edit self, parts: [Part]) fails TooLarge {
+internal fn Totals.add(edit self, parts: [Part]) fails TooLarge {
   claim if succeeds { @pay.units == (old @pay).units + cents(parts) }
   claim if succeeds {
     every class: Text {

@@ -1,0 +1,130 @@
+import ./audit
+import ./employee { Employee, TimeRecord }
+import ./policy { Policy }
+import ./records { Records }
+import ./report
+import ./samples { days, plain_policy, worked }
+import ./wage { Overtime, Wage }
+
+fn bonus(first: Int, last: Int, amount: Amount) -> OtherPay {
+  OtherPay { kind: :bonus, period: days(first, last), amount }
+}
+
+fn leave(first: Int, last: Int, amount: Amount) -> OtherPay {
+  OtherPay { kind: :leave, period: days(first, last), amount }
+}
+
+fn week(first: Int, regular: Amount = 1600) -> Wage {
+  Wage { period: days(first, first + 6), hours: 8, regular }
+}
+
+fn ana(wages: [Wage], time_records: [TimeRecord]) -> Employee {
+  Employee { name: "Ana", classes: Set.of(["rope", "ground", "office"]), wages, time_records }
+}
+
+// She has a week on ropes and then one in the office.
+fn climber() -> Employee {
+  ana([week(1), week(8)], [worked(1, "rope", 8), worked(8, "office", 8)])
+}
+
+fn ledger_of(employee: Employee, other_pay: [OtherPay], policy: Policy) -> List<Line> {
+  audit.run(policy, Records { employees: [Employee { ..employee, other_pay }] }).ledger
+}
+
+// Says where each part of the payment went.
+fn placed(employee: Employee, payment: OtherPay, policy: Policy = plain_policy()) -> Text {
+  line = ledger_of(employee, [payment], policy)[employee.wages.size]
+  line.parts
+    .map(part => match part.placement {
+      :charged(charge) => "{part.amount} {charge.class} {charge.basis.name}"
+      :excluded(reason) => "{part.amount} {reason.name}"
+    })
+    .join(", ")
+}
+
+test "a bonus follows each pay period that has one of its days, and each counts whole" {
+  expect placed(climber(), bonus(1, 7, 300)) == "300.00 rope as_wages"
+  expect placed(climber(), bonus(14, 31, 300)) == "300.00 office as_wages"
+  expect placed(climber(), bonus(7, each(8, 365), 300))
+    == "150.00 office as_wages, 150.00 rope as_wages"
+}
+
+test "leave follows all of the pay periods, wherever its days are" {
+  first = each(1, 8, 200)
+  expect placed(climber(), leave(first, first + 4, 300))
+    == "150.00 office as_wages, 150.00 rope as_wages"
+}
+
+test "it's the wages' charge that's followed, and not their hours or their pay outside the policy" {
+  employee = ana([week(-5, 700), week(8, 300), week(400)], [worked(8, "office", 8)])
+  expect placed(employee, leave(20, 24, 1000)) == "750.00 office as_wages, 250.00 rope as_wages"
+}
+
+test "the overtime premium counts in the wages that are followed, whether or not it's excluded" {
+  var employee = climber()
+  employee.wages[0].overtime.push(Overtime {
+    pay: 3200,
+    multiplier: each(none, some(1.5), some(2)),
+  })
+
+  policy = Policy { ..plain_policy(), excludes_overtime_premium: each(true, false) }
+  expect placed(employee, bonus(1, 365, 1000), policy)
+    == "250.00 office as_wages, 750.00 rope as_wages"
+}
+
+test "with no charged wages to follow, it all goes to the highest class" {
+  expect placed(climber(), bonus(15, 365, 100)) == "100.00 rope no_wages"
+
+  // These have no wages, no pay, or only hours that were worked before the policy.
+  wages = each(List<Wage>(), [week(-2, 0)], [week(-2)])
+  payment = each(bonus(1, 4, 100), leave(1, 4, 100))
+  expect placed(ana(wages, [worked(0, "office", 8)]), payment) == "100.00 rope no_wages"
+}
+
+test "an employee with one class needs no wages to follow" {
+  employee = Employee { ..ana([week(1)], []), classes: Set.of(["office"]) }
+  expect placed(employee, bonus(each(1, 8), 31, 100)) == "100.00 office only_class"
+}
+
+test "the share inside the policy is by calendar days and rounded down, whatever the records show" {
+  employee = ana([week(-2)], [worked(1, "office", 8)])
+  expect placed(employee, bonus(0, 2, 100)) == "66.66 office as_wages, 33.34 outside_policy"
+  expect placed(employee, bonus(-2, 0, 100)) == "100.00 outside_policy"
+  expect placed(employee, leave(366, 370, 100)) == "100.00 outside_policy"
+
+  line = ledger_of(employee, [bonus(0, 2, 100)], plain_policy())[1]
+  expect line.parts[0].placement is :charged(charge) and charge.days == [days(1, 2)]
+}
+
+test "odd cents go to the largest remainders, and in a tie to the lower class" {
+  even = ana([week(1)], [worked(1, "ground", 4), worked(2, "office", 4)])
+  expect placed(even, bonus(1, 7, 100.01)) == "50.01 office as_wages, 50.00 ground as_wages"
+
+  uneven = ana([week(1)], [worked(1, "ground", 5), worked(2, "office", 3)])
+  expect placed(uneven, bonus(1, 7, 0.01)) == "0.01 ground as_wages"
+}
+
+test "each payment has a line after the wages, in the order given, and identical ones both count" {
+  lines = ledger_of(climber(), [leave(20, 21, 10), bonus(1, 7, 5), bonus(1, 7, 5)], plain_policy())
+  expect report.ledger_table(lines) == """
+    Ledger
+      Ana, wages, 2026-01-01 to 2026-01-07  1,600.00
+                                            1,600.00  rope: as the time records show
+      Ana, wages, 2026-01-08 to 2026-01-14  1,600.00
+                                            1,600.00  office: as the time records show
+      Ana, leave, 2026-01-20 to 2026-01-21     10.00
+                                                5.00  office: in proportion to their wages
+                                                5.00  rope: in proportion to their wages
+      Ana, bonus, 2026-01-01 to 2026-01-07      5.00
+                                                5.00  rope: in proportion to their wages
+      Ana, bonus, 2026-01-01 to 2026-01-07      5.00
+                                                5.00  rope: in proportion to their wages
+
+    """
+}
+
+test "wages or other pay that are too large to add up are refused" {
+  most = Money.units(Int.max_value())
+  expect placed(ana([week(1, most), week(8, most)], []), leave(1, 1, 1)) fails TooLarge {}
+  expect placed(climber(), bonus(1, 365, most)) fails TooLarge {}
+}
