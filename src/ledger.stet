@@ -5,7 +5,7 @@ import ./period { Period }
 import ./policy { Code }
 
 // What a payment to an employee is, if it isn't wages.
-pub type Kind = bonus | leave
+pub type Kind = bonus | leave | severance | expenses
 
 // Why pay is in the class that it's in.
 pub table Basis       | description: Str {
@@ -24,6 +24,8 @@ pub table Reason   | description: Str {
   outside_policy   | "earned outside the policy period"
   overtime_premium | "overtime premium"
   insured          | "covered by the subcontractor's certificate"
+  severance        | "severance pay"
+  expenses         | "expenses with receipts"
 }
 
 // This makes the totals by reason a JSON object, rather than a list of pairs.

@@ -106,6 +106,36 @@ test "invalid input is refused, with where and why" with scenarios {
   })
 }
 
+// Runs the example with one payment of other pay for Cleo, which has these fields and her year.
+fn run_with_other_pay(fields: Str, flags: Str = "") -> CommandResult {
+  year = `"period": {"first": "2026-01-01", "last": "2026-12-31"}`
+  run_changed(`["office"]`, `["office"], "other_pay": [{` + "{fields}, {year}}]", flags)
+}
+
+test "other pay is refused for an unknown kind, or for receipts that aren't for expenses"
+    with scenarios {
+  with_tool(() => {
+    expect run_with_other_pay(`"kind": "tips", "amount": 5`) == refusal(
+      `records: "employees[2].other_pay[0].kind": must be bonus, leave, severance or expenses`
+    )
+    expect run_with_other_pay(`"kind": "expenses", "amount": 5, "receipts": -1`)
+      == refusal(`records: "employees[2].other_pay[0].receipts": can't be negative`)
+
+    kind = each("bonus", "leave", "severance")
+    expect run_with_other_pay("\"kind\": \"{kind}\", \"amount\": 5, \"receipts\": {each(0, 5)}")
+      == refusal(`records: "employees[2].other_pay[0]": only expenses can have receipts`)
+  })
+}
+
+test "in the JSON, only the lines for other pay have a kind" with scenarios {
+  with_tool(() => {
+    output = run_with_other_pay(`"kind": "severance", "amount": 5`, "--json").stdout
+    expect output.count(`"kind"`) == 1
+    expect output.contains(`{"payee":"Cleo Marsh","kind":"severance","period":`)
+    expect output.contains(`"parts":[{"amount":5.00,"placement":{"excluded":"severance"}}]`)
+  })
+}
+
 test "a file that can't be read, or a wrong command line, exits with 2" with scenarios {
   with_tool(() => {
     expect run_command("policy x")

@@ -9,10 +9,12 @@ pub data OtherPay {
   kind: Kind,
   period: Period,  // The time that a bonus rewards, or the days off.
   amount: Amount,
-}
+  receipts: Amount? = none,  // The amount that receipts show.
+} where kind is :expenses or receipts is none, "only expenses can have receipts"
 
-// Charges the share of the payment that's inside the policy by calendar days. `ranked` are the
-// employee's classes from the lowest to the highest, and `wages` are all that it could follow.
+// Takes out severance and expenses with receipts, and charges the share of the rest that's inside
+// the policy by calendar days. `ranked` are the employee's classes from the lowest to the highest,
+// and `wages` are all that it could follow.
 internal fn OtherPay.place(
   self,
   payee: Str,
@@ -20,13 +22,18 @@ internal fn OtherPay.place(
   wages: [Line],
   policy_period: Period,
 ) -> Line fails TooLarge {
+  severance: Amount = if @kind is :severance { @amount } else { 0 }
+  expenses: Amount = min(@receipts else 0, @amount)
+  counted: Amount = @amount - severance - expenses
   var parts = List<Part>(), charge: Amount = 0
   if @period.overlap(policy_period) is some(inside) {
-    charge = money.share(@amount, inside.days(), @period.days(), :down)
+    charge = money.share(counted, inside.days(), @period.days(), :down)
     parts = split(charge, inside, ranked, @wages_followed(inside, ranked, wages))
   }
 
-  parts.push(ledger.excluded(@amount - charge, :outside_policy))
+  parts.push(ledger.excluded(severance, :severance))
+  parts.push(ledger.excluded(expenses, :expenses))
+  parts.push(ledger.excluded(counted - charge, :outside_policy))
   Line(payee, none, @kind, @period, @amount, parts)
 }
 

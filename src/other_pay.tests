@@ -14,6 +14,10 @@ fn leave(first: Int, last: Int, amount: Amount) -> OtherPay {
   OtherPay { kind: :leave, period: days(first, last), amount }
 }
 
+fn expenses(first: Int, last: Int, amount: Amount, receipts: Amount? = none) -> OtherPay {
+  OtherPay { kind: :expenses, period: days(first, last), amount, receipts }
+}
+
 fn week(first: Int, regular: Amount = 1600) -> Wage {
   Wage { period: days(first, first + 6), hours: 8, regular }
 }
@@ -102,6 +106,24 @@ test "odd cents go to the largest remainders, and in a tie to the lower class" {
 
   uneven = ana([week(1)], [worked(1, "ground", 5), worked(2, "office", 3)])
   expect placed(uneven, bonus(1, 7, 0.01)) == "0.01 ground as_wages"
+}
+
+test "all of severance is excluded, whatever its dates" {
+  period = each(days(1, 7), days(360, 370), days(400, 400))
+  expect placed(climber(), OtherPay { kind: :severance, period, amount: 4000 })
+    == "4000.00 severance"
+}
+
+test "expenses are excluded as far as their receipts go, whatever their dates" {
+  expect placed(climber(), expenses(each(-9, 1), 7, 250, each(250, 300))) == "250.00 expenses"
+  expect placed(climber(), expenses(-30, 0, 500, 200)) == "200.00 expenses, 300.00 outside_policy"
+}
+
+test "the rest of expenses is placed like a bonus" {
+  expect placed(climber(), expenses(8, 9, 500, each(none, some(0)))) == "500.00 office as_wages"
+  expect placed(climber(), expenses(20, 21, 500, 100)) == "400.00 rope no_wages, 100.00 expenses"
+  expect placed(climber(), expenses(-1, 8, 1200, 200))
+    == "400.00 office as_wages, 400.00 rope as_wages, 200.00 expenses, 200.00 outside_policy"
 }
 
 test "each payment has a line after the wages, in the order given, and identical ones both count" {

@@ -1,4 +1,5 @@
 import ./employee { Employee }
+import ./other_pay { OtherPay }
 import ./policy { Band, Credit }
 import ./records { Records }
 import ./samples { certificate, days, plain_policy, worked }
@@ -102,4 +103,28 @@ test "the ledger doesn't say that there's no time record when it's the hours pai
 
   result = audit.run(plain_policy(), Records { employees: [ana] })
   expect ledger_table(result.ledger).ends_with("200.00  rope: highest rate, {why}\n")
+}
+
+test "severance and then expenses are listed after the other exclusions" {
+  ana = Employee {
+    name: "Ana",
+    classes: Set.of(["rope"]),
+    wages: [],
+    other_pay: [
+      OtherPay { kind: :expenses, period: days(1, 7), amount: 50, receipts: 50 },
+      OtherPay { kind: :severance, period: days(1, 7), amount: 900 },
+    ],
+  }
+
+  result = audit.run(plain_policy(), Records { employees: [ana], subcontractors: [rigger("A")] })
+  expect pay_table(plain_policy(), result.totals) == """
+    Pay
+      rope: Rope work                                         400.00
+      Excluded: earned outside the policy period              200.00
+      Excluded: covered by the subcontractor's certificate    400.00
+      Excluded: severance pay                                 900.00
+      Excluded: expenses with receipts                         50.00
+      Total                                                 1,950.00
+
+    """
 }
