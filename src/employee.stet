@@ -70,10 +70,15 @@ internal fn Employee.lines(self, policy: Policy) -> List<Line> {
     }
   }
 
-  var lines = @wage_lines(policy)
+  lines = @wage_lines(policy)
   if @other_pay.is_empty() { return lines }
+  lines + @other_pay_lines(@wage_lines(policy.charging_all_overtime()), policy)
+}
+
+// `wages` are all that their other pay could follow.
+internal fn Employee.other_pay_lines(self, wages: [Line], policy: Policy) -> List<Line> {
   ranked = @ranked_classes(policy)
-  wages = @wage_lines(policy.charging_all_overtime())
+  var lines = List<Line>()
   for payment in @other_pay {
     lines.push(payment.place(@name, ranked, wages, policy.period))
   }

@@ -95,6 +95,16 @@ internal fn Line.new(
   Line { payee, invoice, kind, period, pay, parts: parts.filter(part => part.amount > 0) }
 }
 
+// Supposes that the pay which no time record supports was earned in `class`.
+internal fn Line.move_unsupported_pay(edit self, class: Str) {
+  for edit part in @parts {
+    if edit part.placement is :charged(charge)
+        and charge.basis is :unrecorded_hours | :conflicting_records | :unstated_hours {
+      charge.class = class
+    }
+  }
+}
+
 pub fn charged(amount: Amount, class: Str, basis: Basis, days: [Period]) -> Part {
   Part { amount, placement: :charged(Charge { class, basis, days }) }
 }

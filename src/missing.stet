@@ -59,7 +59,7 @@ pub fn find(policy: Policy, records: Records, lines: [Line], payroll: Payroll) -
   baseline = Baseline { policy, payroll, premium: premium.rate(policy, payroll).total }
   var leads = List<Lead>(), rest = lines
   for employee in records.employees {
-    theirs = prospect.of_employee(employee, rest[..employee.wages.size], policy)
+    theirs = prospect.of_employee(employee, rest[..employee.line_count()], policy)
     leads.push(baseline.lead(theirs, employee.ranked_classes(policy)))
     rest = rest[employee.line_count()..]
   }

@@ -150,3 +150,45 @@ test "wages or other pay that are too large to add up are refused" {
   expect placed(ana([week(1, most), week(8, most)], []), leave(1, 1, 1)) fails TooLarge {}
   expect placed(climber(), bonus(1, 365, most)) fails TooLarge {}
 }
+
+// Says what's asked for, with the numbers of its days and its saving.
+fn advice(employee: Employee, other_pay: [OtherPay], policy: Policy = plain_policy()) -> Text {
+  missing = audit.run(policy, Records { employees: [Employee { ..employee, other_pay }] }).missing
+  zero = days(0, 0).start()
+  requests = missing.documents.map(each => {
+    periods = each.periods.map(period => "{period.start() - zero}..{period.end() - 1 - zero}")
+    "{each.document.name} {periods.join(" ")} {each.saving}, "
+  })
+
+  requests.join("") + "leaves {missing.premium_with_all}"
+}
+
+test "the saving from time records counts the other pay that would move, and no more" {
+  employee = ana([week(1, 1000), week(8, 1000)], [worked(8, "rope", 8)])
+  expect advice(employee, [bonus(1, 7, 1000)]) == "time_records 1..7 390.00, leaves 210.00"
+  expect advice(employee, [leave(1, 7, 1000)]) == "time_records 1..7 292.50, leaves 307.50"
+  expect advice(employee, [bonus(each(8, 15), 31, 1000)])
+    == "time_records 1..7 195.00, leaves 405.00"
+}
+
+test "other pay moves with the wages of a pay period that crosses an end of the policy" {
+  expect advice(ana([week(-5, 7000)], []), [bonus(1, 31, 1000)])
+    == "time_records -5..1 390.00, leaves 10.00"
+}
+
+test "an overtime rate moves no other pay, alone or with time records" {
+  wage = Wage { ..week(1, 700), overtime: [Overtime { pay: 300 }] }
+  expect advice(ana([wage, week(8, 1000)], [worked(8, "ground", 8)]), [leave(20, 21, 2000)])
+    == "time_records 1..7 390.00, overtime_rates 1..7 20.00, leaves 109.50"
+}
+
+test "the hours paid move other pay too" {
+  employee = ana([Wage { ..week(1, 1000), hours: none }], [worked(1, "office", 8)])
+  expect advice(employee, [leave(20, 21, 1000)]) == "hours_paid 1..7 390.00, leaves 10.00"
+}
+
+// They'd take the first week's 100 outside the policy, and leave nothing for the bonus to follow.
+test "the hours paid save nothing on a bonus that they'd leave with no wages to follow" {
+  employee = ana([Wage { ..week(-5, 700), hours: none }], [worked(0, "office", 8)])
+  expect advice(employee, [bonus(1, 1, 1000)]) == "hours_paid -5..1 20.00, leaves 200.00"
+}

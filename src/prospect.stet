@@ -123,8 +123,25 @@ fn Payslip.unrecorded_hours(self) -> Hours? {
 pub fn Prospect.payroll(self, supplied: [Document], hoped_class: Str) -> Payroll fails TooLarge {
   if supplied.is_empty() { return Totals.of(@lines).by_class }
   real = @employee else return Map()  // A certificate leaves nothing to charge.
+  var lines = @wage_lines(real, supplied, hoped_class, @policy)
+  if not real.other_pay.is_empty() {
+    wages = @wage_lines(real, supplied, hoped_class, @policy.charging_all_overtime())
+    lines.append(real.other_pay_lines(wages, @policy))
+  }
+
+  Totals.of(lines).by_class
+}
+
+// Places the employee's wages under `policy`, as they'd be with these documents.
+fn Prospect.wage_lines(
+  self,
+  real: Employee,
+  supplied: [Document],
+  hoped_class: Str,
+  policy: Policy,
+) -> List<Line> fails TooLarge {
   var employee = Employee { name: real.name, classes: real.classes, wages: [] }
-  var payroll = Payroll()
+  var lines = List<Line>()
   for given in @payslips {
     var payslip = copy given
     if supplied.has(:overtime_rates) { payslip.add_overtime_rates() }
@@ -135,18 +152,15 @@ pub fn Prospect.payroll(self, supplied: [Document], hoped_class: Str) -> Payroll
     gets_records = supplied.has(:time_records) and not given.lacks_hours
     if gets_records { payslip.add_time_records(hoped_class) }
     employee.time_records = take payslip.time_records
-    for part in employee.place(payslip.wage, @policy).parts {
-      :charged(charge) = part.placement else continue
+    var line = employee.place(payslip.wage, policy)
 
-      // Moving the pay stands in for the records of a pay period that crosses an end of the policy,
-      // where a made-up record's date would change how much of the pay is inside.
-      is_moved =
-        gets_records and charge.basis is :unrecorded_hours | :conflicting_records | :unstated_hours
-      payroll.get_or_insert(if is_moved { hoped_class } else { charge.class[..] }, 0) += part.amount
-    }
+    // Moving the pay stands in for the records of a pay period that crosses an end of the policy,
+    // where a made-up record's date would change how much of the pay is inside.
+    if gets_records { line.move_unsupported_pay(hoped_class) }
+    lines.push(line)
   }
 
-  payroll
+  lines
 }
 
 fn Payslip.add_overtime_rates(edit self) {
