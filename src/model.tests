@@ -590,7 +590,7 @@ fn Slip.lacks(self, document: Document, terms: Terms, worker: Worker, first_day:
     :hours_paid => lacks_hours
     :overtime_rates =>
       overtime > 0 and extra is :unstated and (recorded_inside > 0 or not is_complete)
-    :certificate => false
+    :receipts | :certificate => false
   }
 }
 

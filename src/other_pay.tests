@@ -192,3 +192,46 @@ test "the hours paid save nothing on a bonus that they'd leave with no wages to 
   employee = ana([Wage { ..week(-5, 700), hours: none }], [worked(0, "office", 8)])
   expect advice(employee, [bonus(1, 1, 1000)]) == "hours_paid -5..1 20.00, leaves 200.00"
 }
+
+test "receipts are asked for the whole period of each expenses payment that's short of them" {
+  payments = [
+    expenses(360, 369, 1000),
+    expenses(1, 5, 300, 299),
+    expenses(4, 7, 100, 0),
+    expenses(20, 21, 90, each(90, 91)),
+    expenses(30, 31, 0),
+    expenses(-9, -5, 500),
+    bonus(8, 9, 1000),
+  ]
+
+  expect advice(climber(), payments) == "receipts 1..7 360..369 140.20, leaves 333.00"
+}
+
+test "receipts aren't asked for at the minimum, unless they help along with others" {
+  employee = ana([week(1, 1000)], [])
+  var policy = plain_policy()
+  policy.classes["rope"].minimum = 900
+  expect advice(employee, [expenses(8, 9, 100)], policy)
+    == "time_records 1..7 0.00, receipts 8..9 0.00, leaves 5.00"
+  expect advice(climber(), [expenses(8, 9, 100)], policy) == "leaves 900.00"
+}
+
+test "in a tie, receipts follow overtime rates" {
+  employee =
+    ana([Wage { ..week(1, 700), overtime: [Overtime { pay: 300 }] }], [worked(1, "rope", 8)])
+  expect advice(employee, [expenses(1, 7, 100)])
+    == "overtime_rates 1..7 20.00, receipts 1..7 20.00, leaves 180.00"
+}
+
+test "expenses that both time records and receipts would lower are only saved once" {
+  expect advice(ana([week(1, 1000)], []), [expenses(1, 7, 1000)])
+    == "time_records 1..7 390.00, receipts 1..7 200.00, leaves 5.00"
+}
+
+// The hours paid move the expenses to the office, but bring all of the wage inside the policy.
+test "the final figure is the receipts' alone if they undo what the hours paid would save" {
+  wage = Wage { ..week(-5, 700), hours: none }
+  employee = ana([wage], [worked(1, "rope", 4), worked(1, "office", 4)])
+  expect advice(employee, [expenses(1, 1, 1000)])
+    == "receipts 1..1 200.00, hours_paid -5..1 45.75, leaves 20.00"
+}

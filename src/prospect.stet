@@ -2,6 +2,7 @@
 import ./employee { Employee, TimeRecord }
 import ./ledger { Line }
 import ./money { TooLarge }
+import ./other_pay { OtherPay }
 import ./period { Period }
 import ./policy { Policy }
 import ./premium { Payroll }
@@ -12,6 +13,7 @@ pub table Document | description: Str {
   time_records     | "time records that match the hours paid"
   hours_paid       | "the hours paid"
   overtime_rates   | "the rate of their overtime pay"
+  receipts         | "receipts for their expenses"
   certificate      | "a workers' compensation certificate"
 }
 
@@ -79,6 +81,12 @@ pub fn Prospect.periods_without(self, document: Document) -> List<Period> {
     for payslip in @payslips {
       if lacks(employee, payslip, document) { periods.push(payslip.wage.period) }
     }
+
+    if document is :receipts {
+      for payment in employee.other_pay {
+        if lacks_receipts(payment, @policy) { periods.push(payment.period) }
+      }
+    }
   } else if document is :certificate {
     for line in @lines {
       for part in line.parts {
@@ -100,8 +108,14 @@ fn lacks(employee: Employee, payslip: Payslip, document: Document) -> Bool {
     :overtime_rates => payslip.wage.overtime.any(
       overtime => overtime.pay > 0 and overtime.multiplier is none
     ) and not payslip.was_all_worked_outside()
-    :certificate => false
+    :receipts | :certificate => false
   }
+}
+
+fn lacks_receipts(payment: OtherPay, policy: Policy) -> Bool {
+  payment.kind is :expenses
+    and payment.period.overlap(policy.period) is not none
+    and (payment.receipts else 0) < payment.amount
 }
 
 // If so, none of the pay is charged, and no document could make it less.
@@ -118,15 +132,28 @@ fn Payslip.unrecorded_hours(self) -> Hours? {
 }
 
 // Returns the payee's pay in each class once these documents are supplied. Time records are taken
-// to show that all the hours in question were worked in `hoped_class`, and the hours paid to be
-// those that were recorded.
+// to show that all the hours in question were worked in `hoped_class`, the hours paid to be
+// those that were recorded, and receipts to be for the whole payment.
 pub fn Prospect.payroll(self, supplied: [Document], hoped_class: Str) -> Payroll fails TooLarge {
   if supplied.is_empty() { return Totals.of(@lines).by_class }
   real = @employee else return Map()  // A certificate leaves nothing to charge.
   var lines = @wage_lines(real, supplied, hoped_class, @policy)
   if not real.other_pay.is_empty() {
+    var employee = Employee {
+      name: real.name,
+      classes: real.classes,
+      wages: [],
+      other_pay: real.other_pay,
+    }
+
+    for edit payment in employee.other_pay {
+      if supplied.has(:receipts) and lacks_receipts(payment, @policy) {
+        payment.receipts = payment.amount
+      }
+    }
+
     wages = @wage_lines(real, supplied, hoped_class, @policy.charging_all_overtime())
-    lines.append(real.other_pay_lines(wages, @policy))
+    lines.append(employee.other_pay_lines(wages, @policy))
   }
 
   Totals.of(lines).by_class
