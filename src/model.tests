@@ -3,9 +3,10 @@
 import time { Date }
 import ./audit { Audit }
 import ./employee { Employee, TimeRecord }
-import ./ledger { Charge }
+import ./ledger { Charge, Kind, Line }
 import ./missing { Missing, Request }
 import ./money { Amount, Money, Percent }
+import ./other_pay { OtherPay }
 import ./policy { Band, Credit, Policy, Rate }
 import ./prospect { Document }
 import ./records { Records }
@@ -33,7 +34,8 @@ table Extra       | multiplier: Multiplier? | ordinary: (Int, Int) {
 // Four days' wages, with the hours recorded on each day.
 data Slip { hours: Offset?, regular: u16, overtime: (u16, Extra)?, recorded: [(Class, Shift)?; 4] }
 type Shift = Int where 0 <= it <= 4
-data Worker { classes: (Class, Class, Class), slips: [Slip?; 4] }
+data Payment { kind: Kind, run: Run, cents: u16, receipts: u16? }  // Only expenses use `receipts`.
+data Worker { classes: (Class, Class, Class), slips: [Slip?; 4], payments: [Payment?; 3] }
 data Paper { run: Run, is_right_kind: Bool, canceled_from: Offset? }
 data Firm { class: Class, invoices: List<(Run, u16)>, papers: List<Paper> }
 
@@ -123,8 +125,21 @@ fn Worker.employee(self, name: Str) -> Employee {
   }
 
   classes: List<Text> = [@classes.0.name, @classes.1.name, @classes.2.name]
-  Employee { name, classes: Set.of(classes), wages, time_records }
+  other_pay = @other_pay().map(payment => OtherPay {
+    kind: payment.kind,
+    period: payment.run.period(),
+    amount: Money.units(payment.cents),
+    receipts: if payment.kind is :expenses and payment.receipts is some(cents) {
+      Amount.units(cents)
+    } else {
+      none
+    },
+  })
+
+  Employee { name, classes: Set.of(classes), wages, time_records, other_pay }
 }
+
+fn Worker.other_pay(self) -> List<Payment> { @payments.filter_map(payment => payment) }
 
 fn Firm.subcontractor(self, name: Str) -> Subcontractor {
   var invoices = List<Invoice>()
@@ -228,6 +243,62 @@ fn Worker.highest(self, terms: Terms) -> Class {
   terms.ranked().last_where(class => @does(class)) else panic("they have a class")
 }
 
+// What a slip's wages would be, if the policy excluded no overtime premium.
+fn Worker.gross_tally(self, terms: Terms, number: Int, assumed: Class) -> Tally {
+  var tally = Tally()
+  if @slips[number] is some(slip) {
+    count_slip(
+      edit tally,
+      Terms { ..terms, excludes_overtime: false },
+      self,
+      4 * number,
+      slip,
+      assumed,
+    )
+  }
+
+  tally
+}
+
+fn Worker.gross_tallies(self, terms: Terms) -> List<Tally> {
+  List.filled_by(4, number => @gross_tally(terms, number, @highest(terms)))
+}
+
+fn Payment.days_inside(self, terms: Terms) -> List<Int> {
+  @run.day_list().filter(number => terms.run.day_list().has(number))
+}
+
+// The cents in each class from the lowest, in those of the four slips' `wages` that it follows.
+fn Payment.followed(self, terms: Terms, wages: [Tally]) -> List<Int> {
+  numbers = [0, 1, 2, 3].filter(number => {
+    @kind is :leave or @days_inside(terms).any(each => each / 4 == number)
+  })
+
+  terms.ranked().map(class => numbers.sum(number => wages[number].get(class.name) else 0))
+}
+
+fn count_payment(
+  edit tally: Tally,
+  terms: Terms,
+  worker: Worker,
+  payment: Payment,
+  wages: [Tally],
+) {
+  var cents = Int(payment.cents)
+  if payment.kind is :severance { return count(edit tally, "severance", cents) }
+  if payment.kind is :expenses {
+    shown = min(cents, Int(payment.receipts else 0))
+    count(edit tally, "expenses", shown)
+    cents -= shown
+  }
+
+  charge = cents * payment.days_inside(terms).size / payment.run.day_list().size
+  count(edit tally, "outside_policy", cents - charge)
+  followed = payment.followed(terms, wages)
+  if followed.sum() == 0 { return count(edit tally, worker.highest(terms).name, charge) }
+  for i, share in shares_of(charge, followed) { count(edit tally, terms.ranked()[i].name, share) }
+}
+
 fn World.tally(self) -> Tally {
   var tally = Tally()
   for worker in @workers {
@@ -236,6 +307,10 @@ fn World.tally(self) -> Tally {
       if slip is some(given) {
         count_slip(edit tally, @terms, worker, 4 * i, given, highest)
       }
+    }
+
+    for payment in worker.other_pay() {
+      count_payment(edit tally, @terms, worker, payment, worker.gross_tallies(@terms))
     }
   }
 
@@ -305,7 +380,74 @@ test "a wage's line has its payee and dates, and a true reason for each charge" 
 
       at += 1
     }
+
+    at += employee.other_pay.size
   }
+}
+
+fn tally_of(line: Line) -> Tally {
+  var tally = Tally()
+  for part in line.parts {
+    match part.placement {
+      :charged(charge) => count(edit tally, charge.class, part.amount.units)
+      :excluded(reason) => count(edit tally, reason.name, part.amount.units)
+    }
+  }
+
+  tally
+}
+
+test "each line for other pay agrees with the model, and gives a true reason" (world: World) {
+  terms = world.terms
+  order: List<Text> =
+    terms.ranked().map(class => class.name) + ["severance", "expenses", "outside_policy"]
+  lines = audit.run(world.policy(), world.records()).ledger
+  for i, worker in world.workers {
+    theirs = lines.filter(line => line.payee == "Worker {i}")[
+      worker.slips.count(slip => slip is not none)..
+    ]
+    expect theirs.size == worker.other_pay().size
+    wages = worker.gross_tallies(terms)
+    for j, payment in worker.other_pay() {
+      line = theirs[j]
+      var tally = Tally()
+      count_payment(edit tally, terms, worker, payment, wages)
+      expect line.kind == payment.kind and line.period == payment.run.period()
+      expect tally_of(line) == tally
+      expect tally_of(line).keys() == order.filter(name => tally.has(name))
+
+      inside = payment.days_inside(terms)
+      for part in line.parts {
+        :charged(charge) = part.placement else continue
+        expect charge.days == [days(inside[0], inside[inside.size - 1])]
+        expect charge.basis
+          == if Class.all.count(class => worker.does(class)) == 1 {
+            :only_class
+          } else if payment.followed(terms, wages).sum() == 0 {
+            :no_wages
+          } else {
+            :as_wages
+          }
+      }
+    }
+  }
+}
+
+test "listing other pay changes no line for a wage or an invoice" (world: World) {
+  var records = world.records()
+  lines = audit.run(world.policy(), records).ledger
+  for edit employee in records.employees { employee.other_pay.clear() }
+  expect audit.run(world.policy(), records).ledger == lines.filter(line => line.kind is none)
+}
+
+test "giving an overtime rate never shifts other pay" (world: World) {
+  var records = world.records()
+  before = audit.run(world.policy(), records).ledger.filter(line => line.kind is not none)
+  for i in 0..world.workers.size {
+    supply(edit records, request_for("Worker {i}", :overtime_rates, [0, 4, 8, 12]), :office)
+  }
+
+  expect audit.run(world.policy(), records).ledger.filter(line => line.kind is not none) == before
 }
 
 test "the order of the records changes no amount" (world: World) {
@@ -316,6 +458,7 @@ test "the order of the records changes no amount" (world: World) {
     employee.classes = Set.of(employee.classes.keys().reversed())
     employee.wages.reverse()
     employee.time_records.reverse()
+    employee.other_pay.reverse()
   }
 
   for edit firm in records.subcontractors {
@@ -342,6 +485,17 @@ fn supply(edit records: Records, request: Request, class: Class) {
 
   for edit employee in records.employees {
     if employee.name != request.payee or request.document is :certificate { continue }
+    if request.document is :receipts {
+      for edit payment in employee.other_pay {
+        if payment.kind is :expenses
+            and request.periods.any(period => payment.period.is_within(period)) {
+          payment.receipts = payment.amount
+        }
+      }
+
+      continue
+    }
+
     for edit wage in employee.wages {
       if not request.includes(wage.period.first) { continue }
       if request.document is :overtime_rates {
@@ -393,6 +547,7 @@ fn tally_with_classes(world: World, requests: [Request], hoped: [Class]) -> Tall
 
     // For a pay period that crosses an end of the policy, the hope is only that the pay now charged
     // changes class. No real records do just that, so the model places those wages.
+    var modeled = List<Int>()
     for j, maybe_slip in worker.slips {
       var slip = maybe_slip else continue
       asked = theirs.filter(request => request.includes(day(4 * j))).map(each => each.document)
@@ -404,6 +559,26 @@ fn tally_with_classes(world: World, requests: [Request], hoped: [Class]) -> Tall
 
       records.employees[i].wages.retain(wage => wage.period.first != day(4 * j))
       count_slip(edit tally, world.terms, worker, 4 * j, slip, class)
+      modeled.push(j)
+    }
+
+    // Then it has to place the other pay too, which may follow them.
+    if modeled.is_empty() { continue }
+    other_pay = replace(edit records.employees[i].other_pay, [])
+    var wages = List.filled(4, Tally())
+    for j in modeled { wages[j] = worker.gross_tally(world.terms, j, class) }
+    gross_policy = Policy { ..world.policy(), excludes_overtime_premium: false }
+    for line in audit.run(gross_policy, Records { employees: [records.employees[i]] }).ledger {
+      wages[(line.period.start() - day(0).day_number()) / 4] = tally_of(line)
+    }
+
+    for j, given in worker.other_pay() {
+      payment = Payment {
+        ..given,
+        receipts: other_pay[j].receipts.map(amount => u16(amount.units)),
+      }
+
+      count_payment(edit tally, world.terms, worker, payment, wages)
     }
   }
 
@@ -472,6 +647,13 @@ fn World.every_document(self) -> List<Request> {
     others = [0, 4, 8, 12].filter(first_day => not lacking.has(first_day))
     requests.push(request_for("Worker {i}", :time_records, others))
     requests.push(request_for("Worker {i}", :overtime_rates, [0, 4, 8, 12]))
+    requests.push(Request {
+      payee: "Worker {i}",
+      document: :receipts,
+      periods: [days(0, 30)],
+      saving: 0,
+    })
+
     if lacking.is_empty() { continue }
     hours = request_for("Worker {i}", :hours_paid, lacking)
     if premium_with(self, [hours], :office).units <= now { requests.push(hours) }
@@ -498,7 +680,11 @@ fn World.weigh(self, payee: Str, requests: [Request], ceiling: Int) -> (Int, Int
   alone = World {
     terms: @terms,
     workers: List.filled_by(@workers.size, i => {
-      if payee == "Worker {i}" { @workers[i] } else { Worker { ..@workers[i], slips: [none; 4] } }
+      if payee == "Worker {i}" {
+        @workers[i]
+      } else {
+        Worker { ..@workers[i], slips: [none; 4], payments: [none; 3] }
+      }
     }),
     firms: [],
   }
@@ -598,11 +784,36 @@ test "an employee's document is asked for just the pay periods that lack it" (wo
   requests = audit.run(world.policy(), world.records()).missing.documents
   for i, worker in world.workers {
     for request in requests.filter(each => each.payee == "Worker {i}") {
+      if request.document is :receipts { continue }  // They aren't for pay periods.
       for number in 0..16 {
         is_lacking = worker.slips[number / 4] is some(slip)
           and slip.lacks(request.document, world.terms, worker, number / 4 * 4)
         expect request.includes(day(number)) == is_lacking
       }
+    }
+  }
+}
+
+test "receipts are asked for just the days of the expenses that lack them" (world: World) {
+  result = audit.run(world.policy(), world.records())
+  for i, worker in world.workers {
+    lacking = worker.other_pay().filter(payment => {
+      payment.kind is :expenses
+        and not payment.days_inside(world.terms).is_empty()
+        and (payment.receipts else 0) < payment.cents
+    })
+
+    request = result.missing.documents.first_where(
+      each => each.payee == "Worker {i}" and each.document is :receipts
+    ) else {
+      all = Request { payee: "Worker {i}", document: :receipts, periods: [days(0, 30)], saving: 0 }
+      expect premium_with(world, [all], :office) == result.premium.total
+      continue
+    }
+
+    for number in 0..30 {
+      expect request.includes(day(number))
+        == lacking.any(payment => payment.run.day_list().has(number))
     }
   }
 }
