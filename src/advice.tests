@@ -3,6 +3,8 @@
 import ./audit
 import ./employee { Employee }
 import ./money { Amount, Money }
+import ./other_pay { OtherPay }
+import ./period { Period }
 import ./policy { Policy, Rate }
 import ./prospect { Document }
 import ./records { Records }
@@ -16,7 +18,17 @@ type Class = office | ground | rope
 type Small = Int where 0 <= it <= 20
 
 data ClassTerms { rate: Small, minimum: Small }
-data Worker { classes: (Class, Class, Class), regular: Small, overtime: Small?, salary: Salary? }
+
+data Worker {
+  classes: (Class, Class, Class),
+  regular: Small,
+  overtime: Small?,
+  salary: Salary?,
+  payments: [Payment?; 2],
+}
+
+// A bonus or expenses for one day, which follows the first wage, the salary or nothing.
+data Payment { pay: Small, is_expenses: Bool, day: Choice }
 
 // Four days' pay with no hours paid, of which the last two are after the policy if it's `crossing`.
 // There are two equal shifts, each on one of the four days and in one of the worker's classes.
@@ -71,6 +83,18 @@ fn World.records(self, papers: [Paper], shown: [Int]) -> Records {
 
       employee.wages.push(salaried)
       employee.time_records.extend(shifts)
+    }
+
+    for maybe_payment in worker.payments {
+      payment = maybe_payment else continue
+      period = employee.wages.get(payment.day)?.period else days(50, 50)
+      amount = Money(10 * payment.pay)
+      employee.other_pay.push(OtherPay {
+        kind: if payment.is_expenses { :expenses } else { :bonus },
+        period: Period { first: period.first, last: period.first },
+        amount,
+        receipts: if payment.is_expenses and papers.has((name, :receipts)) { amount } else { none },
+      })
     }
 
     records.employees.push(employee)
