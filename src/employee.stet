@@ -6,7 +6,7 @@ import ./ledger { Basis, Line, Part, cents, cents_charged, cents_excluded, cents
 import ./money { Amount, Money }
 import ./other_pay { OtherPay }
 import ./period { Period }
-import ./policy { Code, Policy }
+import ./policy { Code, Policy, are_distinct }
 import ./wage { Hours, Wage }
 
 pub type Classes = Set<Code> where it.size >= 1, "can't be empty"
@@ -45,6 +45,7 @@ pub spec fn Employee.has_wages_at(self, lines: [Line], start: Int, policy: Polic
 pub spec fn Employee.has_other_pay_at(self, lines: [Line], start: Int, policy: Policy) -> Bool {
   every i, payment in @other_pay {
     @wage_lines(policy.charging_all_overtime()) returns wages
+      and (every code in @classes { policy.classes.has(code) })
       and payment.place(@name, @ranked_classes(policy), wages, policy.period) returns line
       and lines.get(start + i) == line
   }
@@ -77,6 +78,23 @@ internal fn Employee.lines(self, policy: Policy) -> List<Line> {
 
 // `wages` are all that their other pay could follow.
 internal fn Employee.other_pay_lines(self, wages: [Line], policy: Policy) -> List<Line> {
+  claim if succeeds {
+    result.sum(line => line.pay.units) == @other_pay.sum(payment => payment.amount.units)
+  }
+
+  claim if succeeds {
+    result.size == @other_pay.size and every i, payment in @other_pay {
+      payment.place(@name, @ranked_classes(policy), wages, policy.period) returns line
+        and result[i] == line
+    }
+  }
+
+  claim if succeeds {
+    every class: Text {
+      @classes.has(class) or ledger.class_total(result, class) == 0
+    }
+  }
+
   ranked = @ranked_classes(policy)
   var lines = List<Line>()
   for payment in @other_pay {

@@ -1,12 +1,6 @@
 // Facts that the proofs about wages rely on.
 part of employee
 
-spec fn are_distinct(classes: [Code]) -> Bool {
-  every i in 0..classes.size {
-    every j in 0..i { classes[j] != classes[i] }
-  }
-}
-
 // Adding up the hours class by class counts each record once.
 proof fn classes_add_up(records: [TimeRecord], classes: [Code]) {
   require are_distinct(classes)
@@ -45,4 +39,12 @@ proof fn rounding_adds_up(
   prove (outside_error * days).abs() < paid * days
   prove (unrecorded_error * (days - days_inside)).abs() <= paid * days
   prove 0 <= (unrecorded * days_inside - charged * days) * paid < paid * days
+}
+
+// Listing other pay never changes where a wage goes.
+pub proof fn other_pay_moves_no_wage(employee: Employee, wage: Wage, policy: Policy) {
+  claim if employee.place(wage, policy) returns line
+      and Employee { ..employee, other_pay: [] }.place(wage, policy) returns alone {
+    line == alone
+  }
 }

@@ -5,6 +5,12 @@ import ./period { Period }
 
 pub type Code = Text
 
+pub spec fn are_distinct(classes: [Code]) -> Bool {
+  every i in 0..classes.size {
+    every j in 0..i { classes[j] != classes[i] }
+  }
+}
+
 // The premium for each 100 of pay. Dangerous work can be rated above 100.
 pub type Rate = Decimal(4) where it >= 0, "can't be negative"
 
@@ -37,6 +43,9 @@ pub data Policy is Json {
 
 // Other pay follows wages as they'd be placed under this, so that no overtime rate can shift it.
 internal fn Policy.charging_all_overtime(self) -> Policy {
+  claim not result.excludes_overtime_premium
+  claim result.period == @period and identical(result.classes, @classes)
+
   Policy { ..self, excludes_overtime_premium: false }
 }
 
