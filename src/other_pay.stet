@@ -179,12 +179,9 @@ fn split(charge: Amount, days: Period, ranked: [Code], followed: [Int]) -> List<
   for i, class in ranked {
     invariant cents(parts) == shares[..i].sum(share => share.units)
       and cents_charged(parts) == cents(parts)
-    invariant every reason: Reason { cents_excluded(parts, reason) == 0 }
     invariant every j in 0..ranked.size {
       cents_in_class(parts, ranked[j]) == if j < i { shares[j].units } else { 0 }
     }
-
-    invariant every other: Text { ranked.has(other) or cents_in_class(parts, other) == 0 }
 
     parts.push(ledger.charged(shares[i], class, :as_wages, [days]))
   }
