@@ -82,3 +82,31 @@ assert len(audit["missing"]["documents"]) == EMPLOYEES + SUBCONTRACTORS
 
 text = subprocess.check_output(command + ["--ledger"], text=True)
 assert text.count(", wages, ") == WEEKS * EMPLOYEES
+
+# The same employees with other pay, of which 40% follows their wages onto ropes.
+other_pay = (
+    [{"kind": "leave", "period": days(18 * i, 18 * i), "amount": 200} for i in range(20)]
+    + [{"kind": "bonus", "period": days(30 * i, 30 * i + 29), "amount": 500} for i in range(12)]
+    + [
+        {"kind": "expenses", "period": days(7 * week, 7 * week + 6), "amount": 120, "receipts": 20}
+        for week in range(WEEKS)
+    ]
+)
+employees = [{**each, "other_pay": other_pay} for each in records["employees"]]
+with open("records.json", "w") as file:
+    file.write(json.dumps({"employees": employees}))
+
+audit = json.loads(subprocess.check_output(command + ["--json"]), parse_float=decimal.Decimal)
+
+charge = 20 * 200 + 12 * 500 + WEEKS * 100
+assert audit["totals"]["by_class"] == {
+    "rope": EMPLOYEES * (WEEKS * 500 + charge * 40 // 100),
+    "office": EMPLOYEES * (WEEKS * 750 + charge * 60 // 100),
+}
+assert audit["totals"]["excluded"]["expenses"] == EMPLOYEES * WEEKS * 20
+
+# Time records would move a fifth of all the pay, from a rate of 20 to one of 1.
+assert {(each["document"], 100 * each["saving"]) for each in audit["missing"]["documents"]} == {
+    ("time_records", (WEEKS * 250 + charge // 5) * 19),
+    ("receipts", WEEKS * (40 * 20 + 60 * 1)),
+}
