@@ -2,9 +2,12 @@
 # Audits a large firm's year with the built program, $PROGRAM, and checks the totals by hand.
 import datetime
 import decimal
+import gc
 import json
 import os
 import subprocess
+
+gc.disable()  # Otherwise most of the time goes in Python's collections, as it reads the ledger.
 
 EMPLOYEES = 2000
 SUBCONTRACTORS = 2000
