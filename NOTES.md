@@ -2,7 +2,14 @@
 
 ## Open questions
 
-None.
+This doesn't change the audited premium.
+
+1. **What should "could fall to" say when receipts undo what the hours paid would save?** In a pay
+   period that crosses an end of the policy, the hours paid can bring more wages inside, and still
+   save something by moving expenses to a lower class. With full receipts, only the harm is left.
+   Both are listed, since each saves something by itself. If they do worse together than one does
+   alone, the figure is the premium with that one, so a firm that sends both pays more than it says.
+   The statement could say which to leave out instead.
 
 ## Rules that must always hold
 
@@ -39,13 +46,10 @@ None.
   class, and those recorded outside are excluded. Pay for unrecorded hours is shared by calendar
   days, and the part inside goes to the highest rate.
 - That holds for an employee with one class too. The ledger shows their charge as one amount.
-- All of severance is excluded, and so are expenses as far as their receipts go, whatever their
-  dates. What's left of other pay is shared by calendar days, whatever the time records show.
-- A bonus, and what's left of expenses, follow each pay period that has one of the payment's days
-  inside the policy. Each counts whole. Leave follows all of the employee's pay periods.
-- The charge for other pay is split as the total charge for those wages would be, if the policy
-  excluded no overtime premium. Odd cents go to the largest remainders, and in a tie to the lower
-  class. With no charged wages to follow, it all goes to the highest class.
+- Severance, and expenses with receipts, are listed as that whatever their dates. What's left of
+  other pay is shared by calendar days, whatever the time records show.
+- Each pay period that other pay follows counts whole, however few of the payment's days it has.
+- In a split of other pay, odd cents go to the largest remainders, and in a tie to the lower class.
 - A certificate is valid on a day if it's for workers' compensation, and the day is within its dates
   and before any cancellation. Its limits and its issuer aren't checked.
 - An invoice is earned evenly on every calendar day of its period, weekends included. A firm that
@@ -82,8 +86,9 @@ None.
   along with other documents. They're asked for once those are in.
 - That premium supposes that the time records show whichever classes are cheapest for the whole
   firm, minimums included. It counts hours paid that save nothing by themselves only where they
-  help. If rounding or a class's minimum makes one document do better by itself, it's the premium
-  with that one. Other luck in where an odd cent falls isn't searched for.
+  help. If one document does better by itself, it's the premium with that one. Rounding can cause
+  that, and so can hours paid that do harm once the others are in. Other luck in where an odd cent
+  falls isn't searched for.
 - The audit is refused if an employee, a subcontractor or one subcontractor's invoice number is
   listed twice, ignoring case and white space at either end. Any other run of white space counts as
   one space, tabs and no-break spaces included, so "AB" and "A B" differ. Names are printed as given.

@@ -1,9 +1,10 @@
 # Insurance premium audit
 
 A library that replaces a firm's estimated premium with an audited one, and a small command that
-drives it. It sorts wages into risk classes, takes out overtime premiums, adds subcontractors for
-their uninsured days, and applies the insurer's discounts and minimums. It returns the extra premium
-or refund, a ledger of where each cent went, and the missing documents that would lower the premium.
+drives it. It sorts wages, bonuses and paid leave into risk classes, takes out overtime premiums,
+severance and expenses with receipts, adds subcontractors for their uninsured days, and applies the
+insurer's discounts and minimums. It returns the extra premium or refund, a ledger of where each cent
+went, and the missing documents that would lower the premium.
 
 ## The command
 
@@ -48,10 +49,11 @@ days. Fields marked ? may be left out, and unknown ones are refused.
 | Credit | `name`, `percent`. Each is taken off what the earlier ones left |
 | Size discount band | `over`, `percent`. It discounts the premium between `over` and the next band |
 | Records | `employees`?, `subcontractors`? |
-| Employee | `name`, `classes` (every kind of work that they do), `wages`, `time_records`? |
+| Employee | `name`, `classes` (every kind of work that they do), `wages`, `time_records`?, `other_pay`? |
 | Wage | `period`, `regular`, `hours`? (all hours paid, without which time records support nothing), `overtime`? |
 | Overtime | `pay` (all of it, not just the extra), `multiplier`? (1.5 is time and a half) |
 | Time record | `date`, `class`, `hours` |
+| Other pay | `kind` (`bonus`, `leave`, `severance` or `expenses`), `period`, `amount`, `receipts`? (for expenses alone: the amount that receipts show, 0 by default) |
 | Subcontractor | `name`, `class`, `invoices`, `certificates`? |
 | Invoice | `number`, `period`, `amount` |
 | Certificate | `coverage` (`workers_compensation`, `general_liability` or `other`), `period`, `canceled_from`? (the first day with no cover) |
@@ -70,6 +72,24 @@ Once the hours are given, any records that are still missing are asked for. An e
 in all such periods show only their highest class is asked for time records instead, since those may
 be a log of the risky work alone.
 
+### Other pay
+
+| Kind | Its period | What happens to it |
+|-|-|-|
+| `bonus` | The time that it rewards | It follows the wages of each pay period that has one of its days inside the policy |
+| `leave` | The days off, for holiday or sick pay | It follows all of the employee's wages |
+| `severance` | Any | All of it is excluded |
+| `expenses` | The time that they're for | What receipts show is excluded, and the rest is placed like a bonus |
+
+**Leave the pay and the hours for leave out of the wages.** Otherwise that pay is counted twice, and
+those hours count as work with no time record.
+
+What's left of a payment is charged for its share of calendar days inside the policy, and split
+between classes in proportion to the wages that it follows, overtime premiums included. With no
+charged wages to follow, it all goes to the employee's highest class. Each payment has a line in the
+ledger after that employee's wages, and in JSON only those lines have a `kind`. Expenses that lack
+receipts are listed under the missing documents, as "receipts for their expenses" (`receipts`).
+
 [NOTES.md](NOTES.md) has the rules for where the brief is silent.
 
 ## What's proved
@@ -77,21 +97,22 @@ be a log of the risky work alone.
 These hold of every `Audit` that `audit.run` returns. The proofs start at a `Policy` and `Records`
 and stop at that value, so they don't cover reading JSON or printing, nor that an answer is given.
 
-- **The parts fit together.** The ledger has one line for each wage and then each invoice, placed by
-  the rules below. The totals by class and by reason are that ledger's, and the premium rates those
-  totals. No pay is charged in a class that the policy has no rate for.
+- **The parts fit together.** The ledger has one line for each of an employee's wages and then each
+  payment of their other pay, and last for each invoice, placed by the rules below. The totals by
+  class and by reason are that ledger's, and the premium rates those totals. No pay is charged in a
+  class that the policy has no rate for.
 - **Every cent is accounted for.** Each ledger line's parts add up to its payment, and each part has
   one class or one reason for exclusion. The totals by class and by reason add up to all the pay in
   the records.
 - **A split needs time records from inside the policy.** An employee's pay goes only to their own
-  classes. A class below their highest rate gets no more than its hours recorded inside the policy
-  earned, rounded up to a cent, and so nothing if it has none. Each hour paid earns an equal share
-  of the wage, less any excluded overtime premium. Pay periods that overlap are refused, so no
-  record supports two payments.
+  classes. Of a wage, a class below their highest rate gets no more than its hours recorded inside
+  the policy earned, rounded up to a cent, and so nothing if it has none. Each hour paid earns an
+  equal share of the wage, less any excluded overtime premium. Pay periods that overlap are refused,
+  so no record supports two wages.
 - **Time records do earn the lower rate.** If they're for no more than the hours paid, each class
   gets at least what its hours recorded inside the policy earned, rounded down to a cent.
-- **Pay earned outside the policy is excluded, and the rest is charged,** once any excluded overtime
-  premium is out.
+- **Wages earned outside the policy are excluded, and the rest are charged,** once any excluded
+  overtime premium is out.
   - A pay period that's wholly outside costs nothing, and one that's wholly inside is all charged.
   - If the records match the hours paid, the charge is less than a cent from what the hours inside
     earned.
@@ -99,6 +120,14 @@ and stop at that value, so they don't cover reading JSON or printing, nor that a
     unrecorded hours.
   - If there are none, or too many, or the hours paid aren't given, it's exactly the calendar share,
     rounded down, and all at the highest rate.
+- **Severance and expenses.** All of severance is excluded. What's excluded as expenses is just what
+  that payment's receipts show, up to its amount. Of what's left of any other pay, exactly the
+  calendar share inside the policy is charged, rounded down, and the rest is excluded as outside it.
+- **Other pay follows the wages.** Each class's part of the charge is less than a cent from its share
+  of the wages followed, placed as if no overtime premium were excluded. A class with none of those
+  wages gets nothing, unless there are none at all. Then it all goes to a class with the employee's
+  highest rate.
+- **Listing other pay never changes where a wage or an invoice goes.**
 - **Covered days aren't charged.** An invoice's charge is exactly the share of its days that are in
   the policy period and under no valid certificate, rounded down to a cent, and it names just those
   days. The rest of the share inside the policy is excluded as insured.
@@ -115,14 +144,14 @@ and stop at that value, so they don't cover reading JSON or printing, nor that a
 ## What's only tested
 
 The generated firms have three classes, each with its own minimum and a rate that's often tied, and
-up to three credits and three size bands.
+up to three credits and three size bands. Each employee has up to three payments of other pay.
 
 - Where odd cents go, and which of two classes with the same rate is the higher, against a plain
   day-by-day model on those firms.
 - The missing documents, on those firms: each one's saving, the premium with all of them, and that
   one with no saving is needed by the others. The documents are supplied and the audit is run again.
   For time records in a pay period that crosses an end of the policy, the model stands in for that.
-  The model also says which pay periods are listed.
+  The model also says which pay periods and expenses are listed.
 - That giving the recorded hours as the hours paid lowers the premium by exactly the stated saving,
   and that no pay period is listed for both those and time records, on those firms.
 - That no documents could do better than the stated savings and premium, by trying every class that
@@ -131,11 +160,13 @@ up to three credits and three size bands.
   payees, where nothing is rounded.
 - That valid input is accepted, and that a day of over 24 recorded hours isn't, nor a name or an
   invoice that's repeated in another case or with other spacing.
-- The payee and dates on a ledger line, and the words that say why pay is in its class. For wages,
-  that's on the generated firms.
+- The payee, kind and dates on a ledger line, the order of its parts, and the words that say why pay
+  is in its class. For wages and other pay, that's on the generated firms.
+- That giving an overtime rate never shifts other pay, on those firms.
 - Reading the JSON, the printed output, the exit codes, and calling it from another project.
 - Size: 2,000 employees with a million time records, and 104,000 invoices, take about 3 seconds.
-  Time grows with one payee's pay periods times their time records, or their invoices times their
+  With 168,000 payments of other pay as well, it's under three times as long. Time grows with one
+  payee's pay periods times their time records or their other pay, or their invoices times their
   certificates: 8,000 invoices and 8,000 certificates from one subcontractor take about 17 seconds.
 
 Ranges, and that the amounts fit when they're added up, are checked at run time.
