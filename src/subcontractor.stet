@@ -1,6 +1,6 @@
 // Charges a subcontractor's invoices for the days on which they had no insurance of their own.
 import time { Date }
-import ./ledger { Line, cents_charged, cents_excluded, cents_in_class }
+import ./ledger { Line, Reason, cents_charged, cents_excluded, cents_in_class }
 import ./money { Amount }
 import ./period { Period, uncovered_days }
 import ./policy { Code }
@@ -123,7 +123,9 @@ internal fn Subcontractor.place(self, invoice: Invoice, policy_period: Period) -
   // The share of the days outside the policy is excluded as that, and the rest as insured.
   claim cents_charged(result.parts) + cents_excluded(result.parts, :insured)
     == invoice.amount.units * invoice.period.days_in(policy_period) / invoice.period.days()
-  claim cents_excluded(result.parts, :overtime_premium) == 0
+  claim every reason: Reason {
+    reason is :insured | :outside_policy or cents_excluded(result.parts, reason) == 0
+  }
 
   // Work that was insured throughout costs nothing, however many certificates that took.
   claim if @is_insured_throughout(invoice.period) { cents_charged(result.parts) == 0 }
