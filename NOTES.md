@@ -2,14 +2,14 @@
 
 ## Open questions
 
-This doesn't change the audited premium.
+This can change the audited premium.
 
-1. **What should "could fall to" say when receipts undo what the hours paid would save?** In a pay
-   period that crosses an end of the policy, the hours paid can bring more wages inside, and still
-   save something by moving expenses to a lower class. With full receipts, only the harm is left.
-   Both are listed, since each saves something by itself. If they do worse together than one does
-   alone, the figure is the premium with that one, so a firm that sends both pays more than it says.
-   The statement could say which to leave out instead.
+1. **Is the minimum for labor shared by days, when only some of an invoice's days are charged?** It's
+   built that way. At 50, an invoice of 10,000.00 with 8,000.00 of materials has 5,000.00 of labor,
+   and with half of its days insured, 2,500.00 is charged. Holding the charge itself at 5,000.00 would
+   cost as much as having no certificate, against rule 3. Days outside the policy are treated alike,
+   or two policies would each charge the whole minimum. An insurer might instead want the whole
+   minimum, as far as the amount billed for the uninsured days goes.
 
 ## Rules that must always hold
 
@@ -31,6 +31,9 @@ This doesn't change the audited premium.
     within a cent. With none to follow, only the highest class gets any.
 12. Listing other pay never changes where any wage or invoice goes.
 13. No more is excluded as expenses than my receipts show.
+14. No more is excluded as materials than my invoice lists.
+15. If my records have no materials, the minimum for labor changes nothing, and all of each invoice is
+    labor.
 
 ## Other rules
 
@@ -54,7 +57,9 @@ This doesn't change the audited premium.
   and before any cancellation. Its limits and its issuer aren't checked.
 - An invoice is earned evenly on every calendar day of its period, weekends included. A firm that
   knows better can list it in parts, each with its own number.
-- All of an invoice is pay. Nothing is taken off for materials, so give the labor alone.
+- Materials come off an invoice first, as far as the minimum for labor allows, and are listed as that
+  whatever its dates and certificates. The rest is labor, and is shared by days.
+- An invoice's parts are in the order charged, insured, outside the policy, materials.
 - Percentage credits are taken off first, and then a discount by size of premium. Last comes the
   highest of the policy's minimum and those of the classes that have pay.
 - An overtime premium is listed as that, even if it was earned outside the policy period. Overtime
@@ -87,8 +92,8 @@ This doesn't change the audited premium.
 - That premium supposes that the time records show whichever classes are cheapest for the whole
   firm, minimums included. It counts hours paid that save nothing by themselves only where they
   help. If one document does better by itself, it's the premium with that one. Rounding can cause
-  that, and so can hours paid that do harm once the others are in. Other luck in where an odd cent
-  falls isn't searched for.
+  that, and so can hours paid that do harm once the others are in. Each is still listed, and the
+  statement doesn't say which to leave out. Other luck in where an odd cent falls isn't searched for.
 - The audit is refused if an employee, a subcontractor or one subcontractor's invoice number is
   listed twice, ignoring case and white space at either end. Any other run of white space counts as
   one space, tabs and no-break spaces included, so "AB" and "A B" differ. Names are printed as given.
