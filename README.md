@@ -72,6 +72,12 @@ Once the hours are given, any records that are still missing are asked for. An e
 in all such periods show only their highest class is asked for time records instead, since those may
 be a log of the risky work alone.
 
+"Could fall to" (`premium_with_all` in JSON) isn't always the premium with every document listed. In
+a pay period that crosses an end of the policy, the hours paid can bring more wages inside, and still
+save something by moving expenses to a lower class. With full receipts, only the harm is left. Both
+are listed, since each saves something by itself. If they do worse together than one does alone, the
+figure is the premium with that one, so **a firm that sends both pays more than it says.**
+
 ### Other pay
 
 | Kind | Its period | What happens to it |
