@@ -26,6 +26,7 @@ pub table Reason   | description: Str {
   insured          | "covered by the subcontractor's certificate"
   severance        | "severance pay"
   expenses         | "expenses with receipts"
+  materials        | "materials"
 }
 
 // This makes the totals by reason a JSON object, rather than a list of pairs.

@@ -136,6 +136,17 @@ test "in the JSON, only the lines for other pay have a kind" with scenarios {
   })
 }
 
+test "materials are refused if they're negative or more than the invoice" with scenarios {
+  with_tool(() => {
+    expect run_changed("12000", `12000, "materials": 12000`).exit_code == 0
+    expect run_changed("12000", `12000, "materials": 12000.01`) == refusal(
+      `records: "subcontractors[0].invoices[0]": materials can't be more than the amount`
+    )
+    expect run_changed("12000", `12000, "materials": -0.01`)
+      == refusal(`records: "subcontractors[0].invoices[0].materials": can't be negative`)
+  })
+}
+
 test "a file that can't be read, or a wrong command line, exits with 2" with scenarios {
   with_tool(() => {
     expect run_command("policy x")

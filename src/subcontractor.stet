@@ -5,7 +5,12 @@ import ./money { Amount }
 import ./period { Period, uncovered_days }
 import ./policy { Code }
 
-pub data Invoice { number: Text, period: Period, amount: Amount }
+pub data Invoice {
+  number: Text,
+  period: Period,
+  amount: Amount,
+  materials: Amount = 0,  // The part of the amount that was for materials.
+} where materials <= amount, "materials can't be more than the amount"
 
 pub type Coverage = workers_compensation | general_liability | other
 
@@ -97,8 +102,8 @@ proof fn same_days(start: Int, end: Int, certificates: [Certificate], covers: [P
   if start < end { same_days(start, end - 1, certificates, covers) }
 }
 
-// The invoice is spread evenly over its days. The charge is rounded down, so that not even part of
-// a cent is charged for a covered day.
+// Materials come off first, and the labor is spread evenly over the invoice's days. The charge is
+// rounded down, so that not even part of a cent is charged for a covered day.
 internal fn Subcontractor.place(self, invoice: Invoice, policy_period: Period) -> Line {
   spec days_to_charge = uninsured_days(
     max(invoice.period.start(), policy_period.start()),
@@ -106,10 +111,13 @@ internal fn Subcontractor.place(self, invoice: Invoice, policy_period: Period) -
     @certificates,
   )
 
-  claim result.pay == invoice.amount
+  spec labor_cents = invoice.amount.units - invoice.materials.units
 
-  // The charge is the uninsured days' share of the invoice, and it's all in one class.
-  claim cents_charged(result.parts) == invoice.amount.units * days_to_charge / invoice.period.days()
+  claim result.pay == invoice.amount
+  claim cents_excluded(result.parts, :materials) == invoice.amount.units - labor_cents
+
+  // The charge is the uninsured days' share of the labor, and it's all in one class.
+  claim cents_charged(result.parts) == labor_cents * days_to_charge / invoice.period.days()
   claim cents_in_class(result.parts, @class) == cents_charged(result.parts)
   claim every class: Text { class == @class or cents_in_class(result.parts, class) == 0 }
 
@@ -122,32 +130,33 @@ internal fn Subcontractor.place(self, invoice: Invoice, policy_period: Period) -
 
   // The share of the days outside the policy is excluded as that, and the rest as insured.
   claim cents_charged(result.parts) + cents_excluded(result.parts, :insured)
-    == invoice.amount.units * invoice.period.days_in(policy_period) / invoice.period.days()
+    == labor_cents * invoice.period.days_in(policy_period) / invoice.period.days()
   claim every reason: Reason {
-    reason is :insured | :outside_policy or cents_excluded(result.parts, reason) == 0
+    reason is :insured | :outside_policy | :materials or cents_excluded(result.parts, reason) == 0
   }
 
   // Work that was insured throughout costs nothing, however many certificates that took.
   claim if @is_insured_throughout(invoice.period) { cents_charged(result.parts) == 0 }
 
-  parts: List<ledger.Part> = if invoice.period.overlap(policy_period) is some(worked) {
+  labor: Amount = invoice.amount - invoice.materials
+  var parts: List<ledger.Part> = if invoice.period.overlap(policy_period) is some(worked) {
     prove worked.days() == invoice.period.days_in(policy_period)
     gaps = @uninsured_periods(worked)
     prove @are_uninsured_days(gaps, invoice, policy_period)
-    inside = money.share(invoice.amount, worked.days(), invoice.period.days(), :down)
-    uninsured =
-      money.share(invoice.amount, gaps.sum(gap => gap.days()), invoice.period.days(), :down)
+    inside = money.share(labor, worked.days(), invoice.period.days(), :down)
+    uninsured = money.share(labor, gaps.sum(gap => gap.days()), invoice.period.days(), :down)
     [
       ledger.charged(uninsured, @class, :uninsured_days, gaps),
       ledger.excluded(inside - uninsured, :insured),
-      ledger.excluded(invoice.amount - inside, :outside_policy),
+      ledger.excluded(labor - inside, :outside_policy),
     ]
   } else {
-    [ledger.excluded(invoice.amount, :outside_policy)]
+    [ledger.excluded(labor, :outside_policy)]
   }
 
+  parts.push(ledger.excluded(invoice.amount - labor, :materials))
   prove cents_charged(parts) + cents_excluded(parts, :insured)
-    == invoice.amount.units * invoice.period.days_in(policy_period) / invoice.period.days()
+    == labor.units * invoice.period.days_in(policy_period) / invoice.period.days()
   Line(@name, invoice.number, none, invoice.period, invoice.amount, parts)
 }
 

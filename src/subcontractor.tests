@@ -2,9 +2,14 @@ import ./ledger { Part, charged, excluded }
 import ./samples { certificate, date, dates, day, days }
 
 // Places one invoice under a policy for 2026.
-fn parts(period: Period, amount: Amount, certificates: [Certificate]) -> List<Part> {
+fn parts(
+  period: Period,
+  amount: Amount,
+  certificates: [Certificate],
+  materials: Amount = 0,
+) -> List<Part> {
   riggers = Subcontractor { name: "Riggers", class: "rope", invoices: [], certificates }
-  riggers.place(Invoice { number: "1", period, amount }, days(1, 365)).parts
+  riggers.place(Invoice { number: "1", period, amount, materials }, days(1, 365)).parts
 }
 
 fn uninsured(amount: Amount, gaps: [Period]) -> Part {
@@ -59,4 +64,26 @@ test "an odd cent is never charged, nor called insured when no day was" {
     == [uninsured(0.66, [days(2, 3)]), excluded(0.34, :insured)]
   expect parts(days(0, 2), 1, [])
     == [uninsured(0.66, [days(1, 2)]), excluded(0.34, :outside_policy)]
+}
+
+test "materials are excluded, and the rest is charged" {
+  expect parts(days(1, 10), 1000, [], materials: 300)
+    == [uninsured(700, [days(1, 10)]), excluded(300, :materials)]
+  expect parts(days(1, 10), 1000, [], materials: 1000) == [excluded(1000, :materials)]
+}
+
+test "only the labor is shared by days, and materials are the last part" {
+  expect parts(days(-1, 8), 1000, [certificate(days(1, 3))], materials: 300) == [
+    uninsured(350, [days(4, 8)]),
+    excluded(210, :insured),
+    excluded(140, :outside_policy),
+    excluded(300, :materials),
+  ]
+}
+
+test "materials are listed as that, even if no day is charged" {
+  expect parts(days(1, 10), 1000, [certificate(days(1, 10))], materials: 300)
+    == [excluded(700, :insured), excluded(300, :materials)]
+  expect parts(days(366, 375), 1000, [], materials: 300)
+    == [excluded(700, :outside_policy), excluded(300, :materials)]
 }
