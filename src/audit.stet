@@ -36,7 +36,7 @@ pub fn run(policy: Policy, records: Records) -> Audit fails InvalidRecords | Too
 
   claim if succeeds {
     every i, firm in records.subcontractors {
-      firm.is_placed_at(result.ledger, records.lines_before_firm(i), policy.period)
+      firm.is_placed_at(result.ledger, records.lines_before_firm(i), policy)
     }
   }
 
@@ -126,7 +126,7 @@ fn place_all(policy: Policy, records: Records) -> List<Line> fails TooLarge {
 
   claim if succeeds {
     every i, firm in records.subcontractors {
-      firm.is_placed_at(result, records.lines_before_firm(i), policy.period)
+      firm.is_placed_at(result, records.lines_before_firm(i), policy)
     }
   }
 
@@ -146,10 +146,10 @@ fn place_all(policy: Policy, records: Records) -> List<Line> fails TooLarge {
     invariant every class: Text { policy.classes.has(class) or class_total(lines, class) == 0 }
     invariant lines.size == records.lines_before_firm(at) and wages.is_prefix_of(lines)
     invariant every i in 0..at {
-      records.subcontractors[i].is_placed_at(lines, records.lines_before_firm(i), policy.period)
+      records.subcontractors[i].is_placed_at(lines, records.lines_before_firm(i), policy)
     }
 
-    lines.append(firm.lines(policy.period))
+    lines.append(firm.lines(policy))
   }
 
   lines

@@ -147,6 +147,18 @@ test "materials are refused if they're negative or more than the invoice" with s
   })
 }
 
+test "the minimum for labor is from 0 to 100, with up to two decimals" with scenarios {
+  with_tool(() => {
+    field = `9000, "minimum_labor_percent": `
+    expect run_changed("9000", field + each("0", "33.33", "100"))
+      == CommandResult { stdout: example_statement }
+    expect run_changed("9000", field + each("-0.01", "100.01"))
+      == refusal(`policy: "minimum_labor_percent": must be 0 to 100`)
+    expect run_changed("9000", field + "33.333")
+      == refusal(`policy: "minimum_labor_percent": must have at most 2 digits after the point`)
+  })
+}
+
 test "a file that can't be read, or a wrong command line, exits with 2" with scenarios {
   with_tool(() => {
     expect run_command("policy x")

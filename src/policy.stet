@@ -39,6 +39,7 @@ pub data Policy is Json {
   size_discount: Bands = [],
   minimum: Amount = 0,
   excludes_overtime_premium: Bool = true,
+  minimum_labor_percent: Percent = 0,  // How much of each invoice is labor, whatever its materials.
 }
 
 // Other pay follows wages as they'd be placed under this, so that no overtime rate can shift it.

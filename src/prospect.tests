@@ -17,7 +17,7 @@ test "a certificate is missing for the uninsured days, and would remove their ch
   }
 
   policy = plain_policy()
-  lines = riggers.lines(policy.period)
+  lines = riggers.lines(policy)
   prospect = of_subcontractor("Riggers", lines, policy)
   expect prospect.periods_without(:certificate) == [days(1, 2), days(9, 20)]
   expect prospect.periods_without(each(:time_records, :overtime_rates)).is_empty()

@@ -1,9 +1,9 @@
 // Charges a subcontractor's invoices for the days on which they had no insurance of their own.
 import time { Date }
 import ./ledger { Line, Reason, cents_charged, cents_excluded, cents_in_class }
-import ./money { Amount }
+import ./money { Amount, Percent }
 import ./period { Period, uncovered_days }
-import ./policy { Code }
+import ./policy { Code, Policy }
 
 pub data Invoice {
   number: Text,
@@ -102,16 +102,29 @@ proof fn same_days(start: Int, end: Int, certificates: [Certificate], covers: [P
   if start < end { same_days(start, end - 1, certificates, covers) }
 }
 
+// What isn't materials, or else the minimum percentage of the amount, rounded up to a cent.
+spec fn Invoice.labor_cents(self, minimum: Percent) -> Int {
+  max(@amount.units - @materials.units, (@amount.units * minimum.units + 99_99) / 100_00)
+}
+
+// The minimum is on the labor, before that's shared by days. One on the charge itself would bring
+// back days that a certificate covers.
+fn Invoice.labor(self, minimum: Percent) -> Amount {
+  claim result.units == @labor_cents(minimum)
+
+  max(@amount - @materials, money.share(@amount, minimum.units, 100_00, :up))
+}
+
 // Materials come off first, and the labor is spread evenly over the invoice's days. The charge is
 // rounded down, so that not even part of a cent is charged for a covered day.
-internal fn Subcontractor.place(self, invoice: Invoice, policy_period: Period) -> Line {
+internal fn Subcontractor.place(self, invoice: Invoice, policy: Policy) -> Line {
   spec days_to_charge = uninsured_days(
-    max(invoice.period.start(), policy_period.start()),
-    min(invoice.period.end(), policy_period.end()),
+    max(invoice.period.start(), policy.period.start()),
+    min(invoice.period.end(), policy.period.end()),
     @certificates,
   )
 
-  spec labor_cents = invoice.amount.units - invoice.materials.units
+  spec labor_cents = invoice.labor_cents(policy.minimum_labor_percent)
 
   claim result.pay == invoice.amount
   claim cents_excluded(result.parts, :materials) == invoice.amount.units - labor_cents
@@ -124,13 +137,13 @@ internal fn Subcontractor.place(self, invoice: Invoice, policy_period: Period) -
   // The days that a charge names are just those.
   claim every part in result.parts {
     if part.placement is :charged(charge) {
-      @are_uninsured_days(charge.days, invoice, policy_period)
+      @are_uninsured_days(charge.days, invoice, policy.period)
     }
   }
 
   // The share of the days outside the policy is excluded as that, and the rest as insured.
   claim cents_charged(result.parts) + cents_excluded(result.parts, :insured)
-    == labor_cents * invoice.period.days_in(policy_period) / invoice.period.days()
+    == labor_cents * invoice.period.days_in(policy.period) / invoice.period.days()
   claim every reason: Reason {
     reason is :insured | :outside_policy | :materials or cents_excluded(result.parts, reason) == 0
   }
@@ -138,11 +151,11 @@ internal fn Subcontractor.place(self, invoice: Invoice, policy_period: Period) -
   // Work that was insured throughout costs nothing, however many certificates that took.
   claim if @is_insured_throughout(invoice.period) { cents_charged(result.parts) == 0 }
 
-  labor: Amount = invoice.amount - invoice.materials
-  var parts: List<ledger.Part> = if invoice.period.overlap(policy_period) is some(worked) {
-    prove worked.days() == invoice.period.days_in(policy_period)
+  labor = invoice.labor(policy.minimum_labor_percent)
+  var parts: List<ledger.Part> = if invoice.period.overlap(policy.period) is some(worked) {
+    prove worked.days() == invoice.period.days_in(policy.period)
     gaps = @uninsured_periods(worked)
-    prove @are_uninsured_days(gaps, invoice, policy_period)
+    prove @are_uninsured_days(gaps, invoice, policy.period)
     inside = money.share(labor, worked.days(), invoice.period.days(), :down)
     uninsured = money.share(labor, gaps.sum(gap => gap.days()), invoice.period.days(), :down)
     [
@@ -156,28 +169,23 @@ internal fn Subcontractor.place(self, invoice: Invoice, policy_period: Period) -
 
   parts.push(ledger.excluded(invoice.amount - labor, :materials))
   prove cents_charged(parts) + cents_excluded(parts, :insured)
-    == labor.units * invoice.period.days_in(policy_period) / invoice.period.days()
+    == labor.units * invoice.period.days_in(policy.period) / invoice.period.days()
   Line(@name, invoice.number, none, invoice.period, invoice.amount, parts)
 }
 
 // From `start` on, the ledger has each of their invoices as `place` placed it.
-pub spec fn Subcontractor.is_placed_at(
-  self,
-  lines: [Line],
-  start: Int,
-  policy_period: Period,
-) -> Bool {
+pub spec fn Subcontractor.is_placed_at(self, lines: [Line], start: Int, policy: Policy) -> Bool {
   every i, invoice in @invoices {
-    if @place(invoice, policy_period) returns line { lines.get(start + i) == line }
+    if @place(invoice, policy) returns line { lines.get(start + i) == line }
   }
 }
 
-internal fn Subcontractor.lines(self, policy_period: Period) -> List<Line> {
+internal fn Subcontractor.lines(self, policy: Policy) -> List<Line> {
   claim result.sum(line => line.pay.units) == @invoices.sum(invoice => invoice.amount.units)
-  claim result.size == @invoices.size and @is_placed_at(result, 0, policy_period)
+  claim result.size == @invoices.size and @is_placed_at(result, 0, policy)
   claim every class: Text { class == @class or ledger.class_total(result, class) == 0 }
 
   var lines = List<Line>()
-  for invoice in @invoices { lines.push(@place(invoice, policy_period)) }
+  for invoice in @invoices { lines.push(@place(invoice, policy)) }
   lines
 }

@@ -1,5 +1,5 @@
 import ./ledger { Part, charged, excluded }
-import ./samples { certificate, date, dates, day, days }
+import ./samples { certificate, date, dates, day, days, plain_policy }
 
 // Places one invoice under a policy for 2026.
 fn parts(
@@ -7,9 +7,11 @@ fn parts(
   amount: Amount,
   certificates: [Certificate],
   materials: Amount = 0,
+  minimum: Percent = 0,
 ) -> List<Part> {
   riggers = Subcontractor { name: "Riggers", class: "rope", invoices: [], certificates }
-  riggers.place(Invoice { number: "1", period, amount, materials }, days(1, 365)).parts
+  policy = Policy { ..plain_policy(), minimum_labor_percent: minimum }
+  riggers.place(Invoice { number: "1", period, amount, materials }, policy).parts
 }
 
 fn uninsured(amount: Amount, gaps: [Period]) -> Part {
@@ -86,4 +88,38 @@ test "materials are listed as that, even if no day is charged" {
     == [excluded(700, :insured), excluded(300, :materials)]
   expect parts(days(366, 375), 1000, [], materials: 300)
     == [excluded(700, :outside_policy), excluded(300, :materials)]
+}
+
+test "materials are excluded only as far as the minimum for labor allows" {
+  expect parts(days(1, 10), 1000, [], materials: each(500, 500.01, 800, 1000), minimum: 50)
+    == [uninsured(500, [days(1, 10)]), excluded(500, :materials)]
+  expect parts(days(1, 10), 1000, [], materials: 499.99, minimum: 50)
+    == [uninsured(500.01, [days(1, 10)]), excluded(499.99, :materials)]
+  expect parts(days(1, 10), 1000, [], materials: 800, minimum: 100)
+    == [uninsured(1000, [days(1, 10)])]
+}
+
+test "the minimum is rounded up to a cent, even on the largest amount" {
+  expect parts(days(1, 1), 1, [], materials: 1, minimum: 0.01)
+    == [uninsured(0.01, [days(1, 1)]), excluded(0.99, :materials)]
+
+  most = Amount.units(Int.max_value())
+  expect parts(days(1, 1), most, [], materials: most, minimum: 50) == [
+    uninsured(46_116_860_184_273_879.04, [days(1, 1)]),
+    excluded(46_116_860_184_273_879.03, :materials),
+  ]
+}
+
+test "the minimum never brings back a covered day" {
+  expect parts(days(1, 10), 1000, [certificate(days(1, 10))], materials: 800, minimum: 50)
+    == [excluded(500, :insured), excluded(500, :materials)]
+  expect parts(days(1, 10), 1000, [certificate(days(1, 5))], materials: 800, minimum: 50)
+    == [uninsured(250, [days(6, 10)]), excluded(250, :insured), excluded(500, :materials)]
+}
+
+test "the minimum never brings back a day outside the policy" {
+  expect parts(days(366, 375), 1000, [], materials: 800, minimum: 50)
+    == [excluded(500, :outside_policy), excluded(500, :materials)]
+  expect parts(days(361, 370), 1000, [], materials: 800, minimum: 50)
+    == [uninsured(250, [days(361, 365)]), excluded(250, :outside_policy), excluded(500, :materials)]
 }
