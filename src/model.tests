@@ -37,7 +37,8 @@ type Shift = Int where 0 <= it <= 4
 data Payment { kind: Kind, run: Run, cents: u16, receipts: u16? }  // Only expenses use `receipts`.
 data Worker { classes: (Class, Class, Class), slips: [Slip?; 4], payments: [Payment?; 3] }
 data Paper { run: Run, is_right_kind: Bool, canceled_from: Offset? }
-data Firm { class: Class, invoices: List<(Run, u16)>, papers: List<Paper> }
+data Bill { run: Run, labor: u16, materials: u16? }  // Its amount is the two together.
+data Firm { class: Class, invoices: List<Bill>, papers: List<Paper> }
 
 data ClassTerms { risk: Risk, minimum: u16? }
 
@@ -48,6 +49,7 @@ data Terms {
   credits: [Percent?; 3],
   bands: [(u8, Percent)?; 3],  // Each starts that many cents after the earliest that it could.
   minimum: u8,
+  minimum_labor: Percent?,
 }
 
 data World { terms: Terms, workers: List<Worker>, firms: List<Firm> }
@@ -81,6 +83,7 @@ fn World.policy(self) -> Policy {
     excludes_overtime_premium: @terms.excludes_overtime,
     size_discount: @terms.size_bands(),
     minimum: Money.units(@terms.minimum),
+    minimum_labor_percent: @terms.minimum_labor else 0,
   }
 
   for i, credit in @terms.credits {
@@ -141,10 +144,17 @@ fn Worker.employee(self, name: Str) -> Employee {
 
 fn Worker.other_pay(self) -> List<Payment> { @payments.filter_map(payment => payment) }
 
+fn Bill.cents(self) -> Int { Int(@labor) + Int(@materials else 0) }
+
 fn Firm.subcontractor(self, name: Str) -> Subcontractor {
   var invoices = List<Invoice>()
-  for i, (run, cents) in @invoices {
-    invoices.push(Invoice { number: "{i}", period: run.period(), amount: Money.units(cents) })
+  for i, bill in @invoices {
+    invoices.push(Invoice {
+      number: "{i}",
+      period: bill.run.period(),
+      amount: Money.units(bill.cents()),
+      materials: Money.units(bill.materials else 0),
+    })
   }
 
   certificates = @papers.map(paper => Certificate {
@@ -165,7 +175,12 @@ fn count(edit tally: Tally, name: Str, cents: Int) {
   if cents > 0 { tally.get_or_insert(name, 0) += cents }
 }
 
-fn count_invoice(edit tally: Tally, terms: Terms, firm: Firm, run: Run, cents: Int) {
+fn count_invoice(edit tally: Tally, terms: Terms, firm: Firm, bill: Bill) {
+  // Materials count as labor, a cent at a time, until there's enough.
+  var cents = Int(bill.labor)
+  while cents * 10_000 < bill.cents() * (terms.minimum_labor else 0).units { cents += 1 }
+
+  run = bill.run
   inside = run.day_list().filter(number => terms.run.day_list().has(number))
   uninsured = inside.filter(number => not firm.papers.any(paper => {
     paper.is_right_kind
@@ -178,6 +193,7 @@ fn count_invoice(edit tally: Tally, terms: Terms, firm: Firm, run: Run, cents: I
   count(edit tally, firm.class.name, cents_charged)
   count(edit tally, "insured", cents_inside - cents_charged)
   count(edit tally, "outside_policy", cents - cents_inside)
+  count(edit tally, "materials", bill.cents() - cents)
 }
 
 fn Terms.days_inside(self, first_day: Int) -> Int {
@@ -315,7 +331,7 @@ fn World.tally(self) -> Tally {
   }
 
   for firm in @firms {
-    for (run, cents) in firm.invoices { count_invoice(edit tally, @terms, firm, run, cents) }
+    for bill in firm.invoices { count_invoice(edit tally, @terms, firm, bill) }
   }
 
   tally
@@ -431,6 +447,27 @@ test "each line for other pay agrees with the model, and gives a true reason" (w
       }
     }
   }
+}
+
+test "each invoice's line agrees with the model, part by part" (terms: Terms, firm: Firm) {
+  world = World { terms, workers: [], firms: [firm] }
+  lines = audit.run(world.policy(), world.records()).ledger
+  for i, bill in firm.invoices {
+    var tally = Tally()
+    count_invoice(edit tally, terms, firm, bill)
+    expect lines[i].pay.units == bill.cents() and lines[i].parts.size == tally.size
+    expect tally_of(lines[i]) == tally and tally_of(lines[i]).keys() == tally.keys()
+  }
+}
+
+test "without materials, the minimum for labor changes nothing" (world: World, percent: Percent) {
+  var records = world.records()
+  for edit firm in records.subcontractors {
+    for edit invoice in firm.invoices { invoice.materials = 0 }
+  }
+
+  expect audit.run(Policy { ..world.policy(), minimum_labor_percent: percent }, records)
+    == audit.run(Policy { ..world.policy(), minimum_labor_percent: 0 }, records)
 }
 
 test "listing other pay changes no line for a wage or an invoice" (world: World) {
