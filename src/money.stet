@@ -23,6 +23,7 @@ pub fn share(amount: Amount, part: Int, whole: Int, rounding: Round) -> Amount {
   require 0 <= part <= whole, whole >= 1
   claim result <= amount
   claim if rounding is :down { result.units == amount.units * part / whole }
+  claim if rounding is :up { result.units == (amount.units * part + whole - 1) / whole }
 
   Money.units(amount.units.mul_div(part, whole, rounding) else never)
 }

@@ -112,6 +112,9 @@ spec fn Invoice.labor_cents(self, minimum: Percent) -> Int {
 fn Invoice.labor(self, minimum: Percent) -> Amount {
   claim result.units == @labor_cents(minimum)
 
+  // With no materials, all of the invoice is labor, whatever the minimum.
+  claim if @materials == 0 { result == @amount }
+
   max(@amount - @materials, money.share(@amount, minimum.units, 100_00, :up))
 }
 
@@ -127,7 +130,13 @@ internal fn Subcontractor.place(self, invoice: Invoice, policy: Policy) -> Line 
   spec labor_cents = invoice.labor_cents(policy.minimum_labor_percent)
 
   claim result.pay == invoice.amount
+
+  // What isn't labor is excluded as materials. That's never more than the invoice lists, and never
+  // leaves less than the minimum.
   claim cents_excluded(result.parts, :materials) == invoice.amount.units - labor_cents
+  claim cents_excluded(result.parts, :materials) <= invoice.materials.units
+  claim (invoice.amount.units - cents_excluded(result.parts, :materials)) * 100_00
+    >= invoice.amount.units * policy.minimum_labor_percent.units
 
   // The charge is the uninsured days' share of the labor, and it's all in one class.
   claim cents_charged(result.parts) == labor_cents * days_to_charge / invoice.period.days()
@@ -148,13 +157,18 @@ internal fn Subcontractor.place(self, invoice: Invoice, policy: Policy) -> Line 
     reason is :insured | :outside_policy | :materials or cents_excluded(result.parts, reason) == 0
   }
 
+  // Whatever the minimum, the charge is never more than was billed for the uninsured days.
+  claim cents_charged(result.parts) * invoice.period.days() <= invoice.amount.units * days_to_charge
+
   // Work that was insured throughout costs nothing, however many certificates that took.
   claim if @is_insured_throughout(invoice.period) { cents_charged(result.parts) == 0 }
 
   labor = invoice.labor(policy.minimum_labor_percent)
-  var parts: List<ledger.Part> = if invoice.period.overlap(policy.period) is some(worked) {
+  materials = ledger.excluded(invoice.amount - labor, :materials)
+  parts: List<ledger.Part> = if invoice.period.overlap(policy.period) is some(worked) {
     prove worked.days() == invoice.period.days_in(policy.period)
     gaps = @uninsured_periods(worked)
+    prove gaps.sum(gap => gap.days()) == days_to_charge
     prove @are_uninsured_days(gaps, invoice, policy.period)
     inside = money.share(labor, worked.days(), invoice.period.days(), :down)
     uninsured = money.share(labor, gaps.sum(gap => gap.days()), invoice.period.days(), :down)
@@ -162,12 +176,15 @@ internal fn Subcontractor.place(self, invoice: Invoice, policy: Policy) -> Line 
       ledger.charged(uninsured, @class, :uninsured_days, gaps),
       ledger.excluded(inside - uninsured, :insured),
       ledger.excluded(labor - inside, :outside_policy),
+      materials,
     ]
   } else {
-    [ledger.excluded(labor, :outside_policy)]
+    [ledger.excluded(labor, :outside_policy), materials]
   }
 
-  parts.push(ledger.excluded(invoice.amount - labor, :materials))
+  prove cents_charged(parts) == labor.units * days_to_charge / invoice.period.days()
+  prove cents_charged(parts) * invoice.period.days() <= labor.units * days_to_charge
+  prove labor.units * days_to_charge <= invoice.amount.units * days_to_charge
   prove cents_charged(parts) + cents_excluded(parts, :insured)
     == labor.units * invoice.period.days_in(policy.period) / invoice.period.days()
   Line(@name, invoice.number, none, invoice.period, invoice.amount, parts)
