@@ -38,6 +38,8 @@ proof fn rounding_adds_up(
   // Each of the three roundings moves the charge by no more than a cent.
   prove (outside_error * days).abs() < paid * days
   prove (unrecorded_error * (days - days_inside)).abs() <= paid * days
+
+  // The third is that of the calendar share, which is rounded down.
   prove 0 <= (unrecorded * days_inside - charged * days) * paid < paid * days
 }
 
