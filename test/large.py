@@ -113,3 +113,22 @@ assert {(each["document"], 100 * each["saving"]) for each in audit["missing"]["d
     ("time_records", (WEEKS * 250 + charge // 5) * 19),
     ("receipts", WEEKS * (40 * 20 + 60 * 1)),
 }
+
+# The same subcontractors with 560 of materials on each invoice, of which the minimum allows 350.
+invoices = [{**each, "materials": 560} for each in subcontractor["invoices"]]
+firms = [{**each, "invoices": invoices} for each in records["subcontractors"]]
+for name, value in [
+    ("policy.json", {**policy, "minimum_labor_percent": 50}),
+    ("records.json", {"subcontractors": firms}),
+]:
+    with open(name, "w") as file:
+        file.write(json.dumps(value))
+
+audit = json.loads(subprocess.check_output(command + ["--json"]), parse_float=decimal.Decimal)
+
+assert audit["totals"]["by_class"] == {"rope": WEEKS * 100 * SUBCONTRACTORS}
+assert audit["totals"]["excluded"] == {
+    "insured": WEEKS * 250 * SUBCONTRACTORS,
+    "materials": WEEKS * 350 * SUBCONTRACTORS,
+}
+assert [each["saving"] for each in audit["missing"]["documents"]] == [WEEKS * 20] * SUBCONTRACTORS
