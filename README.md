@@ -2,9 +2,9 @@
 
 A library that replaces a firm's estimated premium with an audited one, and a small command that
 drives it. It sorts wages, bonuses and paid leave into risk classes, takes out overtime premiums,
-severance and expenses with receipts, adds subcontractors for their uninsured days, and applies the
-insurer's discounts and minimums. It returns the extra premium or refund, a ledger of where each cent
-went, and the missing documents that would lower the premium.
+severance and expenses with receipts, adds subcontractors' labor for their uninsured days, and applies
+the insurer's discounts and minimums. It returns the extra premium or refund, a ledger of where each
+cent went, and the missing documents that would lower the premium.
 
 ## The command
 
@@ -44,7 +44,7 @@ days. Fields marked ? may be left out, and unknown ones are refused.
 
 | Record | Fields |
 |-|-|
-| Policy | `period`, `estimated_premium` (already paid), `classes` by code, `credits`?, `size_discount`?, `minimum`?, `excludes_overtime_premium`? (true by default) |
+| Policy | `period`, `estimated_premium` (already paid), `classes` by code, `credits`?, `size_discount`?, `minimum`?, `excludes_overtime_premium`? (true by default), `minimum_labor_percent`? (0 to 100 with up to two decimals, 0 by default) |
 | Class | `name`, `rate` per 100 of pay, `minimum`? for the policy if this class has any pay |
 | Credit | `name`, `percent`. Each is taken off what the earlier ones left |
 | Size discount band | `over`, `percent`. It discounts the premium between `over` and the next band |
@@ -55,7 +55,7 @@ days. Fields marked ? may be left out, and unknown ones are refused.
 | Time record | `date`, `class`, `hours` |
 | Other pay | `kind` (`bonus`, `leave`, `severance` or `expenses`), `period`, `amount`, `receipts`? (for expenses alone: the amount that receipts show, 0 by default) |
 | Subcontractor | `name`, `class`, `invoices`, `certificates`? |
-| Invoice | `number`, `period`, `amount` |
+| Invoice | `number`, `period`, `amount`, `materials`? (the part of the amount that was for materials, 0 by default) |
 | Certificate | `coverage` (`workers_compensation`, `general_liability` or `other`), `period`, `canceled_from`? (the first day with no cover) |
 
 If a pay period crosses either end of the policy, the dates of its time records say which hours are
@@ -96,6 +96,18 @@ charged wages to follow, it all goes to the employee's highest class. Each payme
 ledger after that employee's wages, and in JSON only those lines have a `kind`. Expenses that lack
 receipts are listed under the missing documents, as "receipts for their expenses" (`receipts`).
 
+### Materials
+
+An invoice's `materials` are excluded as "materials" (`materials` in JSON), and the rest is labor.
+They can't be more than its `amount`. Nor can they bring its labor below the policy's
+`minimum_labor_percent` of that amount, rounded up to a cent. So at 50, an invoice of 10,000.00 with
+8,000.00 of materials has 5,000.00 of labor, and only 5,000.00 is excluded. Each invoice is taken by
+itself.
+
+The labor is then charged for its share of uninsured days inside the policy. If a certificate covers
+half of that invoice's days, the charge is 2,500.00. The ledger shows the whole amount, with materials
+as its last part.
+
 [NOTES.md](NOTES.md) has the rules for where the brief is silent.
 
 ## What's proved
@@ -134,9 +146,13 @@ and stop at that value, so they don't cover reading JSON or printing, nor that a
   wages gets nothing, unless there are none at all. Then it all goes to a class with the employee's
   highest rate.
 - **Listing other pay never changes where a wage or an invoice goes.**
-- **Covered days aren't charged.** An invoice's charge is exactly the share of its days that are in
-  the policy period and under no valid certificate, rounded down to a cent, and it names just those
-  days. The rest of the share inside the policy is excluded as insured.
+- **Materials.** What's excluded as materials is what the invoice lists, or as much of that as leaves
+  the minimum for labor. It's never more than is listed. With none listed, all of the invoice is
+  labor, whatever the minimum.
+- **Covered days aren't charged.** An invoice's charge is exactly its labor's share for the days that
+  are in the policy period and under no valid certificate, rounded down to a cent, and it names just
+  those days. Whatever the minimum for labor, it's never more than was billed for them. The rest of
+  the labor's share inside the policy is excluded as insured.
 - **Only the extra part of overtime is excluded,** and only if the policy says so.
 - **The premium follows the policy.** A class's premium is its pay at its rate. Each credit is its
   percentage of what the earlier ones left, and each size band's is of its own part of what they all
@@ -151,6 +167,7 @@ and stop at that value, so they don't cover reading JSON or printing, nor that a
 
 The generated firms have three classes, each with its own minimum and a rate that's often tied, and
 up to three credits and three size bands. Each employee has up to three payments of other pay.
+Invoices may have materials, and the policy a minimum for labor.
 
 - Where odd cents go, and which of two classes with the same rate is the higher, against a plain
   day-by-day model on those firms.
@@ -167,7 +184,9 @@ up to three credits and three size bands. Each employee has up to three payments
 - That valid input is accepted, and that a day of over 24 recorded hours isn't, nor a name or an
   invoice that's repeated in another case or with other spacing.
 - The payee, kind and dates on a ledger line, the order of its parts, and the words that say why pay
-  is in its class. For wages and other pay, that's on the generated firms.
+  is in its class. For wages and other pay, that's on the generated firms, as is the order of an
+  invoice's parts.
+- That the minimum for labor changes nothing in the audit of a firm with no materials, on those firms.
 - That giving an overtime rate never shifts other pay, on those firms.
 - Reading the JSON, the printed output, the exit codes, and calling it from another project.
 - Size: 2,000 employees with a million time records, and 104,000 invoices, take about 3 seconds.
