@@ -78,6 +78,10 @@ save something by moving expenses to a lower class. With full receipts, only the
 are listed, since each saves something by itself. If they do worse together than one does alone, the
 figure is the premium with that one, so **a firm that sends both pays more than it says.**
 
+The same can happen in any pay period, if the hours paid move wages into a class with a high minimum.
+A firm may then pay less than the figure by sending only the other documents. The statement doesn't
+say which one does the harm.
+
 ### Other pay
 
 | Kind | Its period | What happens to it |
@@ -112,8 +116,9 @@ as its last part.
 
 ## What's proved
 
-These hold of every `Audit` that `audit.run` returns. The proofs start at a `Policy` and `Records`
-and stop at that value, so they don't cover reading JSON or printing, nor that an answer is given.
+These hold of every `Audit` that `audit.run` returns. The proofs don't cover reading JSON or
+printing, nor that valid input gets an answer. They take the records at their word, so a time record
+that's listed twice counts twice, and a mistyped overtime multiplier is used as given.
 
 - **The parts fit together.** The ledger has one line for each of an employee's wages and then each
   payment of their other pay, and last for each invoice, placed by the rules below. The totals by
@@ -141,27 +146,28 @@ and stop at that value, so they don't cover reading JSON or printing, nor that a
 - **Severance and expenses.** All of severance is excluded. What's excluded as expenses is just what
   that payment's receipts show, up to its amount. Of what's left of any other pay, exactly the
   calendar share inside the policy is charged, rounded down, and the rest is excluded as outside it.
-- **Other pay follows the wages.** Each class's part of the charge is less than a cent from its share
-  of the wages followed, placed as if no overtime premium were excluded. A class with none of those
-  wages gets nothing, unless there are none at all. Then it all goes to a class with the employee's
-  highest rate.
+- **Other pay follows the wages.** Its charge is split between classes as the wages that it follows
+  are, overtime premiums included, to within a cent. A class with none of those wages gets nothing.
+  If there are no charged wages to follow, it all goes to the employee's highest rate. A bonus or
+  expenses pick their wages by the dates on the ledger's lines, and those dates are only tested.
 - **Listing other pay never changes where a wage or an invoice goes.**
 - **Materials.** What's excluded as materials is what the invoice lists, or as much of that as leaves
   the minimum for labor. It's never more than is listed. With none listed, all of the invoice is
   labor, whatever the minimum.
-- **Covered days aren't charged.** An invoice's charge is exactly its labor's share for the days that
-  are in the policy period and under no valid certificate, rounded down to a cent, and it names just
-  those days. Whatever the minimum for labor, it's never more than was billed for them. The rest of
-  the labor's share inside the policy is excluded as insured.
+- **Covered days aren't charged.** An invoice's labor is spread evenly over its calendar days. The
+  charge is exactly the share for the days inside the policy with no valid certificate, rounded down
+  to a cent, and it names just those days. So it can be less than the minimum for labor. The rest of
+  the labor inside the policy is excluded as insured.
 - **Only the extra part of overtime is excluded,** and only if the policy says so.
 - **The premium follows the policy.** A class's premium is its pay at its rate. Each credit is its
   percentage of what the earlier ones left, and each size band's is of its own part of what they all
   left. Each is rounded to the nearest cent. The total is what's left or the minimum, whichever is
   more, and the minimum is the highest of the policy's and those of the classes that have pay.
 - **The bill or refund** is the audited premium less the estimate.
-- **A document is listed only if** the premium stated for all the documents is below the audited
-  one, by at least that document's stated saving. That figure is never below the policy's minimum.
-  Whether it and the savings are right, and that no useful document is left out, is only tested.
+- **The advice agrees with itself.** If any document is listed, "could fall to" is below the audited
+  premium, by at least the largest saving listed. It's never below the policy's minimum. That doesn't
+  prove that a firm would pay it, and [sending every document can cost more](#the-input). The savings
+  themselves, and that no useful document is left out, are only tested.
 
 ## What's only tested
 
@@ -193,5 +199,6 @@ Invoices may have materials, and the policy a minimum for labor.
   With 168,000 payments of other pay as well, it's under three times as long. Time grows with one
   payee's pay periods times their time records or their other pay, or their invoices times their
   certificates: 8,000 invoices and 8,000 certificates from one subcontractor take about 17 seconds.
+  It also grows with the number of classes that each employee has.
 
 Ranges, and that the amounts fit when they're added up, are checked at run time.
