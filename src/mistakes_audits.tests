@@ -1,0 +1,75 @@
+// Whole audits of records that have a mistake or come near to one, as the owner wrote them out.
+import ./audit
+import ./policy { Policy, RiskClass }
+import ./records { Records }
+import ./report
+import ./samples { certificate, date, dates, days }
+import ./subcontractor { Certificate, Invoice, Subcontractor }
+
+fn policy() -> Policy {
+  Policy {
+    period: days(1, 365),
+    estimated_premium: 500,
+    classes: Map.of_pairs([
+      ("rope", RiskClass { name: "Rope", rate: 18.5 }),
+      ("office", RiskClass { name: "Office", rate: 0.35 }),
+    ]),
+  }
+}
+
+// The statement, or why there is none.
+fn outcome(records: Records) -> Text {
+  result = audit.run(policy(), records) catch e { return "{e}" }
+  report.statement(policy(), result)
+}
+
+// Each invoice is for 10,000.00 in June.
+fn rigger(name: Str, numbers: [Text], certificates: [Certificate] = []) -> Subcontractor {
+  period = dates("2026-06-01", "2026-06-10")
+  invoices = numbers.map(number => Invoice { number, period, amount: 10_000 })
+  Subcontractor { name, class: "rope", invoices, certificates }
+}
+
+fn canceled_in_march() -> Certificate {
+  Certificate { ..certificate(days(1, 365)), canceled_from: date("2026-03-01") }
+}
+
+test "a canceled certificate that's also listed as it was issued is refused" {
+  granite = rigger("Granite", ["1"], [certificate(days(1, 365)), canceled_in_march()])
+  expect outcome(Records { subcontractors: [granite] })
+    == "Granite: the certificates for 2026-01-01 to 2026-12-31 disagree about a cancellation"
+}
+
+test "a certificate may be repeated, and one with other dates covers its own days" {
+  granite = rigger(
+    "Granite",
+    ["1"],
+    [
+      canceled_in_march(),
+      canceled_in_march(),
+      Certificate { coverage: :general_liability, period: days(1, 365) },
+      certificate(dates("2026-06-07", "2026-12-31")),
+    ],
+  )
+
+  expect outcome(Records { subcontractors: [granite] }) == """
+    Premium audit for 2026-01-01 to 2026-12-31
+
+    Pay
+      rope: Rope                                             6,000.00
+      Excluded: covered by the subcontractor's certificate   4,000.00
+      Total                                                 10,000.00
+
+    Premium
+      rope: 6,000.00 at 18.5 per 100   1,110.00
+      Audited premium                  1,110.00
+      Estimated premium, already paid    500.00
+      Extra premium due                  610.00
+
+    Missing documents
+      Granite: a workers' compensation certificate, which could save 1,110.00
+        2026-06-01 to 2026-06-06
+      With all of these, the premium could fall to 0.00.
+
+    """
+}
