@@ -22,6 +22,11 @@ pub fn run(policy: Policy, records: Records) -> Audit fails InvalidRecords | Too
   // Only records that pass the checks are audited.
   claim if succeeds { records.check(policy) succeeds }
 
+  // Listing a certificate again can't undo its cancellation.
+  claim if succeeds {
+    every firm in records.subcontractors { firm.keeps_cancellations() }
+  }
+
   // The ledger has each payment to an employee and then each invoice, as it was placed, and nothing
   // else.
   claim if succeeds {

@@ -9,7 +9,7 @@ import ./money { Amount, Money, Percent }
 import ./other_pay { OtherPay }
 import ./policy { Band, Credit, Policy, Rate }
 import ./prospect { Document }
-import ./records { Records }
+import ./records { InvalidRecords, Records }
 import ./samples { Offset, Run, certificate, day, days, plain_policy }
 import ./subcontractor { Certificate, Invoice, Subcontractor }
 import ./wage { Hours, Multiplier, Overtime, Wage }
@@ -146,6 +146,15 @@ fn Worker.other_pay(self) -> List<Payment> { @payments.filter_map(payment => pay
 
 fn Bill.cents(self) -> Int { Int(@labor) + Int(@materials else 0) }
 
+// Workers' compensation certificates with one period have to agree, so the first speaks for all.
+fn Firm.agreeing_papers(self) -> List<Paper> {
+  @papers.map(paper => {
+    @papers.first_where(
+      first => first.is_right_kind and paper.is_right_kind and first.run == paper.run
+    ) else paper
+  })
+}
+
 fn Firm.subcontractor(self, name: Str) -> Subcontractor {
   var invoices = List<Invoice>()
   for i, bill in @invoices {
@@ -157,7 +166,7 @@ fn Firm.subcontractor(self, name: Str) -> Subcontractor {
     })
   }
 
-  certificates = @papers.map(paper => Certificate {
+  certificates = @agreeing_papers().map(paper => Certificate {
     coverage: if paper.is_right_kind { :workers_compensation } else { :general_liability },
     period: paper.run.period(),
     canceled_from: paper.canceled_from.map(number => day(number)),
@@ -181,8 +190,9 @@ fn count_invoice(edit tally: Tally, terms: Terms, firm: Firm, bill: Bill) {
   while cents * 10_000 < bill.cents() * (terms.minimum_labor else 0).units { cents += 1 }
 
   run = bill.run
+  papers = firm.agreeing_papers()
   inside = run.day_list().filter(number => terms.run.day_list().has(number))
-  uninsured = inside.filter(number => not firm.papers.any(paper => {
+  uninsured = inside.filter(number => not papers.any(paper => {
     paper.is_right_kind
       and paper.run.day_list().has(number)
       and number < (paper.canceled_from else 99)
@@ -457,6 +467,27 @@ test "each invoice's line agrees with the model, part by part" (terms: Terms, fi
     count_invoice(edit tally, terms, firm, bill)
     expect lines[i].pay.units == bill.cents() and lines[i].parts.size == tally.size
     expect tally_of(lines[i]) == tally and tally_of(lines[i]).keys() == tally.keys()
+  }
+}
+
+test "listing a certificate again changes nothing, or is refused if the two disagree" (
+  terms: Terms,
+  firm: Firm,
+  pick: u8,
+  place: u8,
+  canceled_from: Offset?,
+) {
+  if firm.papers.is_empty() { return }
+  world = World { terms, workers: [], firms: [firm] }
+  var records = world.records()
+  edit certificates = records.subcontractors[0].certificates
+  listed = certificates[Int(pick) % certificates.size]
+  again = Certificate { ..listed, canceled_from: canceled_from.map(number => day(number)) }
+  certificates.insert(Int(place) % (firm.papers.size + 1), again)
+  if again != listed and listed.coverage is :workers_compensation {
+    expect audit.run(world.policy(), records) fails InvalidRecords { payee: "Firm 0", .. }
+  } else {
+    expect audit.run(world.policy(), records) == audit.run(world.policy(), world.records())
   }
 }
 

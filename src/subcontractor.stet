@@ -43,6 +43,19 @@ pub spec fn Subcontractor.is_insured_throughout(self, worked: Period) -> Bool {
   }
 }
 
+// Once workers' compensation is canceled, no certificate with the same period covers a day again.
+pub spec fn Subcontractor.keeps_cancellations(self) -> Bool {
+  every canceled in @certificates {
+    if canceled.coverage is :workers_compensation and canceled.canceled_from is some(date) {
+      every other in @certificates {
+        every day: Int {
+          if other.period == canceled.period and other.covers(day) { day < date.day_number() }
+        }
+      }
+    }
+  }
+}
+
 // `days` are the invoice's days that are in the policy and under no valid certificate.
 spec fn Subcontractor.are_uninsured_days(
   self,
