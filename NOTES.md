@@ -34,6 +34,8 @@ This can change the audited premium.
 14. No more is excluded as materials than my invoice lists.
 15. If my records have no materials, the minimum for labor changes nothing, and all of each invoice is
     labor.
+16. Listing a certificate again, with the same period and no cancellation, never lowers my premium if
+    it was canceled.
 
 ## Other rules
 

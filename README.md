@@ -58,6 +58,12 @@ days. Fields marked ? may be left out, and unknown ones are refused.
 | Invoice | `number`, `period`, `amount`, `materials`? (the part of the amount that was for materials, 0 by default) |
 | Certificate | `coverage` (`workers_compensation`, `general_liability` or `other`), `period`, `canceled_from`? (the first day with no cover) |
 
+The audit is refused if two of a subcontractor's workers' compensation certificates have the same
+period and disagree about `canceled_from`, even by one of them leaving it out. So if cover was
+reinstated, replace the canceled entry. Identical certificates are accepted. **A cancellation only
+applies to its own period:** a certificate with any other dates still covers its own days, even if
+it's the canceled one with a date mistyped.
+
 If a pay period crosses either end of the policy, the dates of its time records say which hours are
 charged. Pay for hours with no record is shared by calendar days.
 
@@ -158,6 +164,9 @@ that's listed twice counts twice, and a mistyped overtime multiplier is used as 
   charge is exactly the share for the days inside the policy with no valid certificate, rounded down
   to a cent, and it names just those days. So it can be less than the minimum for labor. The rest of
   the labor inside the policy is excluded as insured.
+- **A cancellation isn't lost.** From the day that workers' compensation is canceled, none of that
+  subcontractor's certificates with the same period covers a day. That only those which disagree are
+  refused is tested.
 - **Only the extra part of overtime is excluded,** and only if the policy says so.
 - **The premium follows the policy.** A class's premium is its pay at its rate. Each credit is its
   percentage of what the earlier ones left, and each size band's is of its own part of what they all

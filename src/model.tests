@@ -547,6 +547,8 @@ fn Request.includes(self, date: Date) -> Bool {
 fn supply(edit records: Records, request: Request, class: Class) {
   for edit firm in records.subcontractors {
     if firm.name == request.payee and request.document is :certificate {
+      // A new certificate takes the place of a canceled one with just its dates.
+      firm.certificates.retain(listed => not request.periods.has(listed.period))
       firm.certificates.extend(request.periods.map(period => certificate(period)))
     }
   }

@@ -5,7 +5,7 @@ import unicode
 import ./employee { Employee }
 import ./period { Period }
 import ./policy { Code, Policy }
-import ./subcontractor { Subcontractor }
+import ./subcontractor { Certificate, Subcontractor }
 import ./wage { Hours }
 
 pub data Records is Json {
@@ -34,6 +34,7 @@ pub type Mistake =
   | overlapping_wages(Period, Period)  // One time record would support two payments.
   | overlong_day(Date)                 // Such records can't have been kept day by day.
   | repeated_invoice(Text)             // It would be charged twice.
+  | disagreeing_certificates(Period)   // One would cover days that the other has canceled.
 
 pub data InvalidRecords { payee: Text, mistake: Mistake }
 
@@ -47,6 +48,8 @@ InvalidRecords is Shown {
       :overlapping_wages(a, b) => "the wages for {a} and for {b} overlap"
       :overlong_day(date) => "more than 24 hours are recorded on {date}"
       :repeated_invoice(number) => "invoice {number} is listed twice"
+      :disagreeing_certificates(period) =>
+        "the certificates for {period} disagree about a cancellation"
     }
   }
 }
@@ -71,7 +74,9 @@ pub fn Records.check(self, policy: Policy) fails InvalidRecords {
   }
 
   claim if succeeds {
-    every firm in @subcontractors { policy.classes.has(firm.class) }
+    every firm in @subcontractors {
+      policy.classes.has(firm.class) and firm.keeps_cancellations()
+    }
   }
 
   if first_repeat(@employees.map(employee => employee.name)) is some(payee) {
@@ -135,8 +140,34 @@ fn first_overlap(periods: [Period]) -> (Period, Period)? {
 }
 
 fn subcontractor_mistake(subcontractor: Subcontractor, policy: Policy) -> Mistake? {
+  claim if result is none {
+    policy.classes.has(subcontractor.class) and subcontractor.keeps_cancellations()
+  }
+
   if not policy.classes.has(subcontractor.class) { return :unknown_class(subcontractor.class) }
-  :repeated_invoice(try first_repeat(subcontractor.invoices.map(invoice => invoice.number)))
+  if first_repeat(subcontractor.invoices.map(invoice => invoice.number)) is some(number) {
+    return :repeated_invoice(number)
+  }
+
+  :disagreeing_certificates(try first_disagreement(subcontractor.certificates))
+}
+
+// Returns a period that two workers' compensation certificates have, with different cancellations.
+fn first_disagreement(certificates: [Certificate]) -> Period? {
+  var cancellations = Map<Period, Date?>()
+  for at, certificate in certificates {
+    invariant every earlier in certificates[..at] {
+      if earlier.coverage is :workers_compensation {
+        cancellations.get(earlier.period) == some(earlier.canceled_from)
+      }
+    }
+
+    if certificate.coverage is not :workers_compensation { continue }
+    first = cancellations.get_or_insert(certificate.period, certificate.canceled_from)
+    if first != certificate.canceled_from { return certificate.period }
+  }
+
+  none
 }
 
 // Ignores case, and white space at either end. Any other run of white space counts as one space.
