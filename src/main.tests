@@ -106,6 +106,19 @@ test "invalid input is refused, with where and why" with scenarios {
   })
 }
 
+test "a multiplier above 5 is refused, whether or not overtime premiums are excluded"
+    with scenarios {
+  with_tool(() => {
+    field = `9000, "excludes_overtime_premium": `
+    write_file("policy", example_policy.replace("9000", field + each("true", "false")))
+    write_file("records", example_records.replace("1.5}", each("150}", "5.0001}")))
+    expect run_command("policy records") == refusal(
+      `records: "employees[0].wages[0].overtime[0].multiplier": `
+        + "must be at most 5 (1.5 is time and a half)"
+    )
+  })
+}
+
 // Runs the example with one payment of other pay for Cleo, which has these fields and her year.
 fn run_with_other_pay(fields: Str, flags: Str = "") -> CommandResult {
   year = `"period": {"first": "2026-01-01", "last": "2026-12-31"}`

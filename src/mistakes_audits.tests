@@ -1,10 +1,12 @@
 // Whole audits of records that have a mistake or come near to one, as the owner wrote them out.
 import ./audit
+import ./employee { Employee }
 import ./policy { Policy, RiskClass }
 import ./records { Records }
 import ./report
 import ./samples { certificate, date, dates, days }
 import ./subcontractor { Certificate, Invoice, Subcontractor }
+import ./wage { Multiplier, Overtime, Wage }
 
 fn policy() -> Policy {
   Policy {
@@ -70,6 +72,31 @@ test "a certificate may be repeated, and one with other dates covers its own day
       Granite: a workers' compensation certificate, which could save 1,110.00
         2026-06-01 to 2026-06-06
       With all of these, the premium could fall to 0.00.
+
+    """
+}
+
+// All of their pay is 1,500.00 of overtime.
+fn climber(name: Str, multiplier: Multiplier) -> Employee {
+  overtime = [Overtime { pay: 1500, multiplier }]
+  wage = Wage { period: dates("2026-06-01", "2026-06-07"), regular: 0, overtime }
+  Employee { name, classes: Set.of(["rope"]), wages: [wage] }
+}
+
+test "a multiplier of 5 is accepted, and an accent tells two names apart" {
+  expect outcome(Records { employees: [climber("Jose", 5), climber("José", 1.5)] }) == """
+    Premium audit for 2026-01-01 to 2026-12-31
+
+    Pay
+      rope: Rope                  1,300.00
+      Excluded: overtime premium  1,700.00
+      Total                       3,000.00
+
+    Premium
+      rope: 1,300.00 at 18.5 per 100   240.50
+      Audited premium                  240.50
+      Estimated premium, already paid  500.00
+      Refund                           259.50
 
     """
 }
