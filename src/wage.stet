@@ -54,6 +54,11 @@ internal fn Wage.earnings(self) -> Earnings {
     result.gross.units - result.overtime_premium.units == @ordinary_cents()
   }
 
+  // Whatever multipliers were typed, the premium is at most four fifths of the overtime pay.
+  claim if succeeds {
+    5 * result.overtime_premium.units <= 4 * @overtime.sum(overtime => overtime.pay.units)
+  }
+
   var gross = @regular, overtime_premium: Amount = 0
   for overtime in @overtime {
     gross = money.add(gross, overtime.pay)
