@@ -51,7 +51,7 @@ days. Fields marked ? may be left out, and unknown ones are refused.
 | Records | `employees`?, `subcontractors`? |
 | Employee | `name`, `classes` (every kind of work that they do), `wages`, `time_records`?, `other_pay`? |
 | Wage | `period`, `regular`, `hours`? (all hours paid, without which time records support nothing), `overtime`? |
-| Overtime | `pay` (all of it, not just the extra), `multiplier`? (1.5 is time and a half) |
+| Overtime | `pay` (all of it, not just the extra), `multiplier`? (from 1 to 5, where 1.5 is time and a half) |
 | Time record | `date`, `class`, `hours` |
 | Other pay | `kind` (`bonus`, `leave`, `severance` or `expenses`), `period`, `amount`, `receipts`? (for expenses alone: the amount that receipts show, 0 by default) |
 | Subcontractor | `name`, `class`, `invoices`, `certificates`? |
@@ -124,7 +124,7 @@ as its last part.
 
 These hold of every `Audit` that `audit.run` returns. The proofs don't cover reading JSON or
 printing, nor that valid input gets an answer. They take the records at their word, so a time record
-that's listed twice counts twice, and a mistyped overtime multiplier is used as given.
+that's listed twice counts twice, and a mistyped overtime multiplier from 1 to 5 is used as given.
 
 - **The parts fit together.** The ledger has one line for each of an employee's wages and then each
   payment of their other pay, and last for each invoice, placed by the rules below. The totals by
@@ -167,7 +167,8 @@ that's listed twice counts twice, and a mistyped overtime multiplier is used as 
 - **A cancellation isn't lost.** From the day that workers' compensation is canceled, none of that
   subcontractor's certificates with the same period covers a day. That only those which disagree are
   refused is tested.
-- **Only the extra part of overtime is excluded,** and only if the policy says so.
+- **Only the extra part of overtime is excluded,** and only if the policy says so. That's never more
+  than four fifths of the overtime pay.
 - **The premium follows the policy.** A class's premium is its pay at its rate. Each credit is its
   percentage of what the earlier ones left, and each size band's is of its own part of what they all
   left. Each is rounded to the nearest cent. The total is what's left or the minimum, whichever is

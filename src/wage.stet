@@ -4,8 +4,9 @@ import ./period { Period }
 
 pub type Hours = Decimal(2) where it >= 0, "can't be negative"
 
-// 1.5 is time and a half.
-pub type Multiplier = Decimal(4) where it >= 1, "must be at least 1"
+// One above 5 is likely to be a mistyped percentage, and would exclude nearly all of the pay.
+pub type Multiplier = Decimal(4)
+  where it >= 1, "must be at least 1", it <= 5, "must be at most 5 (1.5 is time and a half)"
 
 pub data Overtime {
   pay: Amount,                     // All of the pay for the overtime hours, not just the extra.
