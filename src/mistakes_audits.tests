@@ -100,3 +100,14 @@ test "a multiplier of 5 is accepted, and an accent tells two names apart" {
 
     """
 }
+
+test "a Turkish name that's repeated in capitals is refused" {
+  subcontractors = [rigger("Yılmaz Rigging", ["1"]), rigger("YILMAZ RIGGING", ["1"])]
+  expect outcome(Records { subcontractors }) == "YILMAZ RIGGING: is listed twice"
+}
+
+test "an invoice that's repeated with lookalike and invisible characters is refused" {
+  again = "O\u{2019}Neil \u{200b} G\u{2011}17"
+  expect outcome(Records { subcontractors: [rigger("Granite", ["O'Neil G-17", again])] })
+    == "Granite: invoice {again} is listed twice"
+}
