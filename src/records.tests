@@ -66,6 +66,72 @@ test "a space still tells two names or invoices apart" {
   expect complaint(employees, names.map(name => Subcontractor { ..riggers(names), name })) is none
 }
 
+// The ways to type what a reader sees as one character. No two rows look the same.
+const spellings: List<List<Text>> = [
+  ["i", "I", "ı", "İ", "I\u{307}", "i\u{307}"],
+  ["í", "Í", "ı\u{301}", "İ\u{301}"],
+  ["ị", "Ị", "ı\u{323}", "İ\u{323}"],
+  ["e", "E"],
+  ["é", "É", "e\u{301}", "e\u{200d}\u{301}"],
+  ["z", "Z"],
+  ["ż", "Ż", "z\u{307}"],
+  ["-", "\u{2010}", "\u{2011}", "\u{2012}", "\u{2013}", "\u{2014}", "\u{2015}", "\u{2212}"],
+  ["'", "\u{2018}", "\u{2019}"],
+  ["\u{2016}"],
+  ["\u{201a}"],
+  ["a b", "A\u{a0}B", "a \u{200b} b"],
+  ["ab", "A\u{200b}B"],
+]
+
+// Whether the two are refused as employees, as subcontractors and as invoice numbers.
+fn refusals(first: Str, second: Str) -> List<Bool> {
+  names: List<Text> = [first, second]
+  [
+    complaint(names.map(name => Employee { ..ana(), name }), []) == "{second}: is listed twice",
+    complaint([], names.map(name => Subcontractor { ..riggers(), name }))
+      == "{second}: is listed twice",
+    complaint([], [riggers(names)]) == "Riggers: invoice {second} is listed twice",
+  ]
+}
+
+test "two spellings are one name just if they look the same" {
+  for i, firsts in spellings {
+    for j, seconds in spellings {
+      for first in firsts {
+        for second in seconds { expect refusals(first, second) == List.filled(3, i == j) }
+      }
+    }
+  }
+}
+
+const invisibles: List<Text> = ["", "\u{ad}", "\u{200b}", "\u{2060}", "\u{fe0f}", "\u{e0020}"]
+
+// Which spelling of a character is used, and what's hidden before it.
+data Typing { spelling: u8, invisible: u8 }
+
+fn Typing.of_row(self, row: u8) -> Text {
+  choices = spellings[Int(row) % spellings.size]
+  invisibles[Int(@invisible) % invisibles.size] + choices[Int(@spelling) % choices.size]
+}
+
+test "a name is listed twice however each of its characters is typed" (
+  name: List<(u8, Typing, Typing)>,
+) {
+  first = name.map(((row, typing, _)) => typing.of_row(row)).join("")
+  second = name.map(((row, _, typing)) => typing.of_row(row)).join("")
+  expect refusals(first, second) == [true, true, true]
+}
+
+test "no invisible character tells two names apart, wherever it is" {
+  ranges = unicode.property_ranges("Default_Ignorable_Code_Point") else panic("Unicode has that")
+  for range in ranges.chunks(2) {
+    for code in range[0]..=range[1] {
+      hidden = Char.of(u32(code)) else panic("it's a character")
+      expect refusals("A BC", "{hidden} A {hidden} B{hidden}C {hidden}") == [true, true, true]
+    }
+  }
+}
+
 test "every class is the policy's" {
   expect complaint([Employee { ..ana(), classes: Set.of(["rope", "dive"]) }], [])
     == "Ana: the policy has no class dive"
