@@ -100,6 +100,9 @@ This can change the audited premium.
   listed twice, ignoring case and white space at either end. Any other run of white space counts as
   one space, tabs and no-break spaces included, so "AB" and "A B" differ. Names are printed as given.
   Two people with the same name need something to tell them apart.
+- In that comparison, invisible characters (Unicode's default ignorable ones) are dropped first. i, I,
+  ı and İ are one letter, however the dot is typed. A plain hyphen, U+2010 to U+2015 and the minus
+  sign are one character, and so are ', ‘ and ’. Accents still tell "Jose" from "José".
 - It's also refused if a class isn't the policy's, a time record is in a class that isn't the
   employee's, or an employee has more than 24 hours recorded on a day. The hours paid may exceed 24
   a day.

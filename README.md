@@ -198,7 +198,8 @@ Invoices may have materials, and the policy a minimum for labor.
   themselves, left out if they raise it, and otherwise tried both ways. That's on firms of up to five
   payees, where nothing is rounded.
 - That valid input is accepted, and that a day of over 24 recorded hours isn't, nor a name or an
-  invoice that's repeated in another case or with other spacing.
+  invoice that's repeated in another case, with other spacing, or with the invisible and lookalike
+  characters that NOTES.md lists.
 - The payee, kind and dates on a ledger line, the order of its parts, and the words that say why pay
   is in its class. For wages and other pay, that's on the generated firms, as is the order of an
   invoice's parts.
