@@ -1,0 +1,65 @@
+// Whole audits in which some documents would do harm, as the owner wrote them out.
+import json
+import ./audit
+import ./employee { Employee }
+import ./policy { Policy, RiskClass }
+import ./records { Records }
+import ./report
+import ./samples { days, worked }
+import ./subcontractor { Invoice, Subcontractor }
+import ./wage { Wage }
+
+fn policy() -> Policy {
+  Policy {
+    period: days(1, 365),
+    estimated_premium: 500,
+    classes: Map.of_pairs([
+      ("rope", RiskClass { name: "Rope", rate: 18.5 }),
+      ("office", RiskClass { name: "Office", rate: 0.35 }),
+      ("yard", RiskClass { name: "Yard", rate: 5, minimum: 1500 }),
+    ]),
+  }
+}
+
+fn rigger(name: Str) -> Subcontractor {
+  invoice = Invoice { number: "1", period: days(152, 161), amount: 5000 }
+  Subcontractor { name, class: "rope", invoices: [invoice] }
+}
+
+test "the statement and the JSON say when sending every document would cost more" {
+  ana = Employee {
+    name: "Ana",
+    classes: Set.of(["rope", "yard"]),
+    wages: [Wage { period: days(152, 158), regular: 2000 }],
+    time_records: [worked(152, "yard", 8)],
+  }
+
+  records = Records { employees: [ana], subcontractors: [rigger("Granite"), rigger("Summit")] }
+  result = audit.run(policy(), records)
+  expect report.statement(policy(), result) == """
+    Premium audit for 2026-01-01 to 2026-12-31
+
+    Pay
+      rope: Rope  12,000.00
+      Total       12,000.00
+
+    Premium
+      rope: 12,000.00 at 18.5 per 100  2,220.00
+      Audited premium                  2,220.00
+      Estimated premium, already paid    500.00
+      Extra premium due                1,720.00
+
+    Missing documents
+      Granite: a workers' compensation certificate, which could save 925.00
+        2026-06-01 to 2026-06-10
+      Summit: a workers' compensation certificate, which could save 925.00
+        2026-06-01 to 2026-06-10
+      Ana: the hours paid, which could save 270.00
+        2026-06-01 to 2026-06-07
+      With the first of these alone, the premium could fall to 1,295.00.
+      Sending them all would cost more.
+
+    """
+  expect json.encode(result).contains(`"premium_with_all":1295.00,"first_alone":true},`)
+  expect json.decode_strict<audit.Audit>(json.encode(result)) == result
+}
