@@ -8,6 +8,7 @@ import ./period { Period }
 import ./policy { Policy, Rate }
 import ./prospect { Document }
 import ./records { Records }
+import ./report
 import ./samples { certificate, days, plain_policy, worked }
 import ./subcontractor { Invoice, Subcontractor }
 import ./wage { Overtime, Wage }
@@ -166,6 +167,54 @@ test "the documents asked for can give the premium promised, and no others give 
 
   expect together == result.missing.premium_with_all
   expect with_all == result.missing.premium_with_all
+}
+
+// The statement promises its figure with all the documents just if they can give it.
+fn expect_true_ending(world: World) {
+  result = audit.run(world.policy(), world.records([], []))
+  asked: List<Paper> = result.missing.documents.map(request => (request.payee, request.document))
+  if asked.is_empty() { return }
+  statement = report.statement(world.policy(), result)
+  figure = result.missing.premium_with_all
+  if world.lowest_with(asked) <= figure {
+    expect statement.ends_with("  With all of these, the premium could fall to {figure}.\n")
+  } else {
+    expect world.lowest_with(asked[..1]) == figure
+    expect statement.ends_with(
+      "  With the first of these alone, the premium could fall to {figure}.\n"
+        + "  Sending them all would cost more.\n"
+    )
+  }
+}
+
+test "the statement's last lines are true" (world: World) { expect_true_ending(world) }
+
+// Few of those firms have documents that do harm together, so these have hours paid that would move
+// wages off the ropes and into a class with a minimum.
+test "the statement's last lines are true when the hours paid bring in a minimum" (
+  minimums: [Small; 3],
+  shown: Choice,
+  pay: [Small; 3],
+  other: Worker?,
+) {
+  salary = Salary { pay: pay[0], is_crossing: false, shifts: [(0, 0), (1, shown)] }
+  worker = Worker {
+    classes: (:office, :ground, :rope),
+    regular: 0,
+    overtime: none,
+    salary,
+    payments: [none; 2],
+  }
+
+  expect_true_ending(World {
+    classes: [
+      ClassTerms { rate: 1, minimum: minimums[0] },
+      ClassTerms { rate: 3, minimum: minimums[1] },
+      ClassTerms { rate: 10, minimum: minimums[2] },
+    ],
+    workers: [worker, other, none],
+    firms: [Firm { class: :rope, amount: pay[1] }, Firm { class: :rope, amount: pay[2] }],
+  })
 }
 
 test "a document that saves something by itself is asked for, with the most that it could save" (

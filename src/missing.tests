@@ -1,6 +1,7 @@
 import ./audit
 import ./employee { Employee }
 import ./policy { Credit, Rate }
+import ./report
 import ./samples { certificate, days, plain_policy, worked }
 import ./subcontractor { Invoice, Subcontractor }
 import ./wage { Overtime, Wage }
@@ -172,6 +173,12 @@ test "savings that are only rounding and cancel out still promise the lower prem
 
   expect advice(with_one_rate(50), employees, [])
     == "Ana time_records 0.01, Bo time_records 0.01, leaves 0.02"
+  expect not promises_all(with_one_rate(50), employees, [])
+}
+
+fn promises_all(policy: Policy, employees: [Employee], subcontractors: [Subcontractor]) -> Bool {
+  result = audit.run(policy, Records { employees, subcontractors })
+  report.statement(policy, result).contains("With all of these")
 }
 
 test "time records aren't asked for a pay period in which nothing was paid" {
@@ -190,4 +197,31 @@ test "the rate of overtime that paid nothing isn't asked for" {
   employee.wages.push(Wage { period: days(8, 14), regular: 1000, overtime: [Overtime { pay: 0 }] })
   requests = audit.run(plain_policy(), Records { employees: [employee] }).missing.documents
   expect requests.size == 1 and requests[0].periods == [days(1, 7)]
+}
+
+// Ana's records reach the policy's minimum in the office. On the ground they'd need B's
+// certificate.
+test "the documents listed aren't said to cost more for the lack of one that isn't listed" {
+  var policy = Policy { ..with_minimum("office", 100), minimum: 500 }
+  employees = [unrecorded("Ana", ["rope", "ground", "office"], 10_000.09)]
+  firms = [uninsured("A", "rope", 100), uninsured("B", "ground", 0.09)]
+  expect advice(policy, employees, firms)
+    == "Ana time_records 1520.02, A certificate 20.00, leaves 500.00"
+  expect promises_all(policy, employees, firms)
+
+  policy.classes["rope"].minimum = 3000
+  expect advice(policy, employees, [uninsured("B", "ground", 1000)])
+    == "Ana time_records 2500.00, leaves 500.00"
+  expect promises_all(policy, employees, [uninsured("B", "ground", 1000)])
+}
+
+// Her records would leave the premium at 0.02 in her lowest class, which is ground.
+test "one document that saves only by the luck of an odd cent isn't said to cost more" {
+  employees = [
+    unrecorded("Ana", ["rope", "ground", "office"], 0.01),
+    unrecorded("Bo", ["office"], 0.01),
+  ]
+
+  expect advice(with_one_rate(50), employees, []) == "Ana time_records 0.01, leaves 0.01"
+  expect promises_all(with_one_rate(50), employees, [])
 }

@@ -10,6 +10,7 @@ import ./other_pay { OtherPay }
 import ./policy { Band, Credit, Policy, Rate }
 import ./prospect { Document }
 import ./records { InvalidRecords, Records }
+import ./report
 import ./samples { Offset, Run, certificate, day, days, plain_policy }
 import ./subcontractor { Certificate, Invoice, Subcontractor }
 import ./wage { Hours, Multiplier, Overtime, Wage }
@@ -792,7 +793,7 @@ test "supplying every document that's asked for gives the premium that was promi
   world: World,
 ) {
   result = audit.run(world.policy(), world.records())
-  Missing { documents, premium_with_all } = result.missing
+  Missing { documents, premium_with_all, .. } = result.missing
 
   // It's the premium with them all, unless one of them does better by itself.
   var lowest = premium_with_classes(world, documents, world.hoped_classes())
@@ -802,6 +803,28 @@ test "supplying every document that's asked for gives the premium that was promi
 
   expect lowest == premium_with_all
   expect documents.is_empty() or premium_with_all < result.premium.total
+}
+
+test "the statement says \"with all of these\" just if they'd cost no more than its figure" (
+  given: World,
+) {
+  world = given.salaried()
+  result = audit.run(world.policy(), world.records())
+  documents = result.missing.documents
+  if documents.is_empty() { return }
+
+  // Luck in where an odd cent falls counts only in one document's own saving.
+  can_reach = Class.all.any(class => {
+    together = if documents.size == 1 {
+      premium_with(world, documents, class)
+    } else {
+      premium_with_classes(world, documents, world.classes_under(world.terms.class_minimum(class)))
+    }
+
+    together <= result.missing.premium_with_all
+  })
+
+  expect report.statement(world.policy(), result).contains("With all of these") == can_reach
 }
 
 test "a document that saves nothing by itself is needed by the others" (world: World) {
