@@ -36,6 +36,8 @@ This can change the audited premium.
     labor.
 16. Listing a certificate again, with the same period and no cancellation, never lowers my premium if
     it was canceled.
+17. If the statement says "With all of these", sending all of them as it supposes costs no more than
+    its figure.
 
 ## Other rules
 
@@ -94,8 +96,10 @@ This can change the audited premium.
 - That premium supposes that the time records show whichever classes are cheapest for the whole
   firm, minimums included. It counts hours paid that save nothing by themselves only where they
   help. If one document does better by itself, it's the premium with that one. Rounding can cause
-  that, and so can hours paid that do harm once the others are in. Each is still listed, and the
-  statement doesn't say which to leave out. Other luck in where an odd cent falls isn't searched for.
+  that, and so can hours paid that do harm once the others are in. Each is still listed. Other
+  luck in where an odd cent falls isn't searched for.
+- "Sending them all would cost more" supposes the classes that are cheapest with just the documents
+  listed. It's never said of a single document.
 - The audit is refused if an employee, a subcontractor or one subcontractor's invoice number is
   listed twice, ignoring case and white space at either end. Any other run of white space counts as
   one space, tabs and no-break spaces included, so "AB" and "A B" differ. Names are printed as given.

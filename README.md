@@ -78,15 +78,19 @@ Once the hours are given, any records that are still missing are asked for. An e
 in all such periods show only their highest class is asked for time records instead, since those may
 be a log of the risky work alone.
 
-"Could fall to" (`premium_with_all` in JSON) isn't always the premium with every document listed. In
-a pay period that crosses an end of the policy, the hours paid can bring more wages inside, and still
-save something by moving expenses to a lower class. With full receipts, only the harm is left. Both
-are listed, since each saves something by itself. If they do worse together than one does alone, the
-figure is the premium with that one, so **a firm that sends both pays more than it says.**
+"Could fall to" (`premium_with_all` in JSON) isn't always the premium with every document listed.
+Documents that each save something can do worse together than the first does alone, and the figure is
+then the premium with that one. If they'd cost even a cent more, the statement ends like this, and
+only then does `missing` in JSON have `"first_alone": true`:
 
-The same can happen in any pay period, if the hours paid move wages into a class with a high minimum.
-A firm may then pay less than the figure by sending only the other documents. The statement doesn't
-say which one does the harm.
+      With the first of these alone, the premium could fall to 1,295.00.
+      Sending them all would cost more.
+
+That can happen if the hours paid move wages into a class with a high minimum. It can also happen in
+a pay period that crosses an end of the policy, where the hours paid can bring more wages inside, and
+still save something by moving expenses to a lower class. With full receipts, only the harm is left.
+The statement doesn't say which document does the harm, and a firm may pay less than the figure by
+sending only the others.
 
 ### Other pay
 
@@ -191,6 +195,8 @@ Invoices may have materials, and the policy a minimum for labor.
   one with no saving is needed by the others. The documents are supplied and the audit is run again.
   For time records in a pay period that crosses an end of the policy, the model stands in for that.
   The model also says which pay periods and expenses are listed.
+- That the statement says "With all of these" just if the documents listed would cost no more than
+  its figure. That's on those firms, and by trying every class on the small ones below.
 - That giving the recorded hours as the hours paid lowers the premium by exactly the stated saving,
   and that no pay period is listed for both those and time records, on those firms.
 - That no documents could do better than the stated savings and premium, by trying every class that

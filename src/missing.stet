@@ -1,4 +1,5 @@
 // Finds the missing documents that would lower a premium, by rating the payroll again with them.
+import json { Json }
 import ./ledger { Line }
 import ./money { Amount, Money, TooLarge }
 import ./period { Period }
@@ -15,9 +16,12 @@ pub data Request {
 }
 
 pub data Missing {
-  documents: List<Request>,  // The largest saving is first.
-  premium_with_all: Amount,  // Minimums and size bands keep the savings from simply adding up.
+  documents: List<Request>,   // The largest saving is first.
+  premium_with_all: Amount,   // Minimums and size bands keep the savings from simply adding up.
+  first_alone: Bool = false,  // That premium is the first document's, and all of them cost more.
 }
+
+Missing is Json { omits_defaults = true }
 
 // A class that a payee's time records could show, and their pay with that and every other document.
 type Hope {
@@ -238,7 +242,22 @@ fn Baseline.keep_useful(self, take leads: List<Lead>, ceiling: Amount) -> Missin
   Missing {
     documents: useful.sorted_by(request => -request.saving.units),
     premium_with_all: min(lowest, alone),
+    first_alone: useful.size > 1 and lowest > alone and @lowest_with_requested(leads) > alone,
   }
+}
+
+// The premium with just the documents that are still requested. The classes are chosen again, since
+// the first choice may have counted on a document that has been dropped.
+fn Baseline.lowest_with_requested(self, take leads: List<Lead>) -> Amount fails TooLarge {
+  for edit lead in leads {
+    documents = lead.documents()
+    for edit hope in lead.hopes {
+      hope.payroll = lead.prospect.payroll(documents, hope.class)
+      hope.without_hours = none
+    }
+  }
+
+  premium.rate(@policy, @hoped_payroll(leads, @best_ceiling(leads))).total
 }
 
 fn Baseline.lowest_with_one(self, leads: [Lead]) -> Amount {

@@ -88,7 +88,12 @@ fn missing_list(missing: Missing) -> Text {
     for period in request.periods { text.add("    {period}\n") }
   }
 
-  text + "  With all of these, the premium could fall to {figure(missing.premium_with_all)}.\n"
+  promise = "the premium could fall to {figure(missing.premium_with_all)}"
+  if missing.first_alone {
+    text + "  With the first of these alone, {promise}.\n  Sending them all would cost more.\n"
+  } else {
+    text + "  With all of these, {promise}.\n"
+  }
 }
 
 // Shows where each cent of each payment went.
