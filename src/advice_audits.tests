@@ -63,3 +63,40 @@ test "the statement and the JSON say when sending every document would cost more
   expect json.encode(result).contains(`"premium_with_all":1295.00,"first_alone":true},`)
   expect json.decode_strict<audit.Audit>(json.encode(result)) == result
 }
+
+test "a pay period across the policy's end doesn't hide the hours paid for a week in June" {
+  office = [152, 153].map(number => worked(number, "office", 8))
+  rope = [154, 155, 156, 362, 363, 364, 365].map(number => worked(number, "rope", 8))
+  ana = Employee {
+    name: "Ana",
+    classes: Set.of(["rope", "office"]),
+    wages: [
+      Wage { period: days(152, 158), regular: 2000 },
+      Wage { period: days(362, 375), regular: 1600 },
+    ],
+    time_records: office + rope,
+  }
+
+  result = audit.run(policy(), Records { employees: [ana] })
+  expect report.statement(policy(), result) == """
+    Premium audit for 2026-01-01 to 2026-12-31
+
+    Pay
+      rope: Rope                                  2,457.14
+      Excluded: earned outside the policy period  1,142.86
+      Total                                       3,600.00
+
+    Premium
+      rope: 2,457.14 at 18.5 per 100   454.57
+      Audited premium                  454.57
+      Estimated premium, already paid  500.00
+      Refund                            45.43
+
+    Missing documents
+      Ana: the hours paid, which could save 145.20
+        2026-06-01 to 2026-06-07
+      With all of these, the premium could fall to 309.37.
+
+    """
+  expect json.encode(result).contains(`"premium_with_all":309.37},`)
+}
