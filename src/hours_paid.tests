@@ -118,6 +118,27 @@ test "hours paid that would raise the premium aren't asked for, and nor are time
   expect advice(policy([("office", 5000)]), [ana([week(1)], shifts(1, 1, 4))]) == "leaves 296.00"
 }
 
+test "just the pay periods inside the policy are listed, if their hours paid save more" {
+  // Those for the last week would bring 685.72 more inside the policy, and on ropes.
+  wages = [week(1), week(8), week(362)]
+  expect advice(policy(), [ana(wages, shifts(1, 0, 5) + shifts(362, 4, 0))])
+    == "Ana time_records 8..14 290.40, Ana hours_paid 1..7 290.40, leaves 180.34"
+}
+
+test "all the pay periods are listed if those inside the policy save no more" {
+  wages = [week(1), week(362)]
+  expect advice(policy(), [ana(wages, shifts(1, 0, 5) + shifts(362, 7, 0))])
+    == "Ana hours_paid 1..7 362..368 290.40, leaves 174.74"
+  expect advice(policy(), [ana(wages, shifts(1, 0, 5) + shifts(365, 4, 0))])
+    == "Ana hours_paid 1..7 362..368 385.54, leaves 79.60"
+}
+
+test "a pay period across an end is left out even if it helps, when the other end does more harm" {
+  time_records = shifts(-5, 4, 0) + shifts(8, 0, 5) + shifts(362, 4, 0)
+  expect advice(policy(), [ana([week(-5), week(8), week(362)], time_records)])
+    == "Ana hours_paid 8..14 290.40, leaves 217.03"
+}
+
 // With the certificate they'd be rid of the minimum, but until then they bring more pay inside.
 test "hours paid that would raise the premium by themselves wait for the other documents" {
   employee = Employee {
@@ -136,6 +157,11 @@ test "an audit isn't refused because the hours paid would make its premium too l
   for class in ["rope", "office"] { terms.classes[class].rate = 200 }
   wage = Wage { ..week(-5), regular: Money.units(7_000_000_000_000_000_000) }
   expect advice(terms, [ana([wage], shifts(1, 0, 1))]) == "leaves 20000000000000000.00"
+
+  // Nor does that hide the saving from another week.
+  terms.classes["office"].rate = 199
+  expect advice(terms, [ana([wage, week(8)], shifts(1, 0, 1) + shifts(8, 0, 5))])
+    == "Ana hours_paid 8..14 16.00, leaves 20000000000003184.00"
 }
 
 test "one employee's equal savings are time records, the hours paid, and then overtime rates" {

@@ -1,5 +1,6 @@
 // Tries whole audits of generated firms, against a plain model that calls none of the audit's code.
 // The model works in cents, one day at a time.
+import arrays
 import time { Date }
 import ./audit { Audit }
 import ./employee { Employee, TimeRecord }
@@ -7,6 +8,7 @@ import ./ledger { Charge, Kind, Line }
 import ./missing { Missing, Request }
 import ./money { Amount, Money, Percent }
 import ./other_pay { OtherPay }
+import ./period
 import ./policy { Band, Credit, Policy, Rate }
 import ./prospect { Document }
 import ./records { InvalidRecords, Records }
@@ -708,6 +710,16 @@ fn Worker.lacking_hours(self, terms: Terms) -> List<Int> {
   [0, 4, 8, 12].filter(first_day => not shown[first_day / 4].is_empty())
 }
 
+// Of the pay periods whose hours paid are missing, returns those that they're wanted for.
+fn World.hours_wanted(self, number: Int) -> List<Int> {
+  all = @workers[number].lacking_hours(@terms)
+  inside = all.filter(first_day => @terms.days_inside(first_day) == 4)
+  if inside == all { return all }
+  with_inside = premium_with(self, [request_for("Worker {number}", :hours_paid, inside)], :office)
+  with_all = premium_with(self, [request_for("Worker {number}", :hours_paid, all)], :office)
+  if with_inside.units < @terms.premium(@tally()) and with_inside < with_all { inside } else { all }
+}
+
 // Each payee's documents for every pay period, but for hours paid that would raise the premium.
 // A pay period gets either the hours paid or time records.
 fn World.every_document(self) -> List<Request> {
@@ -726,7 +738,7 @@ fn World.every_document(self) -> List<Request> {
     })
 
     if lacking.is_empty() { continue }
-    hours = request_for("Worker {i}", :hours_paid, lacking)
+    hours = request_for("Worker {i}", :hours_paid, @hours_wanted(i))
     if premium_with(self, [hours], :office).units <= now { requests.push(hours) }
   }
 
@@ -789,9 +801,7 @@ fn World.hoped_classes(self) -> List<Class> {
   @classes_under(best else panic("there are classes"))
 }
 
-test "supplying every document that's asked for gives the premium that was promised" (
-  world: World,
-) {
+fn expect_promised_premium(world: World) {
   result = audit.run(world.policy(), world.records())
   Missing { documents, premium_with_all, .. } = result.missing
 
@@ -803,6 +813,12 @@ test "supplying every document that's asked for gives the premium that was promi
 
   expect lowest == premium_with_all
   expect documents.is_empty() or premium_with_all < result.premium.total
+}
+
+test "supplying every document that's asked for gives the premium that was promised" (
+  world: World,
+) {
+  expect_promised_premium(world)
 }
 
 test "the statement says \"with all of these\" just if they'd cost no more than its figure" (
@@ -852,7 +868,8 @@ test "documents are asked for exactly when they'd lower the premium" (
 }
 
 // Whether NOTES.md has the document asked for this pay period, if it's asked for at all.
-fn Slip.lacks(self, document: Document, terms: Terms, worker: Worker, first_day: Int) -> Bool {
+fn Slip.lacks(self, document: Document, world: World, worker_number: Int, first_day: Int) -> Bool {
+  (terms, worker) = (world.terms, world.workers[worker_number])
   var recorded = 0, recorded_inside = 0
   for i, shift in @recorded {
     if shift is some((class, hours)) and worker.does(class) {
@@ -866,7 +883,7 @@ fn Slip.lacks(self, document: Document, terms: Terms, worker: Worker, first_day:
   lacks_hours = worker.lacking_hours(terms).has(first_day)
   terms.days_inside(first_day) > 0 and match document {
     :time_records => not is_complete and (@regular > 0 or overtime > 0) and not lacks_hours
-    :hours_paid => lacks_hours
+    :hours_paid => world.hours_wanted(worker_number).has(first_day)
     :overtime_rates =>
       overtime > 0 and extra is :unstated and (recorded_inside > 0 or not is_complete)
     :receipts | :certificate => false
@@ -880,7 +897,7 @@ test "an employee's document is asked for just the pay periods that lack it" (wo
       if request.document is :receipts { continue }  // They aren't for pay periods.
       for number in 0..16 {
         is_lacking = worker.slips[number / 4] is some(slip)
-          and slip.lacks(request.document, world.terms, worker, number / 4 * 4)
+          and slip.lacks(request.document, world, i, number / 4 * 4)
         expect request.includes(day(number)) == is_lacking
       }
     }
@@ -944,6 +961,49 @@ test "hours paid that save something are asked for" (given: World) {
       each => each.payee == hours.payee and each.document is :hours_paid
     )
   }
+}
+
+// Whatever its terms, this policy has the middle two slips wholly inside, and an end in each other.
+// The first worker has all four, with the hours paid for none.
+fn World.with_salary_across_ends(self, slips: [Slip; 4], first: Edge, last: Edge) -> World {
+  var world = World { ..self, firms: @firms.first_items(1), workers: @workers.first_items(1) }
+  world.terms.run = Run { first, extra_days: min(11 + last - first, 12) }
+  world.workers.insert(0, Worker {
+    classes: (:office, :ground, :rope),
+    slips: arrays.map(slips, slip => some(Slip { ..slip, hours: none })),
+    payments: @workers.last()?.payments else [none; 3],
+  })
+
+  world
+}
+
+type Edge = Int where 1 <= it <= 3
+
+test "the hours paid are asked for the pay periods inside the policy, if those alone save more" (
+  given: World,
+  slips: [Slip; 4],
+  first: Edge,
+  last: Edge,
+) {
+  world = given.with_salary_across_ends(slips, first, last)
+  result = audit.run(world.policy(), world.records())
+  theirs = result.missing.documents.filter(request => request.payee == "Worker 0")
+  wanted = request_for("Worker 0", :hours_paid, world.hours_wanted(0))
+  with_wanted = premium_with(world, [wanted], :office)
+  if with_wanted >= result.premium.total { return }
+
+  hours = theirs.first_where(request => request.document is :hours_paid)
+  expect hours?.saving == result.premium.total - with_wanted
+  expect hours?.periods == period.merged(wanted.periods)
+
+  // No pay period that lacks them is listed for time records, even if it's left out.
+  for request in theirs.filter(each => each.document is :time_records) {
+    for first_day in world.workers[0].lacking_hours(world.terms) {
+      expect not request.includes(day(first_day))
+    }
+  }
+
+  expect_promised_premium(world)
 }
 
 test "no day is listed for both the hours paid and time records" (given: World) {
