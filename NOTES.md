@@ -79,6 +79,9 @@ This can change the audited premium.
 - But if all the hours recorded in all of an employee's such periods are in their highest class, the
   records may be a log of the risky work alone. Then it's time records that are missing, and not the
   hours paid. So an employee with one class is asked for neither.
+- If the hours paid for just those periods that are wholly inside the policy would save something,
+  and more than those for all of them would, only they are listed, and "could fall to" supposes only
+  them. The periods left out aren't listed for time records either. No other choice is tried.
 - Receipts are missing for each expenses payment that has a day inside the policy and receipts below
   its amount. Its whole period is listed.
 - A document's saving supposes that a certificate covers all the days listed, that overtime was time

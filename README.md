@@ -78,6 +78,11 @@ Once the hours are given, any records that are still missing are asked for. An e
 in all such periods show only their highest class is asked for time records instead, since those may
 be a log of the risky work alone.
 
+The hours paid for a pay period that crosses an end of the policy can raise the premium. So if those
+for just an employee's periods wholly inside it would save something, and more than those for all of
+their periods would, only the periods inside are listed. **No other choice of periods is tried,** so a
+saving can go unlisted, as when one end of the policy would help and the other would do more harm.
+
 "Could fall to" (`premium_with_all` in JSON) isn't always the premium with every document listed.
 Documents that each save something can do worse together than the first does alone, and the figure is
 then the premium with that one. If they'd cost even a cent more, the statement ends like this, and
@@ -194,7 +199,8 @@ Invoices may have materials, and the policy a minimum for labor.
 - The missing documents, on those firms: each one's saving, the premium with all of them, and that
   one with no saving is needed by the others. The documents are supplied and the audit is run again.
   For time records in a pay period that crosses an end of the policy, the model stands in for that.
-  The model also says which pay periods and expenses are listed.
+  The model also says which pay periods and expenses are listed, and when the hours paid are asked
+  for just the periods inside the policy.
 - That the statement says "With all of these" just if the documents listed would cost no more than
   its figure. That's on those firms, and by trying every class on the small ones below.
 - That giving the recorded hours as the hours paid lowers the premium by exactly the stated saving,

@@ -63,8 +63,13 @@ pub fn find(policy: Policy, records: Records, lines: [Line], payroll: Payroll) -
   baseline = Baseline { policy, payroll, premium: premium.rate(policy, payroll).total }
   var leads = List<Lead>(), rest = lines
   for employee in records.employees {
-    theirs = prospect.of_employee(employee, rest[..employee.line_count()], policy)
-    leads.push(baseline.lead(theirs, employee.ranked_classes(policy)))
+    ranked = employee.ranked_classes(policy)
+    var theirs = prospect.of_employee(employee, rest[..employee.line_count()], policy)
+    if baseline.saves_more_with_hours_inside(theirs, ranked[0]) {
+      theirs.leave_out_crossing_hours()
+    }
+
+    leads.push(baseline.lead(theirs, ranked))
     rest = rest[employee.line_count()..]
   }
 
@@ -126,9 +131,28 @@ fn Baseline.lead(self, take prospect: Prospect, ranked: [Code]) -> Lead fails To
 // has to be exact, so they aren't asked for then, even with a saving of 0.
 fn Baseline.is_raised_by_hours(self, prospect: Prospect, now: Payroll, any_class: Str) -> Bool
     fails TooLarge {
+  with_hours = @premium_with_hours(prospect, now, any_class) else return true
+  with_hours > @premium
+}
+
+// The harm from a pay period that crosses an end of the policy can hide what the others would save.
+fn Baseline.saves_more_with_hours_inside(self, prospect: Prospect, any_class: Str) -> Bool
+    fails TooLarge {
+  if not prospect.lacks_hours_inside_and_across() { return false }
+  var inside = copy prospect
+  inside.leave_out_crossing_hours()
+  now = prospect.payroll([], any_class)
+  with_inside = @premium_with_hours(inside, now, any_class) else return false
+  with_all = @premium_with_hours(prospect, now, any_class) else @premium
+  with_inside < min(with_all, @premium)
+}
+
+// `now` is the payee's pay as it stands. Returns none if the premium would be too large to add up.
+fn Baseline.premium_with_hours(self, prospect: Prospect, now: Payroll, any_class: Str) -> Amount?
+    fails TooLarge {
   payroll = replaced(copy @payroll, now, prospect.payroll([:hours_paid], any_class))
-  with_hours = premium.rate(@policy, payroll) catch TooLarge(_) { return true }
-  with_hours.total > @premium
+  with_hours = premium.rate(@policy, payroll) catch TooLarge(_) { return none }
+  with_hours.total
 }
 
 // The class only matters to time records.

@@ -26,7 +26,12 @@ type Payslip {
   inside: Period,
   time_records: List<TimeRecord>,
   lacks_hours: Bool = false,  // The time records are taken to be complete, but for the hours paid.
+  is_left_out: Bool = false,  // Those hours aren't asked for, and so its pay stays where it is.
 }
+
+fn Payslip.crosses_an_end(self) -> Bool { @inside != @wage.period }
+
+fn Payslip.asks_for_hours(self) -> Bool { @lacks_hours and not @is_left_out }
 
 pub type Prospect {
   pub readonly payee: Text,
@@ -74,6 +79,17 @@ pub fn of_subcontractor(name: Str, lines: [Line], policy: Policy) -> Prospect {
   Prospect { payee: name, policy, employee: none, payslips: [], lines }
 }
 
+// Some of the pay periods that lack the hours paid are wholly inside the policy, and some aren't.
+pub fn Prospect.lacks_hours_inside_and_across(self) -> Bool {
+  @payslips.any(payslip => payslip.lacks_hours and payslip.crosses_an_end())
+    and @payslips.any(payslip => payslip.lacks_hours and not payslip.crosses_an_end())
+}
+
+// From now on, the hours paid are just those for the pay periods wholly inside the policy.
+pub fn Prospect.leave_out_crossing_hours(edit self) {
+  for edit payslip in @payslips { payslip.is_left_out = payslip.crosses_an_end() }
+}
+
 // Returns the days that the document is missing for. It's empty if there are none.
 pub fn Prospect.periods_without(self, document: Document) -> List<Period> {
   var periods = List<Period>()
@@ -104,7 +120,7 @@ fn lacks(employee: Employee, payslip: Payslip, document: Document) -> Bool {
       and payslip.wage.has_pay()
       and payslip.unrecorded_hours() != 0
       and not payslip.lacks_hours
-    :hours_paid => payslip.lacks_hours
+    :hours_paid => payslip.asks_for_hours()
     :overtime_rates => payslip.wage.overtime.any(
       overtime => overtime.pay > 0 and overtime.multiplier is none
     ) and not payslip.was_all_worked_outside()
@@ -172,7 +188,7 @@ fn Prospect.wage_lines(
   for given in @payslips {
     var payslip = copy given
     if supplied.has(:overtime_rates) { payslip.add_overtime_rates() }
-    if supplied.has(:hours_paid) and given.lacks_hours {
+    if supplied.has(:hours_paid) and given.asks_for_hours() {
       payslip.wage.hours = given.recorded_hours()
     }
 
@@ -199,7 +215,7 @@ fn Payslip.add_overtime_rates(edit self) {
 // Completes the records, if the pay period is wholly inside the policy. Only each class's share of
 // such a period matters to the split, so one record stands for them all.
 fn Payslip.add_time_records(edit self, class: Str) {
-  if @inside != @wage.period { return }
+  if @crosses_an_end() { return }
   hours = @unrecorded_hours() else {
     @time_records.clear()
     @wage.hours = 1
