@@ -2,14 +2,7 @@
 
 ## Open questions
 
-This can change the audited premium.
-
-1. **Is the minimum for labor shared by days, when only some of an invoice's days are charged?** It's
-   built that way. At 50, an invoice of 10,000.00 with 8,000.00 of materials has 5,000.00 of labor,
-   and with half of its days insured, 2,500.00 is charged. Holding the charge itself at 5,000.00 would
-   cost as much as having no certificate, against rule 3. Days outside the policy are treated alike,
-   or two policies would each charge the whole minimum. An insurer might instead want the whole
-   minimum, as far as the amount billed for the uninsured days goes.
+None.
 
 ## Rules that must always hold
 
@@ -62,7 +55,8 @@ This can change the audited premium.
 - An invoice is earned evenly on every calendar day of its period, weekends included. A firm that
   knows better can list it in parts, each with its own number.
 - Materials come off an invoice first, as far as the minimum for labor allows, and are listed as that
-  whatever its dates and certificates. The rest is labor, and is shared by days.
+  whatever its dates and certificates. The rest is labor, and is shared by days. So the minimum is on
+  the labor and not on the charge: days that are insured or outside the policy take their share of it.
 - An invoice's parts are in the order charged, insured, outside the policy, materials.
 - Percentage credits are taken off first, and then a discount by size of premium. Last comes the
   highest of the policy's minimum and those of the classes that have pay.

@@ -58,6 +58,10 @@ days. Fields marked ? may be left out, and unknown ones are refused.
 | Invoice | `number`, `period`, `amount`, `materials`? (the part of the amount that was for materials, 0 by default) |
 | Certificate | `coverage` (`workers_compensation`, `general_liability` or `other`), `period`, `canceled_from`? (the first day with no cover) |
 
+**A period is the days worked, and not the pay date.** The audit takes it at its word. With a pay date
+in its place, pay can fall on the wrong side of the policy's end or follow the wrong wages, and the
+statement can promise a saving from time records that would be refused, as over 24 hours in a day.
+
 The audit is refused if two of a subcontractor's workers' compensation certificates have the same
 period and disagree about `canceled_from`, even by one of them leaving it out. So if cover was
 reinstated, replace the canceled entry. Identical certificates are accepted. **A cancellation only
