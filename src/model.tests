@@ -1,6 +1,5 @@
 // Tries whole audits of generated firms, against a plain model that calls none of the audit's code.
 // The model works in cents, one day at a time.
-import arrays
 import time { Date }
 import ./audit { Audit }
 import ./employee { Employee, TimeRecord }
@@ -968,12 +967,14 @@ test "hours paid that save something are asked for" (given: World) {
 fn World.with_salary_across_ends(self, slips: [Slip; 4], first: Edge, last: Edge) -> World {
   var world = World { ..self, firms: @firms.first_items(1), workers: @workers.first_items(1) }
   world.terms.run = Run { first, extra_days: min(11 + last - first, 12) }
-  world.workers.insert(0, Worker {
+  var worker = Worker {
     classes: (:office, :ground, :rope),
-    slips: arrays.map(slips, slip => some(Slip { ..slip, hours: none })),
+    slips: [none; 4],
     payments: @workers.last()?.payments else [none; 3],
-  })
+  }
 
+  for i, slip in slips { worker.slips[i] = Slip { ..slip, hours: none } }
+  world.workers.insert(0, worker)
   world
 }
 
