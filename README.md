@@ -177,9 +177,9 @@ that's listed twice counts twice, and a mistyped overtime multiplier from 1 to 5
   charge is exactly the share for the days inside the policy with no valid certificate, rounded down
   to a cent, and it names just those days. So it can be less than the minimum for labor. The rest of
   the labor inside the policy is excluded as insured.
-- **A cancellation isn't lost.** From the day that workers' compensation is canceled, none of that
-  subcontractor's certificates with the same period covers a day. That only those which disagree are
-  refused is tested.
+- **Listing a certificate again can't undo its cancellation.** From the day that workers'
+  compensation is canceled, none of that subcontractor's certificates with the same period covers a
+  day. It's only tested that certificates which agree are accepted.
 - **Only the extra part of overtime is excluded,** and only if the policy says so. That's never more
   than four fifths of the overtime pay.
 - **The premium follows the policy.** A class's premium is its pay at its rate. Each credit is its
@@ -206,7 +206,8 @@ Invoices may have materials, and the policy a minimum for labor.
   The model also says which pay periods and expenses are listed, and when the hours paid are asked
   for just the periods inside the policy.
 - That the statement says "With all of these" just if the documents listed would cost no more than
-  its figure. That's on those firms, and by trying every class on the small ones below.
+  its figure, and otherwise that the figure is the first one's. That's on those firms, with no search
+  for luck in where an odd cent falls, and by trying every class on the small ones below.
 - That giving the recorded hours as the hours paid lowers the premium by exactly the stated saving,
   and that no pay period is listed for both those and time records, on those firms.
 - That no documents could do better than the stated savings and premium, by trying every class that
