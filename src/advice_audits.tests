@@ -2,10 +2,11 @@
 import json
 import ./audit
 import ./employee { Employee }
+import ./outcomes { audit_of }
 import ./policy { Policy, RiskClass }
 import ./records { Records }
 import ./report
-import ./samples { days, worked }
+import ./samples { ana, days, owners_policy, uninsured, week, worked }
 import ./subcontractor { Invoice, Subcontractor }
 import ./wage { Wage }
 
@@ -27,14 +28,14 @@ fn rigger(name: Str) -> Subcontractor {
 }
 
 test "the statement and the JSON say when sending every document would cost more" {
-  ana = Employee {
+  employee = Employee {
     name: "Ana",
     classes: Set.of(["rope", "yard"]),
     wages: [Wage { period: days(152, 158), regular: 2000 }],
     time_records: [worked(152, "yard", 8)],
   }
 
-  records = Records { employees: [ana], subcontractors: [rigger("Granite"), rigger("Summit")] }
+  records = Records { employees: [employee], subcontractors: [rigger("Granite"), rigger("Summit")] }
   result = audit.run(policy(), records)
   expect report.statement(policy(), result) == """
     Premium audit for 2026-01-01 to 2026-12-31
@@ -64,10 +65,35 @@ test "the statement and the JSON say when sending every document would cost more
   expect json.decode_strict<audit.Audit>(json.encode(result)) == result
 }
 
+test "the JSON says when the figure is the first document's alone" {
+  var terms = owners_policy()
+  terms.classes["yard"] = RiskClass { name: "Yard", rate: 5, minimum: 1000 }
+  employee = ana([week(152, 2000)], [worked(152, "yard", 8)], ["rope", "yard"])
+  granite = uninsured("Granite", "rope", 4000, days(152, 161))
+  expect json.encode(audit_of(terms, [employee], [granite]))
+    == [
+      `{"balance":{"extra_premium":610.00},"premium":{"classes":[{"class":"rope","pay":6000.00,`,
+      `"premium":1110.00},{"class":"office","pay":0.00,"premium":0.00},{"class":"yard",`,
+      `"pay":0.00,"premium":0.00}],"before_discounts":1110.00,"discounts":[],"minimum":0.00,`,
+      `"added_for_minimum":0.00,"total":1110.00},"missing":{"documents":[{"payee":"Granite",`,
+      `"document":"certificate","periods":[{"first":"2026-06-01","last":"2026-06-10"}],`,
+      `"saving":740.00},{"payee":"Ana","document":"hours_paid",`,
+      `"periods":[{"first":"2026-06-01","last":"2026-06-07"}],"saving":110.00}],`,
+      `"premium_with_all":370.00,"first_alone":true},"totals":{"pay":6000.00,`,
+      `"by_class":{"rope":6000.00},"excluded":{}},"ledger":[{"payee":"Ana",`,
+      `"period":{"first":"2026-06-01","last":"2026-06-07"},"pay":2000.00,`,
+      `"parts":[{"amount":2000.00,"placement":{"charged":{"class":"rope",`,
+      `"basis":"unstated_hours","days":[{"first":"2026-06-01","last":"2026-06-07"}]}}}]},`,
+      `{"payee":"Granite","invoice":"1","period":{"first":"2026-06-01","last":"2026-06-10"},`,
+      `"pay":4000.00,"parts":[{"amount":4000.00,"placement":{"charged":{"class":"rope",`,
+      `"basis":"uninsured_days","days":[{"first":"2026-06-01","last":"2026-06-10"}]}}}]}]}`,
+    ].join("")
+}
+
 test "a pay period across the policy's end doesn't hide the hours paid for a week in June" {
   office = [152, 153].map(number => worked(number, "office", 8))
   rope = [154, 155, 156, 362, 363, 364, 365].map(number => worked(number, "rope", 8))
-  ana = Employee {
+  employee = Employee {
     name: "Ana",
     classes: Set.of(["rope", "office"]),
     wages: [
@@ -77,7 +103,7 @@ test "a pay period across the policy's end doesn't hide the hours paid for a wee
     time_records: office + rope,
   }
 
-  result = audit.run(policy(), Records { employees: [ana] })
+  result = audit.run(policy(), Records { employees: [employee] })
   expect report.statement(policy(), result) == """
     Premium audit for 2026-01-01 to 2026-12-31
 

@@ -1,11 +1,12 @@
 import ./employee { Employee }
 import ./money { Money }
-import ./samples { certificate, days, plain_policy, worked }
+import ./outcomes { statement_of }
+import ./samples { ana, certificate, days, owners_policy, plain_policy, week, worked }
 import ./subcontractor { Invoice, Subcontractor }
 import ./wage { Overtime, Wage }
 
 fn small_firm() -> Records {
-  ana = Employee {
+  employee = Employee {
     name: "Ana",
     classes: Set.of(["rope", "office"]),
     wages: [
@@ -27,7 +28,7 @@ fn small_firm() -> Records {
     certificates: [certificate(days(1, 6))],
   }
 
-  Records { employees: [ana], subcontractors: [riggers] }
+  Records { employees: [employee], subcontractors: [riggers] }
 }
 
 test "wages and invoices are totaled and rated together" {
@@ -47,6 +48,26 @@ fn balance_after(estimated_premium: Amount) -> Balance {
 expect balance_after(400) == :extra_premium(64.50)
 expect balance_after(464.50) == :settled
 expect balance_after(464.51) == :refund(0.01)
+
+test "an account is settled, under a policy that charges all of overtime" {
+  policy = Policy { ..owners_policy(), estimated_premium: 462.50, excludes_overtime_premium: false }
+  overtime = [Overtime { pay: 300, multiplier: 1.5 }, Overtime { pay: 500 }]
+  employee = ana([Wage { ..week(152, 1700), overtime }], classes: ["rope"])
+  expect statement_of(policy, [employee]) == """
+    Premium audit for 2026-01-01 to 2026-12-31
+
+    Pay
+      rope: Rope  2,500.00
+      Total       2,500.00
+
+    Premium
+      rope: 2,500.00 at 18.5 per 100   462.50
+      Audited premium                  462.50
+      Estimated premium, already paid  462.50
+      Nothing is due or refunded
+
+    """
+}
 
 test "a firm that paid nobody gets back all but the minimum" {
   expect run(Policy { ..plain_policy(), minimum: 250 }, Records {}).balance == :refund(750)

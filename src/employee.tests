@@ -1,13 +1,11 @@
 import ./ledger { charged, excluded }
-import ./samples { days, plain_policy, worked }
+import ./outcomes { statement_of, with_ledger }
+import ./policy { RiskClass }
+import ./samples { ana, days, owners_policy, plain_policy, shifts, week, worked }
 import ./wage { Overtime }
 
-fn first_week() -> Period { days(5, 11) }
-
-fn week(regular: Amount) -> Wage { Wage { period: first_week(), hours: 40, regular } }
-
 fn inspector(time_records: [TimeRecord]) -> Employee {
-  Employee { name: "Ana", classes: Set.of(["office", "rope", "ground"]), wages: [], time_records }
+  ana([], time_records, ["office", "rope", "ground"])
 }
 
 fn clerk() -> Employee {
@@ -19,61 +17,123 @@ fn parts(employee: Employee, wage: Wage) -> List<Part> {
 }
 
 fn part(amount: Amount, class: Str, basis: Basis) -> Part {
-  charged(amount, class, basis, [first_week()])
+  charged(amount, class, basis, [days(5, 11)])
 }
 
 test "someone with one class needs no time records" {
-  expect parts(clerk(), week(1000)) == [part(1000, "office", :only_class)]
+  expect parts(clerk(), week(5, 1000, hours: 40)) == [part(1000, "office", :only_class)]
 }
 
 test "full records split the pay by hours" {
-  ana = inspector([worked(5, "rope", 10), worked(6, "office", 15), worked(11, "office", 15)])
-  expect parts(ana, week(1000))
+  employee = inspector([worked(5, "rope", 10), worked(6, "office", 15), worked(11, "office", 15)])
+  expect parts(employee, week(5, 1000, hours: 40))
     == [part(750, "office", :time_records), part(250, "rope", :time_records)]
 }
 
 test "hours with no record go to the highest rate" {
-  expect parts(inspector([]), week(1000)) == [part(1000, "rope", :unrecorded_hours)]
-  expect parts(inspector([worked(5, "office", 8)]), week(1000))
+  expect parts(inspector([]), week(5, 1000, hours: 40)) == [part(1000, "rope", :unrecorded_hours)]
+  expect parts(inspector([worked(5, "office", 8)]), week(5, 1000, hours: 40))
     == [part(200, "office", :time_records), part(800, "rope", :unrecorded_hours)]
 }
 
 test "records from other pay periods don't count" {
-  ana = inspector([worked(4, "office", 20), worked(12, "office", 20)])
-  expect parts(ana, week(1000)) == [part(1000, "rope", :unrecorded_hours)]
+  employee = inspector([worked(4, "office", 20), worked(12, "office", 20)])
+  expect parts(employee, week(5, 1000, hours: 40)) == [part(1000, "rope", :unrecorded_hours)]
 }
 
 test "records of more hours than were paid support nothing" {
-  ana = inspector([worked(5, "office", 20), worked(6, "office", 20.01)])
-  expect parts(ana, week(1000)) == [part(1000, "rope", :conflicting_records)]
+  employee = inspector([worked(5, "office", 20), worked(6, "office", 20.01)])
+  expect parts(employee, week(5, 1000, hours: 40)) == [part(1000, "rope", :conflicting_records)]
 }
 
 test "records support nothing if the hours paid aren't given" {
-  ana = inspector([worked(5, "office", 8)])
-  expect parts(ana, Wage { ..week(1000), hours: none }) == [part(1000, "rope", :unstated_hours)]
-  expect parts(ana, Wage { ..week(1000), hours: 0 }) == [part(1000, "rope", :conflicting_records)]
+  employee = inspector([worked(5, "office", 8)])
+  expect parts(employee, week(5, 1000)) == [part(1000, "rope", :unstated_hours)]
+  expect parts(employee, week(5, 1000, hours: 0)) == [part(1000, "rope", :conflicting_records)]
+}
+
+test "the ledger says why records support nothing, and the statement says what's missing" {
+  wages = [week(152, 2000, hours: 8), week(159, 1000)]
+  time_records = shifts(152, 153, "office") + [worked(159, "rope", 8), worked(160, "office", 8)]
+  expect with_ledger(owners_policy(), [ana(wages, time_records)]) == """
+    Premium audit for 2026-01-01 to 2026-12-31
+
+    Pay
+      rope: Rope  3,000.00
+      Total       3,000.00
+
+    Premium
+      rope: 3,000.00 at 18.5 per 100   555.00
+      Audited premium                  555.00
+      Estimated premium, already paid  500.00
+      Extra premium due                 55.00
+
+    Missing documents
+      Ana: time records that match the hours paid, which could save 363.00
+        2026-06-01 to 2026-06-07
+      Ana: the hours paid, which could save 90.75
+        2026-06-08 to 2026-06-14
+      With all of these, the premium could fall to 101.25.
+
+    Ledger
+      Ana, wages, 2026-06-01 to 2026-06-07  2,000.00
+                                            2,000.00  rope: highest rate, since more hours were recorded than paid
+      Ana, wages, 2026-06-08 to 2026-06-14  1,000.00
+                                            1,000.00  rope: highest rate, since the hours paid aren't given
+
+    """
 }
 
 // A stray cent there would bring in that class's minimum premium.
 test "an odd cent never goes to a class with no hours" {
-  ana = inspector([worked(5, "ground", 20), worked(6, "office", 20)])
-  expect parts(ana, week(0.03))
+  employee = inspector([worked(5, "ground", 20), worked(6, "office", 20)])
+  expect parts(employee, week(5, 0.03, hours: 40))
     == [part(0.02, "office", :time_records), part(0.01, "ground", :time_records)]
 }
 
 test "classes with the same rate are ranked the same way in any order" {
   var policy = plain_policy()
   policy.classes["ground"].rate = 20
-  ana = Employee {
+  employee = Employee {
     ..clerk(),
     classes: each(Set.of(["rope", "ground"]), Set.of(["ground", "rope"])),
   }
 
-  expect ana.ranked_classes(policy) == ["ground", "rope"]
+  expect employee.ranked_classes(policy) == ["ground", "rope"]
+}
+
+test "of two classes with the same rate, the higher has the higher minimum, or else the later code" {
+  classes = Map<Text, RiskClass>.of_pairs([
+    ("yard", RiskClass { name: "Yard", rate: 5 }),
+    ("shop", RiskClass { name: "Shop", rate: 5 }),
+    ("dock", RiskClass { name: "Dock", rate: 5, minimum: 60 }),
+  ])
+
+  employees = [
+    ana([week(152, 1000, hours: 40)], classes: ["dock", "yard"]),
+    Employee { ..ana([week(152, 3000, hours: 40)], classes: ["yard", "shop"]), name: "Ben" },
+  ]
+
+  expect statement_of(Policy { ..owners_policy(), classes }, employees) == """
+    Premium audit for 2026-01-01 to 2026-12-31
+
+    Pay
+      yard: Yard  3,000.00
+      dock: Dock  1,000.00
+      Total       4,000.00
+
+    Premium
+      yard: 3,000.00 at 5 per 100      150.00
+      dock: 1,000.00 at 5 per 100       50.00
+      Audited premium                  200.00
+      Estimated premium, already paid  500.00
+      Refund                           300.00
+
+    """
 }
 
 test "the overtime premium is excluded only if the policy says so" {
-  wage = Wage { ..week(800), overtime: [Overtime { pay: 300, multiplier: 1.5 }] }
+  wage = Wage { ..week(5, 800, hours: 40), overtime: [Overtime { pay: 300, multiplier: 1.5 }] }
   expect parts(clerk(), wage)
     == [part(1000, "office", :only_class), excluded(100, :overtime_premium)]
 

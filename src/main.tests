@@ -106,6 +106,14 @@ test "invalid input is refused, with where and why" with scenarios {
   })
 }
 
+test "pay periods that share a day are refused" with scenarios {
+  with_tool(() => {
+    expect run_changed(`"first": "2026-06-08"`, `"first": "2026-06-07"`) == refusal(
+      "Ana Roca: the wages for 2026-06-01 to 2026-06-07 and for 2026-06-07 to 2026-06-14 overlap"
+    )
+  })
+}
+
 test "a multiplier above 5 is refused, whether or not overtime premiums are excluded"
     with scenarios {
   with_tool(() => {
@@ -174,8 +182,11 @@ test "the minimum for labor is from 0 to 100, with up to two decimals" with scen
 
 test "a file that can't be read, or a wrong command line, exits with 2" with scenarios {
   with_tool(() => {
-    expect run_command("policy x")
-      == CommandResult { exit_code: 2, stderr: "premium-audit: \"x\": no such file or folder\n" }
+    expect run_command("policy records.json") == CommandResult {
+      exit_code: 2,
+      stderr: "premium-audit: \"records.json\": no such file or folder\n",
+    }
+
     expect run_command("policy").exit_code == 2
   })
 }

@@ -1,5 +1,7 @@
+import ./outcomes { statement_of }
 import ./policy { Band, Credit }
-import ./samples { plain_policy }
+import ./samples { ana, days, owners_policy, plain_policy, uninsured }
+import ./wage { Wage }
 
 fn pay(rope: Amount, office: Amount) -> Payroll {
   Map.of_pairs([("rope", rope), ("office", office)])
@@ -25,6 +27,40 @@ test "credits compound, and each size band discounts only its own part" {
   premium = rate(policy, pay(100_000, 0))
   expect premium.discounts.map(discount => discount.amount) == [2000, 900, 710]
   expect premium.total == 16_390
+}
+
+test "the statement shows each discount, and a saving is after them all" {
+  policy = Policy {
+    ..owners_policy(),
+    estimated_premium: 12_000,
+    credits: [Credit { name: "Safety", percent: 10 }, Credit { name: "Renewal", percent: 5 }],
+    size_discount: [Band { over: 5000, percent: 5 }, Band { over: 10_000, percent: 10 }],
+  }
+
+  employee = ana([Wage { period: days(1, 365), regular: 80_000 }], classes: ["rope"])
+  granite = uninsured("Granite", "rope", 10_000, days(152, 161))
+  expect statement_of(policy, [employee], [granite]) == """
+    Premium audit for 2026-01-01 to 2026-12-31
+
+    Pay
+      rope: Rope  90,000.00
+      Total       90,000.00
+
+    Premium
+      rope: 90,000.00 at 18.5 per 100  16,650.00
+      Safety                           -1,665.00
+      Renewal                            -749.25
+      Size discount                      -673.58
+      Audited premium                  13,562.17
+      Estimated premium, already paid  12,000.00
+      Extra premium due                 1,562.17
+
+    Missing documents
+      Granite: a workers' compensation certificate, which could save 1,423.57
+        2026-06-01 to 2026-06-10
+      With all of these, the premium could fall to 12,138.60.
+
+    """
 }
 
 test "the minimum comes after the discounts" {

@@ -1,16 +1,18 @@
-// Short ways to write the values that the tests share.
+// Short ways to write the inputs that the tests share. outcomes.tests has ways to read their
+// audits.
 import time { Date }
-import ./employee { TimeRecord }
+import ./employee { Employee, TimeRecord }
+import ./money { Amount }
 import ./period { Period }
-import ./policy { Policy, RiskClass }
-import ./subcontractor { Certificate }
-import ./wage { Hours }
+import ./policy { Code, Policy, RiskClass }
+import ./subcontractor { Certificate, Invoice, Subcontractor }
+import ./wage { Hours, Wage }
 
 pub fn date(text: Str) -> Date { Date.read(text) else panic("that's a date") }
 
 pub fn dates(first: Str, last: Str) -> Period { Period { first: date(first), last: date(last) } }
 
-// Day 0 is December 31, 2025, so 1 to 31 are the days of January 2026.
+// Day 0 is December 31, 2025, so 1 to 365 are the days of 2026, and 152 is June 1.
 pub fn day(number: Int) -> Date {
   date("2025-12-31").plus_days(number) else panic("that's near")
 }
@@ -23,7 +25,7 @@ pub type Offset = Int where 0 <= it <= 12
 
 pub fn Run.period(self) -> Period { days(@first, @first + @extra_days) }
 
-// A policy for 2026, with no discounts and no minimums.
+// A policy for 2026, with round rates, no discounts and no minimums.
 pub fn plain_policy() -> Policy {
   Policy {
     period: days(1, 365),
@@ -36,8 +38,48 @@ pub fn plain_policy() -> Policy {
   }
 }
 
+// The policy that the owner's cases use. It's for 2026 too, with no discounts and no minimums.
+pub fn owners_policy() -> Policy {
+  Policy {
+    period: days(1, 365),
+    estimated_premium: 500,
+    classes: Map.of_pairs([
+      ("rope", RiskClass { name: "Rope", rate: 18.5 }),
+      ("office", RiskClass { name: "Office", rate: 0.35 }),
+    ]),
+  }
+}
+
+pub fn ana(
+  wages: [Wage],
+  time_records: [TimeRecord] = [],
+  classes: [Code] = ["rope", "office"],
+) -> Employee {
+  Employee { name: "Ana", classes: Set.of(classes), wages, time_records }
+}
+
+// The wages for seven days from `first` on.
+pub fn week(first: Int, regular: Amount = 1600, hours: Hours? = none) -> Wage {
+  Wage { period: days(first, first + 6), hours, regular }
+}
+
 pub fn worked(number: Int, class: Str, hours: Hours) -> TimeRecord {
   TimeRecord { date: day(number), class, hours }
+}
+
+// Eight hours on each day from `first` to `last`.
+pub fn shifts(first: Int, last: Int, class: Str) -> List<TimeRecord> {
+  List.filled_by(last - first + 1, i => worked(first + i, class, 8))
+}
+
+// A subcontractor with one invoice and no certificate.
+pub fn uninsured(
+  name: Str,
+  class: Str,
+  amount: Amount,
+  period: Period = days(1, 10),
+) -> Subcontractor {
+  Subcontractor { name, class, invoices: [Invoice { number: "1", period, amount }] }
 }
 
 pub fn certificate(period: Period) -> Certificate {

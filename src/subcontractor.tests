@@ -1,5 +1,6 @@
 import ./ledger { Part, charged, excluded }
-import ./samples { certificate, date, dates, day, days, plain_policy }
+import ./outcomes { with_ledger }
+import ./samples { certificate, date, dates, day, days, owners_policy, plain_policy }
 
 // Places one invoice under a policy for 2026.
 fn parts(
@@ -122,4 +123,45 @@ test "the minimum never brings back a day outside the policy" {
     == [excluded(500, :outside_policy), excluded(500, :materials)]
   expect parts(days(361, 370), 1000, [], materials: 800, minimum: 50)
     == [uninsured(250, [days(361, 365)]), excluded(250, :outside_policy), excluded(500, :materials)]
+}
+
+test "an invoice can be in four parts" {
+  granite = Subcontractor {
+    name: "Granite",
+    class: "rope",
+    invoices: [Invoice { number: "G-9", period: days(356, 375), amount: 10_000, materials: 8000 }],
+    certificates: [certificate(days(358, 361))],
+  }
+
+  policy = Policy { ..owners_policy(), minimum_labor_percent: 50 }
+  expect with_ledger(policy, [], [granite]) == """
+    Premium audit for 2026-01-01 to 2026-12-31
+
+    Pay
+      rope: Rope                                             1,500.00
+      Excluded: earned outside the policy period             2,500.00
+      Excluded: covered by the subcontractor's certificate   1,000.00
+      Excluded: materials                                    5,000.00
+      Total                                                 10,000.00
+
+    Premium
+      rope: 1,500.00 at 18.5 per 100   277.50
+      Audited premium                  277.50
+      Estimated premium, already paid  500.00
+      Refund                           222.50
+
+    Missing documents
+      Granite: a workers' compensation certificate, which could save 277.50
+        2026-12-22 to 2026-12-23
+        2026-12-28 to 2026-12-31
+      With all of these, the premium could fall to 0.00.
+
+    Ledger
+      Granite, invoice G-9, 2026-12-22 to 2027-01-10  10,000.00
+                                                       1,500.00  rope: no valid certificate for 2026-12-22 to 2026-12-23, 2026-12-28 to 2026-12-31
+                                                       1,000.00  excluded: covered by the subcontractor's certificate
+                                                       2,500.00  excluded: earned outside the policy period
+                                                       5,000.00  excluded: materials
+
+    """
 }
