@@ -1,28 +1,9 @@
 // Audits of one pay period that crosses an end of the policy.
-import ./audit
 import ./employee { Employee, TimeRecord }
+import ./outcomes { audit_of }
 import ./policy { Policy }
-import ./records { Records }
-import ./samples { days, plain_policy, worked }
+import ./samples { ana, days, owners_policy, with_minimum, worked }
 import ./wage { Overtime, Wage }
-
-// It covers days 1 to 365.
-fn policy() -> Policy {
-  var policy = plain_policy()
-  policy.classes["rope"].rate = 18.5
-  policy.classes["office"].rate = 0.35
-  policy
-}
-
-fn with_rope_minimum() -> Policy {
-  var terms = policy()
-  terms.classes["rope"].minimum = 1500
-  terms
-}
-
-fn ana(wage: Wage, time_records: [TimeRecord]) -> Employee {
-  Employee { name: "Ana", classes: Set.of(["rope", "office"]), wages: [wage], time_records }
-}
 
 // Three days in one class before the policy begins, and then two days in another.
 fn new_year(before: Str, after: Str) -> List<TimeRecord> {
@@ -36,8 +17,8 @@ fn new_year(before: Str, after: Str) -> List<TimeRecord> {
 }
 
 // Says where the pay went, what the premium is, and what each missing document could save.
-fn outcome(terms: Policy, employee: Employee) -> Text {
-  result = audit.run(terms, Records { employees: [employee] })
+fn outcome(policy: Policy, employee: Employee) -> Text {
+  result = audit_of(policy, [employee])
   var facts = result.totals.by_class.map((class, pay) => "{class} {pay}")
   facts.extend(result.totals.excluded.map((reason, pay) => "{reason.name} {pay}"))
   facts.push("premium {result.premium.total}")
@@ -47,14 +28,16 @@ fn outcome(terms: Policy, employee: Employee) -> Text {
 
 test "office hours before the policy put no pay in the office" {
   wage = Wage { period: days(-2, 4), hours: 40, regular: 1600 }
-  expect outcome(policy(), ana(wage, new_year("office", "rope")))
+  expect outcome(owners_policy(), ana([wage], new_year("office", "rope")))
     == "rope 640.00, outside_policy 960.00, premium 118.40"
 }
 
 test "rope hours before the policy don't bring in the minimum for rope work" {
   wage = Wage { period: days(-2, 4), hours: 40, regular: 1600 }
-  expect outcome(with_rope_minimum(), ana(wage, new_year("rope", "office")))
-    == "office 640.00, outside_policy 960.00, premium 2.24"
+  expect outcome(
+    with_minimum(owners_policy(), "rope", 1500),
+    ana([wage], new_year("rope", "office")),
+  ) == "office 640.00, outside_policy 960.00, premium 2.24"
 }
 
 test "the overtime premium comes out first, and unrecorded hours are shared by days" {
@@ -69,7 +52,7 @@ test "the overtime premium comes out first, and unrecorded hours are shared by d
     worked(371, "office", 5),
   ]
 
-  expect outcome(policy(), ana(wage, time_records))
+  expect outcome(owners_policy(), ana([wage], time_records))
     == "office 640.00, rope 720.00, overtime_premium 200.00, outside_policy 1840.00, "
       + "premium 135.44, time_records saves 72.60"
 }
@@ -77,26 +60,28 @@ test "the overtime premium comes out first, and unrecorded hours are shared by d
 test "the records of someone with one class say how much was inside" {
   wage = Wage { period: days(362, 375), hours: 35, regular: 1400 }
   time_records = [worked(362, "rope", 12), worked(363, "rope", 12), worked(365, "rope", 11)]
-  expect outcome(policy(), Employee { ..ana(wage, time_records), classes: Set.of(["rope"]) })
+  expect outcome(owners_policy(), ana([wage], time_records, ["rope"]))
     == "rope 1400.00, premium 259.00"
 }
 
 test "nothing is charged if every hour was after the policy" {
   wage = Wage { period: days(362, 375), hours: 16, regular: 700 }
-  expect outcome(with_rope_minimum(), ana(wage, [worked(369, "rope", 8), worked(370, "office", 8)]))
-    == "outside_policy 700.00, premium 0.00"
+  expect outcome(
+    with_minimum(owners_policy(), "rope", 1500),
+    ana([wage], [worked(369, "rope", 8), worked(370, "office", 8)]),
+  ) == "outside_policy 700.00, premium 0.00"
 }
 
 test "records of more hours than were paid leave the pay to be shared by days" {
   wage = Wage { period: days(-2, 4), hours: 32, regular: 1400 }
-  expect outcome(policy(), ana(wage, new_year("rope", "office")))
+  expect outcome(owners_policy(), ana([wage], new_year("rope", "office")))
     == "rope 800.00, outside_policy 600.00, premium 148.00, time_records saves 145.20"
 }
 
 test "in a tie, odd cents go to the hours outside and then to the lower rate" {
   wage = Wage { period: days(-2, 4), hours: 3, regular: 100.01 }
   time_records = [worked(0, "rope", 1), worked(1, "office", 1), worked(2, "rope", 1)]
-  expect outcome(policy(), ana(wage, time_records))
+  expect outcome(owners_policy(), ana([wage], time_records))
     == "office 33.34, rope 33.33, outside_policy 33.34, premium 6.29"
 }
 
@@ -110,20 +95,20 @@ test "a pay period can cross both ends of the policy" {
     worked(156, "rope", 8),
   ]
 
-  expect outcome(Policy { ..policy(), period: days(154, 155) }, ana(wage, time_records))
+  expect outcome(Policy { ..owners_policy(), period: days(154, 155) }, ana([wage], time_records))
     == "office 240.00, rope 400.00, outside_policy 960.00, premium 74.84"
 }
 
 test "the saving from time records moves the pay that's charged, and leaves it inside" {
   period = each(days(-2, 4), days(362, 368))
   wage = Wage { period, hours: each(none, some(40)), regular: 1400 }
-  expect outcome(policy(), ana(wage, []))
+  expect outcome(owners_policy(), ana([wage], []))
     == "rope 800.00, outside_policy 600.00, premium 148.00, time_records saves 145.20"
 }
 
 test "time records aren't asked of someone with one class" {
   wage = Wage { period: days(-2, 4), hours: 40, regular: 1400 }
-  expect outcome(policy(), Employee { ..ana(wage, []), classes: Set.of(["rope"]) })
+  expect outcome(owners_policy(), ana([wage], [], ["rope"]))
     == "rope 800.00, outside_policy 600.00, premium 148.00"
 }
 
@@ -138,22 +123,16 @@ test "the overtime rate is asked for only if some of the hours paid could be ins
     (worked(1, "rope", 8), days(-2, 11)),
   )
 
-  employee = Employee {
-    name: "Ana",
-    classes: Set.of(["rope"]),
-    wages: [crossing, later],
-    time_records: [record],
-  }
-
-  requests = audit.run(policy(), Records { employees: [employee] }).missing.documents
+  employee = ana([crossing, later], [record], ["rope"])
+  requests = audit_of(owners_policy(), [employee]).missing.documents
   expect requests.size == 1 and requests[0].periods == [asked]
 }
 
 test "a record of no hours inside the policy doesn't bring in the overtime rate" {
   overtime = [Overtime { pay: 300 }]
   crossing = Wage { period: days(-2, 4), hours: 8, regular: 100, overtime }
-  var employee = ana(crossing, [worked(0, "rope", 8), worked(1, "rope", 0), worked(5, "rope", 8)])
+  var employee = ana([crossing], [worked(0, "rope", 8), worked(1, "rope", 0), worked(5, "rope", 8)])
   employee.wages.push(Wage { ..crossing, period: days(5, 11) })
-  requests = audit.run(policy(), Records { employees: [employee] }).missing.documents
+  requests = audit_of(owners_policy(), [employee]).missing.documents
   expect requests.size == 1 and requests[0].periods == [days(5, 11)]
 }

@@ -1,12 +1,8 @@
 import ./ledger { charged, excluded }
 import ./outcomes { statement_of, with_ledger }
 import ./policy { RiskClass }
-import ./samples { ana, days, owners_policy, plain_policy, shifts, week, worked }
+import ./samples { ana, days, inspector, owners_policy, plain_policy, shifts, week, worked }
 import ./wage { Overtime }
-
-fn inspector(time_records: [TimeRecord]) -> Employee {
-  ana([], time_records, ["office", "rope", "ground"])
-}
 
 fn clerk() -> Employee {
   Employee { name: "Bo", classes: Set.of(["office"]), wages: [] }
@@ -25,29 +21,30 @@ test "someone with one class needs no time records" {
 }
 
 test "full records split the pay by hours" {
-  employee = inspector([worked(5, "rope", 10), worked(6, "office", 15), worked(11, "office", 15)])
+  employee =
+    inspector([], [worked(5, "rope", 10), worked(6, "office", 15), worked(11, "office", 15)])
   expect parts(employee, week(5, 1000, hours: 40))
     == [part(750, "office", :time_records), part(250, "rope", :time_records)]
 }
 
 test "hours with no record go to the highest rate" {
   expect parts(inspector([]), week(5, 1000, hours: 40)) == [part(1000, "rope", :unrecorded_hours)]
-  expect parts(inspector([worked(5, "office", 8)]), week(5, 1000, hours: 40))
+  expect parts(inspector([], [worked(5, "office", 8)]), week(5, 1000, hours: 40))
     == [part(200, "office", :time_records), part(800, "rope", :unrecorded_hours)]
 }
 
 test "records from other pay periods don't count" {
-  employee = inspector([worked(4, "office", 20), worked(12, "office", 20)])
+  employee = inspector([], [worked(4, "office", 20), worked(12, "office", 20)])
   expect parts(employee, week(5, 1000, hours: 40)) == [part(1000, "rope", :unrecorded_hours)]
 }
 
 test "records of more hours than were paid support nothing" {
-  employee = inspector([worked(5, "office", 20), worked(6, "office", 20.01)])
+  employee = inspector([], [worked(5, "office", 20), worked(6, "office", 20.01)])
   expect parts(employee, week(5, 1000, hours: 40)) == [part(1000, "rope", :conflicting_records)]
 }
 
 test "records support nothing if the hours paid aren't given" {
-  employee = inspector([worked(5, "office", 8)])
+  employee = inspector([], [worked(5, "office", 8)])
   expect parts(employee, week(5, 1000)) == [part(1000, "rope", :unstated_hours)]
   expect parts(employee, week(5, 1000, hours: 0)) == [part(1000, "rope", :conflicting_records)]
 }
@@ -86,7 +83,7 @@ test "the ledger says why records support nothing, and the statement says what's
 
 // A stray cent there would bring in that class's minimum premium.
 test "an odd cent never goes to a class with no hours" {
-  employee = inspector([worked(5, "ground", 20), worked(6, "office", 20)])
+  employee = inspector([], [worked(5, "ground", 20), worked(6, "office", 20)])
   expect parts(employee, week(5, 0.03, hours: 40))
     == [part(0.02, "office", :time_records), part(0.01, "ground", :time_records)]
 }

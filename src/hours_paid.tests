@@ -1,62 +1,27 @@
 // What's asked of an employee who has time records, but no hours paid to hold them against.
 import json
-import ./audit
-import ./employee { Employee, TimeRecord }
-import ./money { Amount, Money }
+import ./money { Money }
+import ./outcomes { advice, audit_of }
 import ./policy { Credit, Policy, RiskClass }
-import ./records { Records }
 import ./report
-import ./samples { days, plain_policy, worked }
-import ./subcontractor { Invoice, Subcontractor }
+import ./samples {
+  ana, days, owners_policy, shifts, uninsured, unrecorded, week, with_minimum, worked,
+}
 import ./wage { Overtime, Wage }
-
-// It covers days 1 to 365.
-fn policy(minimums: [(Text, Amount)] = []) -> Policy {
-  var terms = plain_policy()
-  terms.classes["rope"].rate = 18.5
-  terms.classes["office"].rate = 0.35
-  for (class, minimum) in minimums { terms.classes[class].minimum = minimum }
-  terms
-}
-
-fn week(first: Int) -> Wage { Wage { period: days(first, first + 6), regular: 1600 } }
-
-// Days of eight hours from `first` on, with those on ropes before those in the office.
-fn shifts(first: Int, rope: Int, office: Int) -> List<TimeRecord> {
-  List.filled_by(rope + office, i => worked(first + i, if i < rope { "rope" } else { "office" }, 8))
-}
-
-fn ana(wages: [Wage], time_records: [TimeRecord]) -> Employee {
-  Employee { name: "Ana", classes: Set.of(["rope", "office"]), wages, time_records }
-}
-
-fn uninsured(name: Str, class: Str, amount: Amount) -> Subcontractor {
-  Subcontractor { name, class, invoices: [Invoice { number: "1", period: days(1, 7), amount }] }
-}
-
-// Says what's asked for, with the numbers of its days and its saving.
-fn advice(terms: Policy, employees: [Employee], subcontractors: [Subcontractor] = []) -> Text {
-  missing = audit.run(terms, Records { employees, subcontractors }).missing
-  zero = days(0, 0).start()
-  requests = missing.documents.map(each => {
-    periods = each.periods.map(period => "{period.start() - zero}..{period.end() - 1 - zero}")
-    "{each.payee} {each.document.name} {periods.join(" ")} {each.saving}, "
-  })
-
-  requests.join("") + "leaves {missing.premium_with_all}"
-}
 
 test "the hours paid are asked for if they're left out or 0" {
   wage = Wage { ..week(1), hours: each(none, some(0)) }
-  expect advice(policy(), [ana([wage], shifts(1, 4, 1))])
+  expect advice(owners_policy(), [ana([wage], shifts(1, 4, "rope") + shifts(5, 5, "office"))])
     == "Ana hours_paid 1..7 58.08, leaves 237.92"
-  expect advice(policy(), [ana([wage], shifts(1, 1, 4))])
+  expect advice(owners_policy(), [ana([wage], shifts(1, 1, "rope") + shifts(2, 5, "office"))])
     == "Ana hours_paid 1..7 232.32, leaves 63.68"
 }
 
 test "the hours paid are named in the statement and in the JSON" {
-  result = audit.run(policy(), Records { employees: [ana([week(152)], shifts(152, 4, 1))] })
-  expect report.statement(policy(), result).ends_with("""
+  result = audit_of(owners_policy(), [
+    ana([week(152)], shifts(152, 155, "rope") + shifts(156, 156, "office")),
+  ])
+  expect report.statement(owners_policy(), result).ends_with("""
     Missing documents
       Ana: the hours paid, which could save 58.08
         2026-06-01 to 2026-06-07
@@ -69,149 +34,162 @@ test "the hours paid are named in the statement and in the JSON" {
 }
 
 test "a year's salary saves what its records show, after discounts" {
-  employee = ana([Wage { period: days(1, 365), regular: 80_000 }], shifts(1, 240, 10))
-  expect advice(policy(), [employee]) == "Ana hours_paid 1..365 580.80, leaves 14219.20"
-  expect advice(Policy { ..policy(), credits: [Credit { name: "Safety", percent: 10 }] }, [
+  employee = ana(
+    [Wage { period: days(1, 365), regular: 80_000 }],
+    shifts(1, 240, "rope") + shifts(241, 250, "office"),
+  )
+  expect advice(owners_policy(), [employee]) == "Ana hours_paid 1..365 580.80, leaves 14219.20"
+  expect advice(Policy { ..owners_policy(), credits: [Credit { name: "Safety", percent: 10 }] }, [
     employee,
   ]) == "Ana hours_paid 1..365 522.72, leaves 12797.28"
 }
 
 test "one employee is asked for the hours paid and for time records, in different weeks" {
-  employee = ana([week(1), week(8), week(15)], shifts(1, 2, 3) + shifts(8, 5, 0))
-  expect advice(policy(), [employee])
+  employee = ana(
+    [week(1), week(8), week(15)],
+    shifts(1, 2, "rope") + shifts(3, 5, "office") + shifts(8, 12, "rope"),
+  )
+  expect advice(owners_policy(), [employee])
     == "Ana time_records 15..21 290.40, Ana hours_paid 1..14 174.24, leaves 423.36"
 }
 
 test "records that are all in the highest class may be a log of the risky work alone" {
-  expect advice(policy(), [ana([week(1)], shifts(1, 2, 0))])
+  expect advice(owners_policy(), [ana([week(1)], shifts(1, 2, "rope"))])
     == "Ana time_records 1..7 290.40, leaves 5.60"
 
   // None of these is an hour of other work in a pay period that lacks the hours paid.
-  wages = [week(1), Wage { ..week(8), hours: 8 }, Wage { ..week(15), regular: 0 }, week(400)]
+  wages = [week(1), week(8, hours: 8), week(15, 0), week(400)]
   other = each(worked(3, "office", 0), worked(15, "office", 8), worked(400, "office", 8))
-  expect advice(policy(), [ana(wages, shifts(1, 2, 0) + [worked(8, "office", 8), other])])
-    == "Ana time_records 1..7 290.40, leaves 11.20"
+  expect advice(owners_policy(), [
+    ana(wages, shifts(1, 2, "rope") + [worked(8, "office", 8), other]),
+  ]) == "Ana time_records 1..7 290.40, leaves 11.20"
 }
 
 test "someone with one class isn't asked for the hours paid" {
-  employee = Employee { ..ana([week(-2)], shifts(-2, 4, 0)), classes: Set.of(["rope"]) }
-  expect advice(policy(), [employee]) == "leaves 169.14"
+  employee = ana([week(-2)], shifts(-2, 1, "rope"), ["rope"])
+  expect advice(owners_policy(), [employee]) == "leaves 169.14"
 }
 
 test "hours recorded outside the policy are excluded from what's left" {
-  expect advice(policy(), [ana([week(-2)], shifts(-2, 4, 1))])
+  expect advice(owners_policy(), [ana([week(-2)], shifts(-2, 1, "rope") + shifts(2, 2, "office"))])
     == "Ana hours_paid -2..4 108.82, leaves 60.32"
-  expect advice(policy(), [ana([week(362)], shifts(365, 1, 3))])
-    == "Ana hours_paid 362..368 95.14, leaves 74.00"
+  expect advice(owners_policy(), [
+    ana([week(362)], shifts(365, 365, "rope") + shifts(366, 368, "office")),
+  ]) == "Ana hours_paid 362..368 95.14, leaves 74.00"
 }
 
 test "hours paid that only help along with a certificate are asked for" {
   expect advice(
-    policy([("rope", 1500)]),
-    [ana([week(1)], shifts(1, 0, 5))],
+    with_minimum(owners_policy(), "rope", 1500),
+    [ana([week(1)], shifts(1, 5, "office"))],
     [uninsured("A", "rope", 1000)],
-  ) == "Ana hours_paid 1..7 0.00, A certificate 1..7 0.00, leaves 5.60"
+  ) == "Ana hours_paid 1..7 0.00, A certificate 1..10 0.00, leaves 5.60"
 }
 
 test "hours paid that would raise the premium aren't asked for, and nor are time records" {
-  expect advice(policy(), [ana([week(-2)], shifts(1, 3, 1))]) == "leaves 169.14"
-  expect advice(policy([("office", 5000)]), [ana([week(1)], shifts(1, 1, 4))]) == "leaves 296.00"
+  expect advice(owners_policy(), [ana([week(-2)], shifts(1, 3, "rope") + shifts(4, 4, "office"))])
+    == "leaves 169.14"
+  expect advice(with_minimum(owners_policy(), "office", 5000), [
+    ana([week(1)], shifts(1, 1, "rope") + shifts(2, 5, "office")),
+  ]) == "leaves 296.00"
 }
 
 test "just the pay periods inside the policy are listed, if their hours paid save more" {
   // Those for the last week would bring 685.72 more inside the policy, and on ropes.
   wages = [week(1), week(8), week(362)]
-  expect advice(policy(), [ana(wages, shifts(1, 0, 5) + shifts(362, 4, 0))])
+  expect advice(owners_policy(), [ana(wages, shifts(1, 5, "office") + shifts(362, 365, "rope"))])
     == "Ana time_records 8..14 290.40, Ana hours_paid 1..7 290.40, leaves 180.34"
 }
 
 test "all the pay periods are listed if those inside the policy save no more" {
   wages = [week(1), week(362)]
-  expect advice(policy(), [ana(wages, shifts(1, 0, 5) + shifts(362, 7, 0))])
+  expect advice(owners_policy(), [ana(wages, shifts(1, 5, "office") + shifts(362, 368, "rope"))])
     == "Ana hours_paid 1..7 362..368 290.40, leaves 174.74"
-  expect advice(policy(), [ana(wages, shifts(1, 0, 5) + shifts(365, 4, 0))])
+  expect advice(owners_policy(), [ana(wages, shifts(1, 5, "office") + shifts(365, 368, "rope"))])
     == "Ana hours_paid 1..7 362..368 385.54, leaves 79.60"
 }
 
 test "a pay period across an end is left out even if it helps, when the other end does more harm" {
-  time_records = shifts(-5, 4, 0) + shifts(8, 0, 5) + shifts(362, 4, 0)
-  expect advice(policy(), [ana([week(-5), week(8), week(362)], time_records)])
+  time_records = shifts(-5, -2, "rope") + shifts(8, 12, "office") + shifts(362, 365, "rope")
+  expect advice(owners_policy(), [ana([week(-5), week(8), week(362)], time_records)])
     == "Ana hours_paid 8..14 290.40, leaves 217.03"
 }
 
 // With the certificate they'd be rid of the minimum, but until then they bring more pay inside.
 test "hours paid that would raise the premium by themselves wait for the other documents" {
-  employee = Employee {
-    ..ana([week(-5)], [worked(1, "ground", 8)]),
-    classes: Set.of(["rope", "ground"]),
-  }
-
-  terms = policy([("rope", 1500)])
-  expect advice(terms, [employee], [uninsured("A", "rope", 10_000)])
-    == "A certificate 1..7 392.29, leaves 1500.00"
-  expect advice(terms, [employee]) == "Ana hours_paid -5..1 1420.00, leaves 80.00"
+  employee = ana([week(-5)], [worked(1, "ground", 8)], ["rope", "ground"])
+  var policy = with_minimum(owners_policy(), "rope", 1500)
+  policy.classes["ground"] = RiskClass { name: "Ground", rate: 5 }
+  expect advice(policy, [employee], [uninsured("A", "rope", 10_000)])
+    == "A certificate 1..10 392.29, leaves 1500.00"
+  expect advice(policy, [employee]) == "Ana hours_paid -5..1 1420.00, leaves 80.00"
 }
 
 test "an audit isn't refused because the hours paid would make its premium too large" {
-  var terms = policy()
-  for class in ["rope", "office"] { terms.classes[class].rate = 200 }
+  var policy = owners_policy()
+  for class in ["rope", "office"] { policy.classes[class].rate = 200 }
   wage = Wage { ..week(-5), regular: Money.units(7_000_000_000_000_000_000) }
-  expect advice(terms, [ana([wage], shifts(1, 0, 1))]) == "leaves 20000000000000000.00"
+  expect advice(policy, [ana([wage], shifts(1, 1, "office"))]) == "leaves 20000000000000000.00"
 
   // Nor does that hide the saving from another week.
-  terms.classes["office"].rate = 199
-  expect advice(terms, [ana([wage, week(8)], shifts(1, 0, 1) + shifts(8, 0, 5))])
+  policy.classes["office"].rate = 199
+  expect advice(policy, [ana([wage, week(8)], shifts(1, 1, "office") + shifts(8, 12, "office"))])
     == "Ana hours_paid 8..14 16.00, leaves 20000000000003184.00"
 }
 
 test "one employee's equal savings are time records, the hours paid, and then overtime rates" {
   with_overtime = Wage { ..week(1), hours: 8, overtime: [Overtime { pay: 3000 }] }
-  employee = ana([with_overtime, week(8), week(15)], shifts(1, 1, 0) + shifts(8, 0, 5))
-  expect advice(Policy { ..policy(), minimum: 1400 }, [employee])
+  employee = ana([with_overtime, week(8), week(15)], shifts(1, 1, "rope") + shifts(8, 12, "office"))
+  expect advice(Policy { ..owners_policy(), minimum: 1400 }, [employee])
     == "Ana time_records 15..21 43.00, Ana hours_paid 8..14 43.00, Ana overtime_rates 1..7 43.00, "
       + "leaves 1400.00"
 }
 
 test "the final figure is one document's if the hours paid bring in a minimum above that" {
-  employees = [ana([week(1)], shifts(1, 0, 5))]
-  expect advice(policy([("office", 950)]), employees, [uninsured("A", "rope", 4000)])
-    == "A certificate 1..7 740.00, Ana hours_paid 1..7 86.00, leaves 296.00"
+  employees = [ana([week(1)], shifts(1, 5, "office"))]
+  expect advice(with_minimum(owners_policy(), "office", 950), employees, [
+    uninsured("A", "rope", 4000),
+  ]) == "A certificate 1..10 740.00, Ana hours_paid 1..7 86.00, leaves 296.00"
 }
 
 test "once the hours are given, any records still missing are asked for" {
-  expect advice(policy(), [ana([Wage { ..week(1), hours: 40 }], shifts(1, 1, 1))])
-    == "Ana time_records 1..7 174.24, leaves 63.68"
-}
-
-// She has no time records.
-fn bo(regular: Amount, classes: [Text]) -> Employee {
-  Employee { name: "Bo", classes: Set.of(classes), wages: [Wage { ..week(1), regular }] }
+  expect advice(owners_policy(), [
+    ana([week(1, hours: 40)], shifts(1, 1, "rope") + shifts(2, 2, "office")),
+  ]) == "Ana time_records 1..7 174.24, leaves 63.68"
 }
 
 // Ana's hours would keep the premium at 900, by the office's minimum.
 test "hours paid that don't help hide no documents that help together" {
-  var terms = policy([("ground", 900), ("office", 900)])
-  terms.classes["ground"].rate = 30
-  var employees = [bo(100, ["ground", "rope"]), ana([week(1)], shifts(1, 0, 5))]
+  var policy = with_minimum(owners_policy(), "office", 900)
+  policy.classes["ground"] = RiskClass { name: "Ground", rate: 30, minimum: 900 }
+  var employees = [
+    unrecorded("Bo", ["ground", "rope"], 100),
+    ana([week(1)], shifts(1, 5, "office")),
+  ]
   if each(false, true) { employees.reverse() }
-  expect advice(terms, employees, [uninsured("A", "ground", 100)])
-    == "Bo time_records 1..7 0.00, A certificate 1..7 0.00, leaves 314.50"
+  expect advice(policy, employees, [uninsured("A", "ground", 100)])
+    == "Bo time_records 1..7 0.00, A certificate 1..10 0.00, leaves 314.50"
 }
 
 // With Ana's hours the premium would be 900 whichever class Bo's records showed.
 test "hours paid that don't help don't spoil the choice of classes" {
-  var terms = policy([("ground", 100), ("office", 900)])
-  terms.classes["dive"] = RiskClass { name: "Diving", rate: 30, minimum: 900 }
-  employees = [ana([week(1)], shifts(1, 0, 5)), bo(1000, ["dive", "rope", "ground"])]
-  expect advice(terms, employees, [uninsured("A", "rope", 100)])
-    == "Bo time_records 1..7 535.50, A certificate 1..7 0.00, leaves 346.00"
+  var policy = with_minimum(owners_policy(), "office", 900)
+  policy.classes["ground"] = RiskClass { name: "Ground", rate: 5, minimum: 100 }
+  policy.classes["dive"] = RiskClass { name: "Diving", rate: 30, minimum: 900 }
+  employees = [
+    ana([week(1)], shifts(1, 5, "office")),
+    unrecorded("Bo", ["dive", "rope", "ground"], 1000),
+  ]
+  expect advice(policy, employees, [uninsured("A", "rope", 100)])
+    == "Bo time_records 1..7 535.50, A certificate 1..10 0.00, leaves 346.00"
 }
 
 // Either Bo's records or Ana's hours would reach the policy's minimum, once A's certificate is in.
 test "if the hours paid would do as well as an earlier document, they're the one that's listed" {
-  var terms = Policy { ..policy([("ground", 900), ("office", 10)]), minimum: 400 }
-  terms.classes["desk"] = RiskClass { name: "Desk", rate: 0.35 }
-  employees = [bo(1600, ["rope", "desk"]), ana([week(1)], shifts(1, 0, 5))]
-  expect advice(terms, employees, [uninsured("A", "ground", 100)])
-    == "A certificate 1..7 308.00, Ana hours_paid 1..7 0.00, leaves 400.00"
+  var policy = Policy { ..with_minimum(owners_policy(), "office", 10), minimum: 400 }
+  policy.classes["ground"] = RiskClass { name: "Ground", rate: 5, minimum: 900 }
+  policy.classes["desk"] = RiskClass { name: "Desk", rate: 0.35 }
+  employees = [unrecorded("Bo", ["rope", "desk"], 1600), ana([week(1)], shifts(1, 5, "office"))]
+  expect advice(policy, employees, [uninsured("A", "ground", 100)])
+    == "A certificate 1..10 308.00, Ana hours_paid 1..7 0.00, leaves 400.00"
 }

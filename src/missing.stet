@@ -1,7 +1,7 @@
 // Finds the missing documents that would lower a premium, by rating the payroll again with them.
 import json { Json }
 import ./ledger { Line }
-import ./money { Amount, Money, TooLarge }
+import ./money { Amount, TooLarge }
 import ./period { Period }
 import ./policy { Code, Policy }
 import ./premium { Payroll }

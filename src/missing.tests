@@ -1,41 +1,28 @@
-import ./audit
 import ./employee { Employee }
+import ./outcomes { advice, audit_of, statement_of }
 import ./policy { Credit, Rate }
-import ./report
-import ./samples { certificate, days, plain_policy, worked }
-import ./subcontractor { Invoice, Subcontractor }
+import ./samples {
+  ana, certificate, days, inspector, plain_policy, uninsured, unrecorded, week, with_minimum,
+  worked,
+}
+import ./subcontractor { Subcontractor }
 import ./wage { Overtime, Wage }
 
-fn uninsured(name: Str, class: Str, amount: Amount) -> Subcontractor {
-  Subcontractor { name, class, invoices: [Invoice { number: "1", period: days(1, 10), amount }] }
-}
-
-// She has no time records, and no rate for her overtime.
-fn ana() -> Employee {
-  wage = Wage { period: days(1, 7), hours: 48, regular: 1000, overtime: [Overtime { pay: 300 }] }
-  Employee { name: "Ana", classes: Set.of(["rope", "ground", "office"]), wages: [wage] }
-}
-
-fn advice(policy: Policy, employees: [Employee], subcontractors: [Subcontractor]) -> Text {
-  missing = audit.run(policy, Records { employees, subcontractors }).missing
-  requests = missing.documents.map(each => "{each.payee} {each.document.name} {each.saving}, ")
-  requests.join("") + "leaves {missing.premium_with_all}"
-}
-
-fn with_minimum(class: Str, minimum: Amount) -> Policy {
-  var policy = plain_policy()
-  policy.classes[class].minimum = minimum
-  policy
+// Ana has no time records, and no rate for her overtime.
+fn undocumented() -> Employee {
+  inspector([Wage { ..week(1, 1000, hours: 48), overtime: [Overtime { pay: 300 }] }])
 }
 
 test "documents are listed by what they'd save" {
-  expect advice(plain_policy(), [ana()], [uninsured("A", "rope", 500)])
-    == "Ana time_records 253.50, A certificate 100.00, Ana overtime_rates 20.00, leaves 6.00"
+  expect advice(plain_policy(), [undocumented()], [uninsured("A", "rope", 500)])
+    == "Ana time_records 1..7 253.50, A certificate 1..10 100.00, "
+      + "Ana overtime_rates 1..7 20.00, leaves 6.00"
 }
 
 test "a saving is after discounts" {
   policy = Policy { ..plain_policy(), credits: [Credit { name: "Safety", percent: 10 }] }
-  expect advice(policy, [], [uninsured("A", "rope", 500)]) == "A certificate 90.00, leaves 0.00"
+  expect advice(policy, [], [uninsured("A", "rope", 500)])
+    == "A certificate 1..10 90.00, leaves 0.00"
 }
 
 test "nothing is asked of a subcontractor who's insured" {
@@ -48,80 +35,73 @@ test "nothing is asked of a subcontractor who's insured" {
 }
 
 test "a saving stops at the policy's minimum, and nothing is asked for there" {
-  firms = [uninsured("A", "rope", 500)]
-  expect advice(Policy { ..plain_policy(), minimum: 70 }, [], firms)
-    == "A certificate 30.00, leaves 70.00"
-  expect advice(Policy { ..plain_policy(), minimum: 400 }, [ana()], firms) == "leaves 400.00"
+  subcontractors = [uninsured("A", "rope", 500)]
+  expect advice(Policy { ..plain_policy(), minimum: 70 }, [], subcontractors)
+    == "A certificate 1..10 30.00, leaves 70.00"
+  expect advice(Policy { ..plain_policy(), minimum: 400 }, [undocumented()], subcontractors)
+    == "leaves 400.00"
 }
 
 test "overtime rates aren't asked for if the policy doesn't exclude the premium" {
   policy = Policy { ..plain_policy(), excludes_overtime_premium: false }
-  expect advice(policy, [ana()], []) == "Ana time_records 253.50, leaves 6.50"
+  expect advice(policy, [undocumented()]) == "Ana time_records 1..7 253.50, leaves 6.50"
 }
 
 test "time records aren't asked for if every class costs the same" {
   var policy = plain_policy()
   for class in ["ground", "office"] { policy.classes[class].rate = 20 }
-  expect advice(policy, [ana()], []) == "Ana overtime_rates 20.00, leaves 240.00"
+  expect advice(policy, [undocumented()]) == "Ana overtime_rates 1..7 20.00, leaves 240.00"
 }
 
 test "the hope for time records avoids a class with a high minimum" {
-  expect advice(with_minimum("office", 5000), [ana()], [])
-    == "Ana time_records 195.00, Ana overtime_rates 20.00, leaves 60.00"
+  expect advice(with_minimum(plain_policy(), "office", 5000), [undocumented()])
+    == "Ana time_records 1..7 195.00, Ana overtime_rates 1..7 20.00, leaves 60.00"
 }
 
 test "the hope for time records is the class that saves the most, and not the first that saves" {
-  expect advice(with_minimum("office", 200), [ana()], [])
-    == "Ana time_records 195.00, Ana overtime_rates 20.00, leaves 60.00"
+  expect advice(with_minimum(plain_policy(), "office", 200), [undocumented()])
+    == "Ana time_records 1..7 195.00, Ana overtime_rates 1..7 20.00, leaves 60.00"
 }
 
 test "documents that only help together are all asked for" {
-  firms = [uninsured("A", "rope", 100), uninsured("B", "rope", 100)]
-  expect advice(with_minimum("rope", 900), [], firms)
-    == "A certificate 0.00, B certificate 0.00, leaves 0.00"
+  subcontractors = [uninsured("A", "rope", 100), uninsured("B", "rope", 100)]
+  expect advice(with_minimum(plain_policy(), "rope", 900), [], subcontractors)
+    == "A certificate 1..10 0.00, B certificate 1..10 0.00, leaves 0.00"
 }
 
 test "a document that adds nothing to the others isn't asked for" {
-  policy = Policy { ..with_minimum("rope", 900), minimum: 60 }
-  firms = [
+  policy = Policy { ..with_minimum(plain_policy(), "rope", 900), minimum: 60 }
+  subcontractors = [
     uninsured("A", "rope", 100),
     uninsured("B", "ground", 1000),
     uninsured("C", "ground", 1000),
   ]
-  expect advice(policy, [], firms) == "A certificate 800.00, C certificate 0.00, leaves 60.00"
+  expect advice(policy, [], subcontractors)
+    == "A certificate 1..10 800.00, C certificate 1..10 0.00, leaves 60.00"
 }
 
 test "time records that only help along with others avoid a class with the same minimum" {
-  var policy = with_minimum("rope", 900)
+  var policy = with_minimum(plain_policy(), "rope", 900)
   policy.classes["office"].minimum = 900
-  expect advice(policy, [ana()], [uninsured("A", "rope", 100)])
-    == "Ana time_records 0.00, Ana overtime_rates 0.00, A certificate 0.00, leaves 60.00"
+  expect advice(policy, [undocumented()], [uninsured("A", "rope", 100)])
+    == "Ana time_records 1..7 0.00, Ana overtime_rates 1..7 0.00, A certificate 1..10 0.00, "
+      + "leaves 60.00"
 }
 
 // By themselves, her records would round the premium up from 0.01 to 0.02.
 test "a cent of rounding doesn't hide documents that help together" {
-  wages: List<Wage> = [Wage { period: days(1, 7), regular: 0.03 }]
-  employee = Employee { name: "Ana", classes: Set.of(["rope", "ground"]), wages }
-  firms = [uninsured("A", "rope", 0.03), uninsured("B", "ground", 0.07)]
-  expect advice(plain_policy(), [employee], firms)
-    == "Ana time_records 0.00, A certificate 0.00, B certificate 0.00, leaves 0.00"
+  employee = unrecorded("Ana", ["rope", "ground"], 0.03)
+  subcontractors = [uninsured("A", "rope", 0.03), uninsured("B", "ground", 0.07)]
+  expect advice(plain_policy(), [employee], subcontractors)
+    == "Ana time_records 1..7 0.00, A certificate 1..10 0.00, B certificate 1..10 0.00, leaves 0.00"
 }
 
 // Her one cent is in the office, and goes to the ground once that has most of her hours.
 test "a saving allows for the odd cent that fuller time records move" {
-  employee = Employee {
-    name: "Ana",
-    classes: Set.of(["ground", "office"]),
-    wages: [Wage { period: days(1, 7), hours: 5, regular: 0.01 }],
-    time_records: [worked(1, "ground", 1), worked(2, "office", 2)],
-  }
-
-  expect advice(with_minimum("office", 50), [employee], []) == "Ana time_records 50.00, leaves 0.00"
-}
-
-// All of her pay is in the higher of her two classes, for lack of time records.
-fn unrecorded(name: Str, classes: [Text], regular: Amount) -> Employee {
-  Employee { name, classes: Set.of(classes), wages: [Wage { period: days(1, 7), regular }] }
+  time_records = [worked(1, "ground", 1), worked(2, "office", 2)]
+  employee = ana([week(1, 0.01, hours: 5)], time_records, ["ground", "office"])
+  expect advice(with_minimum(plain_policy(), "office", 50), [employee])
+    == "Ana time_records 1..7 50.00, leaves 0.00"
 }
 
 // Bo's records save 50 by themselves, but only by bringing in the minimum for ground work.
@@ -131,17 +111,17 @@ test "a minimum that one saving brings in doesn't limit what all the documents c
     unrecorded("Bo", ["rope", "ground"], 500),
   ]
 
-  expect advice(with_minimum("ground", 950), employees, [])
-    == "Ana time_records 877.50, Bo time_records 50.00, leaves 122.50"
+  expect advice(with_minimum(plain_policy(), "ground", 950), employees)
+    == "Ana time_records 1..7 877.50, Bo time_records 1..7 50.00, leaves 122.50"
 }
 
 // With Ana in the office the premium stays at 899, and B's certificate would make no difference.
 test "a minimum just below the premium doesn't hide a document that would help" {
-  var policy = with_minimum("rope", 900)
+  var policy = with_minimum(plain_policy(), "rope", 900)
   policy.classes["office"].minimum = 899
   employees = [unrecorded("Ana", ["rope", "ground", "office"], 100)]
   expect advice(policy, employees, [uninsured("A", "rope", 100), uninsured("B", "ground", 12_000)])
-    == "Ana time_records 0.00, A certificate 0.00, B certificate 0.00, leaves 5.00"
+    == "Ana time_records 1..7 0.00, A certificate 1..10 0.00, B certificate 1..10 0.00, leaves 5.00"
 }
 
 fn with_one_rate(rate: Rate) -> Policy {
@@ -159,7 +139,7 @@ test "a document isn't asked for if it only helps along with one that isn't" {
   ]
 
   employees[0].wages[0].overtime.push(Overtime { pay: 0.16 })
-  expect advice(with_one_rate(123.45), employees, []) == "Ana overtime_rates 0.06, leaves 23.28"
+  expect advice(with_one_rate(123.45), employees) == "Ana overtime_rates 1..7 0.06, leaves 23.28"
 }
 
 // The premium is 0.03 with neither's records or with both, and 0.02 with just one's.
@@ -171,14 +151,17 @@ test "savings that are only rounding and cancel out still promise the lower prem
     unrecorded("Di", ["office"], 0.01),
   ]
 
-  expect advice(with_one_rate(50), employees, [])
-    == "Ana time_records 0.01, Bo time_records 0.01, leaves 0.02"
-  expect not promises_all(with_one_rate(50), employees, [])
+  expect advice(with_one_rate(50), employees)
+    == "Ana time_records 1..7 0.01, Bo time_records 1..7 0.01, leaves 0.02"
+  expect not promises_all(with_one_rate(50), employees)
 }
 
-fn promises_all(policy: Policy, employees: [Employee], subcontractors: [Subcontractor]) -> Bool {
-  result = audit.run(policy, Records { employees, subcontractors })
-  report.statement(policy, result).contains("With all of these")
+fn promises_all(
+  policy: Policy,
+  employees: [Employee],
+  subcontractors: [Subcontractor] = [],
+) -> Bool {
+  statement_of(policy, employees, subcontractors).contains("With all of these")
 }
 
 test "time records aren't asked for a pay period in which nothing was paid" {
@@ -188,30 +171,30 @@ test "time records aren't asked for a pay period in which nothing was paid" {
     Wage { period: days(15, 21), regular: 0, overtime: [Overtime { pay: 300, multiplier: 1.5 }] },
   ])
 
-  requests = audit.run(plain_policy(), Records { employees: [employee] }).missing.documents
+  requests = audit_of(plain_policy(), [employee]).missing.documents
   expect requests.size == 1 and requests[0].periods == [days(1, 7), days(15, 21)]
 }
 
 test "the rate of overtime that paid nothing isn't asked for" {
-  var employee = Employee { ..ana(), classes: Set.of(["rope"]) }
+  var employee = Employee { ..undocumented(), classes: Set.of(["rope"]) }
   employee.wages.push(Wage { period: days(8, 14), regular: 1000, overtime: [Overtime { pay: 0 }] })
-  requests = audit.run(plain_policy(), Records { employees: [employee] }).missing.documents
+  requests = audit_of(plain_policy(), [employee]).missing.documents
   expect requests.size == 1 and requests[0].periods == [days(1, 7)]
 }
 
 // Ana's records reach the policy's minimum in the office. On the ground they'd need B's
 // certificate.
 test "the documents listed aren't said to cost more for the lack of one that isn't listed" {
-  var policy = Policy { ..with_minimum("office", 100), minimum: 500 }
+  var policy = Policy { ..with_minimum(plain_policy(), "office", 100), minimum: 500 }
   employees = [unrecorded("Ana", ["rope", "ground", "office"], 10_000.09)]
-  firms = [uninsured("A", "rope", 100), uninsured("B", "ground", 0.09)]
-  expect advice(policy, employees, firms)
-    == "Ana time_records 1520.02, A certificate 20.00, leaves 500.00"
-  expect promises_all(policy, employees, firms)
+  subcontractors = [uninsured("A", "rope", 100), uninsured("B", "ground", 0.09)]
+  expect advice(policy, employees, subcontractors)
+    == "Ana time_records 1..7 1520.02, A certificate 1..10 20.00, leaves 500.00"
+  expect promises_all(policy, employees, subcontractors)
 
   policy.classes["rope"].minimum = 3000
   expect advice(policy, employees, [uninsured("B", "ground", 1000)])
-    == "Ana time_records 2500.00, leaves 500.00"
+    == "Ana time_records 1..7 2500.00, leaves 500.00"
   expect promises_all(policy, employees, [uninsured("B", "ground", 1000)])
 }
 
@@ -222,6 +205,6 @@ test "one document that saves only by the luck of an odd cent isn't said to cost
     unrecorded("Bo", ["office"], 0.01),
   ]
 
-  expect advice(with_one_rate(50), employees, []) == "Ana time_records 0.01, leaves 0.01"
-  expect promises_all(with_one_rate(50), employees, [])
+  expect advice(with_one_rate(50), employees) == "Ana time_records 1..7 0.01, leaves 0.01"
+  expect promises_all(with_one_rate(50), employees)
 }

@@ -1,7 +1,7 @@
 // Tries whole audits of generated firms, against a plain model that calls none of the audit's code.
 // The model works in cents, one day at a time.
 import time { Date }
-import ./audit { Audit }
+import ./audit
 import ./employee { Employee, TimeRecord }
 import ./ledger { Charge, Kind, Line }
 import ./missing { Missing, Request }

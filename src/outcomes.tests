@@ -4,6 +4,7 @@ import ./employee { Employee }
 import ./policy { Policy }
 import ./records { Records }
 import ./report
+import ./samples { day }
 import ./subcontractor { Subcontractor }
 
 pub fn audit_of(
@@ -31,4 +32,16 @@ pub fn with_ledger(
 ) -> Text {
   result = audit_of(policy, employees, subcontractors)
   report.statement(policy, result) + "\n" + report.ledger_table(result.ledger)
+}
+
+// Says what's asked for, with the numbers of its days and its saving, and then the final figure.
+pub fn advice(policy: Policy, employees: [Employee], subcontractors: [Subcontractor] = []) -> Text {
+  missing = audit_of(policy, employees, subcontractors).missing
+  zero = day(0).day_number()
+  requests = missing.documents.map(each => {
+    periods = each.periods.map(period => "{period.start() - zero}..{period.end() - 1 - zero}")
+    "{each.payee} {each.document.name} {periods.join(" ")} {each.saving}, "
+  })
+
+  requests.join("") + "leaves {missing.premium_with_all}"
 }

@@ -1,5 +1,5 @@
 // Turns the pay in each class into a premium.
-import ./money { Amount, Money, Percent, TooLarge, nearest_percent }
+import ./money { Amount, Money, TooLarge, nearest_percent }
 import ./policy { Band, Bands, Code, Policy, Rate }
 
 // The pay in each class. A class that's left out has none.

@@ -90,7 +90,7 @@ test "a premium that's too large is refused" {
 
 test "more pay never costs less" (
   credits: List<Credit>,
-  percents: List<Percent>,
+  percents: List<money.Percent>,
   cents: u16,
   more: u8,
 ) {

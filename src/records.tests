@@ -1,5 +1,5 @@
 import ./employee { TimeRecord }
-import ./samples { certificate, day, days, plain_policy, worked }
+import ./samples { certificate, days, plain_policy, worked }
 import ./subcontractor { Invoice }
 import ./wage { Wage }
 

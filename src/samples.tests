@@ -50,12 +50,27 @@ pub fn owners_policy() -> Policy {
   }
 }
 
+pub fn with_minimum(take policy: Policy, class: Str, minimum: Amount) -> Policy {
+  policy.classes[class].minimum = minimum
+  policy
+}
+
 pub fn ana(
   wages: [Wage],
   time_records: [TimeRecord] = [],
   classes: [Code] = ["rope", "office"],
 ) -> Employee {
   Employee { name: "Ana", classes: Set.of(classes), wages, time_records }
+}
+
+// Ana, in all three classes of the plain policy.
+pub fn inspector(wages: [Wage], time_records: [TimeRecord] = []) -> Employee {
+  ana(wages, time_records, ["rope", "ground", "office"])
+}
+
+// One week's pay, which is all in the highest class for lack of time records.
+pub fn unrecorded(name: Str, classes: [Code], regular: Amount) -> Employee {
+  Employee { name, classes: Set.of(classes), wages: [week(1, regular)] }
 }
 
 // The wages for seven days from `first` on.
