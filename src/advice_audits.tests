@@ -2,42 +2,28 @@
 import json
 import ./audit
 import ./employee { Employee }
+import ./money { Amount }
 import ./outcomes { audit_of }
 import ./policy { Policy, RiskClass }
-import ./records { Records }
 import ./report
-import ./samples { ana, days, owners_policy, uninsured, week, worked }
-import ./subcontractor { Invoice, Subcontractor }
+import ./samples { ana, days, owners_policy, shifts, uninsured, week, worked }
 import ./wage { Wage }
 
-fn policy() -> Policy {
-  Policy {
-    period: days(1, 365),
-    estimated_premium: 500,
-    classes: Map.of_pairs([
-      ("rope", RiskClass { name: "Rope", rate: 18.5 }),
-      ("office", RiskClass { name: "Office", rate: 0.35 }),
-      ("yard", RiskClass { name: "Yard", rate: 5, minimum: 1500 }),
-    ]),
-  }
+// Her hours paid would move her wages off the ropes, and into a class with a minimum.
+fn in_the_yard() -> Employee {
+  ana([week(152, 2000)], [worked(152, "yard", 8)], ["rope", "yard"])
 }
 
-fn rigger(name: Str) -> Subcontractor {
-  invoice = Invoice { number: "1", period: days(152, 161), amount: 5000 }
-  Subcontractor { name, class: "rope", invoices: [invoice] }
+fn with_yard(minimum: Amount) -> Policy {
+  var policy = owners_policy()
+  policy.classes["yard"] = RiskClass { name: "Yard", rate: 5, minimum }
+  policy
 }
 
 test "the statement and the JSON say when sending every document would cost more" {
-  employee = Employee {
-    name: "Ana",
-    classes: Set.of(["rope", "yard"]),
-    wages: [Wage { period: days(152, 158), regular: 2000 }],
-    time_records: [worked(152, "yard", 8)],
-  }
-
-  records = Records { employees: [employee], subcontractors: [rigger("Granite"), rigger("Summit")] }
-  result = audit.run(policy(), records)
-  expect report.statement(policy(), result) == """
+  riggers = ["Granite", "Summit"].map(name => uninsured(name, "rope", 5000, days(152, 161)))
+  result = audit_of(with_yard(1500), [in_the_yard()], riggers)
+  expect report.statement(with_yard(1500), result) == """
     Premium audit for 2026-01-01 to 2026-12-31
 
     Pay
@@ -66,11 +52,8 @@ test "the statement and the JSON say when sending every document would cost more
 }
 
 test "the JSON says when the figure is the first document's alone" {
-  var terms = owners_policy()
-  terms.classes["yard"] = RiskClass { name: "Yard", rate: 5, minimum: 1000 }
-  employee = ana([week(152, 2000)], [worked(152, "yard", 8)], ["rope", "yard"])
   granite = uninsured("Granite", "rope", 4000, days(152, 161))
-  expect json.encode(audit_of(terms, [employee], [granite]))
+  expect json.encode(audit_of(with_yard(1000), [in_the_yard()], [granite]))
     == [
       `{"balance":{"extra_premium":610.00},"premium":{"classes":[{"class":"rope","pay":6000.00,`,
       `"premium":1110.00},{"class":"office","pay":0.00,"premium":0.00},{"class":"yard",`,
@@ -91,20 +74,10 @@ test "the JSON says when the figure is the first document's alone" {
 }
 
 test "a pay period across the policy's end doesn't hide the hours paid for a week in June" {
-  office = [152, 153].map(number => worked(number, "office", 8))
-  rope = [154, 155, 156, 362, 363, 364, 365].map(number => worked(number, "rope", 8))
-  employee = Employee {
-    name: "Ana",
-    classes: Set.of(["rope", "office"]),
-    wages: [
-      Wage { period: days(152, 158), regular: 2000 },
-      Wage { period: days(362, 375), regular: 1600 },
-    ],
-    time_records: office + rope,
-  }
-
-  result = audit.run(policy(), Records { employees: [employee] })
-  expect report.statement(policy(), result) == """
+  wages = [week(152, 2000), Wage { period: days(362, 375), regular: 1600 }]
+  time_records = shifts(152, 153, "office") + shifts(154, 156, "rope") + shifts(362, 365, "rope")
+  result = audit_of(owners_policy(), [ana(wages, time_records)])
+  expect report.statement(owners_policy(), result) == """
     Premium audit for 2026-01-01 to 2026-12-31
 
     Pay

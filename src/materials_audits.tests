@@ -1,43 +1,26 @@
 // Whole audits with materials, exactly as the owner wrote them out.
 import json
-import ./audit
 import ./employee { Employee }
 import ./money { Amount, Percent }
 import ./other_pay { OtherPay }
-import ./policy { Policy, RiskClass }
-import ./records { Records }
-import ./report
-import ./samples { days }
+import ./outcomes { audit_of, with_ledger }
+import ./policy { Policy }
+import ./samples { days, owners_policy, with_minimum }
 import ./subcontractor { Invoice, Subcontractor }
 import ./wage { Overtime, Wage }
 
-fn policy(minimum_labor_percent: Percent = 0) -> Policy {
-  Policy {
-    period: days(1, 365),
-    estimated_premium: 500,
-    classes: Map.of_pairs([
-      ("rope", RiskClass { name: "Rope", rate: 18.5 }),
-      ("office", RiskClass { name: "Office", rate: 0.35 }),
-    ]),
-    minimum_labor_percent,
-  }
-}
-
-// An uninsured subcontractor, with one invoice for a week in June.
-fn granite(amount: Amount, materials: Amount) -> Records {
+// One invoice for a week in June, with no certificate.
+fn granite(amount: Amount, materials: Amount) -> Subcontractor {
   invoice = Invoice { number: "G-1", period: days(152, 158), amount, materials }
-  Records {
-    subcontractors: [Subcontractor { name: "Granite", class: "rope", invoices: [invoice] }],
-  }
+  Subcontractor { name: "Granite", class: "rope", invoices: [invoice] }
 }
 
-fn with_ledger(terms: Policy, records: Records) -> Text {
-  result = audit.run(terms, records)
-  report.statement(terms, result) + "\n" + report.ledger_table(result.ledger)
+fn with_minimum_labor(minimum_labor_percent: Percent) -> Policy {
+  Policy { ..owners_policy(), minimum_labor_percent }
 }
 
 test "materials come off an invoice" {
-  expect with_ledger(policy(), granite(10_000, 3000)) == """
+  expect with_ledger(owners_policy(), [], [granite(10_000, 3000)]) == """
     Premium audit for 2026-01-01 to 2026-12-31
 
     Pay
@@ -65,13 +48,13 @@ test "materials come off an invoice" {
 }
 
 test "each invoice is held to the minimum by itself" {
-  var records = granite(10_000, 8000)
-  records.subcontractors[0].invoices.append([
+  var subcontractor = granite(10_000, 8000)
+  subcontractor.invoices.append([
     Invoice { number: "G-2", period: days(182, 191), amount: 4000, materials: 1000 },
     Invoice { number: "G-3", period: days(257, 261), amount: 600 },
   ])
 
-  expect with_ledger(policy(50), records) == """
+  expect with_ledger(with_minimum_labor(50), [], [subcontractor]) == """
     Premium audit for 2026-01-01 to 2026-12-31
 
     Pay
@@ -106,7 +89,7 @@ test "each invoice is held to the minimum by itself" {
 }
 
 test "a minimum with decimals is rounded up" {
-  expect with_ledger(policy(33.33), granite(1000.01, 1000.01)) == """
+  expect with_ledger(with_minimum_labor(33.33), [], [granite(1000.01, 1000.01)]) == """
     Premium audit for 2026-01-01 to 2026-12-31
 
     Pay
@@ -134,9 +117,8 @@ test "a minimum with decimals is rounded up" {
 }
 
 test "an invoice that's all materials doesn't bring in its class's minimum premium" {
-  var terms = Policy { ..policy(), minimum: 100 }
-  terms.classes["rope"].minimum = 1500
-  expect with_ledger(terms, granite(2400, 2400)) == """
+  policy = Policy { ..with_minimum(owners_policy(), "rope", 1500), minimum: 100 }
+  expect with_ledger(policy, [], [granite(2400, 2400)]) == """
     Premium audit for 2026-01-01 to 2026-12-31
 
     Pay
@@ -157,7 +139,7 @@ test "an invoice that's all materials doesn't bring in its class's minimum premi
 }
 
 test "the statement lists materials after the other exclusions" {
-  ana = Employee {
+  employee = Employee {
     name: "Ana",
     classes: Set.of(["office"]),
     wages: [
@@ -170,7 +152,7 @@ test "the statement lists materials after the other exclusions" {
     other_pay: [OtherPay { kind: :expenses, period: days(152, 158), amount: 250, receipts: 250 }],
   }
 
-  expect with_ledger(policy(50), Records { ..granite(3000, 1500), employees: [ana] }) == """
+  expect with_ledger(with_minimum_labor(50), [employee], [granite(3000, 1500)]) == """
     Premium audit for 2026-01-01 to 2026-12-31
 
     Pay
@@ -207,7 +189,7 @@ test "the statement lists materials after the other exclusions" {
 }
 
 test "materials in the JSON" {
-  expect json.encode(audit.run(policy(90), granite(2000, 700)))
+  expect json.encode(audit_of(with_minimum_labor(90), [], [granite(2000, 700)]))
     == [
       `{"balance":{"refund":167.00},"premium":{"classes":[{"class":"rope","pay":1800.00,`,
       `"premium":333.00},{"class":"office","pay":0.00,"premium":0.00}],`,

@@ -1,35 +1,13 @@
 // Whole audits of records that have a mistake or come near to one, as the owner wrote them out.
-import ./audit
 import ./employee { Employee }
-import ./policy { Policy, RiskClass }
-import ./records { Records }
-import ./report
-import ./samples { certificate, date, dates, days }
-import ./subcontractor { Certificate, Invoice, Subcontractor }
+import ./outcomes { statement_of }
+import ./samples { certificate, date, dates, days, owners_policy, rigger }
+import ./subcontractor { Certificate, Subcontractor }
 import ./wage { Multiplier, Overtime, Wage }
 
-fn policy() -> Policy {
-  Policy {
-    period: days(1, 365),
-    estimated_premium: 500,
-    classes: Map.of_pairs([
-      ("rope", RiskClass { name: "Rope", rate: 18.5 }),
-      ("office", RiskClass { name: "Office", rate: 0.35 }),
-    ]),
-  }
-}
-
 // The statement, or why there is none.
-fn outcome(records: Records) -> Text {
-  result = audit.run(policy(), records) catch e { return "{e}" }
-  report.statement(policy(), result)
-}
-
-// Each invoice is for 10,000.00 in June.
-fn rigger(name: Str, numbers: [Text], certificates: [Certificate] = []) -> Subcontractor {
-  period = dates("2026-06-01", "2026-06-10")
-  invoices = numbers.map(number => Invoice { number, period, amount: 10_000 })
-  Subcontractor { name, class: "rope", invoices, certificates }
+fn outcome(employees: [Employee], subcontractors: [Subcontractor] = []) -> Text {
+  statement_of(owners_policy(), employees, subcontractors) catch e { "{e}" }
 }
 
 fn canceled_in_march() -> Certificate {
@@ -38,7 +16,7 @@ fn canceled_in_march() -> Certificate {
 
 test "a canceled certificate that's also listed as it was issued is refused" {
   granite = rigger("Granite", ["1"], [certificate(days(1, 365)), canceled_in_march()])
-  expect outcome(Records { subcontractors: [granite] })
+  expect outcome([], [granite])
     == "Granite: the certificates for 2026-01-01 to 2026-12-31 disagree about a cancellation"
 }
 
@@ -54,7 +32,7 @@ test "a certificate may be repeated, and one with other dates covers its own day
     ],
   )
 
-  expect outcome(Records { subcontractors: [granite] }) == """
+  expect outcome([], [granite]) == """
     Premium audit for 2026-01-01 to 2026-12-31
 
     Pay
@@ -77,14 +55,14 @@ test "a certificate may be repeated, and one with other dates covers its own day
 }
 
 // All of their pay is 1,500.00 of overtime.
-fn climber(name: Str, multiplier: Multiplier) -> Employee {
+fn on_overtime(name: Str, multiplier: Multiplier) -> Employee {
   overtime = [Overtime { pay: 1500, multiplier }]
   wage = Wage { period: dates("2026-06-01", "2026-06-07"), regular: 0, overtime }
   Employee { name, classes: Set.of(["rope"]), wages: [wage] }
 }
 
 test "a multiplier of 5 is accepted, and an accent tells two names apart" {
-  expect outcome(Records { employees: [climber("Jose", 5), climber("José", 1.5)] }) == """
+  expect outcome([on_overtime("Jose", 5), on_overtime("José", 1.5)]) == """
     Premium audit for 2026-01-01 to 2026-12-31
 
     Pay
@@ -103,11 +81,11 @@ test "a multiplier of 5 is accepted, and an accent tells two names apart" {
 
 test "a Turkish name that's repeated in capitals is refused" {
   subcontractors = [rigger("Yılmaz Rigging", ["1"]), rigger("YILMAZ RIGGING", ["1"])]
-  expect outcome(Records { subcontractors }) == "YILMAZ RIGGING: is listed twice"
+  expect outcome([], subcontractors) == "YILMAZ RIGGING: is listed twice"
 }
 
 test "an invoice that's repeated with lookalike and invisible characters is refused" {
   again = "O\u{2019}Neil \u{200b} G\u{2011}17"
-  expect outcome(Records { subcontractors: [rigger("Granite", ["O'Neil G-17", again])] })
+  expect outcome([], [rigger("Granite", ["O'Neil G-17", again])])
     == "Granite: invoice {again} is listed twice"
 }

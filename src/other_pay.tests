@@ -1,38 +1,14 @@
-import ./audit
-import ./employee { Employee, TimeRecord }
+import ./employee { Employee }
+import ./outcomes { advice, audit_of }
 import ./policy { Policy }
-import ./records { Records }
 import ./report
-import ./samples { days, plain_policy, worked }
+import ./samples {
+  ana, bonus, climber, days, expenses, inspector, leave, plain_policy, week, with_other_pay, worked,
+}
 import ./wage { Overtime, Wage }
 
-fn bonus(first: Int, last: Int, amount: Amount) -> OtherPay {
-  OtherPay { kind: :bonus, period: days(first, last), amount }
-}
-
-fn leave(first: Int, last: Int, amount: Amount) -> OtherPay {
-  OtherPay { kind: :leave, period: days(first, last), amount }
-}
-
-fn expenses(first: Int, last: Int, amount: Amount, receipts: Amount? = none) -> OtherPay {
-  OtherPay { kind: :expenses, period: days(first, last), amount, receipts }
-}
-
-fn week(first: Int, regular: Amount = 1600) -> Wage {
-  Wage { period: days(first, first + 6), hours: 8, regular }
-}
-
-fn ana(wages: [Wage], time_records: [TimeRecord]) -> Employee {
-  Employee { name: "Ana", classes: Set.of(["rope", "ground", "office"]), wages, time_records }
-}
-
-// She has a week on ropes and then one in the office.
-fn climber() -> Employee {
-  ana([week(1), week(8)], [worked(1, "rope", 8), worked(8, "office", 8)])
-}
-
 fn ledger_of(employee: Employee, other_pay: [OtherPay], policy: Policy) -> List<Line> {
-  audit.run(policy, Records { employees: [Employee { ..employee, other_pay }] }).ledger
+  audit_of(policy, [with_other_pay(employee, other_pay)]).ledger
 }
 
 // Says where each part of the payment went.
@@ -60,7 +36,10 @@ test "leave follows all of the pay periods, wherever its days are" {
 }
 
 test "it's the wages' charge that's followed, and not their hours or their pay outside the policy" {
-  employee = ana([week(-5, 700), week(8, 300), week(400)], [worked(8, "office", 8)])
+  employee = inspector(
+    [week(-5, 700, hours: 8), week(8, 300, hours: 8), week(400, hours: 8)],
+    [worked(8, "office", 8)],
+  )
   expect placed(employee, leave(20, 24, 1000)) == "750.00 office as_wages, 250.00 rope as_wages"
 }
 
@@ -80,18 +59,18 @@ test "with no charged wages to follow, it all goes to the highest class" {
   expect placed(climber(), bonus(15, 365, 100)) == "100.00 rope no_wages"
 
   // These have no wages, no pay, or only hours that were worked before the policy.
-  wages = each(List<Wage>(), [week(-2, 0)], [week(-2)])
+  wages = each(List<Wage>(), [week(-2, 0, hours: 8)], [week(-2, hours: 8)])
   payment = each(bonus(1, 4, 100), leave(1, 4, 100))
-  expect placed(ana(wages, [worked(0, "office", 8)]), payment) == "100.00 rope no_wages"
+  expect placed(inspector(wages, [worked(0, "office", 8)]), payment) == "100.00 rope no_wages"
 }
 
 test "an employee with one class needs no wages to follow" {
-  employee = Employee { ..ana([week(1)], []), classes: Set.of(["office"]) }
+  employee = ana([week(1, hours: 8)], classes: ["office"])
   expect placed(employee, bonus(each(1, 8), 31, 100)) == "100.00 office only_class"
 }
 
 test "the share inside the policy is by calendar days and rounded down, whatever the records show" {
-  employee = ana([week(-2)], [worked(1, "office", 8)])
+  employee = inspector([week(-2, hours: 8)], [worked(1, "office", 8)])
   expect placed(employee, bonus(0, 2, 100)) == "66.66 office as_wages, 33.34 outside_policy"
   expect placed(employee, bonus(-2, 0, 100)) == "100.00 outside_policy"
   expect placed(employee, leave(366, 370, 100)) == "100.00 outside_policy"
@@ -101,10 +80,10 @@ test "the share inside the policy is by calendar days and rounded down, whatever
 }
 
 test "odd cents go to the largest remainders, and in a tie to the lower class" {
-  even = ana([week(1)], [worked(1, "ground", 4), worked(2, "office", 4)])
+  even = inspector([week(1, hours: 8)], [worked(1, "ground", 4), worked(2, "office", 4)])
   expect placed(even, bonus(1, 7, 100.01)) == "50.01 office as_wages, 50.00 ground as_wages"
 
-  uneven = ana([week(1)], [worked(1, "ground", 5), worked(2, "office", 3)])
+  uneven = inspector([week(1, hours: 8)], [worked(1, "ground", 5), worked(2, "office", 3)])
   expect placed(uneven, bonus(1, 7, 0.01)) == "0.01 ground as_wages"
 }
 
@@ -147,50 +126,49 @@ test "each payment has a line after the wages, in the order given, and identical
 
 test "wages or other pay that are too large to add up are refused" {
   most = Money.units(Int.max_value())
-  expect placed(ana([week(1, most), week(8, most)], []), leave(1, 1, 1)) fails TooLarge {}
+  expect placed(
+    inspector([week(1, most, hours: 8), week(8, most, hours: 8)]),
+    leave(1, 1, 1),
+  ) fails TooLarge {}
   expect placed(climber(), bonus(1, 365, most)) fails TooLarge {}
 }
 
-// Says what's asked for, with the numbers of its days and its saving.
-fn advice(employee: Employee, other_pay: [OtherPay], policy: Policy = plain_policy()) -> Text {
-  missing = audit.run(policy, Records { employees: [Employee { ..employee, other_pay }] }).missing
-  zero = days(0, 0).start()
-  requests = missing.documents.map(each => {
-    periods = each.periods.map(period => "{period.start() - zero}..{period.end() - 1 - zero}")
-    "{each.document.name} {periods.join(" ")} {each.saving}, "
-  })
-
-  requests.join("") + "leaves {missing.premium_with_all}"
-}
-
 test "the saving from time records counts the other pay that would move, and no more" {
-  employee = ana([week(1, 1000), week(8, 1000)], [worked(8, "rope", 8)])
-  expect advice(employee, [bonus(1, 7, 1000)]) == "time_records 1..7 390.00, leaves 210.00"
-  expect advice(employee, [leave(1, 7, 1000)]) == "time_records 1..7 292.50, leaves 307.50"
-  expect advice(employee, [bonus(each(8, 15), 31, 1000)])
-    == "time_records 1..7 195.00, leaves 405.00"
+  employee = inspector([week(1, 1000, hours: 8), week(8, 1000, hours: 8)], [worked(8, "rope", 8)])
+  expect advice(plain_policy(), [with_other_pay(employee, [bonus(1, 7, 1000)])])
+    == "Ana time_records 1..7 390.00, leaves 210.00"
+  expect advice(plain_policy(), [with_other_pay(employee, [leave(1, 7, 1000)])])
+    == "Ana time_records 1..7 292.50, leaves 307.50"
+  expect advice(plain_policy(), [with_other_pay(employee, [bonus(each(8, 15), 31, 1000)])])
+    == "Ana time_records 1..7 195.00, leaves 405.00"
 }
 
 test "other pay moves with the wages of a pay period that crosses an end of the policy" {
-  expect advice(ana([week(-5, 7000)], []), [bonus(1, 31, 1000)])
-    == "time_records -5..1 390.00, leaves 10.00"
+  expect advice(plain_policy(), [
+    with_other_pay(inspector([week(-5, 7000, hours: 8)]), [bonus(1, 31, 1000)]),
+  ]) == "Ana time_records -5..1 390.00, leaves 10.00"
 }
 
 test "an overtime rate moves no other pay, alone or with time records" {
-  wage = Wage { ..week(1, 700), overtime: [Overtime { pay: 300 }] }
-  expect advice(ana([wage, week(8, 1000)], [worked(8, "ground", 8)]), [leave(20, 21, 2000)])
-    == "time_records 1..7 390.00, overtime_rates 1..7 20.00, leaves 109.50"
+  wage = Wage { ..week(1, 700, hours: 8), overtime: [Overtime { pay: 300 }] }
+  expect advice(plain_policy(), [
+    with_other_pay(inspector([wage, week(8, 1000, hours: 8)], [worked(8, "ground", 8)]), [
+      leave(20, 21, 2000),
+    ]),
+  ]) == "Ana time_records 1..7 390.00, Ana overtime_rates 1..7 20.00, leaves 109.50"
 }
 
 test "the hours paid move other pay too" {
-  employee = ana([Wage { ..week(1, 1000), hours: none }], [worked(1, "office", 8)])
-  expect advice(employee, [leave(20, 21, 1000)]) == "hours_paid 1..7 390.00, leaves 10.00"
+  employee = inspector([week(1, 1000)], [worked(1, "office", 8)])
+  expect advice(plain_policy(), [with_other_pay(employee, [leave(20, 21, 1000)])])
+    == "Ana hours_paid 1..7 390.00, leaves 10.00"
 }
 
 // They'd take the first week's 100 outside the policy, and leave nothing for the bonus to follow.
 test "the hours paid save nothing on a bonus that they'd leave with no wages to follow" {
-  employee = ana([Wage { ..week(-5, 700), hours: none }], [worked(0, "office", 8)])
-  expect advice(employee, [bonus(1, 1, 1000)]) == "hours_paid -5..1 20.00, leaves 200.00"
+  employee = inspector([week(-5, 700)], [worked(0, "office", 8)])
+  expect advice(plain_policy(), [with_other_pay(employee, [bonus(1, 1, 1000)])])
+    == "Ana hours_paid -5..1 20.00, leaves 200.00"
 }
 
 test "receipts are asked for the whole period of each expenses payment that's short of them" {
@@ -204,34 +182,38 @@ test "receipts are asked for the whole period of each expenses payment that's sh
     bonus(8, 9, 1000),
   ]
 
-  expect advice(climber(), payments) == "receipts 1..7 360..369 140.20, leaves 333.00"
+  expect advice(plain_policy(), [with_other_pay(climber(), payments)])
+    == "Ana receipts 1..7 360..369 140.20, leaves 333.00"
 }
 
 test "receipts aren't asked for at the minimum, unless they help along with others" {
-  employee = ana([week(1, 1000)], [])
+  employee = inspector([week(1, 1000, hours: 8)])
   var policy = plain_policy()
   policy.classes["rope"].minimum = 900
-  expect advice(employee, [expenses(8, 9, 100)], policy)
-    == "time_records 1..7 0.00, receipts 8..9 0.00, leaves 5.00"
-  expect advice(climber(), [expenses(8, 9, 100)], policy) == "leaves 900.00"
+  expect advice(policy, [with_other_pay(employee, [expenses(8, 9, 100)])])
+    == "Ana time_records 1..7 0.00, Ana receipts 8..9 0.00, leaves 5.00"
+  expect advice(policy, [with_other_pay(climber(), [expenses(8, 9, 100)])]) == "leaves 900.00"
 }
 
 test "in a tie, receipts follow overtime rates" {
-  employee =
-    ana([Wage { ..week(1, 700), overtime: [Overtime { pay: 300 }] }], [worked(1, "rope", 8)])
-  expect advice(employee, [expenses(1, 7, 100)])
-    == "overtime_rates 1..7 20.00, receipts 1..7 20.00, leaves 180.00"
+  employee = inspector(
+    [Wage { ..week(1, 700, hours: 8), overtime: [Overtime { pay: 300 }] }],
+    [worked(1, "rope", 8)],
+  )
+  expect advice(plain_policy(), [with_other_pay(employee, [expenses(1, 7, 100)])])
+    == "Ana overtime_rates 1..7 20.00, Ana receipts 1..7 20.00, leaves 180.00"
 }
 
 test "expenses that both time records and receipts would lower are only saved once" {
-  expect advice(ana([week(1, 1000)], []), [expenses(1, 7, 1000)])
-    == "time_records 1..7 390.00, receipts 1..7 200.00, leaves 5.00"
+  expect advice(plain_policy(), [
+    with_other_pay(inspector([week(1, 1000, hours: 8)]), [expenses(1, 7, 1000)]),
+  ]) == "Ana time_records 1..7 390.00, Ana receipts 1..7 200.00, leaves 5.00"
 }
 
 // The hours paid move the expenses to the office, but bring all of the wage inside the policy.
 test "the final figure is the receipts' alone if they undo what the hours paid would save" {
-  wage = Wage { ..week(-5, 700), hours: none }
-  employee = ana([wage], [worked(1, "rope", 4), worked(1, "office", 4)])
-  expect advice(employee, [expenses(1, 1, 1000)])
-    == "receipts 1..1 200.00, hours_paid -5..1 45.75, leaves 20.00"
+  wage = week(-5, 700)
+  employee = inspector([wage], [worked(1, "rope", 4), worked(1, "office", 4)])
+  expect advice(plain_policy(), [with_other_pay(employee, [expenses(1, 1, 1000)])])
+    == "Ana receipts 1..1 200.00, Ana hours_paid -5..1 45.75, leaves 20.00"
 }

@@ -1,36 +1,14 @@
 // Whole audits with other pay, exactly as the owner wrote them out.
 import json
-import ./audit { Audit }
-import ./employee { Employee, TimeRecord }
+import ./employee { Employee }
 import ./other_pay { OtherPay }
+import ./outcomes { audit_of, statement_of, with_ledger }
 import ./policy { Policy, RiskClass }
-import ./records { Records }
-import ./report
-import ./samples { days, worked }
+import ./samples { days, owners_policy, shifts }
 import ./wage { Overtime, Wage }
 
-const rope = RiskClass { name: "Rope", rate: 18.5 }
-const office = RiskClass { name: "Office", rate: 0.35 }
-
-fn policy(classes: [(Text, RiskClass)] = [("rope", rope), ("office", office)]) -> Policy {
-  Policy { period: days(1, 365), estimated_premium: 500, classes: Map.of_pairs(classes) }
-}
-
-fn shifts(first: Int, last: Int, class: Str) -> List<TimeRecord> {
-  List.filled_by(last - first + 1, i => worked(first + i, class, 8))
-}
-
-fn audit_of(employee: Employee, terms: Policy = policy()) -> Audit {
-  audit.run(terms, Records { employees: [employee] })
-}
-
-fn with_ledger(employee: Employee, terms: Policy = policy()) -> Text {
-  result = audit_of(employee, terms)
-  report.statement(terms, result) + "\n" + report.ledger_table(result.ledger)
-}
-
 test "a year's bonus follows the year's wages, and a December bonus follows December's" {
-  ana = Employee {
+  employee = Employee {
     name: "Ana",
     classes: Set.of(["rope", "office"]),
     wages: [
@@ -49,7 +27,7 @@ test "a year's bonus follows the year's wages, and a December bonus follows Dece
     ],
   }
 
-  expect with_ledger(ana) == """
+  expect with_ledger(owners_policy(), [employee]) == """
     Premium audit for 2026-01-01 to 2026-12-31
 
     Pay
@@ -81,7 +59,7 @@ test "a year's bonus follows the year's wages, and a December bonus follows Dece
 }
 
 test "leave follows all the wages, and a bonus for the same days has none to follow" {
-  ana = Employee {
+  employee = Employee {
     name: "Ana",
     classes: Set.of(["rope", "office"]),
     wages: [
@@ -97,7 +75,7 @@ test "leave follows all the wages, and a bonus for the same days has none to fol
     ],
   }
 
-  expect with_ledger(ana) == """
+  expect with_ledger(owners_policy(), [employee]) == """
     Premium audit for 2026-01-01 to 2026-12-31
 
     Pay
@@ -141,7 +119,7 @@ test "severance, expenses and pay outside the policy, for an employee with one c
     ],
   }
 
-  expect with_ledger(ben) == """
+  expect with_ledger(owners_policy(), [ben]) == """
     Premium audit for 2026-01-01 to 2026-12-31
 
     Pay
@@ -177,7 +155,7 @@ test "severance, expenses and pay outside the policy, for an employee with one c
 }
 
 test "identical bonuses both count, and bring in no minimum for a class with no wages" {
-  ana = Employee {
+  employee = Employee {
     name: "Ana",
     classes: Set.of(["rope", "ground", "office"]),
     wages: [Wage { period: days(152, 158), hours: 32, regular: 1600 }],
@@ -188,12 +166,12 @@ test "identical bonuses both count, and bring in no minimum for a class with no 
     ],
   }
 
-  terms = policy([
-    ("rope", RiskClass { ..rope, minimum: 1500 }),
+  classes = Map<Text, RiskClass>.of_pairs([
+    ("rope", RiskClass { name: "Rope", rate: 18.5, minimum: 1500 }),
     ("ground", RiskClass { name: "Ground", rate: 5 }),
-    ("office", office),
+    ("office", RiskClass { name: "Office", rate: 0.35 }),
   ])
-  expect with_ledger(ana, terms) == """
+  expect with_ledger(Policy { ..owners_policy(), classes }, [employee]) == """
     Premium audit for 2026-01-01 to 2026-12-31
 
     Pay
@@ -223,7 +201,7 @@ test "identical bonuses both count, and bring in no minimum for a class with no 
 }
 
 test "the savings from time records and from receipts" {
-  ana = Employee {
+  employee = Employee {
     name: "Ana",
     classes: Set.of(["rope", "office"]),
     wages: [Wage { period: days(152, 158), hours: 40, regular: 1600 }],
@@ -235,7 +213,7 @@ test "the savings from time records and from receipts" {
     ],
   }
 
-  expect report.statement(policy(), audit_of(ana)) == """
+  expect statement_of(owners_policy(), [employee]) == """
     Premium audit for 2026-01-01 to 2026-12-31
 
     Pay
@@ -262,7 +240,7 @@ test "the savings from time records and from receipts" {
 }
 
 test "the hours paid move leave, and an overtime rate doesn't" {
-  ana = Employee {
+  employee = Employee {
     name: "Ana",
     classes: Set.of(["rope", "office"]),
     wages: [Wage { period: days(152, 158), regular: 1700, overtime: [Overtime { pay: 300 }] }],
@@ -270,7 +248,7 @@ test "the hours paid move leave, and an overtime rate doesn't" {
     other_pay: [OtherPay { kind: :leave, period: days(215, 221), amount: 1000 }],
   }
 
-  expect report.statement(policy(), audit_of(ana)) == """
+  expect statement_of(owners_policy(), [employee]) == """
     Premium audit for 2026-01-01 to 2026-12-31
 
     Pay
@@ -294,7 +272,7 @@ test "the hours paid move leave, and an overtime rate doesn't" {
 }
 
 test "expenses and their missing receipts in the JSON" {
-  ana = Employee {
+  employee = Employee {
     name: "Ana",
     classes: Set.of(["rope", "office"]),
     wages: [Wage { period: days(152, 158), hours: 8, regular: 1000 }],
@@ -302,7 +280,7 @@ test "expenses and their missing receipts in the JSON" {
     other_pay: [OtherPay { kind: :expenses, period: days(-9, 160), amount: 1900, receipts: 200 }],
   }
 
-  expect json.encode(audit_of(ana))
+  expect json.encode(audit_of(owners_policy(), [employee]))
     == [
       `{"balance":{"refund":19.00},"premium":{"classes":[{"class":"rope","pay":2600.00,`,
       `"premium":481.00},{"class":"office","pay":0.00,"premium":0.00}],`,

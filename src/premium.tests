@@ -1,3 +1,4 @@
+import ./money { Percent }
 import ./outcomes { statement_of }
 import ./policy { Band, Credit }
 import ./samples { ana, days, owners_policy, plain_policy, uninsured }
@@ -90,7 +91,7 @@ test "a premium that's too large is refused" {
 
 test "more pay never costs less" (
   credits: List<Credit>,
-  percents: List<money.Percent>,
+  percents: List<Percent>,
   cents: u16,
   more: u8,
 ) {

@@ -1,17 +1,9 @@
-import ./employee { TimeRecord }
-import ./samples { certificate, days, plain_policy, worked }
-import ./subcontractor { Invoice }
+import ./employee
+import ./samples { ana, certificate, days, plain_policy, rigger, week, worked }
+import ./subcontractor
 import ./wage { Wage }
 
-fn ana(periods: [Period] = [], time_records: [TimeRecord] = []) -> Employee {
-  wages = periods.map(period => Wage { period, regular: 100 })
-  Employee { name: "Ana", classes: Set.of(["rope", "office"]), wages, time_records }
-}
-
-fn riggers(numbers: [Text] = []) -> Subcontractor {
-  invoices = numbers.map(number => Invoice { number, period: days(1, 5), amount: 100 })
-  Subcontractor { name: "Riggers", class: "rope", invoices }
-}
+fn named(name: Str) -> Employee { Employee { ..ana([]), name } }
 
 fn complaint(employees: [Employee], subcontractors: [Subcontractor]) -> Text? {
   Records { employees, subcontractors }.check(plain_policy()) catch e { return "{e}" }
@@ -21,49 +13,41 @@ fn complaint(employees: [Employee], subcontractors: [Subcontractor]) -> Text? {
 test "sound records pass" {
   full_day = [worked(1, "rope", 12), worked(1, "office", 12), worked(2, "rope", 24)]
   expect complaint([], []) is none
-  expect complaint([ana([days(8, 14), days(1, 7)], full_day)], [riggers(["1", "2"])]) is none
+  expect complaint([ana([week(8), week(1)], full_day)], [rigger("Riggers", ["1", "2"])]) is none
 }
 
 test "an employee may also subcontract, and two firms may use one invoice number" {
-  expect complaint([ana()], [riggers(["1"]), Subcontractor { ..riggers(["1"]), name: "Ana" }])
-    is none
+  expect complaint([ana([])], [rigger("Riggers", ["1"]), rigger("Ana", ["1"])]) is none
 }
 
 test "nobody and no invoice is listed twice, however it's capitalized" {
-  expect complaint([ana(), Employee { ..ana(), name: "ANA" }], []) == "ANA: is listed twice"
-  expect complaint([], [riggers(), riggers()]) == "Riggers: is listed twice"
-  expect complaint([], [riggers(["a1", "b", "A1"])]) == "Riggers: invoice A1 is listed twice"
+  expect complaint([ana([]), named("ANA")], []) == "ANA: is listed twice"
+  expect complaint([], [rigger("Riggers"), rigger("Riggers")]) == "Riggers: is listed twice"
+  expect complaint([], [rigger("Riggers", ["a1", "b", "A1"])])
+    == "Riggers: invoice A1 is listed twice"
 }
 
 test "nobody and no invoice is listed twice, however it's spaced" {
   gap = each("  ", "\t", "\u{a0}", "\u{202f}", "\u{3000}", "\r\n", " \u{a0}\t")
   name = each("a{gap}b c", "A B{gap}C", "{gap}A{gap}B{gap}C{gap}")
-  expect complaint([Employee { ..ana(), name: "A B C" }, Employee { ..ana(), name }], [])
-    == "{name}: is listed twice"
-  expect complaint(
-    [],
-    [Subcontractor { ..riggers(), name }, Subcontractor { ..riggers(), name: "A B C" }],
-  ) == "A B C: is listed twice"
-  expect complaint([], [riggers(["A B C", name])]) == "Riggers: invoice {name} is listed twice"
+  expect complaint([named("A B C"), named(name)], []) == "{name}: is listed twice"
+  expect complaint([], [rigger(name), rigger("A B C")]) == "A B C: is listed twice"
+  expect complaint([], [rigger("Riggers", ["A B C", name])])
+    == "Riggers: invoice {name} is listed twice"
 }
 
 test "a certificate under a name with two spaces isn't taken for another firm's" {
-  invoiced = Subcontractor { ..riggers(["G 17"]), name: "Granite Rigging" }
-  insured = Subcontractor {
-    ..riggers(),
-    name: "Granite  Rigging",
-    certificates: [certificate(days(1, 365))],
-  }
-
+  invoiced = rigger("Granite Rigging", ["G 17"])
+  insured = rigger("Granite  Rigging", [], [certificate(days(1, 365))])
   expect complaint([], [invoiced, insured]) == "Granite  Rigging: is listed twice"
-  expect complaint([], [riggers(["G 17", "G\u{a0}17"])])
+  expect complaint([], [rigger("Riggers", ["G 17", "G\u{a0}17"])])
     == "Riggers: invoice G\u{a0}17 is listed twice"
 }
 
 test "a space still tells two names or invoices apart" {
   names: List<Text> = ["ABC", "A BC", "AB C"]
-  employees = names.map(name => Employee { ..ana(), name })
-  expect complaint(employees, names.map(name => Subcontractor { ..riggers(names), name })) is none
+  employees = names.map(name => named(name))
+  expect complaint(employees, names.map(name => rigger(name, names))) is none
 }
 
 // The ways to type what a reader sees as one character. No two rows look the same.
@@ -87,10 +71,9 @@ const spellings: List<List<Text>> = [
 fn refusals(first: Str, second: Str) -> List<Bool> {
   names: List<Text> = [first, second]
   [
-    complaint(names.map(name => Employee { ..ana(), name }), []) == "{second}: is listed twice",
-    complaint([], names.map(name => Subcontractor { ..riggers(), name }))
-      == "{second}: is listed twice",
-    complaint([], [riggers(names)]) == "Riggers: invoice {second} is listed twice",
+    complaint(names.map(name => named(name)), []) == "{second}: is listed twice",
+    complaint([], names.map(name => rigger(name))) == "{second}: is listed twice",
+    complaint([], [rigger("Riggers", names)]) == "Riggers: invoice {second} is listed twice",
   ]
 }
 
@@ -133,9 +116,8 @@ test "no invisible character tells two names apart, wherever it is" {
 }
 
 test "every class is the policy's" {
-  expect complaint([Employee { ..ana(), classes: Set.of(["rope", "dive"]) }], [])
-    == "Ana: the policy has no class dive"
-  expect complaint([], [Subcontractor { ..riggers(), class: "dive" }])
+  expect complaint([ana([], classes: ["rope", "dive"])], []) == "Ana: the policy has no class dive"
+  expect complaint([], [Subcontractor { ..rigger("Riggers"), class: "dive" }])
     == "Riggers: the policy has no class dive"
 }
 
@@ -149,6 +131,7 @@ test "time records are in the employee's classes, and fit in a day" {
 }
 
 test "pay periods don't share a day" {
-  expect complaint([ana([days(7, 9), days(20, 21), days(1, 7)])], [])
+  wages = [days(7, 9), days(20, 21), days(1, 7)].map(period => Wage { period, regular: 100 })
+  expect complaint([ana(wages)], [])
     == "Ana: the wages for 2026-01-01 to 2026-01-07 and for 2026-01-07 to 2026-01-09 overlap"
 }

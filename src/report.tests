@@ -1,12 +1,12 @@
-import ./employee { Employee }
 import ./other_pay { OtherPay }
+import ./outcomes { audit_of }
 import ./policy { Band, Credit }
-import ./records { Records }
-import ./samples { certificate, days, plain_policy, worked }
+import ./samples { ana, certificate, days, expenses, plain_policy, week, with_other_pay, worked }
 import ./subcontractor { Invoice, Subcontractor }
 import ./wage { Hours, Overtime, Wage }
 
-fn rigger(name: Str) -> Subcontractor {
+// It has days that are uninsured, insured and outside the policy.
+fn partly_insured(name: Str) -> Subcontractor {
   Subcontractor {
     name,
     class: "rope",
@@ -27,7 +27,7 @@ test "a statement leaves out what's 0, and says which documents only help togeth
   }
 
   policy.classes["rope"].minimum = 900
-  result = audit.run(policy, Records { subcontractors: [rigger("A"), rigger("B")] })
+  result = audit_of(policy, [], [partly_insured("A"), partly_insured("B")])
   expect statement(policy, result) == """
     Premium audit for 2026-01-01 to 2026-12-31
 
@@ -61,17 +61,9 @@ test "a statement leaves out what's 0, and says which documents only help togeth
 
 test "the printed ledger has every part of every payment, under its payee and dates" {
   overtime = [Overtime { pay: 300, multiplier: 1.5 }]
-  ana = Employee {
-    name: "Ana",
-    classes: Set.of(["rope", "office"]),
-    wages: [
-      Wage { period: days(1, 7), hours: 40, regular: 800, overtime },
-      Wage { period: days(8, 14), hours: 4, regular: 100 },
-    ],
-    time_records: [worked(2, "office", 10), worked(9, "office", 8)],
-  }
-
-  result = audit.run(plain_policy(), Records { employees: [ana], subcontractors: [rigger("A")] })
+  wages = [Wage { ..week(1, 800, hours: 40), overtime }, week(8, 100, hours: 4)]
+  employee = ana(wages, [worked(2, "office", 10), worked(9, "office", 8)])
+  result = audit_of(plain_policy(), [employee], [partly_insured("A")])
   expect ledger_table(result.ledger) == """
     Ledger
       Ana, wages, 2026-01-01 to 2026-01-07    1,100.00
@@ -94,29 +86,15 @@ test "the ledger doesn't say that there's no time record when it's the hours pai
     (some(Hours(0)), "since more hours were recorded than paid"),
   )
 
-  ana = Employee {
-    name: "Ana",
-    classes: Set.of(["rope", "office"]),
-    wages: [Wage { period: days(1, 7), hours, regular: 200 }],
-    time_records: [worked(2, "office", 8)],
-  }
-
-  result = audit.run(plain_policy(), Records { employees: [ana] })
+  employee = ana([week(1, 200, hours)], [worked(2, "office", 8)])
+  result = audit_of(plain_policy(), [employee])
   expect ledger_table(result.ledger).ends_with("200.00  rope: highest rate, {why}\n")
 }
 
 test "severance and then expenses are listed after the other exclusions" {
-  ana = Employee {
-    name: "Ana",
-    classes: Set.of(["rope"]),
-    wages: [],
-    other_pay: [
-      OtherPay { kind: :expenses, period: days(1, 7), amount: 50, receipts: 50 },
-      OtherPay { kind: :severance, period: days(1, 7), amount: 900 },
-    ],
-  }
-
-  result = audit.run(plain_policy(), Records { employees: [ana], subcontractors: [rigger("A")] })
+  severance = OtherPay { kind: :severance, period: days(1, 7), amount: 900 }
+  employee = with_other_pay(ana([], classes: ["rope"]), [expenses(1, 7, 50, 50), severance])
+  result = audit_of(plain_policy(), [employee], [partly_insured("A")])
   expect pay_table(plain_policy(), result.totals) == """
     Pay
       rope: Rope work                                         400.00

@@ -3,6 +3,7 @@
 import time { Date }
 import ./employee { Employee, TimeRecord }
 import ./money { Amount }
+import ./other_pay { OtherPay }
 import ./period { Period }
 import ./policy { Code, Policy, RiskClass }
 import ./subcontractor { Certificate, Invoice, Subcontractor }
@@ -68,6 +69,11 @@ pub fn inspector(wages: [Wage], time_records: [TimeRecord] = []) -> Employee {
   ana(wages, time_records, ["rope", "ground", "office"])
 }
 
+// Ana has a week on ropes and then one in the office.
+pub fn climber() -> Employee {
+  inspector([week(1, hours: 8), week(8, hours: 8)], [worked(1, "rope", 8), worked(8, "office", 8)])
+}
+
 // One week's pay, which is all in the highest class for lack of time records.
 pub fn unrecorded(name: Str, classes: [Code], regular: Amount) -> Employee {
   Employee { name, classes: Set.of(classes), wages: [week(1, regular)] }
@@ -97,6 +103,29 @@ pub fn uninsured(
   Subcontractor { name, class, invoices: [Invoice { number: "1", period, amount }] }
 }
 
+// Each invoice is for 10,000.00 of rope work in June.
+pub fn rigger(name: Str, numbers: [Text] = [], certificates: [Certificate] = []) -> Subcontractor {
+  period = dates("2026-06-01", "2026-06-10")
+  invoices = numbers.map(number => Invoice { number, period, amount: 10_000 })
+  Subcontractor { name, class: "rope", invoices, certificates }
+}
+
 pub fn certificate(period: Period) -> Certificate {
   Certificate { coverage: :workers_compensation, period }
+}
+
+pub fn bonus(first: Int, last: Int, amount: Amount) -> OtherPay {
+  OtherPay { kind: :bonus, period: days(first, last), amount }
+}
+
+pub fn leave(first: Int, last: Int, amount: Amount) -> OtherPay {
+  OtherPay { kind: :leave, period: days(first, last), amount }
+}
+
+pub fn expenses(first: Int, last: Int, amount: Amount, receipts: Amount? = none) -> OtherPay {
+  OtherPay { kind: :expenses, period: days(first, last), amount, receipts }
+}
+
+pub fn with_other_pay(employee: Employee, other_pay: [OtherPay]) -> Employee {
+  Employee { ..employee, other_pay }
 }

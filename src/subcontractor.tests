@@ -15,34 +15,34 @@ fn parts(
   riggers.place(Invoice { number: "1", period, amount, materials }, policy).parts
 }
 
-fn uninsured(amount: Amount, gaps: [Period]) -> Part {
+fn charged_for(amount: Amount, gaps: [Period]) -> Part {
   charged(amount, "rope", :uninsured_days, gaps)
 }
 
 test "with no certificate, all of an invoice is charged" {
-  expect parts(days(1, 10), 1000, []) == [uninsured(1000, [days(1, 10)])]
+  expect parts(days(1, 10), 1000, []) == [charged_for(1000, [days(1, 10)])]
 }
 
 test "a certificate covers its first and last days" {
   expect parts(days(1, 10), 1000, [certificate(days(1, 10))]) == [excluded(1000, :insured)]
   expect parts(days(1, 10), 1000, [certificate(days(2, 9))])
-    == [uninsured(200, [days(1, 1), days(10, 10)]), excluded(800, :insured)]
+    == [charged_for(200, [days(1, 1), days(10, 10)]), excluded(800, :insured)]
 }
 
 test "a day under two certificates counts once" {
   expect parts(days(1, 10), 1000, [certificate(days(3, 7)), certificate(days(1, 5))])
-    == [uninsured(300, [days(8, 10)]), excluded(700, :insured)]
+    == [charged_for(300, [days(8, 10)]), excluded(700, :insured)]
 }
 
 test "only workers' compensation counts" {
   other = Certificate { coverage: each(:general_liability, :other), period: days(1, 365) }
-  expect parts(days(1, 10), 1000, [other]) == [uninsured(1000, [days(1, 10)])]
+  expect parts(days(1, 10), 1000, [other]) == [charged_for(1000, [days(1, 10)])]
 }
 
 test "cover stops on the day that it's canceled from" {
   canceled = Certificate { ..certificate(days(1, 365)), canceled_from: day(8) }
   expect parts(days(1, 10), 1000, [canceled])
-    == [uninsured(300, [days(8, 10)]), excluded(700, :insured)]
+    == [charged_for(300, [days(8, 10)]), excluded(700, :insured)]
 }
 
 test "a cancellation before the first day leaves no cover, and one after the last adds none" {
@@ -53,31 +53,31 @@ test "a cancellation before the first day leaves no cover, and one after the las
 
   late = Certificate { ..certificate(days(1, 5)), canceled_from: date("9999-12-31") }
   expect parts(days(1, 10), 1000, [early, late])
-    == [uninsured(500, [days(6, 10)]), excluded(500, :insured)]
+    == [charged_for(500, [days(6, 10)]), excluded(500, :insured)]
 }
 
 test "days outside the policy period are left out" {
   expect parts(days(361, 370), 1000, [])
-    == [uninsured(500, [days(361, 365)]), excluded(500, :outside_policy)]
+    == [charged_for(500, [days(361, 365)]), excluded(500, :outside_policy)]
   expect parts(dates("9999-01-01", "9999-12-31"), 1000, []) == [excluded(1000, :outside_policy)]
 }
 
 test "an odd cent is never charged, nor called insured when no day was" {
   expect parts(days(1, 3), 1, [certificate(days(1, 1))])
-    == [uninsured(0.66, [days(2, 3)]), excluded(0.34, :insured)]
+    == [charged_for(0.66, [days(2, 3)]), excluded(0.34, :insured)]
   expect parts(days(0, 2), 1, [])
-    == [uninsured(0.66, [days(1, 2)]), excluded(0.34, :outside_policy)]
+    == [charged_for(0.66, [days(1, 2)]), excluded(0.34, :outside_policy)]
 }
 
 test "materials are excluded, and the rest is charged" {
   expect parts(days(1, 10), 1000, [], materials: 300)
-    == [uninsured(700, [days(1, 10)]), excluded(300, :materials)]
+    == [charged_for(700, [days(1, 10)]), excluded(300, :materials)]
   expect parts(days(1, 10), 1000, [], materials: 1000) == [excluded(1000, :materials)]
 }
 
 test "only the labor is shared by days, and materials are the last part" {
   expect parts(days(-1, 8), 1000, [certificate(days(1, 3))], materials: 300) == [
-    uninsured(350, [days(4, 8)]),
+    charged_for(350, [days(4, 8)]),
     excluded(210, :insured),
     excluded(140, :outside_policy),
     excluded(300, :materials),
@@ -93,20 +93,20 @@ test "materials are listed as that, even if no day is charged" {
 
 test "materials are excluded only as far as the minimum for labor allows" {
   expect parts(days(1, 10), 1000, [], materials: each(500, 500.01, 800, 1000), minimum: 50)
-    == [uninsured(500, [days(1, 10)]), excluded(500, :materials)]
+    == [charged_for(500, [days(1, 10)]), excluded(500, :materials)]
   expect parts(days(1, 10), 1000, [], materials: 499.99, minimum: 50)
-    == [uninsured(500.01, [days(1, 10)]), excluded(499.99, :materials)]
+    == [charged_for(500.01, [days(1, 10)]), excluded(499.99, :materials)]
   expect parts(days(1, 10), 1000, [], materials: 800, minimum: 100)
-    == [uninsured(1000, [days(1, 10)])]
+    == [charged_for(1000, [days(1, 10)])]
 }
 
 test "the minimum is rounded up to a cent, even on the largest amount" {
   expect parts(days(1, 1), 1, [], materials: 1, minimum: 0.01)
-    == [uninsured(0.01, [days(1, 1)]), excluded(0.99, :materials)]
+    == [charged_for(0.01, [days(1, 1)]), excluded(0.99, :materials)]
 
   most = Amount.units(Int.max_value())
   expect parts(days(1, 1), most, [], materials: most, minimum: 50) == [
-    uninsured(46_116_860_184_273_879.04, [days(1, 1)]),
+    charged_for(46_116_860_184_273_879.04, [days(1, 1)]),
     excluded(46_116_860_184_273_879.03, :materials),
   ]
 }
@@ -115,14 +115,17 @@ test "the minimum never brings back a covered day" {
   expect parts(days(1, 10), 1000, [certificate(days(1, 10))], materials: 800, minimum: 50)
     == [excluded(500, :insured), excluded(500, :materials)]
   expect parts(days(1, 10), 1000, [certificate(days(1, 5))], materials: 800, minimum: 50)
-    == [uninsured(250, [days(6, 10)]), excluded(250, :insured), excluded(500, :materials)]
+    == [charged_for(250, [days(6, 10)]), excluded(250, :insured), excluded(500, :materials)]
 }
 
 test "the minimum never brings back a day outside the policy" {
   expect parts(days(366, 375), 1000, [], materials: 800, minimum: 50)
     == [excluded(500, :outside_policy), excluded(500, :materials)]
-  expect parts(days(361, 370), 1000, [], materials: 800, minimum: 50)
-    == [uninsured(250, [days(361, 365)]), excluded(250, :outside_policy), excluded(500, :materials)]
+  expect parts(days(361, 370), 1000, [], materials: 800, minimum: 50) == [
+    charged_for(250, [days(361, 365)]),
+    excluded(250, :outside_policy),
+    excluded(500, :materials),
+  ]
 }
 
 test "an invoice can be in four parts" {
