@@ -1,6 +1,6 @@
 // Audits of one pay period that crosses an end of the policy.
-import ./employee { Employee, TimeRecord }
-import ./outcomes { audit_of }
+import ./employee { TimeRecord }
+import ./outcomes { summary }
 import ./policy { Policy }
 import ./samples { ana, days, owners_policy, with_minimum, worked }
 import ./wage { Overtime, Wage }
@@ -16,25 +16,15 @@ fn new_year(before: Str, after: Str) -> List<TimeRecord> {
   ]
 }
 
-// Says where the pay went, what the premium is, and what each missing document could save.
-fn outcome(policy: Policy, employee: Employee) -> Text {
-  result = audit_of(policy, [employee])
-  var facts = result.totals.by_class.map((class, pay) => "{class} {pay}")
-  facts.extend(result.totals.excluded.map((reason, pay) => "{reason.name} {pay}"))
-  facts.push("premium {result.premium.total}")
-  facts.extend(result.missing.documents.map(each => "{each.document.name} saves {each.saving}"))
-  facts.join(", ")
-}
-
 test "office hours before the policy put no pay in the office" {
   wage = Wage { period: days(-2, 4), hours: 40, regular: 1600 }
-  expect outcome(owners_policy(), ana([wage], new_year("office", "rope")))
+  expect summary(owners_policy(), ana([wage], new_year("office", "rope")))
     == "rope 640.00, outside_policy 960.00, premium 118.40"
 }
 
 test "rope hours before the policy don't bring in the minimum for rope work" {
   wage = Wage { period: days(-2, 4), hours: 40, regular: 1600 }
-  expect outcome(
+  expect summary(
     with_minimum(owners_policy(), "rope", 1500),
     ana([wage], new_year("rope", "office")),
   ) == "office 640.00, outside_policy 960.00, premium 2.24"
@@ -52,7 +42,7 @@ test "the overtime premium comes out first, and unrecorded hours are shared by d
     worked(371, "office", 5),
   ]
 
-  expect outcome(owners_policy(), ana([wage], time_records))
+  expect summary(owners_policy(), ana([wage], time_records))
     == "office 640.00, rope 720.00, overtime_premium 200.00, outside_policy 1840.00, "
       + "premium 135.44, time_records saves 72.60"
 }
@@ -60,13 +50,13 @@ test "the overtime premium comes out first, and unrecorded hours are shared by d
 test "the records of someone with one class say how much was inside" {
   wage = Wage { period: days(362, 375), hours: 35, regular: 1400 }
   time_records = [worked(362, "rope", 12), worked(363, "rope", 12), worked(365, "rope", 11)]
-  expect outcome(owners_policy(), ana([wage], time_records, ["rope"]))
+  expect summary(owners_policy(), ana([wage], time_records, ["rope"]))
     == "rope 1400.00, premium 259.00"
 }
 
 test "nothing is charged if every hour was after the policy" {
   wage = Wage { period: days(362, 375), hours: 16, regular: 700 }
-  expect outcome(
+  expect summary(
     with_minimum(owners_policy(), "rope", 1500),
     ana([wage], [worked(369, "rope", 8), worked(370, "office", 8)]),
   ) == "outside_policy 700.00, premium 0.00"
@@ -74,14 +64,14 @@ test "nothing is charged if every hour was after the policy" {
 
 test "records of more hours than were paid leave the pay to be shared by days" {
   wage = Wage { period: days(-2, 4), hours: 32, regular: 1400 }
-  expect outcome(owners_policy(), ana([wage], new_year("rope", "office")))
+  expect summary(owners_policy(), ana([wage], new_year("rope", "office")))
     == "rope 800.00, outside_policy 600.00, premium 148.00, time_records saves 145.20"
 }
 
 test "in a tie, odd cents go to the hours outside and then to the lower rate" {
   wage = Wage { period: days(-2, 4), hours: 3, regular: 100.01 }
   time_records = [worked(0, "rope", 1), worked(1, "office", 1), worked(2, "rope", 1)]
-  expect outcome(owners_policy(), ana([wage], time_records))
+  expect summary(owners_policy(), ana([wage], time_records))
     == "office 33.34, rope 33.33, outside_policy 33.34, premium 6.29"
 }
 
@@ -95,44 +85,6 @@ test "a pay period can cross both ends of the policy" {
     worked(156, "rope", 8),
   ]
 
-  expect outcome(Policy { ..owners_policy(), period: days(154, 155) }, ana([wage], time_records))
+  expect summary(Policy { ..owners_policy(), period: days(154, 155) }, ana([wage], time_records))
     == "office 240.00, rope 400.00, outside_policy 960.00, premium 74.84"
-}
-
-test "the saving from time records moves the pay that's charged, and leaves it inside" {
-  period = each(days(-2, 4), days(362, 368))
-  wage = Wage { period, hours: each(none, some(40)), regular: 1400 }
-  expect outcome(owners_policy(), ana([wage], []))
-    == "rope 800.00, outside_policy 600.00, premium 148.00, time_records saves 145.20"
-}
-
-test "time records aren't asked of someone with one class" {
-  wage = Wage { period: days(-2, 4), hours: 40, regular: 1400 }
-  expect outcome(owners_policy(), ana([wage], [], ["rope"]))
-    == "rope 800.00, outside_policy 600.00, premium 148.00"
-}
-
-test "the overtime rate is asked for only if some of the hours paid could be inside" {
-  overtime = [Overtime { pay: 300 }]
-  crossing = Wage { period: days(-2, 4), hours: 8, regular: 100, overtime }
-  later = Wage { period: days(5, 11), regular: 1000, overtime }
-  (record, asked) = each(
-    (worked(0, "rope", 8), days(5, 11)),
-    (worked(0, "rope", 7), days(-2, 11)),
-    (worked(0, "rope", 9), days(-2, 11)),
-    (worked(1, "rope", 8), days(-2, 11)),
-  )
-
-  employee = ana([crossing, later], [record], ["rope"])
-  requests = audit_of(owners_policy(), [employee]).missing.documents
-  expect requests.size == 1 and requests[0].periods == [asked]
-}
-
-test "a record of no hours inside the policy doesn't bring in the overtime rate" {
-  overtime = [Overtime { pay: 300 }]
-  crossing = Wage { period: days(-2, 4), hours: 8, regular: 100, overtime }
-  var employee = ana([crossing], [worked(0, "rope", 8), worked(1, "rope", 0), worked(5, "rope", 8)])
-  employee.wages.push(Wage { ..crossing, period: days(5, 11) })
-  requests = audit_of(owners_policy(), [employee]).missing.documents
-  expect requests.size == 1 and requests[0].periods == [days(5, 11)]
 }

@@ -1,11 +1,14 @@
 // What's asked of an employee who has time records, but no hours paid to hold them against.
 import json
+import ./employee { Employee }
 import ./money { Money }
-import ./outcomes { advice, audit_of }
+import ./other_pay { OtherPay }
+import ./outcomes { advice, audit_of, statement_of }
 import ./policy { Credit, Policy, RiskClass }
 import ./report
 import ./samples {
-  ana, days, owners_policy, shifts, uninsured, unrecorded, week, with_minimum, worked,
+  ana, bonus, days, inspector, leave, owners_policy, plain_policy, shifts, uninsured, unrecorded,
+  week, with_minimum, with_other_pay, worked,
 }
 import ./wage { Overtime, Wage }
 
@@ -137,21 +140,6 @@ test "an audit isn't refused because the hours paid would make its premium too l
     == "Ana hours_paid 8..14 16.00, leaves 20000000000003184.00"
 }
 
-test "one employee's equal savings are time records, the hours paid, and then overtime rates" {
-  with_overtime = Wage { ..week(1), hours: 8, overtime: [Overtime { pay: 3000 }] }
-  employee = ana([with_overtime, week(8), week(15)], shifts(1, 1, "rope") + shifts(8, 12, "office"))
-  expect advice(Policy { ..owners_policy(), minimum: 1400 }, [employee])
-    == "Ana time_records 15..21 43.00, Ana hours_paid 8..14 43.00, Ana overtime_rates 1..7 43.00, "
-      + "leaves 1400.00"
-}
-
-test "the final figure is one document's if the hours paid bring in a minimum above that" {
-  employees = [ana([week(1)], shifts(1, 5, "office"))]
-  expect advice(with_minimum(owners_policy(), "office", 950), employees, [
-    uninsured("A", "rope", 4000),
-  ]) == "A certificate 1..10 740.00, Ana hours_paid 1..7 86.00, leaves 296.00"
-}
-
 test "once the hours are given, any records still missing are asked for" {
   expect advice(owners_policy(), [
     ana([week(1, hours: 40)], shifts(1, 1, "rope") + shifts(2, 2, "office")),
@@ -192,4 +180,76 @@ test "if the hours paid would do as well as an earlier document, they're the one
   employees = [unrecorded("Bo", ["rope", "desk"], 1600), ana([week(1)], shifts(1, 5, "office"))]
   expect advice(policy, employees, [uninsured("A", "ground", 100)])
     == "A certificate 1..10 308.00, Ana hours_paid 1..7 0.00, leaves 400.00"
+}
+
+test "the hours paid move other pay too" {
+  employee = inspector([week(1, 1000)], [worked(1, "office", 8)])
+  expect advice(plain_policy(), [with_other_pay(employee, [leave(20, 21, 1000)])])
+    == "Ana hours_paid 1..7 390.00, leaves 10.00"
+}
+
+// They'd take the first week's 100 outside the policy, and leave nothing for the bonus to follow.
+test "the hours paid save nothing on a bonus that they'd leave with no wages to follow" {
+  employee = inspector([week(-5, 700)], [worked(0, "office", 8)])
+  expect advice(plain_policy(), [with_other_pay(employee, [bonus(1, 1, 1000)])])
+    == "Ana hours_paid -5..1 20.00, leaves 200.00"
+}
+
+test "the hours paid move leave, and an overtime rate doesn't" {
+  employee = Employee {
+    name: "Ana",
+    classes: Set.of(["rope", "office"]),
+    wages: [Wage { period: days(152, 158), regular: 1700, overtime: [Overtime { pay: 300 }] }],
+    time_records: shifts(152, 152, "rope") + shifts(153, 156, "office"),
+    other_pay: [OtherPay { kind: :leave, period: days(215, 221), amount: 1000 }],
+  }
+
+  expect statement_of(owners_policy(), [employee]) == """
+    Premium audit for 2026-01-01 to 2026-12-31
+
+    Pay
+      rope: Rope  3,000.00
+      Total       3,000.00
+
+    Premium
+      rope: 3,000.00 at 18.5 per 100   555.00
+      Audited premium                  555.00
+      Estimated premium, already paid  500.00
+      Extra premium due                 55.00
+
+    Missing documents
+      Ana: the hours paid, which could save 435.60
+        2026-06-01 to 2026-06-07
+      Ana: the rate of their overtime pay, which could save 18.50
+        2026-06-01 to 2026-06-07
+      With all of these, the premium could fall to 115.42.
+
+    """
+}
+
+test "a pay period across the policy's end doesn't hide the hours paid for a week in June" {
+  wages = [week(152, 2000), Wage { period: days(362, 375), regular: 1600 }]
+  time_records = shifts(152, 153, "office") + shifts(154, 156, "rope") + shifts(362, 365, "rope")
+  result = audit_of(owners_policy(), [ana(wages, time_records)])
+  expect report.statement(owners_policy(), result) == """
+    Premium audit for 2026-01-01 to 2026-12-31
+
+    Pay
+      rope: Rope                                  2,457.14
+      Excluded: earned outside the policy period  1,142.86
+      Total                                       3,600.00
+
+    Premium
+      rope: 2,457.14 at 18.5 per 100   454.57
+      Audited premium                  454.57
+      Estimated premium, already paid  500.00
+      Refund                            45.43
+
+    Missing documents
+      Ana: the hours paid, which could save 145.20
+        2026-06-01 to 2026-06-07
+      With all of these, the premium could fall to 309.37.
+
+    """
+  expect json.encode(result).contains(`"premium_with_all":309.37},`)
 }

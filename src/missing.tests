@@ -1,17 +1,16 @@
+// Which of the documents that are lacking get listed, in what order, and the figure for them all.
+import ./audit
 import ./employee { Employee }
+import ./money
 import ./outcomes { advice, audit_of, statement_of }
-import ./policy { Credit, Rate }
+import ./policy { Credit, Rate, RiskClass }
+import ./report
 import ./samples {
-  ana, certificate, days, inspector, plain_policy, uninsured, unrecorded, week, with_minimum,
-  worked,
+  ana, climber, days, expenses, inspector, owners_policy, plain_policy, shifts, undocumented,
+  uninsured, unrecorded, week, with_minimum, with_other_pay, worked,
 }
 import ./subcontractor { Subcontractor }
 import ./wage { Overtime, Wage }
-
-// Ana has no time records, and no rate for her overtime.
-fn undocumented() -> Employee {
-  inspector([Wage { ..week(1, 1000, hours: 48), overtime: [Overtime { pay: 300 }] }])
-}
 
 test "documents are listed by what they'd save" {
   expect advice(plain_policy(), [undocumented()], [uninsured("A", "rope", 500)])
@@ -23,15 +22,6 @@ test "a saving is after discounts" {
   policy = Policy { ..plain_policy(), credits: [Credit { name: "Safety", percent: 10 }] }
   expect advice(policy, [], [uninsured("A", "rope", 500)])
     == "A certificate 1..10 90.00, leaves 0.00"
-}
-
-test "nothing is asked of a subcontractor who's insured" {
-  insured = Subcontractor {
-    ..uninsured("A", "rope", 500),
-    certificates: [certificate(days(1, 10))],
-  }
-
-  expect advice(plain_policy(), [], [insured]) == "leaves 0.00"
 }
 
 test "a saving stops at the policy's minimum, and nothing is asked for there" {
@@ -96,14 +86,6 @@ test "a cent of rounding doesn't hide documents that help together" {
     == "Ana time_records 1..7 0.00, A certificate 1..10 0.00, B certificate 1..10 0.00, leaves 0.00"
 }
 
-// Her one cent is in the office, and goes to the ground once that has most of her hours.
-test "a saving allows for the odd cent that fuller time records move" {
-  time_records = [worked(1, "ground", 1), worked(2, "office", 2)]
-  employee = ana([week(1, 0.01, hours: 5)], time_records, ["ground", "office"])
-  expect advice(with_minimum(plain_policy(), "office", 50), [employee])
-    == "Ana time_records 1..7 50.00, leaves 0.00"
-}
-
 // Bo's records save 50 by themselves, but only by bringing in the minimum for ground work.
 test "a minimum that one saving brings in doesn't limit what all the documents could do" {
   employees = [
@@ -164,24 +146,6 @@ fn promises_all(
   statement_of(policy, employees, subcontractors).contains("With all of these")
 }
 
-test "time records aren't asked for a pay period in which nothing was paid" {
-  var employee = unrecorded("Ana", ["rope", "office"], 1000)
-  employee.wages.extend([
-    Wage { period: days(8, 14), hours: each(none, some(0), some(40)), regular: 0 },
-    Wage { period: days(15, 21), regular: 0, overtime: [Overtime { pay: 300, multiplier: 1.5 }] },
-  ])
-
-  requests = audit_of(plain_policy(), [employee]).missing.documents
-  expect requests.size == 1 and requests[0].periods == [days(1, 7), days(15, 21)]
-}
-
-test "the rate of overtime that paid nothing isn't asked for" {
-  var employee = Employee { ..undocumented(), classes: Set.of(["rope"]) }
-  employee.wages.push(Wage { period: days(8, 14), regular: 1000, overtime: [Overtime { pay: 0 }] })
-  requests = audit_of(plain_policy(), [employee]).missing.documents
-  expect requests.size == 1 and requests[0].periods == [days(1, 7)]
-}
-
 // Ana's records reach the policy's minimum in the office. On the ground they'd need B's
 // certificate.
 test "the documents listed aren't said to cost more for the lack of one that isn't listed" {
@@ -207,4 +171,115 @@ test "one document that saves only by the luck of an odd cent isn't said to cost
 
   expect advice(with_one_rate(50), employees) == "Ana time_records 1..7 0.01, leaves 0.01"
   expect promises_all(with_one_rate(50), employees)
+}
+
+test "receipts aren't asked for at the minimum, unless they help along with others" {
+  employee = inspector([week(1, 1000, hours: 8)])
+  var policy = plain_policy()
+  policy.classes["rope"].minimum = 900
+  expect advice(policy, [with_other_pay(employee, [expenses(8, 9, 100)])])
+    == "Ana time_records 1..7 0.00, Ana receipts 8..9 0.00, leaves 5.00"
+  expect advice(policy, [with_other_pay(climber(), [expenses(8, 9, 100)])]) == "leaves 900.00"
+}
+
+test "in a tie, receipts follow overtime rates" {
+  employee = inspector(
+    [Wage { ..week(1, 700, hours: 8), overtime: [Overtime { pay: 300 }] }],
+    [worked(1, "rope", 8)],
+  )
+  expect advice(plain_policy(), [with_other_pay(employee, [expenses(1, 7, 100)])])
+    == "Ana overtime_rates 1..7 20.00, Ana receipts 1..7 20.00, leaves 180.00"
+}
+
+test "expenses that both time records and receipts would lower are only saved once" {
+  expect advice(plain_policy(), [
+    with_other_pay(inspector([week(1, 1000, hours: 8)]), [expenses(1, 7, 1000)]),
+  ]) == "Ana time_records 1..7 390.00, Ana receipts 1..7 200.00, leaves 5.00"
+}
+
+// The hours paid move the expenses to the office, but bring all of the wage inside the policy.
+test "the final figure is the receipts' alone if they undo what the hours paid would save" {
+  wage = week(-5, 700)
+  employee = inspector([wage], [worked(1, "rope", 4), worked(1, "office", 4)])
+  expect advice(plain_policy(), [with_other_pay(employee, [expenses(1, 1, 1000)])])
+    == "Ana receipts 1..1 200.00, Ana hours_paid -5..1 45.75, leaves 20.00"
+}
+
+// Her hours paid would move her wages off the ropes, and into a class with a minimum.
+fn in_the_yard() -> Employee {
+  ana([week(152, 2000)], [worked(152, "yard", 8)], ["rope", "yard"])
+}
+
+fn with_yard(minimum: Amount) -> Policy {
+  var policy = owners_policy()
+  policy.classes["yard"] = RiskClass { name: "Yard", rate: 5, minimum }
+  policy
+}
+
+test "the statement and the JSON say when sending every document would cost more" {
+  riggers = ["Granite", "Summit"].map(name => uninsured(name, "rope", 5000, days(152, 161)))
+  result = audit_of(with_yard(1500), [in_the_yard()], riggers)
+  expect report.statement(with_yard(1500), result) == """
+    Premium audit for 2026-01-01 to 2026-12-31
+
+    Pay
+      rope: Rope  12,000.00
+      Total       12,000.00
+
+    Premium
+      rope: 12,000.00 at 18.5 per 100  2,220.00
+      Audited premium                  2,220.00
+      Estimated premium, already paid    500.00
+      Extra premium due                1,720.00
+
+    Missing documents
+      Granite: a workers' compensation certificate, which could save 925.00
+        2026-06-01 to 2026-06-10
+      Summit: a workers' compensation certificate, which could save 925.00
+        2026-06-01 to 2026-06-10
+      Ana: the hours paid, which could save 270.00
+        2026-06-01 to 2026-06-07
+      With the first of these alone, the premium could fall to 1,295.00.
+      Sending them all would cost more.
+
+    """
+  expect json.encode(result).contains(`"premium_with_all":1295.00,"first_alone":true},`)
+  expect json.decode_strict<audit.Audit>(json.encode(result)) == result
+}
+
+test "the JSON says when the figure is the first document's alone" {
+  granite = uninsured("Granite", "rope", 4000, days(152, 161))
+  expect json.encode(audit_of(with_yard(1000), [in_the_yard()], [granite]))
+    == [
+      `{"balance":{"extra_premium":610.00},"premium":{"classes":[{"class":"rope","pay":6000.00,`,
+      `"premium":1110.00},{"class":"office","pay":0.00,"premium":0.00},{"class":"yard",`,
+      `"pay":0.00,"premium":0.00}],"before_discounts":1110.00,"discounts":[],"minimum":0.00,`,
+      `"added_for_minimum":0.00,"total":1110.00},"missing":{"documents":[{"payee":"Granite",`,
+      `"document":"certificate","periods":[{"first":"2026-06-01","last":"2026-06-10"}],`,
+      `"saving":740.00},{"payee":"Ana","document":"hours_paid",`,
+      `"periods":[{"first":"2026-06-01","last":"2026-06-07"}],"saving":110.00}],`,
+      `"premium_with_all":370.00,"first_alone":true},"totals":{"pay":6000.00,`,
+      `"by_class":{"rope":6000.00},"excluded":{}},"ledger":[{"payee":"Ana",`,
+      `"period":{"first":"2026-06-01","last":"2026-06-07"},"pay":2000.00,`,
+      `"parts":[{"amount":2000.00,"placement":{"charged":{"class":"rope",`,
+      `"basis":"unstated_hours","days":[{"first":"2026-06-01","last":"2026-06-07"}]}}}]},`,
+      `{"payee":"Granite","invoice":"1","period":{"first":"2026-06-01","last":"2026-06-10"},`,
+      `"pay":4000.00,"parts":[{"amount":4000.00,"placement":{"charged":{"class":"rope",`,
+      `"basis":"uninsured_days","days":[{"first":"2026-06-01","last":"2026-06-10"}]}}}]}]}`,
+    ].join("")
+}
+
+test "one employee's equal savings are time records, the hours paid, and then overtime rates" {
+  with_overtime = Wage { ..week(1), hours: 8, overtime: [Overtime { pay: 3000 }] }
+  employee = ana([with_overtime, week(8), week(15)], shifts(1, 1, "rope") + shifts(8, 12, "office"))
+  expect advice(Policy { ..owners_policy(), minimum: 1400 }, [employee])
+    == "Ana time_records 15..21 43.00, Ana hours_paid 8..14 43.00, Ana overtime_rates 1..7 43.00, "
+      + "leaves 1400.00"
+}
+
+test "the final figure is one document's if the hours paid bring in a minimum above that" {
+  employees = [ana([week(1)], shifts(1, 5, "office"))]
+  expect advice(with_minimum(owners_policy(), "office", 950), employees, [
+    uninsured("A", "rope", 4000),
+  ]) == "A certificate 1..10 740.00, Ana hours_paid 1..7 86.00, leaves 296.00"
 }

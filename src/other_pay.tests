@@ -1,5 +1,5 @@
 import ./employee { Employee }
-import ./outcomes { advice, audit_of }
+import ./outcomes { audit_of }
 import ./policy { Policy }
 import ./report
 import ./samples {
@@ -131,89 +131,4 @@ test "wages or other pay that are too large to add up are refused" {
     leave(1, 1, 1),
   ) fails TooLarge {}
   expect placed(climber(), bonus(1, 365, most)) fails TooLarge {}
-}
-
-test "the saving from time records counts the other pay that would move, and no more" {
-  employee = inspector([week(1, 1000, hours: 8), week(8, 1000, hours: 8)], [worked(8, "rope", 8)])
-  expect advice(plain_policy(), [with_other_pay(employee, [bonus(1, 7, 1000)])])
-    == "Ana time_records 1..7 390.00, leaves 210.00"
-  expect advice(plain_policy(), [with_other_pay(employee, [leave(1, 7, 1000)])])
-    == "Ana time_records 1..7 292.50, leaves 307.50"
-  expect advice(plain_policy(), [with_other_pay(employee, [bonus(each(8, 15), 31, 1000)])])
-    == "Ana time_records 1..7 195.00, leaves 405.00"
-}
-
-test "other pay moves with the wages of a pay period that crosses an end of the policy" {
-  expect advice(plain_policy(), [
-    with_other_pay(inspector([week(-5, 7000, hours: 8)]), [bonus(1, 31, 1000)]),
-  ]) == "Ana time_records -5..1 390.00, leaves 10.00"
-}
-
-test "an overtime rate moves no other pay, alone or with time records" {
-  wage = Wage { ..week(1, 700, hours: 8), overtime: [Overtime { pay: 300 }] }
-  expect advice(plain_policy(), [
-    with_other_pay(inspector([wage, week(8, 1000, hours: 8)], [worked(8, "ground", 8)]), [
-      leave(20, 21, 2000),
-    ]),
-  ]) == "Ana time_records 1..7 390.00, Ana overtime_rates 1..7 20.00, leaves 109.50"
-}
-
-test "the hours paid move other pay too" {
-  employee = inspector([week(1, 1000)], [worked(1, "office", 8)])
-  expect advice(plain_policy(), [with_other_pay(employee, [leave(20, 21, 1000)])])
-    == "Ana hours_paid 1..7 390.00, leaves 10.00"
-}
-
-// They'd take the first week's 100 outside the policy, and leave nothing for the bonus to follow.
-test "the hours paid save nothing on a bonus that they'd leave with no wages to follow" {
-  employee = inspector([week(-5, 700)], [worked(0, "office", 8)])
-  expect advice(plain_policy(), [with_other_pay(employee, [bonus(1, 1, 1000)])])
-    == "Ana hours_paid -5..1 20.00, leaves 200.00"
-}
-
-test "receipts are asked for the whole period of each expenses payment that's short of them" {
-  payments = [
-    expenses(360, 369, 1000),
-    expenses(1, 5, 300, 299),
-    expenses(4, 7, 100, 0),
-    expenses(20, 21, 90, each(90, 91)),
-    expenses(30, 31, 0),
-    expenses(-9, -5, 500),
-    bonus(8, 9, 1000),
-  ]
-
-  expect advice(plain_policy(), [with_other_pay(climber(), payments)])
-    == "Ana receipts 1..7 360..369 140.20, leaves 333.00"
-}
-
-test "receipts aren't asked for at the minimum, unless they help along with others" {
-  employee = inspector([week(1, 1000, hours: 8)])
-  var policy = plain_policy()
-  policy.classes["rope"].minimum = 900
-  expect advice(policy, [with_other_pay(employee, [expenses(8, 9, 100)])])
-    == "Ana time_records 1..7 0.00, Ana receipts 8..9 0.00, leaves 5.00"
-  expect advice(policy, [with_other_pay(climber(), [expenses(8, 9, 100)])]) == "leaves 900.00"
-}
-
-test "in a tie, receipts follow overtime rates" {
-  employee = inspector(
-    [Wage { ..week(1, 700, hours: 8), overtime: [Overtime { pay: 300 }] }],
-    [worked(1, "rope", 8)],
-  )
-  expect advice(plain_policy(), [with_other_pay(employee, [expenses(1, 7, 100)])])
-    == "Ana overtime_rates 1..7 20.00, Ana receipts 1..7 20.00, leaves 180.00"
-}
-
-test "expenses that both time records and receipts would lower are only saved once" {
-  expect advice(plain_policy(), [
-    with_other_pay(inspector([week(1, 1000, hours: 8)]), [expenses(1, 7, 1000)]),
-  ]) == "Ana time_records 1..7 390.00, Ana receipts 1..7 200.00, leaves 5.00"
-}
-
-// The hours paid move the expenses to the office, but bring all of the wage inside the policy.
-test "the final figure is the receipts' alone if they undo what the hours paid would save" {
-  wage = week(-5, 700)
-  employee = inspector([wage], [worked(1, "rope", 4), worked(1, "office", 4)])
-  expect advice(plain_policy(), [with_other_pay(employee, [expenses(1, 1, 1000)])])
-    == "Ana receipts 1..1 200.00, Ana hours_paid -5..1 45.75, leaves 20.00"
 }

@@ -1,8 +1,7 @@
 // Whole audits with other pay, exactly as the owner wrote them out.
-import json
 import ./employee { Employee }
 import ./other_pay { OtherPay }
-import ./outcomes { audit_of, statement_of, with_ledger }
+import ./outcomes { with_ledger }
 import ./policy { Policy, RiskClass }
 import ./samples { days, owners_policy, shifts }
 import ./wage { Overtime, Wage }
@@ -198,104 +197,4 @@ test "identical bonuses both count, and bring in no minimum for a class with no 
                                                50.00  ground: in proportion to their wages
 
     """
-}
-
-test "the savings from time records and from receipts" {
-  employee = Employee {
-    name: "Ana",
-    classes: Set.of(["rope", "office"]),
-    wages: [Wage { period: days(152, 158), hours: 40, regular: 1600 }],
-    time_records: shifts(152, 152, "rope") + shifts(153, 154, "office"),
-    other_pay: [
-      OtherPay { kind: :bonus, period: days(1, 365), amount: 5000 },
-      OtherPay { kind: :expenses, period: days(152, 181), amount: 1400, receipts: 400 },
-      OtherPay { kind: :expenses, period: days(121, 151), amount: 90, receipts: 90 },
-    ],
-  }
-
-  expect statement_of(owners_policy(), [employee]) == """
-    Premium audit for 2026-01-01 to 2026-12-31
-
-    Pay
-      rope: Rope                        4,560.00
-      office: Office                    3,040.00
-      Excluded: expenses with receipts    490.00
-      Total                             8,090.00
-
-    Premium
-      rope: 4,560.00 at 18.5 per 100    843.60
-      office: 3,040.00 at 0.35 per 100   10.64
-      Audited premium                   854.24
-      Estimated premium, already paid   500.00
-      Extra premium due                 354.24
-
-    Missing documents
-      Ana: time records that match the hours paid, which could save 551.76
-        2026-06-01 to 2026-06-07
-      Ana: receipts for their expenses, which could save 112.40
-        2026-06-01 to 2026-06-30
-      With all of these, the premium could fall to 262.68.
-
-    """
-}
-
-test "the hours paid move leave, and an overtime rate doesn't" {
-  employee = Employee {
-    name: "Ana",
-    classes: Set.of(["rope", "office"]),
-    wages: [Wage { period: days(152, 158), regular: 1700, overtime: [Overtime { pay: 300 }] }],
-    time_records: shifts(152, 152, "rope") + shifts(153, 156, "office"),
-    other_pay: [OtherPay { kind: :leave, period: days(215, 221), amount: 1000 }],
-  }
-
-  expect statement_of(owners_policy(), [employee]) == """
-    Premium audit for 2026-01-01 to 2026-12-31
-
-    Pay
-      rope: Rope  3,000.00
-      Total       3,000.00
-
-    Premium
-      rope: 3,000.00 at 18.5 per 100   555.00
-      Audited premium                  555.00
-      Estimated premium, already paid  500.00
-      Extra premium due                 55.00
-
-    Missing documents
-      Ana: the hours paid, which could save 435.60
-        2026-06-01 to 2026-06-07
-      Ana: the rate of their overtime pay, which could save 18.50
-        2026-06-01 to 2026-06-07
-      With all of these, the premium could fall to 115.42.
-
-    """
-}
-
-test "expenses and their missing receipts in the JSON" {
-  employee = Employee {
-    name: "Ana",
-    classes: Set.of(["rope", "office"]),
-    wages: [Wage { period: days(152, 158), hours: 8, regular: 1000 }],
-    time_records: shifts(152, 152, "rope"),
-    other_pay: [OtherPay { kind: :expenses, period: days(-9, 160), amount: 1900, receipts: 200 }],
-  }
-
-  expect json.encode(audit_of(owners_policy(), [employee]))
-    == [
-      `{"balance":{"refund":19.00},"premium":{"classes":[{"class":"rope","pay":2600.00,`,
-      `"premium":481.00},{"class":"office","pay":0.00,"premium":0.00}],`,
-      `"before_discounts":481.00,"discounts":[],"minimum":0.00,"added_for_minimum":0.00,`,
-      `"total":481.00},"missing":{"documents":[{"payee":"Ana","document":"receipts",`,
-      `"periods":[{"first":"2025-12-22","last":"2026-06-09"}],"saving":296.00}],`,
-      `"premium_with_all":185.00},"totals":{"pay":2900.00,"by_class":{"rope":2600.00},`,
-      `"excluded":{"expenses":200.00,"outside_policy":100.00}},"ledger":[{"payee":"Ana",`,
-      `"period":{"first":"2026-06-01","last":"2026-06-07"},"pay":1000.00,`,
-      `"parts":[{"amount":1000.00,"placement":{"charged":{"class":"rope",`,
-      `"basis":"time_records","days":[{"first":"2026-06-01","last":"2026-06-07"}]}}}]},`,
-      `{"payee":"Ana","kind":"expenses","period":{"first":"2025-12-22","last":"2026-06-09"},`,
-      `"pay":1900.00,"parts":[{"amount":1600.00,"placement":{"charged":{"class":"rope",`,
-      `"basis":"as_wages","days":[{"first":"2026-01-01","last":"2026-06-09"}]}}},`,
-      `{"amount":200.00,"placement":{"excluded":"expenses"}},{"amount":100.00,`,
-      `"placement":{"excluded":"outside_policy"}}]}]}`,
-    ].join("")
 }

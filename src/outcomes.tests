@@ -45,3 +45,13 @@ pub fn advice(policy: Policy, employees: [Employee], subcontractors: [Subcontrac
 
   requests.join("") + "leaves {missing.premium_with_all}"
 }
+
+// Says where the pay went, what the premium is, and what each missing document could save.
+pub fn summary(policy: Policy, employee: Employee) -> Text {
+  result = audit_of(policy, [employee])
+  var facts = result.totals.by_class.map((class, pay) => "{class} {pay}")
+  facts.extend(result.totals.excluded.map((reason, pay) => "{reason.name} {pay}"))
+  facts.push("premium {result.premium.total}")
+  facts.extend(result.missing.documents.map(each => "{each.document.name} saves {each.saving}"))
+  facts.join(", ")
+}

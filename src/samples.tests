@@ -7,7 +7,7 @@ import ./other_pay { OtherPay }
 import ./period { Period }
 import ./policy { Code, Policy, RiskClass }
 import ./subcontractor { Certificate, Invoice, Subcontractor }
-import ./wage { Hours, Wage }
+import ./wage { Hours, Overtime, Wage }
 
 pub fn date(text: Str) -> Date { Date.read(text) else panic("that's a date") }
 
@@ -67,6 +67,11 @@ pub fn ana(
 // Ana, in all three classes of the plain policy.
 pub fn inspector(wages: [Wage], time_records: [TimeRecord] = []) -> Employee {
   ana(wages, time_records, ["rope", "ground", "office"])
+}
+
+// Ana has no time records, and no rate for her overtime.
+pub fn undocumented() -> Employee {
+  inspector([Wage { ..week(1, 1000, hours: 48), overtime: [Overtime { pay: 300 }] }])
 }
 
 // Ana has a week on ropes and then one in the office.
