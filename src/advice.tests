@@ -53,6 +53,12 @@ fn World.policy(self) -> Policy {
   policy
 }
 
+fn World.highest(self, worker: Worker) -> Class {
+  theirs = [worker.classes.0, worker.classes.1, worker.classes.2]
+  theirs.max_by(class => (@classes[Int(class)].rate, @classes[Int(class)].minimum, class.name))
+    else panic("they have a class")
+}
+
 // The records with these papers in them. Each worker's time records show their class in `shown`.
 fn World.records(self, papers: [Paper], shown: [Int]) -> Records {
   var records = Records {}
@@ -76,7 +82,7 @@ fn World.records(self, papers: [Paper], shown: [Int]) -> Records {
       shifts = salary.shifts.map(((day, choice)) => worked(first + day, classes[choice], 4))
 
       // With every shift in the highest class, it would be time records that were missing.
-      highest = employee.ranked_classes(@policy()).last() else panic("they have a class")
+      highest = @highest(worker).name
       var salaried = Wage { period: days(first, first + 3), regular: Money(10 * salary.pay) }
       if papers.has((name, :hours_paid)) or shifts.all(shift => shift.class == highest) {
         salaried.hours = 8

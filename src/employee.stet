@@ -6,7 +6,8 @@ import ./ledger { Basis, Line, Part, cents, cents_charged, cents_excluded, cents
 import ./money { Amount, Money }
 import ./other_pay { OtherPay }
 import ./period { Period }
-import ./policy { Code, Policy, are_distinct }
+import ./policy { Code, Policy }
+import ./ranking { Ranking, are_distinct }
 import ./wage { Hours, Wage }
 
 pub type Classes = Set<Code> where it.size >= 1, "can't be empty"
@@ -24,14 +25,12 @@ pub data Employee {
 // They have a line in the ledger for each wage, and then for each payment of other pay.
 pub fn Employee.line_count(self) -> Int { @wages.size + @other_pay.size }
 
-// Returns their classes from the lowest rate to the highest. Ties are settled by the minimum and
-// then the code, so that the order in which classes were listed never matters.
-internal fn Employee.ranked_classes(self, policy: Policy) -> List<Code> {
+internal fn Employee.ranked_classes(self, policy: Policy) -> Ranking {
   require every code in @classes { policy.classes.has(code) }
-  claim is_permutation(result, @classes.keys())
-  claim @has_no_higher_rate(result[result.size - 1], policy)
+  claim is_permutation(result.classes, @classes.keys())
+  claim @has_no_higher_rate(result.highest(), policy)
 
-  @classes.keys().sorted_by(code => (policy.class(code).rate, policy.class(code).minimum, code[..]))
+  Ranking(@classes, policy)
 }
 
 // From `start` on, the ledger has each of their wages as `place` placed it.
@@ -208,23 +207,28 @@ internal fn Employee.place(self, wage: Wage, policy: Policy) -> Line {
 
     prove worked.days() == days_inside
     ranked = @ranked_classes(policy)
-    prove every class in @classes { ranked.has(class) }
-    if ranked.size == 1 and wage.period.is_within(policy.period) {
-      prove @hours_inside(ranked[0], wage, worked) <= @hours_recorded(wage)
+    prove every class in @classes { ranked.classes.has(class) }
+    if ranked.classes.size == 1 and wage.period.is_within(policy.period) {
+      prove @hours_inside(ranked.classes[0], wage, worked) <= @hours_recorded(wage)
       prove @hours_outside(wage, worked) == 0
       inside = counted  // Time records could make no difference.
     } else {
       parts = @classify(counted, wage, worked, ranked)
       inside = Amount.units(parts.sum(part => part.amount.units))
-      prove cents_in_class(parts, ranked[0]) <= inside.units
+      prove cents_in_class(parts, ranked.classes[0]) <= inside.units
     }
 
-    if ranked.size == 1 {
+    if ranked.classes.size == 1 {
       prove if wage.hours is some(paid) and @records_fit(wage, paid) {
-        is_all_that_was_earned(inside.units, @hours_inside(ranked[0], wage, worked), shared, paid)
+        is_all_that_was_earned(
+          inside.units,
+          @hours_inside(ranked.classes[0], wage, worked),
+          shared,
+          paid,
+        )
       }
 
-      parts = [ledger.charged(inside, ranked[0], :only_class, [worked])]
+      parts = [ledger.charged(inside, ranked.classes[0], :only_class, [worked])]
     }
   } else {
     prove every class: Text { @hours_inside(class, wage, policy.period) == 0 }
@@ -259,18 +263,17 @@ internal fn Employee.place(self, wage: Wage, policy: Policy) -> Line {
 
 // Returns the parts of the pay that were earned on the days `worked`, which are those inside the
 // policy. Hours recorded on those days go to their class. What the records don't account for is
-// shared by calendar days, and goes to the highest-rated class, which is the last of `ranked`.
-fn Employee.classify(self, pay: Amount, wage: Wage, worked: Period, ranked: [Code]) -> List<Part> {
-  proved require ranked.size >= 1, are_distinct(ranked)
-  proved require every class in @classes { ranked.has(class) }
+// shared by calendar days, and goes to the highest-rated class.
+fn Employee.classify(self, pay: Amount, wage: Wage, worked: Period, ranked: Ranking) -> List<Part> {
+  proved require every class in @classes { ranked.classes.has(class) }
   proved require worked.is_within(wage.period)
 
   claim cents_charged(result) == cents(result) and cents_excluded(result, :overtime_premium) == 0
   claim if worked == wage.period { cents(result) == pay.units }
   claim every class: Text {
     if cents_in_class(result, class) > 0 {
-      ranked.has(class)
-        and (class == ranked[ranked.size - 1]
+      ranked.classes.has(class)
+        and (class == ranked.highest()
           or is_earned(
             cents_in_class(result, class),
             @hours_inside(class, wage, worked),
@@ -281,7 +284,7 @@ fn Employee.classify(self, pay: Amount, wage: Wage, worked: Period, ranked: [Cod
   }
 
   claim if wage.hours is some(paid) and @records_fit(wage, paid) {
-    every class in ranked {
+    every class in ranked.classes {
       hours = @hours_inside(class, wage, worked)
       is_all_that_was_earned(cents_in_class(result, class), hours, pay.units, paid)
     }
@@ -298,15 +301,15 @@ fn Employee.classify(self, pay: Amount, wage: Wage, worked: Period, ranked: [Cod
 
   claim if @records_support_nothing(wage) {
     cents(result) == pay.units * worked.days() / wage.period.days() and every class: Text {
-      if cents_in_class(result, class) > 0 { class == ranked[ranked.size - 1] }
+      if cents_in_class(result, class) > 0 { class == ranked.highest() }
     }
   }
 
-  highest = ranked[ranked.size - 1]
+  highest = ranked.highest()
 
   // Records only support anything when they can be held against the hours that were paid for.
   paid = wage.hours else 0
-  (hours, outside) = @recorded_hours(wage, worked, ranked)
+  (hours, outside) = @recorded_hours(wage, worked, ranked.classes)
   unrecorded = paid.units - outside - hours.sum()
   prove if @records_are_in_own_classes() { unrecorded == paid.units - @hours_recorded(wage) }
   if unrecorded < 0 {
@@ -324,40 +327,53 @@ fn Employee.classify(self, pay: Amount, wage: Wage, worked: Period, ranked: [Cod
   prove weights.sum() == paid.units
   prove (shares[0].units * paid.units - pay.units * outside).abs() < paid.units
   prove if outside == 0 { shares[0] == 0 }
-  prove if unrecorded == 0 { shares[ranked.size + 1] == 0 }
-  prove (shares[ranked.size + 1].units * paid.units - pay.units * unrecorded).abs() < paid.units
+  prove if unrecorded == 0 { shares[ranked.classes.size + 1] == 0 }
+  prove (shares[ranked.classes.size + 1].units * paid.units - pay.units * unrecorded).abs()
+    < paid.units
   prove if @records_support_nothing(wage) { unrecorded == paid.units and outside == 0 }
-  prove if @records_support_nothing(wage) { shares[ranked.size + 1] == pay }
+  prove if @records_support_nothing(wage) { shares[ranked.classes.size + 1] == pay }
   var parts = List<Part>()
-  for i, class in ranked {
+  for i, class in ranked.classes {
     invariant cents(parts) == shares[1..i + 1].sum(share => share.units)
     invariant cents_charged(parts) == cents(parts) and cents_excluded(parts, :overtime_premium) == 0
-    invariant every j in 0..ranked.size {
-      cents_in_class(parts, ranked[j]) == if j < i { shares[j + 1].units } else { 0 }
+    invariant every j in 0..ranked.classes.size {
+      cents_in_class(parts, ranked.classes[j]) == if j < i { shares[j + 1].units } else { 0 }
     }
 
-    invariant every other: Text { ranked.has(other) or cents_in_class(parts, other) == 0 }
+    invariant every other: Text {
+      ranked.classes.has(other) or cents_in_class(parts, other) == 0
+    }
 
     parts.push(ledger.charged(shares[i + 1], class, :time_records, [worked]))
   }
 
-  prove every j in 0..ranked.size { weights[j + 1] == @hours_inside(ranked[j], wage, worked) }
-  prove every j in 0..ranked.size {
+  prove every j in 0..ranked.classes.size {
+    weights[j + 1] == @hours_inside(ranked.classes[j], wage, worked)
+  }
+
+  prove every j in 0..ranked.classes.size {
     (shares[j + 1].units - 1) * paid.units < pay.units * weights[j + 1]
   }
 
-  prove every j in 0..ranked.size {
+  prove every j in 0..ranked.classes.size {
     (shares[j + 1].units + 1) * paid.units > pay.units * weights[j + 1]
   }
 
-  prove cents(parts) == pay.units - shares[0].units - shares[ranked.size + 1].units
+  prove cents(parts) == pay.units - shares[0].units - shares[ranked.classes.size + 1].units
   prove if @records_support_nothing(wage) {
     every class: Text { cents_in_class(parts, class) == 0 }
   }
 
-  parts.push(by_days(shares[ranked.size + 1], wage, worked, highest, :unrecorded_hours))
+  parts.push(by_days(shares[ranked.classes.size + 1], wage, worked, highest, :unrecorded_hours))
   prove if @records_fit(wage, paid) { @is_pay_inside(cents(parts), pay.units, wage, worked) } by {
-    rounding_adds_up(self, wage, worked, pay.units, shares[0].units, shares[ranked.size + 1].units)
+    rounding_adds_up(
+      self,
+      wage,
+      worked,
+      pay.units,
+      shares[0].units,
+      shares[ranked.classes.size + 1].units,
+    )
   }
 
   parts

@@ -1,6 +1,6 @@
 import ./ledger { charged, excluded }
-import ./outcomes { statement_of, with_ledger }
-import ./policy { RiskClass }
+import ./outcomes { with_ledger }
+import ./policy
 import ./samples { ana, days, inspector, owners_policy, plain_policy, shifts, week, worked }
 import ./wage { Overtime }
 
@@ -86,47 +86,6 @@ test "an odd cent never goes to a class with no hours" {
   employee = inspector([], [worked(5, "ground", 20), worked(6, "office", 20)])
   expect parts(employee, week(5, 0.03, hours: 40))
     == [part(0.02, "office", :time_records), part(0.01, "ground", :time_records)]
-}
-
-test "classes with the same rate are ranked the same way in any order" {
-  var policy = plain_policy()
-  policy.classes["ground"].rate = 20
-  employee = Employee {
-    ..clerk(),
-    classes: each(Set.of(["rope", "ground"]), Set.of(["ground", "rope"])),
-  }
-
-  expect employee.ranked_classes(policy) == ["ground", "rope"]
-}
-
-test "of two classes with the same rate, the higher has the higher minimum, or else the later code" {
-  classes = Map<Text, RiskClass>.of_pairs([
-    ("yard", RiskClass { name: "Yard", rate: 5 }),
-    ("shop", RiskClass { name: "Shop", rate: 5 }),
-    ("dock", RiskClass { name: "Dock", rate: 5, minimum: 60 }),
-  ])
-
-  employees = [
-    ana([week(152, 1000, hours: 40)], classes: ["dock", "yard"]),
-    Employee { ..ana([week(152, 3000, hours: 40)], classes: ["yard", "shop"]), name: "Ben" },
-  ]
-
-  expect statement_of(Policy { ..owners_policy(), classes }, employees) == """
-    Premium audit for 2026-01-01 to 2026-12-31
-
-    Pay
-      yard: Yard  3,000.00
-      dock: Dock  1,000.00
-      Total       4,000.00
-
-    Premium
-      yard: 3,000.00 at 5 per 100      150.00
-      dock: 1,000.00 at 5 per 100       50.00
-      Audited premium                  200.00
-      Estimated premium, already paid  500.00
-      Refund                           300.00
-
-    """
 }
 
 test "the overtime premium is excluded only if the policy says so" {

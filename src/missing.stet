@@ -63,7 +63,7 @@ pub fn find(policy: Policy, records: Records, lines: [Line], payroll: Payroll) -
   baseline = Baseline { policy, payroll, premium: premium.rate(policy, payroll).total }
   var leads = List<Lead>(), rest = lines
   for employee in records.employees {
-    ranked = employee.ranked_classes(policy)
+    ranked = employee.ranked_classes(policy).classes
     var theirs = prospect.of_employee(employee, rest[..employee.line_count()], policy)
     if baseline.saves_more_with_hours_inside(theirs, ranked[0]) {
       theirs.leave_out_crossing_hours()

@@ -2,7 +2,8 @@
 import ./ledger { Kind, Line, Part, Reason, cents, cents_charged, cents_excluded, cents_in_class }
 import ./money { Amount, Money, TooLarge }
 import ./period { Period }
-import ./policy { Code, are_distinct }
+import ./policy { Code }
+import ./ranking { Ranking }
 import ./totals { Totals }
 
 pub data OtherPay {
@@ -33,19 +34,16 @@ spec fn is_in_proportion(cents: Int, charge: Int, part: Int, whole: Int) -> Bool
 }
 
 // Takes out severance and expenses with receipts, and charges the share of the rest that's inside
-// the policy by calendar days. `ranked` are the employee's classes from the lowest to the highest,
-// and `wages` are all that it could follow.
+// the policy by calendar days. `wages` are all that it could follow.
 internal fn OtherPay.place(
   self,
   payee: Str,
-  ranked: [Code],
+  ranked: Ranking,
   wages: [Line],
   policy_period: Period,
 ) -> Line fails TooLarge {
   spec left = if @kind is :severance { 0 } else { max(@amount.units - (@receipts else 0).units, 0) }
-  spec whole = ranked.sum(class => @cents_followed(class, wages, policy_period))
-
-  proved require ranked.size >= 1, are_distinct(ranked)
+  spec whole = ranked.classes.sum(class => @cents_followed(class, wages, policy_period))
 
   claim if succeeds { result.pay == @amount }
 
@@ -71,7 +69,7 @@ internal fn OtherPay.place(
 
   // Each class has the share of the charge that it has of the wages followed, to within a cent.
   claim if succeeds and whole > 0 {
-    every class in ranked {
+    every class in ranked.classes {
       is_in_proportion(
         cents_in_class(result.parts, class),
         cents_charged(result.parts),
@@ -85,9 +83,9 @@ internal fn OtherPay.place(
   claim if succeeds {
     every class: Text {
       if cents_in_class(result.parts, class) > 0 {
-        ranked.has(class)
+        ranked.classes.has(class)
           and (@cents_followed(class, wages, policy_period) > 0
-            or (whole == 0 and class == ranked[ranked.size - 1]))
+            or (whole == 0 and class == ranked.highest()))
       }
     }
   }
@@ -98,13 +96,13 @@ internal fn OtherPay.place(
   var parts = List<Part>(), charge: Amount = 0
   if @period.overlap(policy_period) is some(inside) {
     charge = money.share(counted, inside.days(), @period.days(), :down)
-    followed = @wages_followed(ranked, wages, policy_period)
+    followed = @wages_followed(ranked.classes, wages, policy_period)
     prove followed.sum() == whole
     parts = split(charge, inside, ranked, followed)
   }
 
   prove if whole > 0 {
-    every class in ranked {
+    every class in ranked.classes {
       is_in_proportion(
         cents_in_class(parts, class),
         charge.units,
@@ -152,35 +150,37 @@ fn OtherPay.wages_followed(self, classes: [Code], wages: [Line], policy_period: 
 
 // Splits the charge in proportion to the wages `followed` in each class. In a tie, an odd cent goes
 // to the earlier class, which is the lower.
-fn split(charge: Amount, days: Period, ranked: [Code], followed: [Int]) -> List<Part> {
-  proved require ranked.size >= 1, are_distinct(ranked), followed.size == ranked.size
+fn split(charge: Amount, days: Period, ranked: Ranking, followed: [Int]) -> List<Part> {
+  proved require followed.size == ranked.classes.size
   proved require every weight in followed { weight >= 0 }
 
   claim cents(result) == charge.units and cents_charged(result) == charge.units
   claim every reason: Reason { cents_excluded(result, reason) == 0 }
-  claim every class: Text { ranked.has(class) or cents_in_class(result, class) == 0 }
-  claim every i, class in ranked {
+  claim every class: Text {
+    ranked.classes.has(class) or cents_in_class(result, class) == 0
+  }
+
+  claim every i, class in ranked.classes {
     if followed.sum() > 0 {
       is_in_proportion(cents_in_class(result, class), charge.units, followed[i], followed.sum())
     } else {
-      i == ranked.size - 1 or cents_in_class(result, class) == 0
+      i == ranked.classes.size - 1 or cents_in_class(result, class) == 0
     }
   }
 
-  highest = ranked[ranked.size - 1]
-  if ranked.size == 1 {
-    return [ledger.charged(charge, highest, :only_class, [days])]
+  if ranked.classes.size == 1 {
+    return [ledger.charged(charge, ranked.highest(), :only_class, [days])]
   }
 
   shares = Money(charge).split_by_weights(followed)
-    else return [ledger.charged(charge, highest, :no_wages, [days])]
+    else return [ledger.charged(charge, ranked.highest(), :no_wages, [days])]
 
   var parts = List<Part>()
-  for i, class in ranked {
+  for i, class in ranked.classes {
     invariant cents(parts) == shares[..i].sum(share => share.units)
       and cents_charged(parts) == cents(parts)
-    invariant every j in 0..ranked.size {
-      cents_in_class(parts, ranked[j]) == if j < i { shares[j].units } else { 0 }
+    invariant every j in 0..ranked.classes.size {
+      cents_in_class(parts, ranked.classes[j]) == if j < i { shares[j].units } else { 0 }
     }
 
     parts.push(ledger.charged(shares[i], class, :as_wages, [days]))

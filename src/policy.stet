@@ -5,12 +5,6 @@ import ./period { Period }
 
 pub type Code = Text
 
-pub spec fn are_distinct(classes: [Code]) -> Bool {
-  every i in 0..classes.size {
-    every j in 0..i { classes[j] != classes[i] }
-  }
-}
-
 // The premium for each 100 of pay. Dangerous work can be rated above 100.
 pub type Rate = Decimal(4) where it >= 0, "can't be negative"
 

@@ -53,9 +53,8 @@ pub fn of_employee(employee: Employee, lines: [Line], policy: Policy) -> Prospec
 
   // Records that are all in the highest class may be a log of the risky work alone.
   ranked = employee.ranked_classes(policy)
-  highest = ranked[ranked.size - 1]
   if payslips.any(
-    payslip => payslip.has_records_but_no_hours() and payslip.has_work_below(highest)
+    payslip => payslip.has_records_but_no_hours() and payslip.has_work_below(ranked.highest())
   ) {
     for edit payslip in payslips { payslip.lacks_hours = payslip.has_records_but_no_hours() }
   }
