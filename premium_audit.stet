@@ -14,6 +14,7 @@ import ./src/premium
 import ./src/prospect
 import ./src/records
 import ./src/subcontractor
+import ./src/timesheet
 import ./src/totals
 import ./src/wage
 
@@ -40,7 +41,7 @@ pub type Bands = policy.Bands
 pub type Records = records.Records
 pub type Employee = employee.Employee
 pub type Classes = employee.Classes
-pub type TimeRecord = employee.TimeRecord
+pub type TimeRecord = timesheet.TimeRecord
 pub type Wage = wage.Wage
 pub type Hours = wage.Hours
 pub type Overtime = wage.Overtime

@@ -1,8 +1,8 @@
 // Audits of one pay period that crosses an end of the policy.
-import ./employee { TimeRecord }
 import ./outcomes { summary }
 import ./policy { Policy }
 import ./samples { ana, days, owners_policy, with_minimum, worked }
+import ./timesheet { TimeRecord }
 import ./wage { Overtime, Wage }
 
 // Three days in one class before the policy begins, and then two days in another.

@@ -1,46 +1,40 @@
 // Facts that the proofs about wages rely on.
 part of employee
 
-// Adding up the hours class by class counts each record once.
-proof fn classes_add_up(records: [TimeRecord], classes: [Code]) {
-  require are_distinct(classes)
-  decreases classes.size
-  claim classes.sum(class => records.sum(record => if record.class == class {
-    record.hours.units
+// The claims count hours against the policy's period, and the code against the days of the pay
+// period that are in it. Those come to the same.
+proof fn hours_by_days_worked(employee: Employee, wage: Wage, policy: Period) {
+  claim if wage.period.overlap(policy) is some(worked) {
+    worked.days() == wage.period.days_in(policy)
+      and employee.hours_outside(wage, worked) == employee.hours_outside(wage, policy)
+      and every class: Text {
+        employee.hours_inside(class, wage, worked) == employee.hours_inside(class, wage, policy)
+      }
   } else {
-    0
-  })) == records.sum(record => if classes.has(record.class) { record.hours.units } else { 0 })
-
-  if classes.size > 0 { classes_add_up(records, classes[..classes.size - 1]) }
+    employee.hours_outside(wage, policy) == employee.hours_recorded(wage)
+      and every class: Text { employee.hours_inside(class, wage, policy) == 0 }
+  }
 }
 
-// `outside` and `unrecorded` are the shares of the pay for those hours, each right to within a
-// cent.
-proof fn rounding_adds_up(
+// Whatever the records of a pay period inside the policy show, they earned no more than all its
+// pay.
+proof fn all_is_earned_inside(
   employee: Employee,
-  wage: Wage,
-  worked: Period,
+  class: Str,
   pay: Int,
-  outside: Int,
-  unrecorded: Int,
+  wage: Wage,
+  policy: Period,
 ) {
-  spec paid = (wage.hours else 0).units
-  spec days = wage.period.days()
-  spec days_inside = wage.period.days_in(worked)
-  spec outside_error = outside * paid - pay * employee.hours_outside(wage, worked)
-  spec unrecorded_error = unrecorded * paid - pay * (paid - employee.hours_recorded(wage))
-  spec charged = unrecorded * days_inside / days
+  require pay >= 0, wage.period.is_within(policy)
+  claim employee.hours_outside(wage, policy) == 0
+  claim if wage.hours is some(paid) and employee.records_fit(wage, paid) {
+    employee.is_pay_inside(pay, pay, wage, policy)
+      and is_all_that_was_earned(pay, employee.hours_inside(class, wage, policy), pay, paid)
+  }
 
-  require unrecorded >= 0, outside_error.abs() < paid, unrecorded_error.abs() < paid
-
-  claim employee.is_pay_inside(pay - outside - unrecorded + charged, pay, wage, worked)
-
-  // Each of the three roundings moves the charge by no more than a cent.
-  prove (outside_error * days).abs() < paid * days
-  prove (unrecorded_error * (days - days_inside)).abs() <= paid * days
-
-  // The third is that of the calendar share, which is rounded down.
-  prove 0 <= (unrecorded * days_inside - charged * days) * paid < paid * days
+  prove employee.hours_outside(wage, policy) == 0
+  prove wage.period.days_in(policy) == wage.period.days()
+  prove employee.hours_inside(class, wage, policy) <= employee.hours_recorded(wage)
 }
 
 // Listing other pay never changes where a wage goes.

@@ -1,28 +1,16 @@
 // The terms in which the claims about wages are written. None of this runs.
 part of employee
 
-// The hours recorded in a class, on the days of the pay period that are inside the policy.
 pub spec fn Employee.hours_inside(self, class: Str, wage: Wage, policy_period: Period) -> Int {
-  @time_records.sum(record => {
-    day = record.date.day_number()
-    is_inside = wage.period.has(day) and policy_period.has(day)
-    if is_inside and record.class == class { record.hours.units } else { 0 }
-  })
+  timesheet.hours_inside(@time_records, class, wage.period, policy_period)
 }
 
-// The hours recorded in any class, on the other days of the pay period.
 pub spec fn Employee.hours_outside(self, wage: Wage, policy_period: Period) -> Int {
-  @time_records.sum(record => {
-    day = record.date.day_number()
-    if wage.period.has(day) and not policy_period.has(day) { record.hours.units } else { 0 }
-  })
+  timesheet.hours_outside(@time_records, wage.period, policy_period)
 }
 
-// The hours recorded in any class, on any day of the pay period.
 pub spec fn Employee.hours_recorded(self, wage: Wage) -> Int {
-  @time_records.sum(record => {
-    if wage.period.has(record.date.day_number()) { record.hours.units } else { 0 }
-  })
+  timesheet.hours_recorded(@time_records, wage.period)
 }
 
 pub spec fn Employee.records_are_in_own_classes(self) -> Bool {
@@ -45,28 +33,17 @@ pub spec fn Employee.records_support_nothing(self, wage: Wage) -> Bool {
   @records_are_in_own_classes() and (recorded == 0 or recorded > (wage.hours else 0).units)
 }
 
-// `cents` is less than a cent above what `hours` earned, if each hour paid earned an equal share of
-// `pay`. So it's nothing if there are no hours.
-spec fn is_earned(cents: Int, hours: Int, pay: Int, wage: Wage) -> Bool {
-  wage.hours is some(paid) and paid > 0 and (cents - 1) * paid.units < pay * hours
-}
-
-// `cents` is less than a cent below what `hours` earned.
-spec fn is_all_that_was_earned(cents: Int, hours: Int, pay: Int, paid: Hours) -> Bool {
-  opaque
-  (cents + 1) * paid.units > pay * hours
-}
-
-// `cents` is less than three cents from what was earned inside the policy, since three shares are
-// rounded. That's the hours recorded inside it, and its calendar share of those with no record.
+// `cents` is less than three cents from what was earned inside the policy.
 spec fn Employee.is_pay_inside(self, cents: Int, pay: Int, wage: Wage, policy: Period) -> Bool {
-  opaque
-  paid = (wage.hours else 0).units
-  recorded = @hours_recorded(wage)
-  days = wage.period.days()
-  inside = (recorded - @hours_outside(wage, policy)) * days
-    + (paid - recorded) * wage.period.days_in(policy)
-  (cents * paid * days - pay * inside).abs() < 3 * paid * days
+  timesheet.is_near_pay_inside(
+    cents,
+    pay,
+    (wage.hours else 0).units,
+    @hours_recorded(wage),
+    @hours_outside(wage, policy),
+    wage.period.days(),
+    wage.period.days_in(policy),
+  )
 }
 
 pub spec fn Employee.has_no_higher_rate(self, class: Str, policy: Policy) -> Bool {
@@ -75,4 +52,49 @@ pub spec fn Employee.has_no_higher_rate(self, class: Str, policy: Policy) -> Boo
       and policy.classes.get(class) is some(ours)
       and theirs.rate <= ours.rate
   }
+}
+
+// All that `Employee.place` claims of the charges for a wage, which its helpers pass on. `pay` is
+// what's left once any overtime premium is out.
+spec fn Employee.are_charges_for(
+  self,
+  parts: [Part],
+  pay: Int,
+  wage: Wage,
+  policy: Policy,
+) -> Bool {
+  charge = cents(parts)
+  days_inside = wage.period.days_in(policy.period)
+  cents_charged(parts) == charge
+    and charge <= pay
+    and (every reason: Reason { cents_excluded(parts, reason) == 0 })
+    and (every class: Text {
+      if cents_in_class(parts, class) > 0 {
+        @classes.has(class)
+          and (@has_no_higher_rate(class, policy)
+            or is_earned(
+              cents_in_class(parts, class),
+              @hours_inside(class, wage, policy.period),
+              pay,
+              wage.hours,
+            ))
+      }
+    })
+    and (if wage.hours is some(paid) and @records_fit(wage, paid) {
+      @is_pay_inside(charge, pay, wage, policy.period) and every class in @classes {
+        hours = @hours_inside(class, wage, policy.period)
+        is_all_that_was_earned(cents_in_class(parts, class), hours, pay, paid)
+      }
+    })
+    and (if wage.hours is some(paid) and @records_match(wage, paid) {
+      inside = paid.units - @hours_outside(wage, policy.period)
+      (charge * paid.units - pay * inside).abs() < paid.units
+    })
+    and (if @records_support_nothing(wage) {
+      charge == pay * days_inside / wage.period.days() and every class: Text {
+        if cents_in_class(parts, class) > 0 { @has_no_higher_rate(class, policy) }
+      }
+    })
+    and (if days_inside == 0 { charge == 0 })
+    and (if days_inside == wage.period.days() { charge == pay })
 }

@@ -1,8 +1,9 @@
 // Where each cent of a payment went.
 import json { Json }
-import ./money { Amount }
+import ./money { Amount, Money }
 import ./period { Period }
 import ./policy { Code }
+import ./ranking { Ranking }
 
 // What a payment to an employee is, if it isn't wages.
 pub type Kind = bonus | leave | severance | expenses
@@ -110,6 +111,33 @@ pub fn charged(amount: Amount, class: Str, basis: Basis, days: [Period]) -> Part
   Part { amount, placement: :charged(Charge { class, basis, days }) }
 }
 
+// Charges each of the classes the share that's in its place.
+pub fn charged_to_each(ranked: Ranking, shares: [Money], basis: Basis, days: Period) -> List<Part> {
+  proved require shares.size == ranked.classes.size, every share in shares { share >= 0 }
+
+  claim cents(result) == shares.sum(share => share.units) and cents_charged(result) == cents(result)
+  claim every reason: Reason { cents_excluded(result, reason) == 0 }
+  claim every i, class in ranked.classes { cents_in_class(result, class) == shares[i].units }
+  claim every class: Text {
+    ranked.classes.has(class) or cents_in_class(result, class) == 0
+  }
+
+  var parts = List<Part>()
+  for i, class in ranked.classes {
+    invariant cents(parts) == shares[..i].sum(share => share.units)
+      and cents_charged(parts) == cents(parts)
+    invariant every j in 0..ranked.classes.size {
+      cents_in_class(parts, ranked.classes[j]) == if j < i { shares[j].units } else { 0 }
+    }
+
+    parts.push(charged(shares[i], class, basis, [days]))
+  }
+
+  parts
+}
+
 pub fn excluded(amount: Amount, reason: Reason) -> Part {
   Part { amount, placement: :excluded(reason) }
 }
+
+pub fn total(parts: [Part]) -> Amount { Amount.units(parts.sum(part => part.amount.units)) }

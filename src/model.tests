@@ -2,7 +2,7 @@
 // The model works in cents, one day at a time.
 import time { Date }
 import ./audit
-import ./employee { Employee, TimeRecord }
+import ./employee { Employee }
 import ./ledger { Charge, Kind, Line }
 import ./missing { Missing, Request }
 import ./money { Amount, Money, Percent }
@@ -14,6 +14,7 @@ import ./records { InvalidRecords, Records }
 import ./report
 import ./samples { Offset, Run, certificate, day, days, plain_policy }
 import ./subcontractor { Certificate, Invoice, Subcontractor }
+import ./timesheet { TimeRecord }
 import ./wage { Hours, Multiplier, Overtime, Wage }
 
 type Class = office | ground | rope

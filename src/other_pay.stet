@@ -175,16 +175,5 @@ fn split(charge: Amount, days: Period, ranked: Ranking, followed: [Int]) -> List
   shares = Money(charge).split_by_weights(followed)
     else return [ledger.charged(charge, ranked.highest(), :no_wages, [days])]
 
-  var parts = List<Part>()
-  for i, class in ranked.classes {
-    invariant cents(parts) == shares[..i].sum(share => share.units)
-      and cents_charged(parts) == cents(parts)
-    invariant every j in 0..ranked.classes.size {
-      cents_in_class(parts, ranked.classes[j]) == if j < i { shares[j].units } else { 0 }
-    }
-
-    parts.push(ledger.charged(shares[i], class, :as_wages, [days]))
-  }
-
-  parts
+  ledger.charged_to_each(ranked, shares, :as_wages, days)
 }

@@ -1,11 +1,12 @@
 // The documents that one payee lacks, and where their pay would go if those turned up.
-import ./employee { Employee, TimeRecord }
+import ./employee { Employee }
 import ./ledger { Line }
 import ./money { TooLarge }
 import ./other_pay { OtherPay }
 import ./period { Period }
 import ./policy { Policy }
 import ./premium { Payroll }
+import ./timesheet { TimeRecord }
 import ./totals { Totals }
 import ./wage { Hours, Multiplier, Wage }
 

@@ -1,12 +1,13 @@
 // Short ways to write the inputs that the tests share. outcomes.tests has ways to read their
 // audits.
 import time { Date }
-import ./employee { Employee, TimeRecord }
+import ./employee { Employee }
 import ./money { Amount }
 import ./other_pay { OtherPay }
 import ./period { Period }
 import ./policy { Code, Policy, RiskClass }
 import ./subcontractor { Certificate, Invoice, Subcontractor }
+import ./timesheet { TimeRecord }
 import ./wage { Hours, Overtime, Wage }
 
 pub fn date(text: Str) -> Date { Date.read(text) else panic("that's a date") }

@@ -1,6 +1,8 @@
 // One pay period's wages, and the overtime premium in them.
+import ./ledger { Line, Part, Reason, cents, cents_charged, cents_excluded, cents_in_class }
 import ./money { Amount }
 import ./period { Period }
+import ./policy { Policy }
 
 pub type Hours = Decimal(2) where it >= 0, "can't be negative"
 
@@ -67,4 +69,36 @@ internal fn Wage.earnings(self) -> Earnings {
   }
 
   Earnings { gross, overtime_premium }
+}
+
+// The overtime premium is 0 here unless the policy excludes it.
+internal fn Wage.earnings_under(self, policy: Policy) -> Earnings {
+  earnings = @earnings()
+  if policy.excludes_overtime_premium {
+    earnings
+  } else {
+    Earnings { ..earnings, overtime_premium: 0 }
+  }
+}
+
+// The pay that's charged, if it was earned inside the policy.
+internal fn Earnings.counted(self) -> Amount { @gross - @overtime_premium }
+
+// Completes the ledger's line. Whatever's counted but not in `charges` was outside the policy.
+internal fn Earnings.line(self, payee: Str, period: Period, take charges: List<Part>) -> Line {
+  proved require cents_charged(charges) == cents(charges), cents(charges) <= @counted().units
+  proved require every reason: Reason { cents_excluded(charges, reason) == 0 }
+
+  claim result.pay == @gross and cents_charged(result.parts) == cents(old charges)
+  claim every class: Text {
+    cents_in_class(result.parts, class) == cents_in_class(old charges, class)
+  }
+
+  claim cents_excluded(result.parts, :overtime_premium) == @overtime_premium.units
+  claim cents_excluded(result.parts, :outside_policy) == @counted().units - cents(old charges)
+
+  outside = @counted() - ledger.total(charges)
+  charges.push(ledger.excluded(@overtime_premium, :overtime_premium))
+  charges.push(ledger.excluded(outside, :outside_policy))
+  Line(payee, none, none, period, @gross, charges)
 }
