@@ -74,7 +74,7 @@ internal fn Employee.lines(self, policy: Policy) -> List<Line> {
 }
 
 // `wages` are all that their other pay could follow.
-internal fn Employee.other_pay_lines(self, wages: [Line], policy: Policy) -> List<Line> {
+fn Employee.other_pay_lines(self, wages: [Line], policy: Policy) -> List<Line> {
   claim if succeeds {
     result.sum(line => line.pay.units) == @other_pay.sum(payment => payment.amount.units)
   }

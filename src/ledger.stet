@@ -81,30 +81,21 @@ internal fn Line.new(
   kind: Kind?,
   period: Period,
   pay: Amount,
-  parts: [Part],
+  take parts: List<Part>,
 ) -> Line {
   proved require cents(parts) == pay.units
   claim result.pay == pay
-  claim cents_charged(result.parts) == cents_charged(parts)
+  claim cents_charged(result.parts) == cents_charged(old parts)
   claim every class: Text {
-    cents_in_class(result.parts, class) == cents_in_class(parts, class)
+    cents_in_class(result.parts, class) == cents_in_class(old parts, class)
   }
 
   claim every reason: Reason {
-    cents_excluded(result.parts, reason) == cents_excluded(parts, reason)
+    cents_excluded(result.parts, reason) == cents_excluded(old parts, reason)
   }
 
-  Line { payee, invoice, kind, period, pay, parts: parts.filter(part => part.amount > 0) }
-}
-
-// Supposes that the pay which no time record supports was earned in `class`.
-internal fn Line.move_unsupported_pay(edit self, class: Str) {
-  for edit part in @parts {
-    if edit part.placement is :charged(charge)
-        and charge.basis is :unrecorded_hours | :conflicting_records | :unstated_hours {
-      charge.class = class
-    }
-  }
+  parts.retain(part => part.amount > 0)
+  Line { payee, invoice, kind, period, pay, parts }
 }
 
 pub fn charged(amount: Amount, class: Str, basis: Basis, days: [Period]) -> Part {

@@ -5,7 +5,7 @@ import ./money { Amount, TooLarge }
 import ./period { Period }
 import ./policy { Code, Policy }
 import ./premium { Payroll }
-import ./prospect { Document, Prospect }
+import ./prospect { Document, EmployeeProspect, Prospect, SubcontractorProspect }
 import ./records { Records }
 
 pub data Request {
@@ -63,20 +63,16 @@ pub fn find(policy: Policy, records: Records, lines: [Line], payroll: Payroll) -
   baseline = Baseline { policy, payroll, premium: premium.rate(policy, payroll).total }
   var leads = List<Lead>(), rest = lines
   for employee in records.employees {
-    ranked = employee.ranked_classes(policy).classes
-    var theirs = prospect.of_employee(employee, rest[..employee.line_count()], policy)
-    if baseline.saves_more_with_hours_inside(theirs, ranked[0]) {
-      theirs.leave_out_crossing_hours()
-    }
-
-    leads.push(baseline.lead(theirs, ranked))
+    var theirs = EmployeeProspect(employee, rest[..employee.line_count()], policy)
+    if baseline.saves_more_with_hours_inside(theirs) { theirs.leave_out_crossing_hours() }
+    leads.push(baseline.lead(:employee(theirs)))
     rest = rest[employee.line_count()..]
   }
 
-  for firm in records.subcontractors {
-    theirs = prospect.of_subcontractor(firm.name, rest[..firm.invoices.size], policy)
-    leads.push(baseline.lead(theirs, [firm.class]))
-    rest = rest[firm.invoices.size..]
+  for subcontractor in records.subcontractors {
+    theirs = SubcontractorProspect(subcontractor, rest[..subcontractor.invoices.size])
+    leads.push(baseline.lead(:subcontractor(theirs)))
+    rest = rest[subcontractor.invoices.size..]
   }
 
   ceiling = baseline.best_ceiling(leads)
@@ -89,25 +85,30 @@ pub fn find(policy: Policy, records: Records, lines: [Line], payroll: Payroll) -
   baseline.keep_useful(leads, ceiling)
 }
 
-// `ranked` are the payee's classes, from the lowest rate to the highest.
-fn Baseline.lead(self, take prospect: Prospect, ranked: [Code]) -> Lead fails TooLarge {
+fn Baseline.lead(self, take prospect: Prospect) -> Lead fails TooLarge {
   from prospect
   proved require @premium >= @policy.minimum
   claim if succeeds { @stays_above(@policy.minimum, result.requests) }
 
-  now = prospect.payroll([], ranked[0])
+  ranked = prospect.classes()
   var requests = List<Request>()
   for document in Document.all {
     periods = prospect.periods_without(document)
     if periods.is_empty() { continue }
-    if document is :hours_paid and @is_raised_by_hours(prospect, now, ranked[0]) { continue }
+    if document is :hours_paid
+        and prospect is :employee(employee)
+        and @is_raised_by_hours(employee) {
+      continue
+    }
+
     var lowest = @premium
     for class in classes_to_try(ranked, [document]) {
-      payroll = replaced(copy @payroll, now, prospect.payroll([document], class))
+      payroll =
+        replaced(copy @payroll, prospect.payroll(), prospect.payroll_with([document], class))
       lowest = min(lowest, premium.rate(@policy, payroll).total)
     }
 
-    requests.push(Request { payee: prospect.payee, document, periods, saving: @premium - lowest })
+    requests.push(Request { payee: prospect.payee(), document, periods, saving: @premium - lowest })
   }
 
   documents = requests.map(request => request.document)
@@ -118,39 +119,41 @@ fn Baseline.lead(self, take prospect: Prospect, ranked: [Code]) -> Lead fails To
   for class in classes_to_try(ranked, documents) {
     minimum = @policy.class(class).minimum
     if hopes.all(cheaper => minimum < cheaper.minimum) {
-      payroll = prospect.payroll(documents, class)
-      without_hours = if are_hours_in_doubt { some(prospect.payroll(others, class)) } else { none }
+      payroll = prospect.payroll_with(documents, class)
+      without_hours = if are_hours_in_doubt {
+        some(prospect.payroll_with(others, class))
+      } else {
+        none
+      }
+
       hopes.push(Hope { class, minimum, payroll, without_hours })
     }
   }
 
-  Lead { prospect, minimums: ranked.map(class => @policy.class(class).minimum), hopes, requests }
+  minimums = ranked.map(class => @policy.class(class).minimum)
+  Lead { prospect, minimums, hopes, requests }
 }
 
 // The hours paid can bring pay inside the policy, or into a class with a high minimum. Their saving
 // has to be exact, so they aren't asked for then, even with a saving of 0.
-fn Baseline.is_raised_by_hours(self, prospect: Prospect, now: Payroll, any_class: Str) -> Bool
-    fails TooLarge {
-  with_hours = @premium_with_hours(prospect, now, any_class) else return true
+fn Baseline.is_raised_by_hours(self, prospect: EmployeeProspect) -> Bool fails TooLarge {
+  with_hours = @premium_with_hours(prospect) else return true
   with_hours > @premium
 }
 
 // The harm from a pay period that crosses an end of the policy can hide what the others would save.
-fn Baseline.saves_more_with_hours_inside(self, prospect: Prospect, any_class: Str) -> Bool
-    fails TooLarge {
+fn Baseline.saves_more_with_hours_inside(self, prospect: EmployeeProspect) -> Bool fails TooLarge {
   if not prospect.lacks_hours_inside_and_across() { return false }
   var inside = copy prospect
   inside.leave_out_crossing_hours()
-  now = prospect.payroll([], any_class)
-  with_inside = @premium_with_hours(inside, now, any_class) else return false
-  with_all = @premium_with_hours(prospect, now, any_class) else @premium
+  with_inside = @premium_with_hours(inside) else return false
+  with_all = @premium_with_hours(prospect) else @premium
   with_inside < min(with_all, @premium)
 }
 
-// `now` is the payee's pay as it stands. Returns none if the premium would be too large to add up.
-fn Baseline.premium_with_hours(self, prospect: Prospect, now: Payroll, any_class: Str) -> Amount?
-    fails TooLarge {
-  payroll = replaced(copy @payroll, now, prospect.payroll([:hours_paid], any_class))
+// Returns none if the premium would be too large to add up.
+fn Baseline.premium_with_hours(self, prospect: EmployeeProspect) -> Amount? fails TooLarge {
+  payroll = replaced(copy @payroll, prospect.payroll, prospect.payroll_with([:hours_paid]))
   with_hours = premium.rate(@policy, payroll) catch TooLarge(_) { return none }
   with_hours.total
 }
@@ -276,7 +279,7 @@ fn Baseline.lowest_with_requested(self, take leads: List<Lead>) -> Amount fails 
   for edit lead in leads {
     documents = lead.documents()
     for edit hope in lead.hopes {
-      hope.payroll = lead.prospect.payroll(documents, hope.class)
+      hope.payroll = lead.prospect.payroll_with(documents, hope.class)
       hope.without_hours = none
     }
   }
@@ -314,7 +317,7 @@ fn Lead.withdrawn(self, payroll: Payroll, document: Document, ceiling: Amount) -
   class = @hope_under(ceiling).class
   supplied = @documents()
   others = supplied.filter(other => other != document)
-  replaced(payroll, @prospect.payroll(supplied, class), @prospect.payroll(others, class))
+  replaced(payroll, @prospect.payroll_with(supplied, class), @prospect.payroll_with(others, class))
 }
 
 // `before` is a part of `payroll`.

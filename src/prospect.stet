@@ -4,11 +4,13 @@ import ./ledger { Line }
 import ./money { TooLarge }
 import ./other_pay { OtherPay }
 import ./period { Period }
-import ./policy { Policy }
+import ./policy { Code, Policy }
 import ./premium { Payroll }
-import ./timesheet { TimeRecord }
+import ./ranking { Ranking }
+import ./subcontractor { Subcontractor }
+import ./timesheet { Timesheet }
 import ./totals { Totals }
-import ./wage { Hours, Multiplier, Wage }
+import ./wage { Multiplier, Wage }
 
 pub table Document | description: Str {
   time_records     | "time records that match the hours paid"
@@ -18,211 +20,250 @@ pub table Document | description: Str {
   certificate      | "a workers' compensation certificate"
 }
 
-// What overtime with no stated rate is expected to turn out to be.
-const time_and_a_half: Multiplier = 1.5
+// A payee whose documents might lower the premium.
+pub type Prospect = employee(EmployeeProspect) | subcontractor(SubcontractorProspect)
 
-// A pay period that has days `inside` the policy, with just its own time records.
-type Payslip {
-  wage: Wage,
-  inside: Period,
-  time_records: List<TimeRecord>,
-  lacks_hours: Bool = false,  // The time records are taken to be complete, but for the hours paid.
-  is_left_out: Bool = false,  // Those hours aren't asked for, and so its pay stays where it is.
-}
-
-fn Payslip.crosses_an_end(self) -> Bool { @inside != @wage.period }
-
-fn Payslip.asks_for_hours(self) -> Bool { @lacks_hours and not @is_left_out }
-
-pub type Prospect {
-  pub readonly payee: Text,
-  policy: read Policy,
-  employee: read Employee?,  // None for a subcontractor.
-  payslips: List<Payslip>,
-  lines: [Line],  // Their lines in the ledger.
-}
-
-// The wages will be placed many times over, so this sorts the time records into pay periods once.
-pub fn of_employee(employee: Employee, lines: [Line], policy: Policy) -> Prospect {
-  by_date = employee.time_records.sorted_by(record => record.date)
-  var payslips = employee.wages.filter_map(wage => {
-    inside = try wage.period.overlap(policy.period)
-    start = by_date.partition_point(record => record.date < wage.period.first)
-    end = by_date.partition_point(record => record.date <= wage.period.last)
-    Payslip { wage, inside, time_records: copy by_date[start..end] }
-  })
-
-  // Records that are all in the highest class may be a log of the risky work alone.
-  ranked = employee.ranked_classes(policy)
-  if payslips.any(
-    payslip => payslip.has_records_but_no_hours() and payslip.has_work_below(ranked.highest())
-  ) {
-    for edit payslip in payslips { payslip.lacks_hours = payslip.has_records_but_no_hours() }
+pub fn Prospect.payee(self) -> Str {
+  match self {
+    :employee(employee) => employee.name
+    :subcontractor(subcontractor) => subcontractor.name
   }
-
-  Prospect { payee: employee.name, policy, employee, payslips, lines }
 }
 
-fn Payslip.has_records_but_no_hours(self) -> Bool {
-  @wage.has_pay() and (@wage.hours else 0) == 0 and @recorded_hours() > 0
+// From the lowest rate to the highest.
+pub fn Prospect.classes(self) -> [Code] {
+  match self {
+    :employee(employee) => employee.ranked.classes
+    :subcontractor(subcontractor) => subcontractor.classes
+  }
 }
 
-fn Payslip.has_work_below(self, highest: Str) -> Bool {
-  @time_records.any(record => record.hours > 0 and record.class != highest)
-}
-
-fn Payslip.recorded_hours(self) -> Hours {
-  Hours.units(@time_records.sum(record => record.hours.units))
-}
-
-pub fn of_subcontractor(name: Str, lines: [Line], policy: Policy) -> Prospect {
-  Prospect { payee: name, policy, employee: none, payslips: [], lines }
-}
-
-// Some of the pay periods that lack the hours paid are wholly inside the policy, and some aren't.
-pub fn Prospect.lacks_hours_inside_and_across(self) -> Bool {
-  @payslips.any(payslip => payslip.lacks_hours and payslip.crosses_an_end())
-    and @payslips.any(payslip => payslip.lacks_hours and not payslip.crosses_an_end())
-}
-
-// From now on, the hours paid are just those for the pay periods wholly inside the policy.
-pub fn Prospect.leave_out_crossing_hours(edit self) {
-  for edit payslip in @payslips { payslip.is_left_out = payslip.crosses_an_end() }
+// Their pay in each class, as the records stand.
+pub fn Prospect.payroll(self) -> read Payroll {
+  match self {
+    :employee(employee) => employee.payroll
+    :subcontractor(subcontractor) => subcontractor.payroll
+  }
 }
 
 // Returns the days that the document is missing for. It's empty if there are none.
 pub fn Prospect.periods_without(self, document: Document) -> List<Period> {
+  match self {
+    :employee(employee) => period.merged(employee.periods_without(document))
+    :subcontractor(subcontractor) if document is :certificate =>
+      period.merged(subcontractor.uninsured())
+    :subcontractor(_) => []
+  }
+}
+
+// Returns their pay in each class once these documents are supplied, with any time records showing
+// `class`.
+pub fn Prospect.payroll_with(self, supplied: [Document], class: Str) -> Payroll fails TooLarge {
+  if supplied.is_empty() { return @payroll() }
+  match self {
+    :employee(employee) => employee.payroll_with(supplied, class)
+    :subcontractor(_) => Map()  // Their one document, a certificate, leaves nothing to charge.
+  }
+}
+
+pub type SubcontractorProspect { name: Str, classes: List<Code>, payroll: Payroll, lines: [Line] }
+
+// `lines` are theirs in the ledger.
+pub fn SubcontractorProspect.new(
+  subcontractor: Subcontractor,
+  lines: [Line],
+) -> SubcontractorProspect fails TooLarge {
+  SubcontractorProspect {
+    name: subcontractor.name,
+    classes: [subcontractor.class],
+    payroll: Totals.of(lines).by_class,
+    lines,
+  }
+}
+
+fn SubcontractorProspect.uninsured(self) -> List<Period> {
   var periods = List<Period>()
-  if @employee is some(employee) {
-    for payslip in @payslips {
-      if lacks(employee, payslip, document) { periods.push(payslip.wage.period) }
-    }
-
-    if document is :receipts {
-      for payment in employee.other_pay {
-        if lacks_receipts(payment, @policy) { periods.push(payment.period) }
-      }
-    }
-  } else if document is :certificate {
-    for line in @lines {
-      for part in line.parts {
-        if part.placement is :charged(charge) { periods.extend(charge.days) }
-      }
+  for line in @lines {
+    for part in line.parts {
+      if part.placement is :charged(charge) { periods.extend(charge.days) }
     }
   }
 
-  period.merged(periods)
+  periods
 }
 
-fn lacks(employee: Employee, payslip: Payslip, document: Document) -> Bool {
+pub type EmployeeProspect {
+  name: Str,
+  ranked: Ranking,
+  pub readonly payroll: Payroll,
+  pub payslips: List<Payslip>,
+  other_pay: [OtherPay],
+  policy: read Policy,
+}
+
+// A pay period that has days inside the policy.
+pub data Payslip {
+  wage: read Wage,
+  timesheet: Timesheet,
+  has_lower_work: Bool,  // It has hours recorded below the highest class, on any of its days.
+  hours_paid: HoursPaid = :not_missing,
+}
+
+// Where the hours paid are missing, the time records are taken to be complete and aren't asked for.
+pub type HoursPaid =
+  | not_missing
+  | asked_for
+  | left_out  // They're missing but aren't asked for, so no time records or hours move this pay.
+
+// `lines` are theirs in the ledger. The wages will be placed many times over, so this adds up each
+// pay period's time records once.
+pub fn EmployeeProspect.new(employee: Employee, lines: [Line], policy: Policy) -> EmployeeProspect
+    fails TooLarge {
+  ranked = employee.ranked_classes(policy)
+  by_date = employee.time_records.sorted_by(record => record.date)
+  var payslips = List<Payslip>()
+  for wage in employee.wages {
+    worked = wage.period.overlap(policy.period) else continue
+    start = by_date.partition_point(record => record.date < wage.period.first)
+    end = by_date.partition_point(record => record.date <= wage.period.last)
+    records = by_date[start..end]
+    payslips.push(Payslip {
+      wage,
+      timesheet: Timesheet(wage, worked, records, ranked),
+      has_lower_work: records.any(record => record.hours > 0 and record.class != ranked.highest()),
+    })
+  }
+
+  // Records that are all in the highest class may be a log of the risky work alone.
+  if payslips.any(payslip => payslip.has_records_but_no_hours() and payslip.has_lower_work) {
+    for edit payslip in payslips {
+      if payslip.has_records_but_no_hours() { payslip.hours_paid = :asked_for }
+    }
+  }
+
+  EmployeeProspect {
+    name: employee.name,
+    ranked,
+    payroll: Totals.of(lines).by_class,
+    payslips,
+    other_pay: employee.other_pay,
+    policy,
+  }
+}
+
+fn Payslip.has_records_but_no_hours(self) -> Bool {
+  @wage.has_pay() and (@wage.hours else 0) == 0 and @timesheet.recorded() > 0
+}
+
+// Some of the pay periods that lack the hours paid are wholly inside the policy, and some aren't.
+pub fn EmployeeProspect.lacks_hours_inside_and_across(self) -> Bool {
+  @payslips.any(payslip => payslip.hours_paid is :asked_for and payslip.timesheet.crosses_an_end())
+    and @payslips.any(
+      payslip => payslip.hours_paid is :asked_for and not payslip.timesheet.crosses_an_end()
+    )
+}
+
+// From now on, the hours paid are just those for the pay periods wholly inside the policy.
+pub fn EmployeeProspect.leave_out_crossing_hours(edit self) {
+  for edit payslip in @payslips {
+    if payslip.hours_paid is :asked_for and payslip.timesheet.crosses_an_end() {
+      payslip.hours_paid = :left_out
+    }
+  }
+}
+
+fn EmployeeProspect.periods_without(self, document: Document) -> List<Period> {
   match document {
-    :time_records => employee.classes.size > 1
-      and payslip.wage.has_pay()
-      and payslip.unrecorded_hours() != 0
-      and not payslip.lacks_hours
-    :hours_paid => payslip.asks_for_hours()
-    :overtime_rates => payslip.wage.overtime.any(
-      overtime => overtime.pay > 0 and overtime.multiplier is none
-    ) and not payslip.was_all_worked_outside()
-    :receipts | :certificate => false
+    :time_records if @ranked.classes.size == 1 => []
+    :time_records => @pay_periods(payslip => payslip.lacks_time_records())
+    :hours_paid => @pay_periods(payslip => payslip.hours_paid is :asked_for)
+    :overtime_rates => @pay_periods(payslip => payslip.lacks_overtime_rates())
+    :receipts =>
+      @other_pay.filter(payment => @lacks_receipts(payment)).map(payment => payment.period)
+    :certificate => []
   }
 }
 
-fn lacks_receipts(payment: OtherPay, policy: Policy) -> Bool {
-  payment.kind is :expenses
-    and payment.period.overlap(policy.period) is not none
-    and (payment.receipts else 0) < payment.amount
+fn EmployeeProspect.pay_periods(self, is_wanted: fn(Payslip) -> Bool) -> List<Period> {
+  @payslips.filter_map(payslip => if is_wanted(payslip) { payslip.wage.period } else { none })
+}
+
+fn Payslip.lacks_time_records(self) -> Bool {
+  @hours_paid is :not_missing and @wage.has_pay() and @timesheet.unrecorded() != 0
+}
+
+fn Payslip.lacks_overtime_rates(self) -> Bool {
+  @wage.overtime.any(overtime => overtime.pay > 0 and overtime.multiplier is none)
+    and not @was_all_worked_outside()
 }
 
 // If so, none of the pay is charged, and no document could make it less.
 fn Payslip.was_all_worked_outside(self) -> Bool {
-  @unrecorded_hours() == 0
-    and not @time_records.any(record => record.hours > 0 and @inside.has(record.date.day_number()))
+  @timesheet.unrecorded() == 0 and @timesheet.inside.all(hours => hours == 0)
 }
 
-// Returns none if the time records can't be held against the hours paid, and so support nothing.
-fn Payslip.unrecorded_hours(self) -> Hours? {
-  paid = try @wage.hours
-  recorded = @recorded_hours()
-  if paid == 0 or recorded > paid { none } else { paid - recorded }
+fn EmployeeProspect.lacks_receipts(self, payment: OtherPay) -> Bool {
+  payment.kind is :expenses
+    and payment.period.overlap(@policy.period) is not none
+    and (payment.receipts else 0) < payment.amount
 }
 
-// Returns the payee's pay in each class once these documents are supplied. Time records are taken
-// to show that all the hours in question were worked in `hoped_class`, the hours paid to be
-// those that were recorded, and receipts to be for the whole payment.
-pub fn Prospect.payroll(self, supplied: [Document], hoped_class: Str) -> Payroll fails TooLarge {
-  if supplied.is_empty() { return Totals.of(@lines).by_class }
-  real = @employee else return Map()  // A certificate leaves nothing to charge.
-  var lines = @wage_lines(real, supplied, hoped_class, @policy)
-  if not real.other_pay.is_empty() {
-    var employee = Employee {
-      name: real.name,
-      classes: real.classes,
-      wages: [],
-      other_pay: real.other_pay,
+// Places their pay again, as the audit would with these documents. Time records are taken to show
+// that all the hours in question were worked in `shown`, or else in the highest class.
+pub fn EmployeeProspect.payroll_with(self, supplied: [Document], shown: Str? = none) -> Payroll
+    fails TooLarge {
+  class = shown else @ranked.highest()
+  var lines = @wage_lines(supplied, class, @policy)
+  if not @other_pay.is_empty() {
+    followed = @wage_lines(supplied, class, @policy.charging_all_overtime())
+    for given in @other_pay {
+      var payment = given
+      if supplied.has(:receipts) and @lacks_receipts(given) { payment.receipts = given.amount }
+      lines.push(payment.place(@name, @ranked, followed, @policy.period))
     }
-
-    for edit payment in employee.other_pay {
-      if supplied.has(:receipts) and lacks_receipts(payment, @policy) {
-        payment.receipts = payment.amount
-      }
-    }
-
-    wages = @wage_lines(real, supplied, hoped_class, @policy.charging_all_overtime())
-    lines.append(employee.other_pay_lines(wages, @policy))
   }
 
   Totals.of(lines).by_class
 }
 
-// Places the employee's wages under `policy`, as they'd be with these documents.
-fn Prospect.wage_lines(
-  self,
-  real: Employee,
-  supplied: [Document],
-  hoped_class: Str,
-  policy: Policy,
-) -> List<Line> fails TooLarge {
-  var employee = Employee { name: real.name, classes: real.classes, wages: [] }
-  var lines = List<Line>()
-  for given in @payslips {
-    var payslip = copy given
-    if supplied.has(:overtime_rates) { payslip.add_overtime_rates() }
-    if supplied.has(:hours_paid) and given.asks_for_hours() {
-      payslip.wage.hours = given.recorded_hours()
+fn EmployeeProspect.wage_lines(self, supplied: [Document], class: Str, policy: Policy) -> List<Line>
+    fails TooLarge {
+  @payslips.map(payslip => {
+    earnings = payslip.wage_with(supplied).earnings_under(policy)
+    charges = payslip.timesheet_with(supplied, class, @ranked).classify(earnings.counted(), @ranked)
+    earnings.line(@name, payslip.wage.period, charges)
+  })
+}
+
+// What overtime with no stated rate is expected to turn out to be.
+const time_and_a_half: Multiplier = 1.5
+
+fn Payslip.wage_with(self, supplied: [Document]) -> Wage {
+  var wage = copy @wage
+  if supplied.has(:overtime_rates) {
+    for edit overtime in wage.overtime {
+      overtime.multiplier = overtime.multiplier else time_and_a_half
     }
-
-    gets_records = supplied.has(:time_records) and not given.lacks_hours
-    if gets_records { payslip.add_time_records(hoped_class) }
-    employee.time_records = take payslip.time_records
-    var line = employee.place(payslip.wage, policy)
-
-    // Moving the pay stands in for the records of a pay period that crosses an end of the policy,
-    // where a made-up record's date would change how much of the pay is inside.
-    if gets_records { line.move_unsupported_pay(hoped_class) }
-    lines.push(line)
   }
 
-  lines
+  wage
 }
 
-fn Payslip.add_overtime_rates(edit self) {
-  for edit overtime in @wage.overtime {
-    overtime.multiplier = overtime.multiplier else time_and_a_half
-  }
-}
+// The hours paid are taken to be those that were recorded, and time records to show `class`.
+fn Payslip.timesheet_with(self, supplied: [Document], class: Str, ranked: Ranking) -> Timesheet {
+  var sheet = copy @timesheet
+  if supplied.has(:hours_paid) and @hours_paid is :asked_for { sheet.paid = sheet.recorded() }
+  if supplied.has(:time_records) and @hours_paid is :not_missing {
+    sheet.assumed_class = class
 
-// Completes the records, if the pay period is wholly inside the policy. Only each class's share of
-// such a period matters to the split, so one record stands for them all.
-fn Payslip.add_time_records(edit self, class: Str) {
-  if @crosses_an_end() { return }
-  hours = @unrecorded_hours() else {
-    @time_records.clear()
-    @wage.hours = 1
-    1
+    // Real records would add the hours to those that the class has, which can move an odd cent.
+    // Across an end of the policy their dates would also change how much of the pay is inside,
+    // which a saving never supposes, so there the hours stay unrecorded.
+    if not sheet.crosses_an_end() and sheet.unrecorded() is some(hours) {
+      rank = ranked.classes.find(class) else panic("it's one of their classes")
+      sheet.inside[rank] += hours
+    }
   }
 
-  if hours > 0 {
-    @time_records.push(TimeRecord { date: @inside.first, class, hours })
-  }
+  sheet
 }

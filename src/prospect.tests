@@ -25,11 +25,11 @@ test "a certificate is missing for the uninsured days, and would remove their ch
 
   policy = plain_policy()
   lines = riggers.lines(policy)
-  prospect = of_subcontractor("Riggers", lines, policy)
+  prospect = Prospect.subcontractor(SubcontractorProspect(riggers, lines))
   expect prospect.periods_without(:certificate) == [days(1, 2), days(9, 20)]
   expect prospect.periods_without(each(:time_records, :overtime_rates)).is_empty()
-  expect prospect.payroll([], "rope") == pay([("rope", 1400)])
-  expect prospect.payroll([:certificate], "rope").is_empty()
+  expect prospect.payroll_with([], "rope") == pay([("rope", 1400)])
+  expect prospect.payroll_with([:certificate], "rope").is_empty()
 }
 
 test "time records and overtime rates each move an employee's pay, alone or together" {
@@ -44,13 +44,13 @@ test "time records and overtime rates each move an employee's pay, alone or toge
   employee = ana(wages, [worked(2, "rope", 8)])
   policy = plain_policy()
   lines = employee.lines(policy)
-  prospect = of_employee(employee, lines, policy)
+  prospect = Prospect.employee(EmployeeProspect(employee, lines, policy))
   expect prospect.periods_without(:time_records) == [days(8, 21)]
   expect prospect.periods_without(:overtime_rates) == [days(8, 14)]
-  expect prospect.payroll([], "office") == pay([("rope", 2500)])
-  expect prospect.payroll([:overtime_rates], "office") == pay([("rope", 2400)])
-  expect prospect.payroll([:time_records], "office") == pay([("rope", 200), ("office", 2300)])
-  expect prospect.payroll([:time_records, :overtime_rates], "office")
+  expect prospect.payroll_with([], "office") == pay([("rope", 2500)])
+  expect prospect.payroll_with([:overtime_rates], "office") == pay([("rope", 2400)])
+  expect prospect.payroll_with([:time_records], "office") == pay([("rope", 200), ("office", 2300)])
+  expect prospect.payroll_with([:time_records, :overtime_rates], "office")
     == pay([("rope", 200), ("office", 2200)])
 }
 

@@ -121,17 +121,7 @@ internal fn Timesheet.classify(self, pay: Amount, ranked: Ranking) -> List<Part>
     (cents(result) * paid - pay.units * (paid - @outside.units)).abs() < paid
   }
 
-  claim if records_fit {
-    is_near_pay_inside(
-      cents(result),
-      pay.units,
-      paid,
-      @recorded_units(),
-      @outside.units,
-      @period.days(),
-      @worked.days(),
-    )
-  }
+  claim if records_fit { @is_near_pay_inside(cents(result), pay.units) }
 
   claim if @recorded_units() == 0 or not records_fit {
     cents(result) == pay.units * @worked.days() / @period.days() and every class: Text {
@@ -139,28 +129,27 @@ internal fn Timesheet.classify(self, pay: Amount, ranked: Ranking) -> List<Part>
     }
   }
 
-  unrecorded = @unrecorded() else return [@by_days(pay, @why_unsupported())]
+  if @recorded() == 0 {
+    prove if records_fit {
+      @is_near_pay_inside(pay.units * @worked.days() / @period.days(), pay.units)
+    } by {
+      rounding_adds_up(self, pay.units, 0, pay.units)
+    }
+
+    return [@by_days(pay, :unrecorded_hours)]
+  }
+
+  unrecorded = @unrecorded()
+    else return [@by_days(pay, if @paid is none { :unstated_hours } else { :conflicting_records })]
+
   shares = @shares_of(pay, unrecorded)
   var parts = ledger.charged_to_each(ranked, shares.inside, :time_records, @worked)
   parts.push(@by_days(shares.unrecorded, :unrecorded_hours))
-  prove is_near_pay_inside(
-    cents(parts),
-    pay.units,
-    paid,
-    @recorded_units(),
-    @outside.units,
-    @period.days(),
-    @worked.days(),
-  ) by {
+  prove @is_near_pay_inside(cents(parts), pay.units) by {
     rounding_adds_up(self, pay.units, shares.outside.units, shares.unrecorded.units)
   }
 
   parts
-}
-
-fn Timesheet.why_unsupported(self) -> Basis {
-  if @recorded() == 0 { return :unrecorded_hours }
-  if @paid is none { :unstated_hours } else { :conflicting_records }
 }
 
 // What each kind of hour earned.
@@ -170,14 +159,17 @@ type Shares { outside: Amount, inside: List<Money>, unrecorded: Amount }
 fn Timesheet.shares_of(self, pay: Amount, unrecorded: Hours) -> Shares {
   spec paid = @recorded_units() + unrecorded.units
 
-  proved require paid > 0
+  proved require paid > 0, (@paid else 0).units == paid
 
   claim result.outside.units + result.inside.sum(share => share.units) + result.unrecorded.units
     == pay.units
   claim is_share(result.outside.units, pay.units, @outside.units, paid)
   claim is_share(result.unrecorded.units, pay.units, unrecorded.units, paid)
   claim result.inside.size == @inside.size and every i, hours in @inside {
-    is_share(result.inside[i].units, pay.units, hours.units, paid)
+    share = result.inside[i].units
+    share >= 0
+      and is_earned(share, hours.units, pay.units, @paid)
+      and is_all_that_was_earned(share, hours.units, pay.units, @paid else 0)
   }
 
   weights = [@outside.units] + @inside.map(hours => hours.units) + [unrecorded.units]
@@ -185,7 +177,7 @@ fn Timesheet.shares_of(self, pay: Amount, unrecorded: Hours) -> Shares {
   last = shares.size - 1
   prove weights.sum() == paid
   prove every i, weight in weights { is_share(shares[i].units, pay.units, weight, paid) }
-  prove every i, hours in @inside { weights[i + 1] == hours.units }
+  prove every i, hours in @inside { is_share(shares[i + 1].units, pay.units, hours.units, paid) }
   Shares { outside: shares[0], inside: copy shares[1..last], unrecorded: shares[last] }
 }
 

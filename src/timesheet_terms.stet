@@ -63,6 +63,19 @@ pub spec fn is_near_pay_inside(
   (cents * paid * days - pay * inside).abs() < 3 * paid * days
 }
 
+spec fn Timesheet.is_near_pay_inside(self, cents: Int, pay: Int) -> Bool {
+  paid = (@paid else 0).units
+  is_near_pay_inside(
+    cents,
+    pay,
+    paid,
+    @recorded_units(),
+    @outside.units,
+    @period.days(),
+    @worked.days(),
+  )
+}
+
 // `outside` and `unrecorded` are the shares of the pay for those hours, each right to within a
 // cent.
 proof fn rounding_adds_up(sheet: Timesheet, pay: Int, outside: Int, unrecorded: Int) {
@@ -75,15 +88,7 @@ proof fn rounding_adds_up(sheet: Timesheet, pay: Int, outside: Int, unrecorded: 
 
   require unrecorded >= 0, outside_error.abs() < paid, unrecorded_error.abs() < paid
 
-  claim is_near_pay_inside(
-    pay - outside - unrecorded + charged,
-    pay,
-    paid,
-    sheet.recorded_units(),
-    sheet.outside.units,
-    days,
-    days_inside,
-  )
+  claim sheet.is_near_pay_inside(pay - outside - unrecorded + charged, pay)
 
   // Each of the three roundings moves the charge by no more than a cent.
   prove (outside_error * days).abs() < paid * days
