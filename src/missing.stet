@@ -1,5 +1,7 @@
 // Finds the missing documents that would lower a premium, by rating the payroll again with them.
 import json { Json }
+import ./baseline { Baseline }
+import ./hours_paid
 import ./ledger { Line }
 import ./money { Amount, TooLarge }
 import ./period { Period }
@@ -40,12 +42,9 @@ type Lead {
   requests: List<Request>,
 }
 
-// The audit as it stands, which each saving is measured from.
-type Baseline { policy: read Policy, payroll: read Payroll, premium: Amount }
-
 // No one saving would take the premium below `floor`.
-spec fn Baseline.stays_above(self, floor: Amount, requests: [Request]) -> Bool {
-  every request in requests { request.saving.units <= @premium.units - floor.units }
+spec fn stays_above(baseline: Baseline, floor: Amount, requests: [Request]) -> Bool {
+  every request in requests { request.saving.units <= baseline.premium.units - floor.units }
 }
 
 // `lines` is the records' ledger, and `payroll` is its total.
@@ -64,51 +63,51 @@ pub fn find(policy: Policy, records: Records, lines: [Line], payroll: Payroll) -
   var leads = List<Lead>(), rest = lines
   for employee in records.employees {
     var theirs = EmployeeProspect(employee, rest[..employee.line_count()], policy)
-    if baseline.saves_more_with_hours_inside(theirs) { theirs.leave_out_crossing_hours() }
-    leads.push(baseline.lead(:employee(theirs)))
+    hours_paid.choose_periods(edit theirs, baseline)
+    leads.push(lead_for(baseline, :employee(theirs)))
     rest = rest[employee.line_count()..]
   }
 
   for subcontractor in records.subcontractors {
     theirs = SubcontractorProspect(subcontractor, rest[..subcontractor.invoices.size])
-    leads.push(baseline.lead(:subcontractor(theirs)))
+    leads.push(lead_for(baseline, :subcontractor(theirs)))
     rest = rest[subcontractor.invoices.size..]
   }
 
-  ceiling = baseline.best_ceiling(leads)
+  ceiling = best_ceiling(baseline, leads)
   for edit lead in leads {
     if lead.payroll_forgoing_hours(policy, ceiling) is not none {
       lead.requests.retain(request => request.document != :hours_paid)
     }
   }
 
-  baseline.keep_useful(leads, ceiling)
+  keep_useful(baseline, leads, ceiling)
 }
 
-fn Baseline.lead(self, take prospect: Prospect) -> Lead fails TooLarge {
+fn lead_for(baseline: Baseline, take prospect: Prospect) -> Lead fails TooLarge {
   from prospect
-  proved require @premium >= @policy.minimum
-  claim if succeeds { @stays_above(@policy.minimum, result.requests) }
+  proved require baseline.premium >= baseline.policy.minimum
+  claim if succeeds {
+    stays_above(baseline, baseline.policy.minimum, result.requests)
+  }
 
   ranked = prospect.classes()
   var requests = List<Request>()
   for document in Document.all {
     periods = prospect.periods_without(document)
     if periods.is_empty() { continue }
-    if document is :hours_paid
-        and prospect is :employee(employee)
-        and @is_raised_by_hours(employee) {
-      continue
-    }
-
-    var lowest = @premium
+    var lowest = baseline.premium
     for class in classes_to_try(ranked, [document]) {
-      payroll =
-        replaced(copy @payroll, prospect.payroll(), prospect.payroll_with([document], class))
-      lowest = min(lowest, premium.rate(@policy, payroll).total)
+      payroll = prospect.payroll_with([document], class)
+      lowest = min(lowest, baseline.premium_with(prospect.payroll(), payroll))
     }
 
-    requests.push(Request { payee: prospect.payee(), document, periods, saving: @premium - lowest })
+    requests.push(Request {
+      payee: prospect.payee(),
+      document,
+      periods,
+      saving: baseline.premium - lowest,
+    })
   }
 
   documents = requests.map(request => request.document)
@@ -117,7 +116,7 @@ fn Baseline.lead(self, take prospect: Prospect) -> Lead fails TooLarge {
     requests.any(request => request.document is :hours_paid and request.saving == 0)
   var hopes = List<Hope>()
   for class in classes_to_try(ranked, documents) {
-    minimum = @policy.class(class).minimum
+    minimum = baseline.policy.class(class).minimum
     if hopes.all(cheaper => minimum < cheaper.minimum) {
       payroll = prospect.payroll_with(documents, class)
       without_hours = if are_hours_in_doubt {
@@ -130,32 +129,8 @@ fn Baseline.lead(self, take prospect: Prospect) -> Lead fails TooLarge {
     }
   }
 
-  minimums = ranked.map(class => @policy.class(class).minimum)
+  minimums = ranked.map(class => baseline.policy.class(class).minimum)
   Lead { prospect, minimums, hopes, requests }
-}
-
-// The hours paid can bring pay inside the policy, or into a class with a high minimum. Their saving
-// has to be exact, so they aren't asked for then, even with a saving of 0.
-fn Baseline.is_raised_by_hours(self, prospect: EmployeeProspect) -> Bool fails TooLarge {
-  with_hours = @premium_with_hours(prospect) else return true
-  with_hours > @premium
-}
-
-// The harm from a pay period that crosses an end of the policy can hide what the others would save.
-fn Baseline.saves_more_with_hours_inside(self, prospect: EmployeeProspect) -> Bool fails TooLarge {
-  if not prospect.lacks_hours_inside_and_across() { return false }
-  var inside = copy prospect
-  inside.leave_out_crossing_hours()
-  with_inside = @premium_with_hours(inside) else return false
-  with_all = @premium_with_hours(prospect) else @premium
-  with_inside < min(with_all, @premium)
-}
-
-// Returns none if the premium would be too large to add up.
-fn Baseline.premium_with_hours(self, prospect: EmployeeProspect) -> Amount? fails TooLarge {
-  payroll = replaced(copy @payroll, prospect.payroll, prospect.payroll_with([:hours_paid]))
-  with_hours = premium.rate(@policy, payroll) catch TooLarge(_) { return none }
-  with_hours.total
 }
 
 // The class only matters to time records.
@@ -169,11 +144,11 @@ fn classes_to_try(ranked: [Code], documents: [Document]) -> [Code] {
 // be chosen together. Under a ceiling on minimums, each payee's lowest rate is the best for all.
 // This returns the ceiling that gives the lowest premium with every document. In a tie it's the one
 // that forgoes the fewest hours paid, which leaves that choice to `keep_useful`.
-fn Baseline.best_ceiling(self, leads: [Lead]) -> Amount fails TooLarge {
+fn best_ceiling(baseline: Baseline, leads: [Lead]) -> Amount fails TooLarge {
   ceilings = Set.of(leads.flat_map(lead => lead.minimums)).keys().sorted()
   outcomes = ceilings.map(ceiling => {
-    forgone = leads.count(lead => lead.payroll_forgoing_hours(@policy, ceiling) is not none)
-    (premium.rate(@policy, @hoped_payroll(leads, ceiling)).total, forgone)
+    forgone = leads.count(lead => lead.payroll_forgoing_hours(baseline.policy, ceiling) is not none)
+    (premium.rate(baseline.policy, hoped_payroll(baseline, leads, ceiling)).total, forgone)
   })
 
   best = outcomes.find_min_by(outcome => outcome) else return 0  // There are no payees.
@@ -181,11 +156,12 @@ fn Baseline.best_ceiling(self, leads: [Lead]) -> Amount fails TooLarge {
 }
 
 // The firm's payroll once every document is supplied, but for hours paid that would do harm.
-fn Baseline.hoped_payroll(self, leads: [Lead], ceiling: Amount) -> Payroll {
+fn hoped_payroll(baseline: Baseline, leads: [Lead], ceiling: Amount) -> Payroll {
   var payroll = Payroll()
   for lead in leads {
-    theirs = lead.payroll_forgoing_hours(@policy, ceiling) else lead.hope_under(ceiling).payroll
-    payroll = replaced(payroll, Map(), theirs)
+    theirs =
+      lead.payroll_forgoing_hours(baseline.policy, ceiling) else lead.hope_under(ceiling).payroll
+    payroll = premium.replaced(payroll, Map(), theirs)
   }
 
   payroll
@@ -225,27 +201,32 @@ fn burden(policy: Policy, payroll: Payroll, ceiling: Amount) -> (Amount, i128) {
 // A document that saves nothing by itself can still matter, as when two certificates are both
 // needed to be rid of a class's minimum. So this supposes that every document is supplied, and
 // then drops each of those that the lower premium doesn't depend on.
-fn Baseline.keep_useful(self, take leads: List<Lead>, ceiling: Amount) -> Missing fails TooLarge {
-  proved require @premium >= @policy.minimum
-  proved require every lead in leads { @stays_above(@policy.minimum, lead.requests) }
-
-  claim if succeeds {
-    result.documents.is_empty() or result.premium_with_all < @premium
+fn keep_useful(baseline: Baseline, take leads: List<Lead>, ceiling: Amount) -> Missing
+    fails TooLarge {
+  proved require baseline.premium >= baseline.policy.minimum
+  proved require every lead in leads {
+    stays_above(baseline, baseline.policy.minimum, lead.requests)
   }
 
-  claim if succeeds { result.premium_with_all >= @policy.minimum }
-  claim if succeeds { @stays_above(result.premium_with_all, result.documents) }
+  claim if succeeds {
+    result.documents.is_empty() or result.premium_with_all < baseline.premium
+  }
+
+  claim if succeeds { result.premium_with_all >= baseline.policy.minimum }
+  claim if succeeds {
+    stays_above(baseline, result.premium_with_all, result.documents)
+  }
 
   // Rounding, or a minimum that the hours paid bring in, can leave the documents together no better
   // than the best of them is by itself.
-  alone = @lowest_with_one(leads)
-  var payroll = @hoped_payroll(leads, ceiling)
+  alone = lowest_with_one(baseline, leads)
+  var payroll = hoped_payroll(baseline, leads, ceiling)
 
   // One that was kept may only have helped along with one that was dropped later, so this goes on
   // until a whole round drops nothing.
-  var lowest = premium.rate(@policy, payroll).total, has_dropped = true
+  var lowest = premium.rate(baseline.policy, payroll).total, has_dropped = true
   while has_dropped {
-    invariant every lead in leads { @stays_above(alone, lead.requests) }
+    invariant every lead in leads { stays_above(baseline, alone, lead.requests) }
     invariant has_dropped or lowest < alone or every lead in leads { lead.all_save() }
 
     has_dropped = false
@@ -256,7 +237,7 @@ fn Baseline.keep_useful(self, take leads: List<Lead>, ceiling: Amount) -> Missin
       prove doubtful.is_empty() == lead.all_save()
       for document in doubtful {
         without = lead.withdrawn(payroll, document, ceiling)
-        premium_without = premium.rate(@policy, without).total
+        premium_without = premium.rate(baseline.policy, without).total
         if premium_without <= lowest or lowest >= alone {
           lead.requests.retain(request => request.document != document)
           (payroll, lowest, has_dropped) = (without, premium_without, true)
@@ -269,13 +250,15 @@ fn Baseline.keep_useful(self, take leads: List<Lead>, ceiling: Amount) -> Missin
   Missing {
     documents: useful.sorted_by(request => -request.saving.units),
     premium_with_all: min(lowest, alone),
-    first_alone: useful.size > 1 and lowest > alone and @lowest_with_requested(leads) > alone,
+    first_alone: useful.size > 1
+      and lowest > alone
+      and lowest_with_requested(baseline, leads) > alone,
   }
 }
 
 // The premium with just the documents that are still requested. The classes are chosen again, since
 // the first choice may have counted on a document that has been dropped.
-fn Baseline.lowest_with_requested(self, take leads: List<Lead>) -> Amount fails TooLarge {
+fn lowest_with_requested(baseline: Baseline, take leads: List<Lead>) -> Amount fails TooLarge {
   for edit lead in leads {
     documents = lead.documents()
     for edit hope in lead.hopes {
@@ -284,18 +267,21 @@ fn Baseline.lowest_with_requested(self, take leads: List<Lead>) -> Amount fails 
     }
   }
 
-  premium.rate(@policy, @hoped_payroll(leads, @best_ceiling(leads))).total
+  premium.rate(baseline.policy, hoped_payroll(baseline, leads, best_ceiling(baseline, leads))).total
 }
 
-fn Baseline.lowest_with_one(self, leads: [Lead]) -> Amount {
-  proved require @premium >= @policy.minimum
-  proved require every lead in leads { @stays_above(@policy.minimum, lead.requests) }
-  claim @policy.minimum <= result <= @premium
-  claim every lead in leads { @stays_above(result, lead.requests) }
+fn lowest_with_one(baseline: Baseline, leads: [Lead]) -> Amount {
+  proved require baseline.premium >= baseline.policy.minimum
+  proved require every lead in leads {
+    stays_above(baseline, baseline.policy.minimum, lead.requests)
+  }
 
-  var lowest = @premium
+  claim baseline.policy.minimum <= result <= baseline.premium
+  claim every lead in leads { stays_above(baseline, result, lead.requests) }
+
+  var lowest = baseline.premium
   for lead in leads {
-    for request in lead.requests { lowest = min(lowest, @premium - request.saving) }
+    for request in lead.requests { lowest = min(lowest, baseline.premium - request.saving) }
   }
 
   lowest
@@ -317,12 +303,9 @@ fn Lead.withdrawn(self, payroll: Payroll, document: Document, ceiling: Amount) -
   class = @hope_under(ceiling).class
   supplied = @documents()
   others = supplied.filter(other => other != document)
-  replaced(payroll, @prospect.payroll_with(supplied, class), @prospect.payroll_with(others, class))
-}
-
-// `before` is a part of `payroll`.
-fn replaced(take payroll: Payroll, before: Payroll, after: Payroll) -> Payroll {
-  for class, pay in before { payroll[class] -= pay }
-  for class, pay in after { payroll.get_or_insert(class, 0) += pay }
-  payroll
+  premium.replaced(
+    payroll,
+    @prospect.payroll_with(supplied, class),
+    @prospect.payroll_with(others, class),
+  )
 }

@@ -168,3 +168,10 @@ fn minimum_for(policy: Policy, payroll: Payroll) -> Amount {
 
   minimum
 }
+
+// Swaps one payee's pay for other pay. `before` is a part of `payroll`.
+pub fn replaced(take payroll: Payroll, before: Payroll, after: Payroll) -> Payroll {
+  for class, pay in before { payroll[class] -= pay }
+  for class, pay in after { payroll.get_or_insert(class, 0) += pay }
+  payroll
+}

@@ -109,7 +109,8 @@ pub data Payslip {
   hours_paid: HoursPaid = :not_missing,
 }
 
-// Where the hours paid are missing, the time records are taken to be complete and aren't asked for.
+// hours_paid.stet decides this. Where the hours paid are missing, the time records are taken to be
+// complete, and so aren't asked for.
 pub type HoursPaid =
   | not_missing
   | asked_for
@@ -134,13 +135,6 @@ pub fn EmployeeProspect.new(employee: Employee, lines: [Line], policy: Policy) -
     })
   }
 
-  // Records that are all in the highest class may be a log of the risky work alone.
-  if payslips.any(payslip => payslip.has_records_but_no_hours() and payslip.has_lower_work) {
-    for edit payslip in payslips {
-      if payslip.has_records_but_no_hours() { payslip.hours_paid = :asked_for }
-    }
-  }
-
   EmployeeProspect {
     name: employee.name,
     ranked,
@@ -148,27 +142,6 @@ pub fn EmployeeProspect.new(employee: Employee, lines: [Line], policy: Policy) -
     payslips,
     other_pay: employee.other_pay,
     policy,
-  }
-}
-
-fn Payslip.has_records_but_no_hours(self) -> Bool {
-  @wage.has_pay() and (@wage.hours else 0) == 0 and @timesheet.recorded() > 0
-}
-
-// Some of the pay periods that lack the hours paid are wholly inside the policy, and some aren't.
-pub fn EmployeeProspect.lacks_hours_inside_and_across(self) -> Bool {
-  @payslips.any(payslip => payslip.hours_paid is :asked_for and payslip.timesheet.crosses_an_end())
-    and @payslips.any(
-      payslip => payslip.hours_paid is :asked_for and not payslip.timesheet.crosses_an_end()
-    )
-}
-
-// From now on, the hours paid are just those for the pay periods wholly inside the policy.
-pub fn EmployeeProspect.leave_out_crossing_hours(edit self) {
-  for edit payslip in @payslips {
-    if payslip.hours_paid is :asked_for and payslip.timesheet.crosses_an_end() {
-      payslip.hours_paid = :left_out
-    }
   }
 }
 
