@@ -11,9 +11,13 @@
 //    save. So if the periods wholly inside would save something, and more than all of them would,
 //    only those are asked for.
 // 3. If they'd raise the premium by themselves, they aren't asked for at all.
+// 4. If they'd save nothing by themselves, a minimum may be hiding harm that they'd do once the
+//    other documents are in. Then they're only asked for if the employee's pay is no worse with
+//    them.
 import ./baseline { Baseline }
+import ./missing { Request }
 import ./money { Amount, TooLarge }
-import ./prospect { EmployeeProspect, Payslip }
+import ./prospect { Document, EmployeeProspect, Payslip }
 
 // Which of the pay periods that lack the hours paid are asked for them.
 type Scope = all_periods | periods_inside | no_periods
@@ -57,4 +61,12 @@ fn ask(edit employee: EmployeeProspect, scope: Scope) {
 fn premium_with_hours(employee: EmployeeProspect, baseline: Baseline) -> Amount? fails TooLarge {
   payroll = employee.payroll_with([:hours_paid])
   baseline.premium_with(employee.payroll, payroll) catch TooLarge(_) { return none }
+}
+
+// Returns the sets of a payee's documents for hope.stet to choose between, by exception 4. The
+// first has them all, and wins a tie.
+pub fn choices(requests: [Request]) -> List<List<Document>> {
+  all = requests.map(request => request.document)
+  are_in_doubt = requests.any(request => request.document is :hours_paid and request.saving == 0)
+  if are_in_doubt { [all, all.filter(document => document is not :hours_paid)] } else { [all] }
 }

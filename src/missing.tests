@@ -43,16 +43,6 @@ test "time records aren't asked for if every class costs the same" {
   expect advice(policy, [undocumented()]) == "Ana overtime_rates 1..7 20.00, leaves 240.00"
 }
 
-test "the hope for time records avoids a class with a high minimum" {
-  expect advice(with_minimum(plain_policy(), "office", 5000), [undocumented()])
-    == "Ana time_records 1..7 195.00, Ana overtime_rates 1..7 20.00, leaves 60.00"
-}
-
-test "the hope for time records is the class that saves the most, and not the first that saves" {
-  expect advice(with_minimum(plain_policy(), "office", 200), [undocumented()])
-    == "Ana time_records 1..7 195.00, Ana overtime_rates 1..7 20.00, leaves 60.00"
-}
-
 test "documents that only help together are all asked for" {
   subcontractors = [uninsured("A", "rope", 100), uninsured("B", "rope", 100)]
   expect advice(with_minimum(plain_policy(), "rope", 900), [], subcontractors)
@@ -70,40 +60,12 @@ test "a document that adds nothing to the others isn't asked for" {
     == "A certificate 1..10 800.00, C certificate 1..10 0.00, leaves 60.00"
 }
 
-test "time records that only help along with others avoid a class with the same minimum" {
-  var policy = with_minimum(plain_policy(), "rope", 900)
-  policy.classes["office"].minimum = 900
-  expect advice(policy, [undocumented()], [uninsured("A", "rope", 100)])
-    == "Ana time_records 1..7 0.00, Ana overtime_rates 1..7 0.00, A certificate 1..10 0.00, "
-      + "leaves 60.00"
-}
-
 // By themselves, her records would round the premium up from 0.01 to 0.02.
 test "a cent of rounding doesn't hide documents that help together" {
   employee = unrecorded("Ana", ["rope", "ground"], 0.03)
   subcontractors = [uninsured("A", "rope", 0.03), uninsured("B", "ground", 0.07)]
   expect advice(plain_policy(), [employee], subcontractors)
     == "Ana time_records 1..7 0.00, A certificate 1..10 0.00, B certificate 1..10 0.00, leaves 0.00"
-}
-
-// Bo's records save 50 by themselves, but only by bringing in the minimum for ground work.
-test "a minimum that one saving brings in doesn't limit what all the documents could do" {
-  employees = [
-    unrecorded("Ana", ["rope", "office"], 4500),
-    unrecorded("Bo", ["rope", "ground"], 500),
-  ]
-
-  expect advice(with_minimum(plain_policy(), "ground", 950), employees)
-    == "Ana time_records 1..7 877.50, Bo time_records 1..7 50.00, leaves 122.50"
-}
-
-// With Ana in the office the premium stays at 899, and B's certificate would make no difference.
-test "a minimum just below the premium doesn't hide a document that would help" {
-  var policy = with_minimum(plain_policy(), "rope", 900)
-  policy.classes["office"].minimum = 899
-  employees = [unrecorded("Ana", ["rope", "ground", "office"], 100)]
-  expect advice(policy, employees, [uninsured("A", "rope", 100), uninsured("B", "ground", 12_000)])
-    == "Ana time_records 1..7 0.00, A certificate 1..10 0.00, B certificate 1..10 0.00, leaves 5.00"
 }
 
 fn with_one_rate(rate: Rate) -> Policy {

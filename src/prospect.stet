@@ -38,6 +38,13 @@ pub fn Prospect.classes(self) -> [Code] {
   }
 }
 
+// Only time records can show a class, so with other documents there's just one to try.
+pub fn Prospect.classes_to_try(self, documents: [Document]) -> [Code] {
+  from self
+
+  if documents.has(:time_records) { @classes() } else { @classes()[..1] }
+}
+
 // Their pay in each class, as the records stand.
 pub fn Prospect.payroll(self) -> read Payroll {
   match self {
