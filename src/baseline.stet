@@ -4,6 +4,7 @@ import ./policy { Policy }
 import ./premium { Payroll }
 
 pub data Baseline { policy: read Policy, payroll: read Payroll, premium: Amount }
+  where premium >= policy.minimum
 
 // The firm's premium if one payee's pay were `after` in place of `before`.
 pub fn Baseline.premium_with(self, before: Payroll, after: Payroll) -> Amount fails TooLarge {

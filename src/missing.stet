@@ -1,4 +1,15 @@
 // Finds the missing documents that would lower a premium, by rating the payroll again with them.
+// `find` takes five steps:
+//
+// 1. Each payee becomes a prospect, which knows the documents that they lack and where each would
+//    move their pay (prospect.stet). Whether the hours paid are among those is for hours_paid.stet.
+// 2. Each of those documents is priced by itself, against the audit as it stands, or baseline. A
+//    prospect with those requests is a lead.
+// 3. The documents are priced together. For that, each lead gets a hope, which is the documents to
+//    send and the class for time records to show. Minimums make those depend on each other, so
+//    hope.stet chooses them for the whole firm at once.
+// 4. A document that saves nothing by itself is dropped, unless the others need it.
+// 5. What's left is listed, with the premium that it could lead to.
 import json { Json }
 import ./baseline { Baseline }
 import ./hope { Hope, Hopes }
@@ -47,35 +58,56 @@ pub fn find(policy: Policy, records: Records, lines: [Line], payroll: Payroll) -
   claim if succeeds { result.premium_with_all >= policy.minimum }
 
   baseline = Baseline { policy, payroll, premium: premium.rate(policy, payroll).total }
-  var leads = List<Lead>(), rest = lines
-  for employee in records.employees {
-    var theirs = EmployeeProspect(employee, rest[..employee.line_count()], policy)
-    hours_paid.choose_periods(edit theirs, baseline)
-    leads.push(lead_for(baseline, :employee(theirs)))
-    rest = rest[employee.line_count()..]
+  var leads = List<Lead>()
+  for prospect in take prospects(records, lines, baseline) {
+    leads.push(price_alone(prospect, baseline))
   }
 
-  for subcontractor in records.subcontractors {
-    theirs = SubcontractorProspect(subcontractor, rest[..subcontractor.invoices.size])
-    leads.push(lead_for(baseline, :subcontractor(theirs)))
-    rest = rest[subcontractor.invoices.size..]
-  }
-
+  alone = lowest_with_one(leads, baseline)
   hopes = hope.best(
     policy,
     leads.map(lead => Hopes(lead.prospect, hours_paid.choices(lead.requests), policy)),
   )
 
   for at, edit lead in leads {
+    invariant every each in leads { stays_above(baseline, alone, each.requests) }
+
     lead.requests.retain(request => hopes[at].documents.has(request.document))
   }
 
-  keep_useful(baseline, leads, hopes)
+  together = drop_unneeded(edit leads, hopes, alone, baseline)
+
+  // Rounding, or a minimum that the hours paid bring in, can leave the documents together no better
+  // than the best of them is by itself. The figure is then that one's.
+  Missing {
+    documents: leads.flat_map(lead => lead.requests).sorted_by(request => -request.saving.units),
+    premium_with_all: min(together, alone),
+    first_alone: together > alone and do_all_cost_more(leads, alone, policy),
+  }
 }
 
-fn lead_for(baseline: Baseline, take prospect: Prospect) -> Lead fails TooLarge {
+// The ledger has each employee's lines and then each subcontractor's.
+fn prospects(records: Records, lines: [Line], baseline: Baseline) -> List<Prospect> fails TooLarge {
+  var found = List<Prospect>(), rest = lines
+  for employee in records.employees {
+    var theirs = EmployeeProspect(employee, rest[..employee.line_count()], baseline.policy)
+    hours_paid.choose_periods(edit theirs, baseline)
+    found.push(:employee(theirs))
+    rest = rest[employee.line_count()..]
+  }
+
+  for subcontractor in records.subcontractors {
+    theirs = SubcontractorProspect(subcontractor, rest[..subcontractor.invoices.size])
+    found.push(:subcontractor(theirs))
+    rest = rest[subcontractor.invoices.size..]
+  }
+
+  found
+}
+
+// Requests each document that the payee lacks, with the most that it could save by itself.
+fn price_alone(take prospect: Prospect, baseline: Baseline) -> Lead fails TooLarge {
   from prospect
-  proved require baseline.premium >= baseline.policy.minimum
   claim if succeeds {
     stays_above(baseline, baseline.policy.minimum, result.requests)
   }
@@ -101,28 +133,44 @@ fn lead_for(baseline: Baseline, take prospect: Prospect) -> Lead fails TooLarge 
   Lead { prospect, requests }
 }
 
-// A document that saves nothing by itself can still matter, as when two certificates are both
-// needed to be rid of a class's minimum. So this supposes that every document is supplied, and
-// then drops each of those that the lower premium doesn't depend on.
-fn keep_useful(baseline: Baseline, take leads: List<Lead>, take hopes: List<Hope>) -> Missing
-    fails TooLarge {
-  proved require baseline.premium >= baseline.policy.minimum
+// The lowest premium that any one document gives by itself.
+fn lowest_with_one(leads: [Lead], baseline: Baseline) -> Amount {
   proved require every lead in leads {
     stays_above(baseline, baseline.policy.minimum, lead.requests)
   }
 
-  claim if succeeds {
-    result.documents.is_empty() or result.premium_with_all < baseline.premium
+  claim baseline.policy.minimum <= result <= baseline.premium
+  claim every lead in leads { stays_above(baseline, result, lead.requests) }
+
+  var lowest = baseline.premium
+  for lead in leads {
+    for request in lead.requests { lowest = min(lowest, baseline.premium - request.saving) }
   }
 
-  claim if succeeds { result.premium_with_all >= baseline.policy.minimum }
+  lowest
+}
+
+// A document that saves nothing by itself can still matter, as when two certificates are both
+// needed to be rid of a class's minimum. So this supposes that the `hopes` come true, and then
+// drops each such document that the premium doesn't depend on. None is needed while that premium is
+// no better than `alone`, which one document reaches. Returns the premium with those that are left.
+fn drop_unneeded(
+  edit leads: List<Lead>,
+  take hopes: List<Hope>,
+  alone: Amount,
+  baseline: Baseline,
+) -> Amount fails TooLarge {
+  proved require every lead in leads { stays_above(baseline, alone, lead.requests) }
+
+  claim if succeeds { result >= baseline.policy.minimum }
   claim if succeeds {
-    stays_above(baseline, result.premium_with_all, result.documents)
+    every lead in leads { stays_above(baseline, alone, lead.requests) }
   }
 
-  // Rounding, or a minimum that the hours paid bring in, can leave the documents together no better
-  // than the best of them is by itself.
-  alone = lowest_with_one(baseline, leads)
+  claim if succeeds {
+    result < alone or every lead in leads { lead.all_save() }
+  }
+
   var payroll = hope.total(hopes)
 
   // One that was kept may only have helped along with one that was dropped later, so this goes on
@@ -151,39 +199,17 @@ fn keep_useful(baseline: Baseline, take leads: List<Lead>, take hopes: List<Hope
     }
   }
 
-  useful = leads.flat_map(lead => lead.requests)
-  Missing {
-    documents: useful.sorted_by(request => -request.saving.units),
-    premium_with_all: min(lowest, alone),
-    first_alone: useful.size > 1
-      and lowest > alone
-      and lowest_with_requested(baseline, leads) > alone,
-  }
-}
-
-// The premium with just the documents that are still requested. The classes are chosen again, since
-// the first choice may have counted on a document that has been dropped.
-fn lowest_with_requested(baseline: Baseline, leads: [Lead]) -> Amount fails TooLarge {
-  policy = baseline.policy
-  hopes = hope.best(policy, leads.map(lead => Hopes(lead.prospect, [lead.documents()], policy)))
-  premium.rate(policy, hope.total(hopes)).total
-}
-
-fn lowest_with_one(baseline: Baseline, leads: [Lead]) -> Amount {
-  proved require baseline.premium >= baseline.policy.minimum
-  proved require every lead in leads {
-    stays_above(baseline, baseline.policy.minimum, lead.requests)
-  }
-
-  claim baseline.policy.minimum <= result <= baseline.premium
-  claim every lead in leads { stays_above(baseline, result, lead.requests) }
-
-  var lowest = baseline.premium
-  for lead in leads {
-    for request in lead.requests { lowest = min(lowest, baseline.premium - request.saving) }
-  }
-
   lowest
+}
+
+// Whether sending every document requested would cost more than `alone`, whatever classes the time
+// records show. So those are chosen again, since the first choice may have counted on a document
+// that has been dropped.
+fn do_all_cost_more(leads: [Lead], alone: Amount, policy: Policy) -> Bool fails TooLarge {
+  // A single document is all of them. Its own saving can beat its hope, by luck in an odd cent.
+  if leads.sum(lead => lead.requests.size) <= 1 { return false }
+  hopes = hope.best(policy, leads.map(lead => Hopes(lead.prospect, [lead.documents()], policy)))
+  premium.rate(policy, hope.total(hopes)).total > alone
 }
 
 spec fn Lead.all_save(self) -> Bool {
