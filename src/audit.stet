@@ -24,13 +24,13 @@ pub fn run(policy: Policy, records: Records) -> Audit fails InvalidRecords | Too
 
   // Listing a certificate again can't undo its cancellation.
   claim if succeeds {
-    every firm in records.subcontractors { firm.keeps_cancellations() }
+    every subcontractor in records.subcontractors { subcontractor.keeps_cancellations() }
   }
 
   // The ledger has each payment to an employee and then each invoice, as it was placed, and nothing
   // else.
   claim if succeeds {
-    result.ledger.size == records.lines_before_firm(records.subcontractors.size)
+    result.ledger.size == records.lines_before_subcontractor(records.subcontractors.size)
   }
 
   claim if succeeds {
@@ -40,8 +40,8 @@ pub fn run(policy: Policy, records: Records) -> Audit fails InvalidRecords | Too
   }
 
   claim if succeeds {
-    every i, firm in records.subcontractors {
-      firm.is_placed_at(result.ledger, records.lines_before_firm(i), policy)
+    every i, subcontractor in records.subcontractors {
+      subcontractor.is_placed_at(result.ledger, records.lines_before_subcontractor(i), policy)
     }
   }
 
@@ -112,7 +112,9 @@ fn place_all(policy: Policy, records: Records) -> List<Line> fails TooLarge {
     every code in employee.classes { policy.classes.has(code) }
   }
 
-  proved require every firm in records.subcontractors { policy.classes.has(firm.class) }
+  proved require every subcontractor in records.subcontractors {
+    policy.classes.has(subcontractor.class)
+  }
 
   claim if succeeds {
     every class: Text { policy.classes.has(class) or class_total(result, class) == 0 }
@@ -120,7 +122,7 @@ fn place_all(policy: Policy, records: Records) -> List<Line> fails TooLarge {
 
   claim if succeeds { result.sum(line => line.pay.units) == records.cents() }
   claim if succeeds {
-    result.size == records.lines_before_firm(records.subcontractors.size)
+    result.size == records.lines_before_subcontractor(records.subcontractors.size)
   }
 
   claim if succeeds {
@@ -130,8 +132,8 @@ fn place_all(policy: Policy, records: Records) -> List<Line> fails TooLarge {
   }
 
   claim if succeeds {
-    every i, firm in records.subcontractors {
-      firm.is_placed_at(result, records.lines_before_firm(i), policy)
+    every i, subcontractor in records.subcontractors {
+      subcontractor.is_placed_at(result, records.lines_before_subcontractor(i), policy)
     }
   }
 
@@ -147,14 +149,14 @@ fn place_all(policy: Policy, records: Records) -> List<Line> fails TooLarge {
   }
 
   spec wages = lines
-  for at, firm in records.subcontractors {
+  for at, subcontractor in records.subcontractors {
     invariant every class: Text { policy.classes.has(class) or class_total(lines, class) == 0 }
-    invariant lines.size == records.lines_before_firm(at) and wages.is_prefix_of(lines)
+    invariant lines.size == records.lines_before_subcontractor(at) and wages.is_prefix_of(lines)
     invariant every i in 0..at {
-      records.subcontractors[i].is_placed_at(lines, records.lines_before_firm(i), policy)
+      records.subcontractors[i].is_placed_at(lines, records.lines_before_subcontractor(i), policy)
     }
 
-    lines.append(firm.lines(policy))
+    lines.append(subcontractor.lines(policy))
   }
 
   lines

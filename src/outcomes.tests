@@ -4,7 +4,7 @@ import ./employee { Employee }
 import ./policy { Policy }
 import ./records { Records }
 import ./report
-import ./samples { day }
+import ./samples { day, owners_policy, plain_policy }
 import ./subcontractor { Subcontractor }
 
 pub fn audit_of(
@@ -54,4 +54,15 @@ pub fn summary(policy: Policy, employee: Employee) -> Text {
   facts.push("premium {result.premium.total}")
   facts.extend(result.missing.documents.map(each => "{each.document.name} saves {each.saving}"))
   facts.join(", ")
+}
+
+// Why the records are refused under the plain policy, or none if they pass.
+pub fn complaint(employees: [Employee], subcontractors: [Subcontractor]) -> Text? {
+  Records { employees, subcontractors }.check(plain_policy()) catch e { return "{e}" }
+  none
+}
+
+// The statement under the owner's policy, or why there is none.
+pub fn statement_or_refusal(employees: [Employee], subcontractors: [Subcontractor] = []) -> Text {
+  statement_of(owners_policy(), employees, subcontractors) catch e { "{e}" }
 }

@@ -63,7 +63,7 @@ subcontractor = {
 
 records = {
     "employees": [{"name": f"Employee {i}", **employee} for i in range(EMPLOYEES)],
-    "subcontractors": [{"name": f"Firm {i}", **subcontractor} for i in range(SUBCONTRACTORS)],
+    "subcontractors": [{"name": f"Subcontractor {i}", **subcontractor} for i in range(SUBCONTRACTORS)],
 }
 
 for name, value in [("policy.json", policy), ("records.json", records)]:
@@ -116,10 +116,10 @@ assert {(each["document"], 100 * each["saving"]) for each in audit["missing"]["d
 
 # The same subcontractors with 560 of materials on each invoice, of which the minimum allows 350.
 invoices = [{**each, "materials": 560} for each in subcontractor["invoices"]]
-firms = [{**each, "invoices": invoices} for each in records["subcontractors"]]
+subcontractors = [{**each, "invoices": invoices} for each in records["subcontractors"]]
 for name, value in [
     ("policy.json", {**policy, "minimum_labor_percent": 50}),
-    ("records.json", {"subcontractors": firms}),
+    ("records.json", {"subcontractors": subcontractors}),
 ]:
     with open(name, "w") as file:
         file.write(json.dumps(value))
