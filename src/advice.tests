@@ -37,8 +37,8 @@ data Salary { pay: Small, is_crossing: Bool, shifts: [(Day, Choice); 2] }
 type Day = Int where 0 <= it <= 3
 type Choice = Int where 0 <= it <= 2
 
-data Firm { class: Class, amount: Small }
-data World { classes: [ClassTerms; 3], workers: [Worker?; 3], firms: [Firm?; 2] }
+data Contractor { class: Class, amount: Small }
+data World { classes: [ClassTerms; 3], workers: [Worker?; 3], contractors: [Contractor?; 2] }
 
 // A payee's name, and a document of theirs.
 type Paper = (Text, Document)
@@ -107,11 +107,11 @@ fn World.records(self, papers: [Paper], shown: [Int]) -> Records {
     records.employees.push(employee)
   }
 
-  for i, maybe_firm in @firms {
-    firm = maybe_firm else continue
-    name = "Firm {i}"
-    invoice = Invoice { number: "1", period: days(1, 7), amount: Money(10 * firm.amount) }
-    var subcontractor = Subcontractor { name, class: firm.class.name, invoices: [invoice] }
+  for i, maybe_contractor in @contractors {
+    contractor = maybe_contractor else continue
+    name = "Contractor {i}"
+    invoice = Invoice { number: "1", period: days(1, 7), amount: Money(10 * contractor.amount) }
+    var subcontractor = Subcontractor { name, class: contractor.class.name, invoices: [invoice] }
     if papers.has((name, :certificate)) { subcontractor.certificates.push(certificate(days(1, 7))) }
     records.subcontractors.push(subcontractor)
   }
@@ -121,6 +121,7 @@ fn World.records(self, papers: [Paper], shown: [Int]) -> Records {
 
 // Audits the firm with these papers, for every choice of the classes that the time records show.
 fn World.lowest_with(self, papers: [Paper]) -> Amount {
+  // Three workers with three choices each.
   premiums = List.filled_by(27, n => {
     audit.run(@policy(), @records(papers, [n % 3, n / 3 % 3, n / 9])).premium.total
   })
@@ -219,7 +220,10 @@ test "the statement's last lines are true when the hours paid bring in a minimum
       ClassTerms { rate: 10, minimum: minimums[2] },
     ],
     workers: [worker, other, none],
-    firms: [Firm { class: :rope, amount: pay[1] }, Firm { class: :rope, amount: pay[2] }],
+    contractors: [
+      Contractor { class: :rope, amount: pay[1] },
+      Contractor { class: :rope, amount: pay[2] },
+    ],
   })
 }
 

@@ -7,15 +7,30 @@ import ./ledger { Charge, Kind, Line }
 import ./missing { Missing, Request }
 import ./money { Amount, Money, Percent }
 import ./other_pay { OtherPay }
-import ./period
+import ./period { Period }
 import ./policy { Band, Credit, Policy, Rate }
 import ./prospect { Document }
 import ./records { InvalidRecords, Records }
 import ./report
-import ./samples { Offset, Run, certificate, day, days, plain_policy }
+import ./samples { Offset, Run, certificate, day, days, longest_offset, plain_policy }
 import ./subcontractor { Certificate, Invoice, Subcontractor }
 import ./timesheet { TimeRecord }
 import ./wage { Hours, Multiplier, Overtime, Wage }
+
+// Days go by their numbers. A worker has up to four pay periods, or slips, of four days each, which
+// follow each other from day 0. They're numbered from 0 too.
+const slip_count = 4
+const slip_numbers: List<Int> = List.filled_by(slip_count, number => number)
+const slip_days = 4
+
+fn first_day(slip_number: Int) -> Int { slip_number * slip_days }
+
+fn slip_number_of(day_number: Int) -> Int { day_number / slip_days }
+
+fn slip_period(number: Int) -> Period { days(first_day(number), first_day(number + 1) - 1) }
+
+// A Run ends by day 24, so every generated period is well within the days up to this one.
+const last_day = 30
 
 type Class = office | ground | rope
 
@@ -35,13 +50,21 @@ table Extra       | multiplier: Multiplier? | ordinary: (Int, Int) {
 }
 
 // Four days' wages, with the hours recorded on each day.
-data Slip { hours: Offset?, regular: u16, overtime: (u16, Extra)?, recorded: [(Class, Shift)?; 4] }
+data Slip {
+  hours: Offset?,
+  regular: u16,
+  overtime: (u16, Extra)?,
+  recorded: [(Class, Shift)?; slip_days],
+}
+
 type Shift = Int where 0 <= it <= 4
 data Payment { kind: Kind, run: Run, cents: u16, receipts: u16? }  // Only expenses use `receipts`.
-data Worker { classes: (Class, Class, Class), slips: [Slip?; 4], payments: [Payment?; 3] }
+data Worker { classes: (Class, Class, Class), slips: [Slip?; slip_count], payments: [Payment?; 3] }
 data Paper { run: Run, is_right_kind: Bool, canceled_from: Offset? }
 data Bill { run: Run, labor: u16, materials: u16? }  // Its amount is the two together.
-data Firm { class: Class, invoices: List<Bill>, papers: List<Paper> }
+
+// A subcontractor, with their invoices and certificates.
+data Contractor { class: Class, invoices: List<Bill>, papers: List<Paper> }
 
 data ClassTerms { risk: Risk, minimum: u16? }
 
@@ -55,7 +78,8 @@ data Terms {
   minimum_labor: Percent?,
 }
 
-data World { terms: Terms, workers: List<Worker>, firms: List<Firm> }
+// A policy's terms, and the firm that it insures.
+data World { terms: Terms, workers: List<Worker>, contractors: List<Contractor> }
 
 fn Worker.does(self, class: Class) -> Bool { [@classes.0, @classes.1, @classes.2].has(class) }
 
@@ -104,7 +128,10 @@ fn World.policy(self) -> Policy {
 fn World.records(self) -> Records {
   var records = Records {}
   for i, worker in @workers { records.employees.push(worker.employee("Worker {i}")) }
-  for i, firm in @firms { records.subcontractors.push(firm.subcontractor("Firm {i}")) }
+  for i, contractor in @contractors {
+    records.subcontractors.push(contractor.subcontractor("Contractor {i}"))
+  }
+
   records
 }
 
@@ -112,7 +139,7 @@ fn Worker.employee(self, name: Str) -> Employee {
   var wages = List<Wage>(), time_records = List<TimeRecord>()
   for i, maybe_slip in @slips {
     slip = maybe_slip else continue
-    var wage = Wage { period: days(4 * i, 4 * i + 3), regular: Money.units(slip.regular) }
+    var wage = Wage { period: slip_period(i), regular: Money.units(slip.regular) }
     if slip.hours is some(hours) { wage.hours = Hours(hours) }
     if slip.overtime is some((pay, extra)) {
       wage.overtime.push(Overtime { pay: Money.units(pay), multiplier: extra.multiplier })
@@ -122,7 +149,7 @@ fn Worker.employee(self, name: Str) -> Employee {
     for j, shift in slip.recorded {
       if shift is some((class, hours)) and @does(class) {
         time_records.push(TimeRecord {
-          date: day(4 * i + j),
+          date: day(first_day(i) + j),
           class: class.name,
           hours: Hours(hours),
         })
@@ -150,7 +177,7 @@ fn Worker.other_pay(self) -> List<Payment> { @payments.filter_map(payment => pay
 fn Bill.cents(self) -> Int { Int(@labor) + Int(@materials else 0) }
 
 // Workers' compensation certificates with one period have to agree, so the first speaks for all.
-fn Firm.agreeing_papers(self) -> List<Paper> {
+fn Contractor.agreeing_papers(self) -> List<Paper> {
   @papers.map(paper => {
     @papers.first_where(
       first => first.is_right_kind and paper.is_right_kind and first.run == paper.run
@@ -158,7 +185,7 @@ fn Firm.agreeing_papers(self) -> List<Paper> {
   })
 }
 
-fn Firm.subcontractor(self, name: Str) -> Subcontractor {
+fn Contractor.subcontractor(self, name: Str) -> Subcontractor {
   var invoices = List<Invoice>()
   for i, bill in @invoices {
     invoices.push(Invoice {
@@ -178,8 +205,6 @@ fn Firm.subcontractor(self, name: Str) -> Subcontractor {
   Subcontractor { name, class: @class.name, invoices, certificates }
 }
 
-fn Run.day_list(self) -> List<Int> { List.filled_by(@extra_days + 1, i => @first + i) }
-
 // Cents, by the name of a class or of a reason for exclusion.
 type Tally = Map<Text, Int>
 
@@ -187,30 +212,30 @@ fn count(edit tally: Tally, name: Str, cents: Int) {
   if cents > 0 { tally.get_or_insert(name, 0) += cents }
 }
 
-fn count_invoice(edit tally: Tally, terms: Terms, firm: Firm, bill: Bill) {
+fn count_invoice(edit tally: Tally, terms: Terms, contractor: Contractor, bill: Bill) {
   // Materials count as labor, a cent at a time, until there's enough.
   var cents = Int(bill.labor)
   while cents * 10_000 < bill.cents() * (terms.minimum_labor else 0).units { cents += 1 }
 
   run = bill.run
-  papers = firm.agreeing_papers()
+  papers = contractor.agreeing_papers()
   inside = run.day_list().filter(number => terms.run.day_list().has(number))
   uninsured = inside.filter(number => not papers.any(paper => {
     paper.is_right_kind
       and paper.run.day_list().has(number)
-      and number < (paper.canceled_from else 99)
+      and not (paper.canceled_from is some(canceled) and canceled <= number)
   }))
 
   cents_inside = cents * inside.size / run.day_list().size
   cents_charged = cents * uninsured.size / run.day_list().size
-  count(edit tally, firm.class.name, cents_charged)
+  count(edit tally, contractor.class.name, cents_charged)
   count(edit tally, "insured", cents_inside - cents_charged)
   count(edit tally, "outside_policy", cents - cents_inside)
   count(edit tally, "materials", bill.cents() - cents)
 }
 
-fn Terms.days_inside(self, first_day: Int) -> Int {
-  @run.day_list().count(number => first_day <= number < first_day + 4)
+fn Terms.days_inside(self, slip_number: Int) -> Int {
+  @run.day_list().count(number => slip_number_of(number) == slip_number)
 }
 
 // Pay inside the policy that no record supports is counted in `assumed`.
@@ -218,7 +243,7 @@ fn count_slip(
   edit tally: Tally,
   terms: Terms,
   worker: Worker,
-  first_day: Int,
+  number: Int,
   slip: Slip,
   assumed: Class,
 ) {
@@ -239,7 +264,7 @@ fn count_slip(
   for class in terms.ranked() { hours_by_name[class.name] = 0 }
   for i, shift in slip.recorded {
     if shift is some((class, hours)) and worker.does(class) {
-      is_inside = terms.run.day_list().has(first_day + i)
+      is_inside = terms.run.day_list().has(first_day(number) + i)
       hours_by_name[if is_inside { class.name } else { "outside_policy" }] += hours
     }
   }
@@ -253,7 +278,7 @@ fn count_slip(
     unrecorded_cents = shares[shares.size - 1]
   }
 
-  inside = unrecorded_cents * terms.days_inside(first_day) / 4
+  inside = unrecorded_cents * terms.days_inside(number) / slip_days
   count(edit tally, assumed.name, inside)
   count(edit tally, "outside_policy", unrecorded_cents - inside)
 }
@@ -276,21 +301,14 @@ fn Worker.highest(self, terms: Terms) -> Class {
 fn Worker.gross_tally(self, terms: Terms, number: Int, assumed: Class) -> Tally {
   var tally = Tally()
   if @slips[number] is some(slip) {
-    count_slip(
-      edit tally,
-      Terms { ..terms, excludes_overtime: false },
-      self,
-      4 * number,
-      slip,
-      assumed,
-    )
+    count_slip(edit tally, Terms { ..terms, excludes_overtime: false }, self, number, slip, assumed)
   }
 
   tally
 }
 
 fn Worker.gross_tallies(self, terms: Terms) -> List<Tally> {
-  List.filled_by(4, number => @gross_tally(terms, number, @highest(terms)))
+  slip_numbers.map(number => @gross_tally(terms, number, @highest(terms)))
 }
 
 fn Payment.days_inside(self, terms: Terms) -> List<Int> {
@@ -299,8 +317,8 @@ fn Payment.days_inside(self, terms: Terms) -> List<Int> {
 
 // The cents in each class from the lowest, in those of the four slips' `wages` that it follows.
 fn Payment.followed(self, terms: Terms, wages: [Tally]) -> List<Int> {
-  numbers = [0, 1, 2, 3].filter(number => {
-    @kind is :leave or @days_inside(terms).any(each => each / 4 == number)
+  numbers = slip_numbers.filter(number => {
+    @kind is :leave or @days_inside(terms).any(each => slip_number_of(each) == number)
   })
 
   terms.ranked().map(class => numbers.sum(number => wages[number].get(class.name) else 0))
@@ -333,9 +351,7 @@ fn World.tally(self) -> Tally {
   for worker in @workers {
     highest = worker.highest(@terms)
     for i, slip in worker.slips {
-      if slip is some(given) {
-        count_slip(edit tally, @terms, worker, 4 * i, given, highest)
-      }
+      if slip is some(given) { count_slip(edit tally, @terms, worker, i, given, highest) }
     }
 
     for payment in worker.other_pay() {
@@ -343,8 +359,8 @@ fn World.tally(self) -> Tally {
     }
   }
 
-  for firm in @firms {
-    for bill in firm.invoices { count_invoice(edit tally, @terms, firm, bill) }
+  for contractor in @contractors {
+    for bill in contractor.invoices { count_invoice(edit tally, @terms, contractor, bill) }
   }
 
   tally
@@ -462,12 +478,15 @@ test "each line for other pay agrees with the model, and gives a true reason" (w
   }
 }
 
-test "each invoice's line agrees with the model, part by part" (terms: Terms, firm: Firm) {
-  world = World { terms, workers: [], firms: [firm] }
+test "each invoice's line agrees with the model, part by part" (
+  terms: Terms,
+  contractor: Contractor,
+) {
+  world = World { terms, workers: [], contractors: [contractor] }
   lines = audit.run(world.policy(), world.records()).ledger
-  for i, bill in firm.invoices {
+  for i, bill in contractor.invoices {
     var tally = Tally()
-    count_invoice(edit tally, terms, firm, bill)
+    count_invoice(edit tally, terms, contractor, bill)
     expect lines[i].pay.units == bill.cents() and lines[i].parts.size == tally.size
     expect tally_of(lines[i]) == tally and tally_of(lines[i]).keys() == tally.keys()
   }
@@ -475,20 +494,20 @@ test "each invoice's line agrees with the model, part by part" (terms: Terms, fi
 
 test "listing a certificate again changes nothing, or is refused if the two disagree" (
   terms: Terms,
-  firm: Firm,
+  contractor: Contractor,
   pick: u8,
   place: u8,
   canceled_from: Offset?,
 ) {
-  if firm.papers.is_empty() { return }
-  world = World { terms, workers: [], firms: [firm] }
+  if contractor.papers.is_empty() { return }
+  world = World { terms, workers: [], contractors: [contractor] }
   var records = world.records()
   edit certificates = records.subcontractors[0].certificates
   listed = certificates[Int(pick) % certificates.size]
   again = Certificate { ..listed, canceled_from: canceled_from.map(number => day(number)) }
-  certificates.insert(Int(place) % (firm.papers.size + 1), again)
+  certificates.insert(Int(place) % (contractor.papers.size + 1), again)
   if again != listed and listed.coverage is :workers_compensation {
-    expect audit.run(world.policy(), records) fails InvalidRecords { payee: "Firm 0", .. }
+    expect audit.run(world.policy(), records) fails InvalidRecords { payee: "Contractor 0", .. }
   } else {
     expect audit.run(world.policy(), records) == audit.run(world.policy(), world.records())
   }
@@ -496,8 +515,8 @@ test "listing a certificate again changes nothing, or is refused if the two disa
 
 test "without materials, the minimum for labor changes nothing" (world: World, percent: Percent) {
   var records = world.records()
-  for edit firm in records.subcontractors {
-    for edit invoice in firm.invoices { invoice.materials = 0 }
+  for edit contractor in records.subcontractors {
+    for edit invoice in contractor.invoices { invoice.materials = 0 }
   }
 
   expect audit.run(Policy { ..world.policy(), minimum_labor_percent: percent }, records)
@@ -515,7 +534,7 @@ test "giving an overtime rate never shifts other pay" (world: World) {
   var records = world.records()
   before = audit.run(world.policy(), records).ledger.filter(line => line.kind is not none)
   for i in 0..world.workers.size {
-    supply(edit records, request_for("Worker {i}", :overtime_rates, [0, 4, 8, 12]), :office)
+    supply(edit records, request_for("Worker {i}", :overtime_rates, slip_numbers))
   }
 
   expect audit.run(world.policy(), records).ledger.filter(line => line.kind is not none) == before
@@ -532,9 +551,9 @@ test "the order of the records changes no amount" (world: World) {
     employee.other_pay.reverse()
   }
 
-  for edit firm in records.subcontractors {
-    firm.invoices.reverse()
-    firm.certificates.reverse()
+  for edit contractor in records.subcontractors {
+    contractor.invoices.reverse()
+    contractor.certificates.reverse()
   }
 
   expect audit.run(world.policy(), records).premium
@@ -546,13 +565,14 @@ fn Request.includes(self, date: Date) -> Bool {
 }
 
 // Adds the document to the records, for just the periods that it was asked for. The time records
-// show every hour that was in question as worked in `class`.
-fn supply(edit records: Records, request: Request, class: Class) {
-  for edit firm in records.subcontractors {
-    if firm.name == request.payee and request.document is :certificate {
+// show every hour that was in question as worked in the class `shown`, which no other document
+// needs.
+fn supply(edit records: Records, request: Request, shown: Class? = none) {
+  for edit contractor in records.subcontractors {
+    if contractor.name == request.payee and request.document is :certificate {
       // A new certificate takes the place of a canceled one with just its dates.
-      firm.certificates.retain(listed => not request.periods.has(listed.period))
-      firm.certificates.extend(request.periods.map(period => certificate(period)))
+      contractor.certificates.retain(listed => not request.periods.has(listed.period))
+      contractor.certificates.extend(request.periods.map(period => certificate(period)))
     }
   }
 
@@ -575,8 +595,11 @@ fn supply(edit records: Records, request: Request, class: Class) {
         for edit overtime in wage.overtime { overtime.multiplier = overtime.multiplier else 1.5 }
       } else if request.document is :hours_paid {
         wage.hours = Hours.units(recorded_in(wage, employee.time_records))
-      } else if employee.classes.has(class.name) {
-        complete_time_records(edit employee.time_records, edit wage, class)
+      } else {
+        class = shown else panic("time records show a class")
+        if employee.classes.has(class.name) {
+          complete_time_records(edit employee.time_records, edit wage, class)
+        }
       }
     }
   }
@@ -606,43 +629,44 @@ fn complete_time_records(edit time_records: List<TimeRecord>, edit wage: Wage, c
 }
 
 // Returns the pay once the documents are supplied, with each worker's time records showing the
-// class that `hoped` has for them.
+// class that `hoped` has for them. It may be empty if there are no time records.
 fn tally_with_classes(world: World, requests: [Request], hoped: [Class]) -> Tally {
   var records = world.records(), tally = Tally()
   for request in requests.filter(each => each.document is :certificate) {
-    supply(edit records, request, :office)
+    supply(edit records, request)
   }
 
   for i, worker in world.workers {
     theirs = requests.filter(request => request.payee == "Worker {i}")
-    class = hoped[i]
-    for request in theirs { supply(edit records, request, class) }
+    for request in theirs { supply(edit records, request, hoped.get(i)) }
+    class = hoped.get(i) else continue
 
     // For a pay period that crosses an end of the policy, the hope is only that the pay now charged
     // changes class. No real records do just that, so the model places those wages.
     var modeled = List<Int>()
     for j, maybe_slip in worker.slips {
       var slip = maybe_slip else continue
-      asked = theirs.filter(request => request.includes(day(4 * j))).map(each => each.document)
-      is_crossing = 0 < world.terms.days_inside(4 * j) < 4
+      asked =
+        theirs.filter(request => request.includes(day(first_day(j)))).map(each => each.document)
+      is_crossing = 0 < world.terms.days_inside(j) < slip_days
       if not (is_crossing and asked.has(:time_records) and worker.does(class)) { continue }
       if asked.has(:overtime_rates) and slip.overtime is some((pay, :unstated)) {
         slip.overtime = (pay, :time_and_a_half)
       }
 
-      records.employees[i].wages.retain(wage => wage.period.first != day(4 * j))
-      count_slip(edit tally, world.terms, worker, 4 * j, slip, class)
+      records.employees[i].wages.retain(wage => wage.period.first != day(first_day(j)))
+      count_slip(edit tally, world.terms, worker, j, slip, class)
       modeled.push(j)
     }
 
     // Then it has to place the other pay too, which may follow them.
     if modeled.is_empty() { continue }
     other_pay = replace(edit records.employees[i].other_pay, [])
-    var wages = List.filled(4, Tally())
+    var wages = List.filled(slip_count, Tally())
     for j in modeled { wages[j] = worker.gross_tally(world.terms, j, class) }
     gross_policy = Policy { ..world.policy(), excludes_overtime_premium: false }
     for line in audit.run(gross_policy, Records { employees: [records.employees[i]] }).ledger {
-      wages[(line.period.start() - day(0).day_number()) / 4] = tally_of(line)
+      wages[slip_number_of(line.period.start() - day(0).day_number())] = tally_of(line)
     }
 
     for j, given in worker.other_pay() {
@@ -666,8 +690,9 @@ fn premium_with_classes(world: World, requests: [Request], hoped: [Class]) -> Am
   Money.units(world.terms.premium(tally_with_classes(world, requests, hoped)))
 }
 
-fn premium_with(world: World, requests: [Request], class: Class) -> Amount {
-  premium_with_classes(world, requests, List.filled(world.workers.size, class))
+// Any time records all show the class `shown`.
+fn premium_with(world: World, requests: [Request], shown: Class? = none) -> Amount {
+  premium_with_classes(world, requests, world.workers.filter_map(_ => shown))
 }
 
 test "supplying a document saves what the audit said that it would" (world: World) {
@@ -696,27 +721,27 @@ fn World.classes_under(self, ceiling: Int) -> List<Class> {
 fn Worker.classes_with_no_hours_paid(self, terms: Terms, number: Int) -> List<Class> {
   slip = @slips[number] else return []
   has_pay = slip.regular > 0 or (slip.overtime is some((pay, _)) and pay > 0)
-  if not has_pay or terms.days_inside(4 * number) == 0 or (slip.hours else 0) > 0 { return [] }
+  if not has_pay or terms.days_inside(number) == 0 or (slip.hours else 0) > 0 { return [] }
   slip.recorded.filter_map(shift => {
     (class, hours) = try shift
     if hours > 0 and @does(class) { class } else { none }
   })
 }
 
-// Returns the first day of each pay period whose hours paid are missing.
+// Returns the number of each slip whose hours paid are missing.
 fn Worker.lacking_hours(self, terms: Terms) -> List<Int> {
-  shown = List.filled_by(4, number => @classes_with_no_hours_paid(terms, number))
+  shown = slip_numbers.map(number => @classes_with_no_hours_paid(terms, number))
   if shown.all(classes => classes.all(class => class == @highest(terms))) { return [] }
-  [0, 4, 8, 12].filter(first_day => not shown[first_day / 4].is_empty())
+  slip_numbers.filter(number => not shown[number].is_empty())
 }
 
 // Of the pay periods whose hours paid are missing, returns those that they're wanted for.
 fn World.hours_wanted(self, number: Int) -> List<Int> {
   all = @workers[number].lacking_hours(@terms)
-  inside = all.filter(first_day => @terms.days_inside(first_day) == 4)
+  inside = all.filter(each => @terms.days_inside(each) == slip_days)
   if inside == all { return all }
-  with_inside = premium_with(self, [request_for("Worker {number}", :hours_paid, inside)], :office)
-  with_all = premium_with(self, [request_for("Worker {number}", :hours_paid, all)], :office)
+  with_inside = premium_with(self, [request_for("Worker {number}", :hours_paid, inside)])
+  with_all = premium_with(self, [request_for("Worker {number}", :hours_paid, all)])
   if with_inside.units < @terms.premium(@tally()) and with_inside < with_all { inside } else { all }
 }
 
@@ -727,35 +752,30 @@ fn World.every_document(self) -> List<Request> {
   now = @terms.premium(@tally())
   for i, worker in @workers {
     lacking = worker.lacking_hours(@terms)
-    others = [0, 4, 8, 12].filter(first_day => not lacking.has(first_day))
+    others = slip_numbers.filter(number => not lacking.has(number))
     requests.push(request_for("Worker {i}", :time_records, others))
-    requests.push(request_for("Worker {i}", :overtime_rates, [0, 4, 8, 12]))
-    requests.push(Request {
-      payee: "Worker {i}",
-      document: :receipts,
-      periods: [days(0, 30)],
-      saving: 0,
-    })
+    requests.push(request_for("Worker {i}", :overtime_rates, slip_numbers))
+    requests.push(request_for_every_day("Worker {i}", :receipts))
 
     if lacking.is_empty() { continue }
     hours = request_for("Worker {i}", :hours_paid, @hours_wanted(i))
-    if premium_with(self, [hours], :office).units <= now { requests.push(hours) }
+    if premium_with(self, [hours]).units <= now { requests.push(hours) }
   }
 
-  for i in 0..@firms.size {
-    requests.push(Request {
-      payee: "Firm {i}",
-      document: :certificate,
-      periods: [days(0, 30)],
-      saving: 0,
-    })
+  for i in 0..@contractors.size {
+    requests.push(request_for_every_day("Contractor {i}", :certificate))
   }
 
   requests
 }
 
-fn request_for(payee: Str, document: Document, first_days: [Int]) -> Request {
-  Request { payee, document, periods: first_days.map(first => days(first, first + 3)), saving: 0 }
+// A request for the slips with these numbers. Supplying it doesn't read its saving.
+fn request_for(payee: Str, document: Document, numbers: [Int]) -> Request {
+  Request { payee, document, periods: numbers.map(number => slip_period(number)), saving: 0 }
+}
+
+fn request_for_every_day(payee: Str, document: Document) -> Request {
+  Request { payee, document, periods: [days(0, last_day)], saving: 0 }
 }
 
 // The highest minimum that one worker's pay brings in, or else `ceiling`, and its unrounded cost.
@@ -766,10 +786,10 @@ fn World.weigh(self, payee: Str, requests: [Request], ceiling: Int) -> (Int, Int
       if payee == "Worker {i}" {
         @workers[i]
       } else {
-        Worker { ..@workers[i], slips: [none; 4], payments: [none; 3] }
+        Worker { ..@workers[i], slips: [none; slip_count], payments: [none; 3] }
       }
     }),
-    firms: [],
+    contractors: [],
   }
 
   tally = tally_with_classes(alone, requests, @classes_under(ceiling))
@@ -783,7 +803,7 @@ fn World.hoped_classes(self) -> List<Class> {
   requests = @every_document()
   doubtful = requests.filter(request => {
     request.document is :hours_paid
-      and premium_with(self, [request], :office).units == @terms.premium(@tally())
+      and premium_with(self, [request]).units == @terms.premium(@tally())
   })
 
   ceilings = Class.all.map(class => @terms.class_minimum(class)).sorted()
@@ -855,35 +875,36 @@ test "a document that saves nothing by itself is needed by the others" (world: W
 
 test "documents are asked for exactly when they'd lower the premium" (
   terms: Terms,
-  firms: List<Firm>,
+  contractors: List<Contractor>,
 ) {
-  world = World { terms, workers: [], firms }
+  world = World { terms, workers: [], contractors }
   result = audit.run(world.policy(), world.records())
   expect result.missing.documents.is_empty()
     == (result.missing.premium_with_all == result.premium.total)
-  expect premium_with(world, result.missing.documents, :office) == result.missing.premium_with_all
+  expect premium_with(world, result.missing.documents) == result.missing.premium_with_all
 
   // No certificate that wasn't asked for could take it lower.
   expect result.missing.premium_with_all == Money.units(terms.minimum)
 }
 
-// Whether NOTES.md has the document asked for this pay period, if it's asked for at all.
-fn Slip.lacks(self, document: Document, world: World, worker_number: Int, first_day: Int) -> Bool {
+// Whether README.md and NOTES.md have the document asked for this pay period, if it's asked for at
+// all.
+fn Slip.lacks(self, document: Document, world: World, worker_number: Int, number: Int) -> Bool {
   (terms, worker) = (world.terms, world.workers[worker_number])
   var recorded = 0, recorded_inside = 0
   for i, shift in @recorded {
     if shift is some((class, hours)) and worker.does(class) {
       recorded += hours
-      if terms.run.day_list().has(first_day + i) { recorded_inside += hours }
+      if terms.run.day_list().has(first_day(number) + i) { recorded_inside += hours }
     }
   }
 
   is_complete = recorded > 0 and recorded == (@hours else 0)
   (overtime, extra) = @overtime else (0, :unstated)
-  lacks_hours = worker.lacking_hours(terms).has(first_day)
-  terms.days_inside(first_day) > 0 and match document {
+  lacks_hours = worker.lacking_hours(terms).has(number)
+  terms.days_inside(number) > 0 and match document {
     :time_records => not is_complete and (@regular > 0 or overtime > 0) and not lacks_hours
-    :hours_paid => world.hours_wanted(worker_number).has(first_day)
+    :hours_paid => world.hours_wanted(worker_number).has(number)
     :overtime_rates =>
       overtime > 0 and extra is :unstated and (recorded_inside > 0 or not is_complete)
     :receipts | :certificate => false
@@ -895,9 +916,9 @@ test "an employee's document is asked for just the pay periods that lack it" (wo
   for i, worker in world.workers {
     for request in requests.filter(each => each.payee == "Worker {i}") {
       if request.document is :receipts { continue }  // They aren't for pay periods.
-      for number in 0..16 {
-        is_lacking = worker.slips[number / 4] is some(slip)
-          and slip.lacks(request.document, world, i, number / 4 * 4)
+      for number in 0..first_day(slip_count) {
+        at = slip_number_of(number)
+        is_lacking = worker.slips[at] is some(slip) and slip.lacks(request.document, world, i, at)
         expect request.includes(day(number)) == is_lacking
       }
     }
@@ -916,12 +937,12 @@ test "receipts are asked for just the days of the expenses that lack them" (worl
     request = result.missing.documents.first_where(
       each => each.payee == "Worker {i}" and each.document is :receipts
     ) else {
-      all = Request { payee: "Worker {i}", document: :receipts, periods: [days(0, 30)], saving: 0 }
-      expect premium_with(world, [all], :office) == result.premium.total
+      all = request_for_every_day("Worker {i}", :receipts)
+      expect premium_with(world, [all]) == result.premium.total
       continue
     }
 
-    for number in 0..30 {
+    for number in 0..=last_day {
       expect request.includes(day(number))
         == lacking.any(payment => payment.run.day_list().has(number))
     }
@@ -946,7 +967,7 @@ test "giving the hours paid lowers the real premium by exactly the saving stated
   result = audit.run(world.policy(), world.records())
   for request in result.missing.documents.filter(each => each.document is :hours_paid) {
     var records = world.records()
-    supply(edit records, request, :office)
+    supply(edit records, request)
     expect result.premium.total.units - audit.run(world.policy(), records).premium.total.units
       == request.saving.units
   }
@@ -956,7 +977,7 @@ test "hours paid that save something are asked for" (given: World) {
   world = given.salaried()
   result = audit.run(world.policy(), world.records())
   for hours in world.every_document().filter(each => each.document is :hours_paid) {
-    if premium_with(world, [hours], :office) == result.premium.total { continue }
+    if premium_with(world, [hours]) == result.premium.total { continue }
     expect result.missing.documents.any(
       each => each.payee == hours.payee and each.document is :hours_paid
     )
@@ -965,12 +986,27 @@ test "hours paid that save something are asked for" (given: World) {
 
 // Whatever its terms, this policy has the middle two slips wholly inside, and an end in each other.
 // The first worker has all four, with the hours paid for none.
-fn World.with_salary_across_ends(self, slips: [Slip; 4], first: Edge, last: Edge) -> World {
-  var world = World { ..self, firms: @firms.first_items(1), workers: @workers.first_items(1) }
-  world.terms.run = Run { first, extra_days: min(11 + last - first, 12) }
+fn World.with_salary_across_ends(
+  self,
+  slips: [Slip; slip_count],
+  first: Edge,
+  last: Edge,
+) -> World {
+  var world = World {
+    ..self,
+    contractors: @contractors.first_items(1),
+    workers: @workers.first_items(1),
+  }
+
+  // It ends `last` days into the last slip, or as near to that as the longest Run allows.
+  world.terms.run = Run {
+    first,
+    extra_days: min(first_day(slip_count - 1) + last - 1 - first, longest_offset),
+  }
+
   var worker = Worker {
     classes: (:office, :ground, :rope),
-    slips: [none; 4],
+    slips: [none; slip_count],
     payments: @workers.last()?.payments else [none; 3],
   }
 
@@ -979,11 +1015,12 @@ fn World.with_salary_across_ends(self, slips: [Slip; 4], first: Edge, last: Edge
   world
 }
 
-type Edge = Int where 1 <= it <= 3
+// A number of days that stops short of a whole slip.
+type Edge = Int where 1 <= it < slip_days
 
 test "the hours paid are asked for the pay periods inside the policy, if those alone save more" (
   given: World,
-  slips: [Slip; 4],
+  slips: [Slip; slip_count],
   first: Edge,
   last: Edge,
 ) {
@@ -991,7 +1028,7 @@ test "the hours paid are asked for the pay periods inside the policy, if those a
   result = audit.run(world.policy(), world.records())
   theirs = result.missing.documents.filter(request => request.payee == "Worker 0")
   wanted = request_for("Worker 0", :hours_paid, world.hours_wanted(0))
-  with_wanted = premium_with(world, [wanted], :office)
+  with_wanted = premium_with(world, [wanted])
   if with_wanted >= result.premium.total { return }
 
   hours = theirs.first_where(request => request.document is :hours_paid)
@@ -1000,8 +1037,8 @@ test "the hours paid are asked for the pay periods inside the policy, if those a
 
   // No pay period that lacks them is listed for time records, even if it's left out.
   for request in theirs.filter(each => each.document is :time_records) {
-    for first_day in world.workers[0].lacking_hours(world.terms) {
-      expect not request.includes(day(first_day))
+    for number in world.workers[0].lacking_hours(world.terms) {
+      expect not request.includes(day(first_day(number)))
     }
   }
 
@@ -1015,7 +1052,7 @@ test "no day is listed for both the hours paid and time records" (given: World) 
     for other in requests.filter(
       each => each.payee == hours.payee and each.document is :time_records
     ) {
-      for number in 0..16 {
+      for number in 0..=last_day {
         expect not (hours.includes(day(number)) and other.includes(day(number)))
       }
     }

@@ -23,9 +23,12 @@ pub fn days(first: Int, last: Int) -> Period { Period { first: day(first), last:
 
 // A short period in a short month, so that generated periods often overlap.
 pub data Run { first: Offset, extra_days: Offset }
-pub type Offset = Int where 0 <= it <= 12
+pub type Offset = Int where 0 <= it <= longest_offset
+pub const longest_offset = 12
 
 pub fn Run.period(self) -> Period { days(@first, @first + @extra_days) }
+
+pub fn Run.day_list(self) -> List<Int> { List.filled_by(@extra_days + 1, i => @first + i) }
 
 // A policy for 2026, with round rates, no discounts and no minimums.
 pub fn plain_policy() -> Policy {
