@@ -2,7 +2,6 @@
 // policy.
 import ./ledger { charged, excluded }
 import ./outcomes { summary, with_ledger }
-import ./policy
 import ./samples {
   ana, days, inspector, owners_policy, plain_policy, shifts, week, with_minimum, worked,
 }

@@ -1,7 +1,6 @@
 // Which of the documents that are lacking get listed, in what order, and the figure for them all.
 import ./audit
 import ./employee { Employee }
-import ./money
 import ./outcomes { advice, audit_of, statement_of }
 import ./policy { Credit, Rate, RiskClass }
 import ./report

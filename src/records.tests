@@ -1,7 +1,6 @@
 // The mistakes for which records are refused. Repeated names are in names.tests.
 import ./outcomes { complaint, statement_or_refusal }
 import ./samples { ana, certificate, date, dates, days, rigger, week, worked }
-import ./subcontractor
 import ./wage { Wage }
 
 test "sound records pass" {

@@ -1,17 +1,17 @@
 // Holds the advice about documents against a search of all that the documents could show.
 // Pay and rates are whole numbers and there are no discounts, so nothing is ever rounded.
-import ./audit
-import ./employee { Employee }
-import ./money { Amount, Money }
-import ./other_pay { OtherPay }
-import ./period { Period }
-import ./policy { Policy, Rate }
-import ./prospect { Document }
-import ./records { Records }
-import ./report
-import ./samples { certificate, days, plain_policy, worked }
-import ./subcontractor { Invoice, Subcontractor }
-import ./wage { Overtime, Wage }
+import ../audit
+import ../employee { Employee }
+import ../money { Amount, Money }
+import ../other_pay { OtherPay }
+import ../period { Period }
+import ../policy { Policy, Rate }
+import ../prospect { Document }
+import ../records { Records }
+import ../report
+import ../samples { certificate, days, plain_policy, worked }
+import ../subcontractor { Invoice, Subcontractor }
+import ../wage { Overtime, Wage }
 
 type Class = office | ground | rope
 
