@@ -1,8 +1,8 @@
 // Sorts an employee's wages and other pay into risk classes.
 part employee_terms, employee_lemmas
 
-import ./ledger { Basis, Line, Part, Reason, cents, cents_charged, cents_excluded, cents_in_class }
-import ./money { Amount, Money }
+import ./ledger { Line, Part, Reason, cents, cents_charged, cents_excluded, cents_in_class }
+import ./money { Amount }
 import ./other_pay { OtherPay }
 import ./period { Period }
 import ./policy { Code, Policy }
@@ -225,27 +225,8 @@ fn Employee.charge_only_class(self, pay: Amount, wage: Wage, policy: Policy) -> 
   proof hours_by_days_worked(self, wage, policy.period)
   worked = wage.period.overlap(policy.period) else return []
   class = @ranked_classes(policy).highest()
-  inside = if worked == wage.period {
-    proof all_is_earned_inside(self, class, pay.units, wage, policy.period)
-    pay
-  } else {
-    parts = @classify(pay, wage, policy)
-    prove cents_in_class(parts, class) <= cents(parts)
-    ledger.total(parts)
-  }
-
+  inside = if worked == wage.period { pay } else { ledger.total(@classify(pay, wage, policy)) }
   charge = ledger.charged(inside, class, :only_class, [worked])
-  prove every other in @classes { other == class }
-  prove if wage.hours is some(paid) and @records_fit(wage, paid) {
-    @is_pay_inside(inside.units, pay.units, wage, policy.period)
-      and is_all_that_was_earned(
-        inside.units,
-        @hours_inside(class, wage, policy.period),
-        pay.units,
-        paid,
-      )
-  }
-
-  prove cents([charge]) == inside.units and cents_in_class([charge], class) == inside.units
+  proof one_amount_will_do(self, class, charge, pay, wage, policy)
   [charge]
 }

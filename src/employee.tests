@@ -1,6 +1,6 @@
 // Where a wage goes. That covers timesheet.stet too, and pay periods that cross an end of the
 // policy.
-import ./ledger { charged, excluded }
+import ./ledger { Basis, charged, excluded }
 import ./outcomes { summary, with_ledger }
 import ./samples {
   ana, days, inspector, owners_policy, plain_policy, shifts, week, with_minimum, worked,

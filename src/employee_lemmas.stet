@@ -31,10 +31,45 @@ proof fn all_is_earned_inside(
     employee.is_pay_inside(pay, pay, wage, policy)
       and is_all_that_was_earned(pay, employee.hours_inside(class, wage, policy), pay, paid)
   }
+}
 
-  prove employee.hours_outside(wage, policy) == 0
-  prove wage.period.days_in(policy) == wage.period.days()
-  prove employee.hours_inside(class, wage, policy) <= employee.hours_recorded(wage)
+// With one class, a single charge for all that was earned inside the policy meets every claim.
+proof fn one_amount_will_do(
+  employee: Employee,
+  class: Str,
+  charge: Part,
+  pay: Amount,
+  wage: Wage,
+  policy: Policy,
+) {
+  spec inside = charge.amount.units
+
+  require employee.classes.size == 1, employee.classes.has(class)
+  require employee.has_no_higher_rate(class, policy)
+  require charge.placement is :charged(placed) and placed.class == class
+  require if wage.period.is_within(policy.period) {
+    inside == pay.units
+  } else {
+    employee.classify(pay, wage, policy) returns _
+      and inside == cents(employee.classify(pay, wage, policy))
+  }
+
+  claim employee.are_charges_for([charge], pay.units, wage, policy)
+
+  if wage.period.is_within(policy.period) {
+    all_is_earned_inside(employee, class, pay.units, wage, policy.period)
+  } else {
+    prove cents_in_class(employee.classify(pay, wage, policy), class) <= inside
+  }
+
+  prove every other in employee.classes { other == class }
+  prove if wage.hours is some(paid) and employee.records_fit(wage, paid) {
+    hours = employee.hours_inside(class, wage, policy.period)
+    employee.is_pay_inside(inside, pay.units, wage, policy.period)
+      and is_all_that_was_earned(inside, hours, pay.units, paid)
+  }
+
+  prove cents([charge]) == inside and cents_in_class([charge], class) == inside
 }
 
 // Listing other pay never changes where a wage goes.

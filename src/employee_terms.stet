@@ -1,6 +1,7 @@
 // The terms in which the claims about wages are written. None of this runs.
 part of employee
 
+// These three are timesheet_terms.stet's, for the employee's own records.
 pub spec fn Employee.hours_inside(self, class: Str, wage: Wage, policy_period: Period) -> Int {
   timesheet.hours_inside(@time_records, class, wage.period, policy_period)
 }

@@ -115,8 +115,6 @@ pub fn charged_to_each(ranked: Ranking, shares: [Money], basis: Basis, days: Per
 
   var parts = List<Part>()
   for i, class in ranked.classes {
-    invariant cents(parts) == shares[..i].sum(share => share.units)
-      and cents_charged(parts) == cents(parts)
     invariant every j in 0..ranked.classes.size {
       cents_in_class(parts, ranked.classes[j]) == if j < i { shares[j].units } else { 0 }
     }

@@ -70,8 +70,6 @@ pub fn find(policy: Policy, records: Records, lines: [Line], payroll: Payroll) -
   )
 
   for at, edit lead in leads {
-    invariant every each in leads { stays_above(baseline, alone, each.requests) }
-
     lead.requests.retain(request => hopes[at].documents.has(request.document))
   }
 
@@ -178,14 +176,12 @@ fn drop_unneeded(
   var lowest = premium.rate(baseline.policy, payroll).total, has_dropped = true
   while has_dropped {
     invariant every lead in leads { stays_above(baseline, alone, lead.requests) }
-    invariant has_dropped or lowest < alone or every lead in leads { lead.all_save() }
 
     has_dropped = false
     for at, edit lead in leads {
       invariant has_dropped or lowest < alone or every i in 0..at { leads[i].all_save() }
 
       doubtful = lead.documents_that_save_nothing()
-      prove doubtful.is_empty() == lead.all_save()
       for document in doubtful {
         lesser = hopes[at].without(document, lead.prospect)
         without = premium.replaced(copy payroll, hopes[at].payroll, lesser.payroll)

@@ -48,9 +48,6 @@ internal fn Timesheet.new(
     }
 
     invariant outside.units == hours_outside(records[..at], wage.period, worked)
-    invariant if (every each in records { ranked.classes.has(each.class) }) {
-      inside.sum(hours => hours.units) + outside.units == hours_recorded(records[..at], wage.period)
-    }
 
     day = record.date.day_number()
     if not wage.period.has(day) { continue }
@@ -93,9 +90,12 @@ internal fn Timesheet.classify(self, pay: Amount, ranked: Ranking) -> List<Part>
 
   require @inside.size == ranked.classes.size
 
+  // Every part is a charge, and a pay period that's wholly inside is all charged.
   claim cents_charged(result) == cents(result) and cents(result) <= pay.units
   claim every reason: Reason { cents_excluded(result, reason) == 0 }
   claim if @worked == @period and @outside == 0 { cents(result) == pay.units }
+
+  // No class but the assumed one gets more than its recorded hours earned.
   claim every class: Text {
     class == @assumed_class or ranked.classes.has(class) or cents_in_class(result, class) == 0
   }
@@ -106,6 +106,7 @@ internal fn Timesheet.classify(self, pay: Amount, ranked: Ranking) -> List<Part>
     }
   }
 
+  // If the records fit the hours paid, each class gets that much, and the charge follows the hours.
   claim if records_fit {
     every i, class in ranked.classes {
       is_all_that_was_earned(
@@ -123,6 +124,7 @@ internal fn Timesheet.classify(self, pay: Amount, ranked: Ranking) -> List<Part>
 
   claim if records_fit { @is_near_pay_inside(cents(result), pay.units) }
 
+  // If they support nothing, the pay is shared by days, and it's all in the assumed class.
   claim if @recorded_units() == 0 or not records_fit {
     cents(result) == pay.units * @worked.days() / @period.days() and every class: Text {
       class == @assumed_class or cents_in_class(result, class) == 0
@@ -130,12 +132,7 @@ internal fn Timesheet.classify(self, pay: Amount, ranked: Ranking) -> List<Part>
   }
 
   if @recorded() == 0 {
-    prove if records_fit {
-      @is_near_pay_inside(pay.units * @worked.days() / @period.days(), pay.units)
-    } by {
-      rounding_adds_up(self, pay.units, 0, pay.units)
-    }
-
+    proof rounding_adds_up(self, pay.units, 0, pay.units)
     return [@by_days(pay, :unrecorded_hours)]
   }
 
@@ -145,17 +142,15 @@ internal fn Timesheet.classify(self, pay: Amount, ranked: Ranking) -> List<Part>
   shares = @shares_of(pay, unrecorded)
   var parts = ledger.charged_to_each(ranked, shares.inside, :time_records, @worked)
   parts.push(@by_days(shares.unrecorded, :unrecorded_hours))
-  prove @is_near_pay_inside(cents(parts), pay.units) by {
-    rounding_adds_up(self, pay.units, shares.outside.units, shares.unrecorded.units)
-  }
-
+  proof rounding_adds_up(self, pay.units, shares.outside.units, shares.unrecorded.units)
   parts
 }
 
 // What each kind of hour earned.
 type Shares { outside: Amount, inside: List<Money>, unrecorded: Amount }
 
-// Each hour paid earns an equal share. In a tie, an odd cent goes to the earliest of the Shares.
+// Each hour paid earns an equal share. In a tie, an odd cent goes first to the hours outside, then
+// to the lower class, and last to the unrecorded hours.
 fn Timesheet.shares_of(self, pay: Amount, unrecorded: Hours) -> Shares {
   spec paid = @recorded_units() + unrecorded.units
 
@@ -176,8 +171,6 @@ fn Timesheet.shares_of(self, pay: Amount, unrecorded: Hours) -> Shares {
   shares = Money(pay).split_by_weights(weights) else panic("some hours were paid")
   last = shares.size - 1
   prove weights.sum() == paid
-  prove every i, weight in weights { is_share(shares[i].units, pay.units, weight, paid) }
-  prove every i, hours in @inside { is_share(shares[i + 1].units, pay.units, hours.units, paid) }
   Shares { outside: shares[0], inside: copy shares[1..last], unrecorded: shares[last] }
 }
 

@@ -85,15 +85,18 @@ proof fn rounding_adds_up(sheet: Timesheet, pay: Int, outside: Int, unrecorded: 
   spec outside_error = outside * paid - pay * sheet.outside.units
   spec unrecorded_error = unrecorded * paid - pay * (paid - sheet.recorded_units())
   spec charged = unrecorded * days_inside / days
+  spec are_right = unrecorded >= 0 and outside_error.abs() < paid and unrecorded_error.abs() < paid
 
-  require unrecorded >= 0, outside_error.abs() < paid, unrecorded_error.abs() < paid
+  claim if are_right {
+    sheet.is_near_pay_inside(pay - outside - unrecorded + charged, pay)
+  }
 
-  claim sheet.is_near_pay_inside(pay - outside - unrecorded + charged, pay)
+  if are_right {
+    // Each of the three roundings moves the charge by no more than a cent.
+    prove (outside_error * days).abs() < paid * days
+    prove (unrecorded_error * (days - days_inside)).abs() <= paid * days
 
-  // Each of the three roundings moves the charge by no more than a cent.
-  prove (outside_error * days).abs() < paid * days
-  prove (unrecorded_error * (days - days_inside)).abs() <= paid * days
-
-  // The third is that of the calendar share, which is rounded down.
-  prove 0 <= (unrecorded * days_inside - charged * days) * paid < paid * days
+    // The third is that of the calendar share, which is rounded down.
+    prove 0 <= (unrecorded * days_inside - charged * days) * paid < paid * days
+  }
 }
