@@ -13,7 +13,8 @@
    of theirs in the policy period is counted. Listing a canceled certificate again, with the same
    period and no cancellation, never lowers my premium.
 5. No more is excluded than my records show: the extra part of overtime and never the ordinary pay
-   for those hours, the expenses that have receipts, and the materials that an invoice lists.
+   for those hours, the expenses that have receipts, and the materials that an invoice lists. With
+   no materials, all of an invoice is labor, whatever the minimum for labor.
 6. A discount never raises my premium, and I never pay less than the minimum.
 7. My bill or refund is exactly the audited premium less the estimate that I paid.
 8. I'm only asked for a document that could lower my premium, and never for both the hours paid and
@@ -30,7 +31,7 @@ These are the ones that neither SPEC.md nor README.md gives.
 ### Placing pay
 
 - Time records are held against a whole pay period, and one that's in none of the employee's pay
-  periods is ignored. If they cover only some of the hours paid, the rest go to the highest class.
+  periods is ignored.
 - Of two classes with the same rate, the higher is the one with the higher minimum, and then the one
   with the later code.
 - The ledger shows the charge for a wage as one amount if the employee has one class, even where
@@ -39,11 +40,10 @@ These are the ones that neither SPEC.md nor README.md gives.
 - An overtime premium, severance, expenses with receipts and materials come off first. Each is listed
   as that, whatever its dates and whatever certificates there are.
 - Each pay period that other pay follows counts whole, however few of the payment's days it has.
-- A certificate is valid on a day if it's for workers' compensation, and the day is within its dates
-  and before any cancellation. Its limits and its issuer aren't checked.
+- A certificate's limits and its issuer aren't checked.
 - Weekends count among an invoice's days. A firm that knows better when the work was done can list
   the invoice in parts, each with its own number.
-- In the ledger, an invoice's parts are in the order charged, insured, outside the policy, materials.
+- In the ledger, an invoice's labor is in the order charged, insured, outside the policy.
 
 ### Rounding
 
@@ -56,21 +56,20 @@ These are the ones that neither SPEC.md nor README.md gives.
 
 - A document is only asked for a pay period or a payment that has a day inside the policy, and its
   whole period is listed. Receipts are missing if they're for less than the amount.
-- Neither time records nor the hours paid are asked for a pay period in which nothing was paid. Its
-  overtime rate isn't asked for if its records put every hour outside the policy.
-- Time records of 0 hours don't make the hours paid missing. Where those are missing, the saving from
-  time records leaves that pay period as it is, even if its hours paid aren't listed.
+- Neither time records nor the hours paid are asked for a pay period in which nothing was paid.
+- A pay period's overtime rate isn't asked for if its records put every hour outside the policy.
+- Time records of 0 hours don't make the hours paid missing. A pay period that does lack them is never
+  listed for time records, and their saving leaves it as it is. If it isn't listed for the hours paid
+  either, "could fall to" doesn't suppose those.
 - Hours paid that would raise the premium by themselves are never listed or counted, even if they'd
   lower it along with other documents. They're asked for once those are in. Hours paid that save
   nothing by themselves are counted only where they help.
-- A document's saving supposes that a certificate covers all the days listed, that overtime was time
-  and a half, that receipts are for the whole payment, or that time records put all the hours in
-  question in the class that saves the most. Every figure counts the other pay that would move with
-  the wages.
+- Every saving, and the premium with every document, counts the other pay that would move with the
+  wages.
 - The largest saving is listed first, and even a cent is listed. One employee's equal savings are in
   the order time records, the hours paid, overtime rates, receipts.
-- A document that saves nothing by itself is listed, with a saving of 0, if the premium with every
-  document depends on it. Of two that would do equally well, only the later is listed.
+- Of two documents that only help along with others and would do equally well, only the later is
+  listed.
 - "Could fall to" supposes that the time records show whichever classes are cheapest for the whole
   firm, minimums included. Rounding can make one document do better by itself than they all do, but
   other luck in where an odd cent falls isn't searched for.
