@@ -5,8 +5,8 @@
 // hours recorded. That can raise the premium, by bringing pay inside the policy or into a class
 // with a high minimum. So they're asked for, but with these exceptions:
 //
-// 1. If those records are all in the highest class, they may be a log of the risky work alone. Then
-//    it's time records that are missing.
+// 1. If the records of all such periods are in the highest class, they may be a log of the risky
+//    work alone. Then it's time records that are missing.
 // 2. The harm from a pay period that crosses an end of the policy can hide what the others would
 //    save. So if the periods wholly inside would save something, and more than all of them would,
 //    only those are asked for.

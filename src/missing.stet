@@ -7,7 +7,7 @@
 //    prospect with those requests is a lead.
 // 3. The documents are priced together. For that, each lead gets a hope, which is the documents to
 //    send and the class for time records to show. Minimums make those depend on each other, so
-//    hope.stet chooses them for the whole firm at once.
+//    hope.stet chooses them for the whole firm at once, under a ceiling on minimums.
 // 4. A document that saves nothing by itself is dropped, unless the others need it.
 // 5. What's left is listed, with the premium that it could lead to.
 import json { Json }
