@@ -3,7 +3,8 @@
 // But for minimums, each payee's lowest rate would be best. As it is, one payee's class can bring
 // in a minimum that undoes what the others save. So each minimum is tried as a ceiling. Under it,
 // every payee takes their lowest-rated class whose minimum is no higher, and the cheapest ceiling
-// wins.
+// wins. Where the hours paid are in doubt, a payee has two choices of documents, and takes the one
+// that's the lesser burden under that ceiling.
 import ./money { Amount, TooLarge }
 import ./policy { Code, Policy }
 import ./premium { Payroll }
@@ -33,8 +34,10 @@ type ClassHopes { minimum: Amount, choices: List<Hope> }
 // `choices` are the sets of documents that the payee could be asked for. The first has them all.
 pub fn Hopes.new(prospect: Prospect, choices: [List<Document>], policy: Policy) -> Hopes
     fails TooLarge {
+  classes = prospect.classes_to_try(choices[0])
   var by_class = List<ClassHopes>()
-  for class in prospect.classes_to_try(choices[0]) {
+  by_class.reserve_exact(classes.size)
+  for class in classes {
     minimum = policy.class(class).minimum
     if by_class.all(cheaper => minimum < cheaper.minimum) {
       by_class.push(ClassHopes {
@@ -49,7 +52,7 @@ pub fn Hopes.new(prospect: Prospect, choices: [List<Document>], policy: Policy) 
 
 // Returns one hope for each payee. Of two ceilings with the same premium, it takes the one that
 // keeps more documents, which leaves it to missing.stet to say which of them are needed.
-pub fn best(policy: Policy, payees: [Hopes]) -> List<Hope> fails TooLarge {
+pub fn best(policy: Policy, take payees: List<Hopes>) -> List<Hope> fails TooLarge {
   ceilings = Set.of(payees.flat_map(payee => payee.ceilings)).keys().sorted()
   outcomes = ceilings.map(ceiling => {
     var payroll = Payroll(), documents = 0
@@ -63,7 +66,10 @@ pub fn best(policy: Policy, payees: [Hopes]) -> List<Hope> fails TooLarge {
   })
 
   cheapest = outcomes.find_min_by(outcome => outcome) else return []  // There are no payees.
-  payees.map(payee => payee.under(ceilings[cheapest], policy))
+  var chosen = List<Hope>()
+  chosen.reserve_exact(payees.size)
+  for payee in take payees { chosen.push(payee.under(ceilings[cheapest], policy)) }
+  chosen
 }
 
 // The firm's payroll if all of these hopes came true.

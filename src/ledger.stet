@@ -95,6 +95,7 @@ internal fn Line.new(
   }
 
   parts.retain(part => part.amount > 0)
+  parts.shrink_to_fit()  // A ledger keeps every line, and most have just one part left.
   Line { payee, invoice, kind, period, pay, parts }
 }
 

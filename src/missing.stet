@@ -58,11 +58,7 @@ pub fn find(policy: Policy, records: Records, lines: [Line], payroll: Payroll) -
   claim if succeeds { result.premium_with_all >= policy.minimum }
 
   baseline = Baseline { policy, payroll, premium: premium.rate(policy, payroll).total }
-  var leads = List<Lead>()
-  for prospect in take prospects(records, lines, baseline) {
-    leads.push(price_alone(prospect, baseline))
-  }
-
+  var leads = gather_leads(records, lines, baseline)
   alone = lowest_with_one(leads, baseline)
   hopes = hope.best(
     policy,
@@ -84,23 +80,29 @@ pub fn find(policy: Policy, records: Records, lines: [Line], payroll: Payroll) -
   }
 }
 
-// The ledger has each employee's lines and then each subcontractor's.
-fn prospects(records: Records, lines: [Line], baseline: Baseline) -> List<Prospect> fails TooLarge {
-  var found = List<Prospect>(), rest = lines
+// Steps 1 and 2. The ledger has each employee's lines and then each subcontractor's.
+fn gather_leads(records: Records, lines: [Line], baseline: Baseline) -> List<Lead> fails TooLarge {
+  claim if succeeds {
+    every lead in result {
+      stays_above(baseline, baseline.policy.minimum, lead.requests)
+    }
+  }
+
+  var leads = List<Lead>(), rest = lines
   for employee in records.employees {
     var theirs = EmployeeProspect(employee, rest[..employee.line_count()], baseline.policy)
     hours_paid.choose_periods(edit theirs, baseline)
-    found.push(:employee(theirs))
+    leads.push(price_alone(:employee(theirs), baseline))
     rest = rest[employee.line_count()..]
   }
 
   for subcontractor in records.subcontractors {
     theirs = SubcontractorProspect(subcontractor, rest[..subcontractor.invoices.size])
-    found.push(:subcontractor(theirs))
+    leads.push(price_alone(:subcontractor(theirs), baseline))
     rest = rest[subcontractor.invoices.size..]
   }
 
-  found
+  leads
 }
 
 // Requests each document that the payee lacks, with the most that it could save by itself.

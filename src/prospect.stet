@@ -130,6 +130,7 @@ pub fn EmployeeProspect.new(employee: Employee, lines: [Line], policy: Policy) -
   ranked = employee.ranked_classes(policy)
   by_date = employee.time_records.sorted_by(record => record.date)
   var payslips = List<Payslip>()
+  payslips.reserve_exact(employee.wages.size)
   for wage in employee.wages {
     worked = wage.period.overlap(policy.period) else continue
     start = by_date.partition_point(record => record.date < wage.period.first)
