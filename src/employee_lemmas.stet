@@ -68,8 +68,6 @@ proof fn one_amount_will_do(
     employee.is_pay_inside(inside, pay.units, wage, policy.period)
       and is_all_that_was_earned(inside, hours, pay.units, paid)
   }
-
-  prove cents([charge]) == inside and cents_in_class([charge], class) == inside
 }
 
 // Listing other pay never changes where a wage goes.

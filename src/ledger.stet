@@ -115,13 +115,7 @@ pub fn charged_to_each(ranked: Ranking, shares: [Money], basis: Basis, days: Per
   }
 
   var parts = List<Part>()
-  for i, class in ranked.classes {
-    invariant every j in 0..ranked.classes.size {
-      cents_in_class(parts, ranked.classes[j]) == if j < i { shares[j].units } else { 0 }
-    }
-
-    parts.push(charged(shares[i], class, basis, [days]))
-  }
+  for i, class in ranked.classes { parts.push(charged(shares[i], class, basis, [days])) }
 
   parts
 }

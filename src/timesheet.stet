@@ -43,6 +43,7 @@ internal fn Timesheet.new(
 
   var inside = List.filled(ranked.classes.size, Hours(0)), outside: Hours = 0
   for at, record in records {
+    // Each total is that of the records so far.
     invariant inside.size == ranked.classes.size and every i, class in ranked.classes {
       inside[i].units == hours_inside(records[..at], class, wage.period, worked)
     }
